@@ -1,0 +1,33 @@
+// The disk that a store is kept on. simulated_disk.stet provides one.
+
+pub module
+
+// The smallest block has room for a few nodes. The largest keeps a fragment's sizes within 16 bits,
+// even while it has overflowed.
+pub type BlockSize = Int where 256 <= it <= 16_384
+
+// A disk has four areas, each of which grows as a file would.
+pub type Area = log | fragments | homes | parents
+
+pub data Address { area: Area, index: Size }
+
+// The disk didn't carry out a request. A write that fails may still have changed its block.
+pub data DeviceFailed {}
+
+DeviceFailed is Shown {
+  fn text(self) -> Text { "the disk failed" }
+}
+
+// Until `sync` succeeds, a power cut may leave anything at all in a block that has been written.
+// It has to leave every other block alone.
+pub port Device {
+  block_size() -> BlockSize
+
+  // Returns what was last written to a block, or none if nothing ever was.
+  read(address: Address) -> List<u8>? fails DeviceFailed
+
+  write(address: Address, take block: List<u8>) fails DeviceFailed
+
+  // Makes all that `read` would return safe from a power cut.
+  sync() fails DeviceFailed
+}
