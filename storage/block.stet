@@ -1,0 +1,56 @@
+// Every block on the disk has the same frame, in little-endian order:
+//
+//   4 bytes   the CRC-32C of the block's address and of the rest of the frame
+//   2 bytes   the payload's size
+//   8 bytes   the log's epoch when the block was written
+//   the rest  the payload, and then zeros that the CRC doesn't cover
+
+import crc
+import ../device { Address, BlockSize, Device }
+import ./errors { StorageError }
+
+pub const header_size = 14
+
+pub data Block { epoch: u64, payload: List<u8> }
+
+pub type Found = blank | unreadable | intact(Block)
+
+pub fn load(address: Address) -> Found {
+  bytes = Device.read(address) catch _ { fail StorageError.disk_failed }
+  unseal(address, take bytes else return :blank)
+}
+
+pub fn seal(address: Address, epoch: u64, payload: [u8], block_size: BlockSize) -> List<u8> {
+  require header_size + payload.size <= block_size
+
+  var bytes = List<u8>()
+  bytes.reserve_exact(block_size)
+  bytes.put_le32(0)
+  bytes.put_le16(u16(payload.size))
+  bytes.put_le64(epoch)
+  bytes.extend(payload)
+  bytes.store_le32(0, checksum(address, bytes[4..]))
+  bytes.grow_to(block_size, 0)
+  bytes
+}
+
+fn unseal(address: Address, take bytes: List<u8>) -> Found {
+  claim never panics
+
+  if bytes.size < header_size { return :unreadable }
+  end = header_size + Int(bytes.load_le16(4))
+  if end > bytes.size or bytes.load_le32(0) != checksum(address, bytes[4..end]) {
+    return :unreadable
+  }
+
+  epoch = bytes.load_le64(6)
+  bytes.truncate(end)
+  bytes.remove_range(0, header_size)
+  :intact(Block { epoch, payload: bytes })
+}
+
+// Including the address catches a block that was written to the wrong place.
+fn checksum(address: Address, bytes: [u8]) -> u32 {
+  place = u64(address.index * 4 + Int(address.area))
+  crc.crc32c(crc.crc32c(0, place.le_bytes()), bytes)
+}

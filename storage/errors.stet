@@ -1,0 +1,23 @@
+import ../device { Address }
+
+// Something is wrong with the disk, or with the store's hold on it.
+pub type StorageError =
+  | disk_failed       // Nothing was committed.
+  | in_doubt          // The disk failed during a commit. Reopen the store to see if it took effect.
+  | needs_reopening   // An earlier write failed.
+  | superseded        // The disk has been opened again, by another Store.
+  | damaged(Address)  // This block doesn't hold what was written to it.
+  | full              // All 2^32 pages are in use.
+
+StorageError is Shown {
+  fn text(self) -> Text {
+    match self {
+      :disk_failed => "the disk failed"
+      :in_doubt => "the disk failed during a commit, which may or may not have taken effect"
+      :needs_reopening => "the store has to be reopened, since a write failed"
+      :superseded => "the disk has been opened by another store"
+      :damaged(address) => "block {address.index} of the {address.area.name} area is damaged"
+      :full => "the store has no page numbers left"
+    }
+  }
+}
