@@ -1,0 +1,171 @@
+// Pages of bytes that are changed in groups, each of which is committed whole or not at all.
+//
+// A page's latest bytes are in the first of these that has it:
+// - the draft, which has the changes that aren't committed yet
+// - the logged pages, which are committed, but only in the log
+// - the cache
+// - the page's own block, which is only written by a checkpoint
+
+import cursor
+import lru { Lru }
+import ../device { Address, BlockSize, Device }
+import ./block
+import ./errors { StorageError }
+import ./log { Log }
+import ./patch
+
+pub data Options {
+  // How many unchanged pages to keep in memory.
+  cache_pages: Int where it >= 1 = 4096,
+
+  // A checkpoint empties the log once it has this many blocks.
+  log_blocks: Int where it >= 1 = 1024,
+}
+
+pub type Page = Frozen<List<u8>>
+
+pub type Pager {
+  block_size: BlockSize,
+  log_limit: Int,
+  log: Log,
+  draft: Map<Address, Page> = Map(),
+  logged: Map<Address, Page>,
+  cache: Lru<Address, Page>,
+
+  // After a write fails, only recovery can tell what's on the disk.
+  pub readonly is_broken: Bool = false,
+}
+
+// Recovers what was committed. On a new disk, `format` has to put the first pages, and one of those
+// has to be the fragment area's page 0.
+pub fn Pager.open(options: Options, format: fn(edit Pager) fails StorageError) -> Pager {
+  var logged = Map<Address, Page>()
+  log = Log.recover(record => replay(record, edit logged))
+  var pager = Pager {
+    block_size: Device.block_size(),
+    log_limit: options.log_blocks,
+    log,
+    logged,
+    cache: Lru.new(max_entries: options.cache_pages, max_weight: 0),
+  }
+
+  if pager.log.epoch == 0 {
+    // Formatting would destroy a store that has only lost its log.
+    if block.load(Address { area: :fragments, index: 0 }) is :intact(found) and found.epoch > 0 {
+      fail StorageError.damaged(Address { area: :log, index: 0 })
+    }
+
+    format(edit pager)
+    swap(edit pager.draft, edit pager.logged)
+  }
+
+  pager.checkpoint()
+  pager
+}
+
+// A page's first patch in each epoch is from nothing, so this never needs the page's own block,
+// which a checkpoint may have torn.
+fn replay(record: [u8], edit pages: Map<Address, Page>) {
+  damaged = StorageError.damaged(Address { area: :log, index: 0 })
+  var input = cursor.new(record)
+  while not input.is_at_end() {
+    (address, change) = patch.read(edit input) else fail damaged
+    edit page = pages.get_or_insert_by(address, () => Frozen.of([]))
+    if not change.fits(page.value) { fail damaged }
+    page = Frozen.of(change.apply(page.value))
+  }
+}
+
+// The most bytes that a page can have when it's committed. In the draft it may have more.
+pub fn Pager.capacity(self) -> Int { @block_size - block.header_size }
+
+pub fn Pager.read(edit self, address: Address) -> Page {
+  if @draft.get(address) is some(page) { return page }
+  if @logged.get(address) is some(page) { return page }
+  if @cache.get(address) is some(page) { return page }
+
+  :intact(found) = take block.load(address) else fail StorageError.damaged(address)
+  if found.epoch > @log.epoch { fail StorageError.superseded }
+  page = Frozen.of(take found.payload)
+  _ = @cache.put(address, page, weight: 0)
+  page
+}
+
+// Changes a page in the draft. Whoever has read it keeps the bytes that they read.
+pub fn Pager.change(edit self, address: Address, change: fn(edit List<u8>)) {
+  at = @draft.position(address) else {
+    var bytes = List<u8>()
+    bytes.reserve_exact(@block_size)
+    bytes.extend(@read(address).value)
+    @draft.position_or_insert(address, Frozen.of(bytes))
+  }
+
+  @draft.value_at(at).edit_value(change)
+}
+
+// Replaces a page, or makes a new one, without reading it.
+pub fn Pager.put(edit self, address: Address, take bytes: List<u8>) {
+  @draft[address] = Frozen.of(bytes)
+}
+
+// Drops the draft's changes to a page that won't be read again before it's put.
+pub fn Pager.discard(edit self, address: Address) { @draft.swap_remove(address) }
+
+pub fn Pager.roll_back(edit self) {
+  claim @draft.is_empty() and identical(@logged, old @logged)
+
+  @draft = Map()
+}
+
+// Logs the draft as one record. Only a failure with :in_doubt can have committed it.
+pub fn Pager.commit(edit self) {
+  claim Log.append.calls.size <= 1
+  claim if succeeds and not (old @draft).is_empty() { Log.append returned _ }
+  claim if old @is_broken { fails and Device.write never called }
+
+  if @is_broken { fail StorageError.needs_reopening }
+  if @draft.is_empty() { return }
+  if @log.size() >= @log_limit { @checkpoint() } else { @log.check_is_current() }
+
+  var record = List<u8>()
+  for address, page in @draft {
+    if page.value.size > @capacity() { panic("a page has to fit its block before it's committed") }
+    change = if @logged.get(address) is some(before) {
+      patch.between(before.value, page.value)
+    } else {
+      patch.between([], page.value)
+    }
+
+    patch.put(edit record, address, change)
+  }
+
+  @is_broken = true
+  @log.append(record)
+  @is_broken = false
+
+  for (address, page) in take replace(edit @draft, Map()).into_list() {
+    if @logged.put(address, page) is none { @cache.remove(address) }
+  }
+}
+
+// Writes each logged page to its own block, and then empties the log.
+pub fn Pager.checkpoint(edit self) {
+  claim if old @is_broken { fails and Device.write never called }
+
+  if @is_broken { fail StorageError.needs_reopening }
+  @log.check_is_current()
+
+  @is_broken = true
+  for address, page in @logged {
+    Device.write(address, block.seal(address, @log.epoch, page.value, @block_size)) catch _ {
+      fail StorageError.disk_failed
+    }
+  }
+
+  @log.start_epoch()
+  @is_broken = false
+
+  for (address, page) in take replace(edit @logged, Map()).into_list() {
+    _ = @cache.put(address, page, weight: 0)
+  }
+}
