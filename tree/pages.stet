@@ -123,6 +123,13 @@ pub fn Pages.home(edit self, id: Int) -> u32? {
 
 pub fn Pages.parent(edit self, page: u32) -> u32 { @get(:parents, page) }
 
+// The page that has this page's proxy, and the proxy's offset in it.
+pub fn Pages.find_proxy(edit self, page: u32) -> (u32, Int) {
+  parent = @parent(page)
+  at = fragment.find_proxy(@read(parent).value, page) else panic("a page's parent has its proxy")
+  (parent, at)
+}
+
 // The page that has a row of a table, and the row's offset in it.
 fn Pages.find_row(self, area: Area, row: Int) -> (Address, Int) {
   rows_in_page = @capacity() / 4

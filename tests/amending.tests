@@ -1,0 +1,59 @@
+import statutes { NodeId, Store, root }
+import statutes/device { Device }
+import statutes/simulated_disk { SimulatedDisk }
+import ./helpers { outline }
+
+with Device = SimulatedDisk.new(256)
+
+data ChangedMyMind {}
+
+test "a node goes first, last, before or after" {
+  var store = Store.open()
+  store.amend((edit draft) => {
+    act = draft.insert(:last_in(root), :statute, "Act")
+    two = draft.insert(:first_in(act), :section, "2")
+    draft.insert(:last_in(two), :clause, "a")
+    draft.insert(:last_in(act), :section, "4")
+    draft.insert(:after(two), :section, "3")
+    draft.insert(:before(two), :section, "1")
+    draft.insert(:first_in(act), :section, "0")
+  })
+
+  expect outline(edit store) == "(Act(0 1 2(a) 3 4))"
+  store = Store.open()
+  expect outline(edit store) == "(Act(0 1 2(a) 3 4))"
+}
+
+test "siblings keep their order as their pages split" {
+  var store = Store.open()
+  store.amend((edit draft) => {
+    for n in 1000..2000 { draft.insert(:last_in(root), :section, "{n}") }
+    for n in reverse 0..1000 { draft.insert(:first_in(root), :section, "{n}") }
+  })
+
+  expect outline(edit store) == "({List.filled_by(2000, n => "{n}").join(" ")})"
+}
+
+test "an amendment that fails leaves nothing behind, even if it split pages" {
+  var store = Store.open()
+  expect store.amend((edit draft) => {
+    for n in 0..100 { draft.insert(:last_in(root), :section, "{n}") }
+    fail ChangedMyMind {}
+  }) fails ChangedMyMind {}
+
+  store.amend((edit draft) => { draft.insert(:last_in(root), :statute, "Act") })
+  expect outline(edit store) == "(Act)"
+}
+
+test "a place that doesn't exist is refused" {
+  var store = Store.open()
+  store.amend((edit draft) => {
+    expect draft.insert(:before(root), :statute, "") fails :beside_root
+    expect draft.insert(:after(root), :statute, "") fails :beside_root
+    for number in [Int.min_value(), 0, 2, Int.max_value()] {
+      expect draft.insert(:last_in(NodeId(number)), :statute, "") fails :no_such_node(_)
+    }
+  })
+
+  expect outline(edit store) == ""
+}

@@ -1,0 +1,25 @@
+// The types that the package's users see.
+
+import ./fragment { Kind }
+
+// A node keeps its id when it's moved, and when the store is reopened. Once an amendment has been
+// committed, its ids are never given to other nodes.
+pub type NodeId = distinct Int
+
+// Where a node is to go.
+pub type Place = first_in(NodeId) | last_in(NodeId) | before(NodeId) | after(NodeId)
+
+// A node that a walk has come to. The walk's first node has a depth of 0.
+pub data Visit { id: NodeId, kind: Kind, text: Str, depth: Int }
+
+// A request that makes no sense, and so has changed nothing.
+pub type Refusal = no_such_node(NodeId) | beside_root
+
+Refusal is Shown {
+  fn text(self) -> Text {
+    match self {
+      :no_such_node(id) => "there's no node {Int(id)}"
+      :beside_root => "the root can't have siblings"
+    }
+  }
+}

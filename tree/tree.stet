@@ -1,0 +1,136 @@
+// A document, as fragments in pages. Each change leaves every page within its limits.
+
+import ../storage/errors { StorageError }
+import ../storage/pager { Options, Page }
+import ./balance
+import ./cut
+import ./fragment { Kind, Run }
+import ./nodes { NodeId, Place, Refusal, Visit }
+import ./pages { Pages, root_id }
+import ./scan { scan }
+
+pub type Tree {
+  pub pages: Pages,
+
+  // What stopped a change halfway. The draft is then of no use until it's rolled back.
+  interruption: StorageError? = none,
+}
+
+// An entry, which is only good until the tree next changes.
+type Found { page: u32, content: Page, at: Int }
+
+// A place between siblings, which is only good until the tree next changes.
+type Gap { page: u32, run: Run }
+
+pub fn Tree.open(options: Options) -> Tree { Tree { pages: Pages.open(options) } }
+
+pub fn Tree.commit(edit self) {
+  if @interruption is some(failure) { fail failure }
+  @pages.pager.commit()
+}
+
+pub fn Tree.roll_back(edit self) {
+  @pages.pager.roll_back()
+  @interruption = none
+}
+
+// Runs the part of a change that edits pages, in case the caller catches its failure and carries
+// on.
+fn Tree.change<T>(edit self, work: fn(edit Pages) -> T fails StorageError) -> T {
+  work(edit @pages) catch e {
+    @interruption = e
+    fail e
+  }
+}
+
+fn find_entry(edit pages: Pages, id: Int) -> Found? {
+  page = try pages.home(id)
+  content = pages.read(page)
+  at = fragment.find_id(content.value, id) else panic("an id's home has its entry")
+  Found { page, content, at }
+}
+
+// Every request begins here.
+fn Tree.find(edit self, id: NodeId) -> Found {
+  if @pages.pager.is_broken { fail StorageError.needs_reopening }
+  if @interruption is some(failure) { fail failure }
+  found = find_entry(edit @pages, Int(id)) else fail Refusal.no_such_node(id)
+  if not fragment.role(found.content.value, found.at).is_node { fail Refusal.no_such_node(id) }
+  found
+}
+
+// Finds the node that a place is named by.
+fn Tree.find_anchor(edit self, place: Place) -> Found {
+  match place {
+    :first_in(id) | :last_in(id) => @find(id)
+    :before(id) | :after(id) => {
+      found = @find(id)
+      if Int(id) == root_id { fail Refusal.beside_root }
+      found
+    }
+  }
+}
+
+fn Found.branch(self) -> Run { fragment.branch(@content.value, @at) }
+
+fn gap_for(edit pages: Pages, place: Place, anchor: Found) -> Gap {
+  match place {
+    :before(_) => Gap { page: anchor.page, run: anchor.branch().gap_at(anchor.at) }
+    :after(_) => gap_after(anchor)
+    :first_in(_) => gap_inside(edit pages, anchor, is_last: false)
+    :last_in(_) => gap_inside(edit pages, anchor, is_last: true)
+  }
+}
+
+fn gap_after(found: Found) -> Gap {
+  branch = found.branch()
+  Gap { page: found.page, run: branch.gap_at(branch.end) }
+}
+
+// Follows proxies down to the first or last child, since a node can't go among proxies.
+fn gap_inside(edit pages: Pages, parent: Found, is_last: Bool) -> Gap {
+  var page = parent.page, content = parent.content
+  var run = fragment.children(content.value, parent.at)
+  while run.size() > 0 and fragment.role(content.value, run.start) == :proxy {
+    at = if is_last { run.end - fragment.proxy_size } else { run.start }
+    page = fragment.target(content.value, at)
+    content = pages.read(page)
+    run = fragment.top(content.value)
+  }
+
+  Gap { page, run: run.gap_at(if is_last { run.end } else { run.start }) }
+}
+
+fn attach(edit pages: Pages, gap: Gap, branch: [u8]) {
+  is_appending = gap.run.end == pages.read(gap.page).value.size
+  pages.splice(gap.page, gap.run, branch)
+  balance.settle(edit pages, gap.page, is_appending)
+}
+
+// The most text that one entry can hold.
+fn text_limit(pages: Pages) -> Int { cut.minimum_size(pages.capacity()) - fragment.header_size }
+
+pub fn Tree.insert(edit self, place: Place, kind: Kind, text: Str) -> NodeId {
+  require text.size <= text_limit(@pages)
+
+  anchor = @find_anchor(place)
+  gap = gap_for(edit @pages, place, anchor)
+  @change((edit pages) => {
+    id = pages.new_id()
+    attach(edit pages, gap, fragment.entry(:node, kind, id, text))
+    NodeId(id)
+  })
+}
+
+pub fn Tree.walk<E>(edit self, id: NodeId, max_depth: Int, visit: fn(Visit) fails E)
+    fails E | Refusal | StorageError {
+  found = @find(id)
+  scan(edit @pages, found.content, found.branch(), (edit _, bytes, at, depth) => {
+    role = fragment.role(bytes, at)
+    if not role.is_node { return role == :proxy }
+
+    text = fragment.text(bytes, at).utf8() else panic("text is stored as it was given")
+    visit(Visit { id: NodeId(fragment.id(bytes, at)), kind: fragment.kind(bytes, at), text, depth })
+    depth < max_depth
+  })
+}
