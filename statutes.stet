@@ -5,12 +5,15 @@ pub module
 
 import ./storage/errors
 import ./storage/pager
+import ./tree/audit
 import ./tree/fragment
 import ./tree/nodes
 import ./tree/pages
 import ./tree/tree { Tree }
 import ./device { Device }
 
+pub type Census = audit.Census
+pub type Flaw = audit.Flaw
 pub type Kind = fragment.Kind
 pub type NodeId = nodes.NodeId
 pub type Options = pager.Options
@@ -50,6 +53,16 @@ pub fn Store.amend<T, E>(edit self, write: fn(edit Amendment) -> T fails E) -> i
 pub fn Amendment.insert(edit self, place: Place, kind: Kind, text: Str) -> ignorable NodeId
     fails Refusal | StorageError uses Device {
   @tree.insert(place, kind, text)
+}
+
+// Removes a node and all that's under it.
+pub fn Amendment.repeal(edit self, id: NodeId) fails Refusal | StorageError uses Device {
+  @tree.repeal(id)
+}
+
+// Checks the whole store against its rules, and counts what it holds. This reads every page.
+pub fn Store.audit(edit self) -> Census fails Flaw | StorageError uses Device {
+  @amendment.tree.audit()
 }
 
 // Visits a node and its descendants in the order of the document, down to `max_depth` levels below

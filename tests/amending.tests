@@ -57,3 +57,48 @@ test "a place that doesn't exist is refused" {
 
   expect outline(edit store) == ""
 }
+
+test "a repeal takes a whole branch, and its ids find nothing" {
+  var store = Store.open()
+  (part, section) = store.amend((edit draft) => {
+    draft.insert(:last_in(root), :part, "I")
+    doomed = draft.insert(:last_in(root), :part, "II")
+    draft.insert(:last_in(root), :part, "III")
+    sections = List.filled_by(500, n => draft.insert(:last_in(doomed), :section, "{n}"))
+    (doomed, sections[250])
+  })
+
+  store.amend((edit draft) => {
+    draft.repeal(part)
+    expect draft.repeal(part) fails :no_such_node(_)
+    expect draft.insert(:after(section), :section, "") fails :no_such_node(_)
+    expect draft.repeal(root) fails :root_is_fixed
+  })
+
+  expect outline(edit store) == "(I III)"
+  census = store.audit()
+  expect census.nodes == 3 and census.pages == 1 and census.free_pages > 30
+}
+
+test "siblings keep their order as their pages are rejoined, until one page is left" {
+  var store = Store.open()
+  ids = store.amend((edit draft) => {
+    List.filled_by(1000, n => draft.insert(:last_in(root), :section, "{n}"))
+  })
+
+  expect store.audit().height == 3
+  var left = List.filled_by(1000, n => n)
+  for step in [2, 10, 100, 500] {
+    store.amend((edit draft) => {
+      for n in left {
+        if n % step != 0 { draft.repeal(ids[n]) }
+      }
+    })
+
+    left.retain(n => n % step == 0)
+    expect outline(edit store) == "({left.map(n => "{n}").join(" ")})"
+    expect store.audit().nodes == left.size + 1
+  }
+
+  expect store.audit().pages == 1
+}

@@ -13,13 +13,14 @@ pub type Place = first_in(NodeId) | last_in(NodeId) | before(NodeId) | after(Nod
 pub data Visit { id: NodeId, kind: Kind, text: Str, depth: Int }
 
 // A request that makes no sense, and so has changed nothing.
-pub type Refusal = no_such_node(NodeId) | beside_root
+pub type Refusal = no_such_node(NodeId) | beside_root | root_is_fixed
 
 Refusal is Shown {
   fn text(self) -> Text {
     match self {
       :no_such_node(id) => "there's no node {Int(id)}"
       :beside_root => "the root can't have siblings"
+      :root_is_fixed => "the root can't be moved or repealed"
     }
   }
 }

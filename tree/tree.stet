@@ -2,6 +2,7 @@
 
 import ../storage/errors { StorageError }
 import ../storage/pager { Options, Page }
+import ./audit
 import ./balance
 import ./cut
 import ./fragment { Kind, Run }
@@ -50,10 +51,13 @@ fn find_entry(edit pages: Pages, id: Int) -> Found? {
   Found { page, content, at }
 }
 
-// Every request begins here.
-fn Tree.find(edit self, id: NodeId) -> Found {
+fn Tree.check_is_usable(self) {
   if @pages.pager.is_broken { fail StorageError.needs_reopening }
   if @interruption is some(failure) { fail failure }
+}
+
+fn Tree.find(edit self, id: NodeId) -> Found {
+  @check_is_usable()
   found = find_entry(edit @pages, Int(id)) else fail Refusal.no_such_node(id)
   if not fragment.role(found.content.value, found.at).is_node { fail Refusal.no_such_node(id) }
   found
@@ -107,6 +111,11 @@ fn attach(edit pages: Pages, gap: Gap, branch: [u8]) {
   balance.settle(edit pages, gap.page, is_appending)
 }
 
+fn detach(edit pages: Pages, found: Found) {
+  pages.splice(found.page, found.branch(), [])
+  balance.settle(edit pages, found.page)
+}
+
 // The most text that one entry can hold.
 fn text_limit(pages: Pages) -> Int { cut.minimum_size(pages.capacity()) - fragment.header_size }
 
@@ -122,6 +131,30 @@ pub fn Tree.insert(edit self, place: Place, kind: Kind, text: Str) -> NodeId {
   })
 }
 
+pub fn Tree.repeal(edit self, id: NodeId) {
+  found = @find(id)
+  if Int(id) == root_id { fail Refusal.root_is_fixed }
+
+  @change((edit pages) => {
+    forget_branch(edit pages, found)
+    detach(edit pages, found)
+  })
+}
+
+// Gives up the ids in a branch, and the pages below it.
+fn forget_branch(edit pages: Pages, found: Found) {
+  var emptied = List<u32>()
+  scan(edit pages, found.content, found.branch(), (edit scanned, bytes, at, _) => {
+    role = fragment.role(bytes, at)
+    if role.has_id { scanned.forget_id(fragment.id(bytes, at)) }
+    if role == :proxy { emptied.push(fragment.target(bytes, at)) }
+    true
+  })
+
+  // The last page to be freed is the first to be reused.
+  for page in reverse emptied { pages.free(page) }
+}
+
 pub fn Tree.walk<E>(edit self, id: NodeId, max_depth: Int, visit: fn(Visit) fails E)
     fails E | Refusal | StorageError {
   found = @find(id)
@@ -133,4 +166,9 @@ pub fn Tree.walk<E>(edit self, id: NodeId, max_depth: Int, visit: fn(Visit) fail
     visit(Visit { id: NodeId(fragment.id(bytes, at)), kind: fragment.kind(bytes, at), text, depth })
     depth < max_depth
   })
+}
+
+pub fn Tree.audit(edit self) -> audit.Census {
+  @check_is_usable()
+  audit.audit(edit @pages)
 }
