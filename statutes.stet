@@ -55,6 +55,13 @@ pub fn Amendment.insert(edit self, place: Place, kind: Kind, text: Str) -> ignor
   @tree.insert(place, kind, text)
 }
 
+// Moves a node with all that's under it, at a cost that doesn't grow with the branch's size. Moving
+// a node before or after itself leaves it where it is.
+pub fn Amendment.move(edit self, id: NodeId, place: Place) fails Refusal | StorageError
+    uses Device {
+  @tree.move(id, place)
+}
+
 // Removes a node and all that's under it.
 pub fn Amendment.repeal(edit self, id: NodeId) fails Refusal | StorageError uses Device {
   @tree.repeal(id)

@@ -13,7 +13,7 @@ pub type Place = first_in(NodeId) | last_in(NodeId) | before(NodeId) | after(Nod
 pub data Visit { id: NodeId, kind: Kind, text: Str, depth: Int }
 
 // A request that makes no sense, and so has changed nothing.
-pub type Refusal = no_such_node(NodeId) | beside_root | root_is_fixed
+pub type Refusal = no_such_node(NodeId) | beside_root | root_is_fixed | inside_itself(NodeId)
 
 Refusal is Shown {
   fn text(self) -> Text {
@@ -21,6 +21,7 @@ Refusal is Shown {
       :no_such_node(id) => "there's no node {Int(id)}"
       :beside_root => "the root can't have siblings"
       :root_is_fixed => "the root can't be moved or repealed"
+      :inside_itself(id) => "node {Int(id)} can't be moved inside itself"
     }
   }
 }

@@ -7,7 +7,7 @@ import ./balance
 import ./cut
 import ./fragment { Kind, Run }
 import ./nodes { NodeId, Place, Refusal, Visit }
-import ./pages { Pages, root_id }
+import ./pages { Pages, root_id, root_page }
 import ./scan { scan }
 
 pub type Tree {
@@ -75,6 +75,8 @@ fn Tree.find_anchor(edit self, place: Place) -> Found {
   }
 }
 
+fn Found.id(self) -> Int { fragment.id(@content.value, @at) }
+
 fn Found.branch(self) -> Run { fragment.branch(@content.value, @at) }
 
 fn gap_for(edit pages: Pages, place: Place, anchor: Found) -> Gap {
@@ -129,6 +131,45 @@ pub fn Tree.insert(edit self, place: Place, kind: Kind, text: Str) -> NodeId {
     attach(edit pages, gap, fragment.entry(:node, kind, id, text))
     NodeId(id)
   })
+}
+
+// Only the part of the branch that's in its top node's page is moved. The rest follows its proxies.
+pub fn Tree.move(edit self, id: NodeId, place: Place) {
+  found = @find(id)
+  if Int(id) == root_id { fail Refusal.root_is_fixed }
+  anchor = @find_anchor(place)
+  if place == :before(id) or place == :after(id) { return }
+  if is_within(edit @pages, anchor, found) { fail Refusal.inside_itself(id) }
+
+  anchor_id = anchor.id()
+  @change((edit pages) => {
+    branch = found.branch()
+    detach(edit pages, found)
+
+    // A rejoin may have moved the anchor.
+    settled = find_entry(edit pages, anchor_id) else panic("a move keeps every node")
+    attach(
+      edit pages,
+      gap_for(edit pages, place, settled),
+      found.content.value[branch.start..branch.end],
+    )
+  })
+}
+
+// Whether `inner` is `outer` or one of its descendants. It climbs by the table of parents, so it
+// reads none of the fragments in between.
+fn is_within(edit pages: Pages, inner: Found, outer: Found) -> Bool {
+  end = fragment.branch_end(outer.content.value, outer.at)
+  if inner.page == outer.page { return outer.at <= inner.at < end }
+
+  var page = inner.page
+  while page != root_page {
+    parent = pages.parent(page)
+    if parent == outer.page { return outer.at <= pages.find_proxy(page).1 < end }
+    page = parent
+  }
+
+  false
 }
 
 pub fn Tree.repeal(edit self, id: NodeId) {
