@@ -102,3 +102,30 @@ test "siblings keep their order as their pages are rejoined, until one page is l
 
   expect store.audit().pages == 1
 }
+
+test "text of any size reads back, and stays ahead of its node's children" {
+  // An entry in a block of 256 bytes holds 46, so pieces end in the middle of these characters.
+  text = "x".repeat(each(0, 1, 2)) + "€".repeat(each(0, 15, 16, 80, 5000))
+  var store = Store.open()
+  section = store.amend((edit draft) => {
+    long = draft.insert(:last_in(root), :section, text)
+    for n in reverse 0..50 { draft.insert(:first_in(long), :clause, "{n}") }
+    long
+  })
+
+  expect outline(edit store, section) == "{text}({List.filled_by(50, n => "{n}").join(" ")})"
+  expect store.audit().nodes == 52
+
+  store.amend((edit draft) => draft.repeal(section))
+  expect store.audit().bytes == 14
+}
+
+test "the entry that holds a long text can't be reached by guessing its id" {
+  var store = Store.open()
+  store.amend((edit draft) => {
+    hidden = NodeId(Int(draft.insert(:last_in(root), :section, "x".repeat(500))) + 1)
+    expect draft.repeal(hidden) fails :no_such_node(_)
+    expect draft.move(hidden, :last_in(root)) fails :no_such_node(_)
+    expect draft.insert(:before(hidden), :clause, "") fails :no_such_node(_)
+  })
+}

@@ -5,7 +5,7 @@ import ../storage/pager { Options, Page }
 import ./audit
 import ./balance
 import ./cut
-import ./fragment { Kind, Run }
+import ./fragment { Kind, Role, Run }
 import ./nodes { NodeId, Place, Refusal, Visit }
 import ./pages { Pages, root_id, root_page }
 import ./scan { scan }
@@ -51,6 +51,10 @@ fn find_entry(edit pages: Pages, id: Int) -> Found? {
   Found { page, content, at }
 }
 
+fn find_known(edit pages: Pages, id: Int) -> Found {
+  find_entry(edit pages, id) else panic("this entry is known to be in the tree")
+}
+
 fn Tree.check_is_usable(self) {
   if @pages.pager.is_broken { fail StorageError.needs_reopening }
   if @interruption is some(failure) { fail failure }
@@ -59,7 +63,7 @@ fn Tree.check_is_usable(self) {
 fn Tree.find(edit self, id: NodeId) -> Found {
   @check_is_usable()
   found = find_entry(edit @pages, Int(id)) else fail Refusal.no_such_node(id)
-  if not fragment.role(found.content.value, found.at).is_node { fail Refusal.no_such_node(id) }
+  if not found.role().is_node { fail Refusal.no_such_node(id) }
   found
 }
 
@@ -77,12 +81,16 @@ fn Tree.find_anchor(edit self, place: Place) -> Found {
 
 fn Found.id(self) -> Int { fragment.id(@content.value, @at) }
 
+fn Found.role(self) -> Role { fragment.role(@content.value, @at) }
+
 fn Found.branch(self) -> Run { fragment.branch(@content.value, @at) }
 
 fn gap_for(edit pages: Pages, place: Place, anchor: Found) -> Gap {
   match place {
     :before(_) => Gap { page: anchor.page, run: anchor.branch().gap_at(anchor.at) }
     :after(_) => gap_after(anchor)
+    :first_in(id) if anchor.role() == :long_node =>
+      gap_after(find_known(edit pages, text_id(Int(id))))
     :first_in(_) => gap_inside(edit pages, anchor, is_last: false)
     :last_in(_) => gap_inside(edit pages, anchor, is_last: true)
   }
@@ -118,19 +126,45 @@ fn detach(edit pages: Pages, found: Found) {
   balance.settle(edit pages, found.page)
 }
 
-// The most text that one entry can hold.
-fn text_limit(pages: Pages) -> Int { cut.minimum_size(pages.capacity()) - fragment.header_size }
-
 pub fn Tree.insert(edit self, place: Place, kind: Kind, text: Str) -> NodeId {
-  require text.size <= text_limit(@pages)
-
   anchor = @find_anchor(place)
   gap = gap_for(edit @pages, place, anchor)
   @change((edit pages) => {
     id = pages.new_id()
-    attach(edit pages, gap, fragment.entry(:node, kind, id, text))
+    if text.size <= text_limit(pages) {
+      attach(edit pages, gap, fragment.entry(:node, kind, id, text))
+    } else {
+      attach(edit pages, gap, fragment.entry(:long_node, kind, id, []))
+      append_child(edit pages, id, fragment.entry(:text, kind, pages.new_id(), []))
+      for piece in text.bytes.chunks(text_limit(pages)) {
+        append_child(edit pages, text_id(id), fragment.entry(:piece, kind, 0, piece))
+      }
+    }
+
     NodeId(id)
   })
+}
+
+// The most text that one entry can hold.
+fn text_limit(pages: Pages) -> Int { cut.minimum_size(pages.capacity()) - fragment.header_size }
+
+// The id of the entry that a long node's pieces are in.
+fn text_id(long_node: Int) -> Int { long_node + 1 }
+
+fn append_child(edit pages: Pages, parent: Int, entry: [u8]) {
+  gap = gap_inside(edit pages, find_known(edit pages, parent), is_last: true)
+  attach(edit pages, gap, entry)
+}
+
+fn long_text(edit pages: Pages, id: Int) -> Text {
+  var text = List<u8>()
+  found = find_known(edit pages, text_id(id))
+  scan(edit pages, found.content, found.branch(), (edit _, bytes, at, _) => {
+    if fragment.role(bytes, at) == :piece { text.extend(fragment.text(bytes, at)) }
+    true
+  })
+
+  text.into_text() else panic("text is stored as it was given")
 }
 
 // Only the part of the branch that's in its top node's page is moved. The rest follows its proxies.
@@ -147,7 +181,7 @@ pub fn Tree.move(edit self, id: NodeId, place: Place) {
     detach(edit pages, found)
 
     // A rejoin may have moved the anchor.
-    settled = find_entry(edit pages, anchor_id) else panic("a move keeps every node")
+    settled = find_known(edit pages, anchor_id)
     attach(
       edit pages,
       gap_for(edit pages, place, settled),
@@ -199,12 +233,20 @@ fn forget_branch(edit pages: Pages, found: Found) {
 pub fn Tree.walk<E>(edit self, id: NodeId, max_depth: Int, visit: fn(Visit) fails E)
     fails E | Refusal | StorageError {
   found = @find(id)
-  scan(edit @pages, found.content, found.branch(), (edit _, bytes, at, depth) => {
+  scan(edit @pages, found.content, found.branch(), (edit pages, bytes, at, depth) => {
     role = fragment.role(bytes, at)
     if not role.is_node { return role == :proxy }
 
-    text = fragment.text(bytes, at).utf8() else panic("text is stored as it was given")
-    visit(Visit { id: NodeId(fragment.id(bytes, at)), kind: fragment.kind(bytes, at), text, depth })
+    number = fragment.id(bytes, at)
+    kind = fragment.kind(bytes, at)
+    if role == :long_node {
+      text = long_text(edit pages, number)
+      visit(Visit { id: NodeId(number), kind, text, depth })
+    } else {
+      text = fragment.text(bytes, at).utf8() else panic("text is stored as it was given")
+      visit(Visit { id: NodeId(number), kind, text, depth })
+    }
+
     depth < max_depth
   })
 }
