@@ -15,6 +15,7 @@ import ./device { Device }
 pub type Census = audit.Census
 pub type Flaw = audit.Flaw
 pub type Kind = fragment.Kind
+pub type Node = nodes.Node
 pub type NodeId = nodes.NodeId
 pub type Options = pager.Options
 pub type Place = nodes.Place
@@ -67,14 +68,54 @@ pub fn Amendment.repeal(edit self, id: NodeId) fails Refusal | StorageError uses
   @tree.repeal(id)
 }
 
+// Visits a node and its descendants in the order of the document, down to `max_depth` levels below
+// it. It stops if `visit` fails.
+pub fn Store.walk<E>(edit self, id: NodeId, visit: fn(Visit) fails E, max_depth: Size? = none)
+    fails E | Refusal | StorageError uses Device {
+  @amendment.walk(id, visit, max_depth)
+}
+
+pub fn Store.node(edit self, id: NodeId) -> Node fails Refusal | StorageError uses Device {
+  @amendment.node(id)
+}
+
+pub fn Store.children(edit self, id: NodeId) -> List<Node> fails Refusal | StorageError
+    uses Device {
+  @amendment.children(id)
+}
+
+// Returns none for the root.
+pub fn Store.parent(edit self, id: NodeId) -> NodeId? fails Refusal | StorageError uses Device {
+  @amendment.parent(id)
+}
+
+// An amendment can read in the same ways, and sees its own changes.
+
+pub fn Amendment.walk<E>(edit self, id: NodeId, visit: fn(Visit) fails E, max_depth: Size? = none)
+    fails E | Refusal | StorageError uses Device {
+  @tree.walk(id, max_depth else Int.max_value(), visit)
+}
+
+pub fn Amendment.node(edit self, id: NodeId) -> Node fails Refusal | StorageError uses Device {
+  @tree.node(id)
+}
+
+pub fn Amendment.children(edit self, id: NodeId) -> List<Node> fails Refusal | StorageError
+    uses Device {
+  @tree.children(id)
+}
+
+pub fn Amendment.parent(edit self, id: NodeId) -> NodeId? fails Refusal | StorageError uses Device {
+  @tree.parent(id)
+}
+
 // Checks the whole store against its rules, and counts what it holds. This reads every page.
 pub fn Store.audit(edit self) -> Census fails Flaw | StorageError uses Device {
   @amendment.tree.audit()
 }
 
-// Visits a node and its descendants in the order of the document, down to `max_depth` levels below
-// it. It stops if `visit` fails.
-pub fn Store.walk<E>(edit self, id: NodeId, visit: fn(Visit) fails E, max_depth: Size? = none)
-    fails E | Refusal | StorageError uses Device {
-  @amendment.tree.walk(id, max_depth else Int.max_value(), visit)
+// Empties the log, and frees the memory that its pages take. A commit does this when it needs to,
+// so it's only worth calling after a very large amendment, or to make the next opening quick.
+pub fn Store.checkpoint(edit self) fails StorageError uses Device {
+  @amendment.tree.pages.pager.checkpoint()
 }

@@ -9,6 +9,8 @@ pub type NodeId = distinct Int
 // Where a node is to go.
 pub type Place = first_in(NodeId) | last_in(NodeId) | before(NodeId) | after(NodeId)
 
+pub data Node { id: NodeId, kind: Kind, text: Text }
+
 // A node that a walk has come to. The walk's first node has a depth of 0.
 pub data Visit { id: NodeId, kind: Kind, text: Str, depth: Int }
 

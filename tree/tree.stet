@@ -6,7 +6,7 @@ import ./audit
 import ./balance
 import ./cut
 import ./fragment { Kind, Role, Run }
-import ./nodes { NodeId, Place, Refusal, Visit }
+import ./nodes { Node, NodeId, Place, Refusal, Visit }
 import ./pages { Pages, root_id, root_page }
 import ./scan { scan }
 
@@ -249,6 +249,34 @@ pub fn Tree.walk<E>(edit self, id: NodeId, max_depth: Int, visit: fn(Visit) fail
 
     depth < max_depth
   })
+}
+
+pub fn Tree.node(edit self, id: NodeId) -> Node { @nodes_at_depth(id, 0)[0] }
+
+pub fn Tree.children(edit self, id: NodeId) -> List<Node> { @nodes_at_depth(id, 1) }
+
+fn Tree.nodes_at_depth(edit self, id: NodeId, depth: Int) -> List<Node> {
+  var nodes = List<Node>()
+  @walk(id, depth, node => {
+    if node.depth == depth {
+      nodes.push(Node { id: node.id, kind: node.kind, text: node.text })
+    }
+  })
+
+  nodes
+}
+
+pub fn Tree.parent(edit self, id: NodeId) -> NodeId? {
+  var found = @find(id)
+  loop {
+    if found.branch().owner is some(owner) {
+      return NodeId(fragment.id(found.content.value, owner))
+    }
+
+    if found.page == root_page { return none }
+    (page, at) = @pages.find_proxy(found.page)
+    found = Found { page, content: @pages.read(page), at }
+  }
 }
 
 pub fn Tree.audit(edit self) -> audit.Census {
