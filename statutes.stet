@@ -39,8 +39,10 @@ pub fn Store.open(options: Options = Options {}) -> Store fails StorageError use
 
 // Commits all the changes that `write` makes, or none of them. If this returns, they'll survive a
 // power cut. If it fails they're absent, unless the failure is :in_doubt.
-pub fn Store.amend<T, E>(edit self, write: fn(edit Amendment) -> T fails E) -> ignorable T
-    fails E | StorageError uses Device {
+pub fn Store.amend<T, E>(
+  edit self,
+  write: fn(edit Amendment) -> T fails E | Refusal | StorageError,
+) -> ignorable T fails E | Refusal | StorageError uses Device {
   {
     answer = write(edit @amendment)
     @amendment.tree.commit()
@@ -70,8 +72,12 @@ pub fn Amendment.repeal(edit self, id: NodeId) fails Refusal | StorageError uses
 
 // Visits a node and its descendants in the order of the document, down to `max_depth` levels below
 // it. It stops if `visit` fails.
-pub fn Store.walk<E>(edit self, id: NodeId, visit: fn(Visit) fails E, max_depth: Size? = none)
-    fails E | Refusal | StorageError uses Device {
+pub fn Store.walk<E>(
+  edit self,
+  id: NodeId,
+  visit: fn(Visit) fails E | Refusal | StorageError,
+  max_depth: Size? = none,
+) fails E | Refusal | StorageError uses Device {
   @amendment.walk(id, visit, max_depth)
 }
 
@@ -91,8 +97,12 @@ pub fn Store.parent(edit self, id: NodeId) -> NodeId? fails Refusal | StorageErr
 
 // An amendment can read in the same ways, and sees its own changes.
 
-pub fn Amendment.walk<E>(edit self, id: NodeId, visit: fn(Visit) fails E, max_depth: Size? = none)
-    fails E | Refusal | StorageError uses Device {
+pub fn Amendment.walk<E>(
+  edit self,
+  id: NodeId,
+  visit: fn(Visit) fails E | Refusal | StorageError,
+  max_depth: Size? = none,
+) fails E | Refusal | StorageError uses Device {
   @tree.walk(id, max_depth else Int.max_value(), visit)
 }
 

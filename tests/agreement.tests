@@ -1,0 +1,46 @@
+import random
+import statutes { NodeId, Options, Store }
+import statutes/device { Device }
+import statutes/simulated_disk { SimulatedDisk }
+import ./model { Model, contents, random_habits }
+
+data Withdrawn {}
+
+fn expect_same_relatives(edit store: Store, model: Model) {
+  var path = List<NodeId>()
+  for at, line in model.lines {
+    path.truncate(line.depth)
+    expect store.parent(line.id) == path.last()
+    path.push(line.id)
+
+    children = model.lines[at..model.branch_end(at)].filter(other => other.depth == line.depth + 1)
+    expect store.children(line.id).map(node => node.id) == children.map(child => child.id)
+  }
+}
+
+test "a store agrees with a plain list of lines, and passes its audit" (seed: Int) {
+  set_time_limit(120s)
+  var rng = random.new(seed), model = Model {}, habits = random_habits(edit rng)
+  options = Options { cache_pages: [1, 8, 1000][rng.below(3)], log_blocks: 1 + rng.below(100) }
+  with Device = SimulatedDisk.new([256, 256, 301, 1024][rng.below(4)]) {
+    var store = Store.open(options)
+    for _ in 0..40 {
+      if rng.chance(0.1) { habits = random_habits(edit rng) }
+      var amended = copy model
+      {
+        store.amend((edit draft) => {
+          for _ in 0..rng.below(30) { amended.change_at_random(edit draft, edit rng, habits) }
+          if rng.chance(0.1) { fail Withdrawn {} }
+        })
+
+        model = amended
+      } catch Withdrawn(_) {}
+
+      if rng.chance(0.1) { store = Store.open(options) }
+      expect contents(edit store) == model
+      expect store.audit().nodes == model.lines.size
+    }
+
+    expect_same_relatives(edit store, model)
+  }
+}

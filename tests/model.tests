@@ -1,0 +1,129 @@
+// A plain version of a store, written from the spec: the document as a list of lines, each with its
+// depth. It also makes up changes, and makes each one to both itself and a real store.
+
+import random { Rng }
+import statutes { Amendment, Kind, NodeId, Place, Refusal, Store, root }
+
+pub data Line { id: NodeId, depth: Int, kind: Kind, text: Text }
+
+pub data Model { lines: List<Line> = [Line { id: root, depth: 0, kind: :collection, text: "" }] }
+
+pub fn contents(edit store: Store) -> Model {
+  var lines = List<Line>()
+  store.walk(root, node => {
+    lines.push(Line { id: node.id, depth: node.depth, kind: node.kind, text: node.text })
+  })
+
+  Model { lines }
+}
+
+fn anchor_of(place: Place) -> NodeId {
+  match place {
+    :first_in(id) | :last_in(id) | :before(id) | :after(id) => id
+  }
+}
+
+fn Model.position(self, id: NodeId) -> Int {
+  @lines.find_where(line => line.id == id) else fail Refusal.no_such_node(id)
+}
+
+pub fn Model.branch_end(self, at: Int) -> Int {
+  var end = at + 1
+  while end < @lines.size and @lines[end].depth > @lines[at].depth { end += 1 }
+  end
+}
+
+// The position and depth that a line would have there.
+fn Model.resolve(self, place: Place) -> (Int, Int) {
+  at = @position(anchor_of(place))
+  depth = @lines[at].depth
+  if depth == 0 and place is :before(_) | :after(_) { fail Refusal.beside_root }
+  match place {
+    :first_in(_) => (at + 1, depth + 1)
+    :last_in(_) => (@branch_end(at), depth + 1)
+    :before(_) => (at, depth)
+    :after(_) => (@branch_end(at), depth)
+  }
+}
+
+fn Model.repeal(edit self, id: NodeId) {
+  at = @position(id)
+  if at == 0 { fail Refusal.root_is_fixed }
+  @lines.remove_range(at, @branch_end(at))
+}
+
+fn Model.move(edit self, id: NodeId, place: Place) {
+  at = @position(id)
+  if at == 0 { fail Refusal.root_is_fixed }
+  _ = @resolve(place)
+  if place == :before(id) or place == :after(id) { return }
+  branch = copy @lines[at..@branch_end(at)]
+  if branch.any(line => line.id == anchor_of(place)) { fail Refusal.inside_itself(id) }
+
+  @repeal(id)
+  (to, depth) = @resolve(place)
+  moved = branch.map(line => Line { ..line, depth: line.depth - branch[0].depth + depth })
+  @lines.replace_range(to, to, moved)
+}
+
+// What sort of changes to make, so that different runs grow wide, deep, wordy or sparse documents.
+pub data Habits { repeals: F64, moves: F64, nesting: F64, locality: F64, longest_text: Int }
+
+pub fn random_habits(edit rng: Rng) -> Habits {
+  Habits {
+    repeals: [0.0, 0.02, 0.1, 0.4][rng.below(4)],
+    moves: [0.0, 0.1, 0.6][rng.below(3)],
+    nesting: [0.02, 0.5, 0.95][rng.below(3)],
+    locality: [0.0, 0.5, 0.98][rng.below(3)],
+    longest_text: [3, 46, 60, 400][rng.below(4)],
+  }
+}
+
+// Usually a node that exists, and by habit the newest.
+fn Model.random_id(self, edit rng: Rng, habits: Habits) -> NodeId {
+  if rng.chance(0.02) { return NodeId(rng.below(3 * @lines.size)) }
+  if rng.chance(habits.locality) and @lines.max_by(line => Int(line.id)) is some(newest) {
+    return newest.id
+  }
+
+  @lines[rng.below(@lines.size)].id
+}
+
+fn Model.random_place(self, edit rng: Rng, habits: Habits) -> Place {
+  id = @random_id(edit rng, habits)
+  match (rng.chance(habits.nesting) or @lines.size == 1, rng.chance(0.5)) {
+    (true, true) => :first_in(id)
+    (true, false) => :last_in(id)
+    (false, true) => :before(id)
+    (false, false) => :after(id)
+  }
+}
+
+fn refusal_of<E>(request: fn() fails E | Refusal) -> Refusal? fails E {
+  request() catch Refusal(refusal) { return refusal }
+  none
+}
+
+// Makes one change to both, and expects them to agree on whether it's refused, and why.
+pub fn Model.change_at_random(edit self, edit draft: Amendment, edit rng: Rng, habits: Habits) {
+  id = @random_id(edit rng, Habits { ..habits, locality: 0.0 })
+  place = @random_place(edit rng, habits)
+  if rng.chance(habits.repeals) {
+    expect refusal_of(() => draft.repeal(id)) == refusal_of(() => @repeal(id))
+  } else if rng.chance(habits.moves) {
+    expect refusal_of(() => draft.move(id, place)) == refusal_of(() => @move(id, place))
+  } else {
+    kind = Kind.all[rng.below(Kind.all.size)]
+    var text = ""
+    for _ in 0..rng.below(habits.longest_text + 1) { text.push(u8('a' + rng.below(26))) }
+
+    new_id = draft.insert(place, kind, text) catch Refusal(refusal) {
+      expect refusal_of(() => { _ = @resolve(place) }) == refusal
+      return
+    }
+
+    expect @lines.all(line => line.id != new_id)
+    (at, depth) = @resolve(place)
+    @lines.insert(at, Line { id: new_id, depth, kind, text })
+  }
+}
