@@ -109,9 +109,11 @@ pub fn Model.change_at_random(edit self, edit draft: Amendment, edit rng: Rng, h
   id = @random_id(edit rng, Habits { ..habits, locality: 0.0 })
   place = @random_place(edit rng, habits)
   if rng.chance(habits.repeals) {
-    expect refusal_of(() => draft.repeal(id)) == refusal_of(() => @repeal(id))
+    refusal = refusal_of(() => draft.repeal(id))
+    expect refusal == refusal_of(() => @repeal(id))
   } else if rng.chance(habits.moves) {
-    expect refusal_of(() => draft.move(id, place)) == refusal_of(() => @move(id, place))
+    refusal = refusal_of(() => draft.move(id, place))
+    expect refusal == refusal_of(() => @move(id, place))
   } else {
     kind = Kind.all[rng.below(Kind.all.size)]
     var text = ""

@@ -1,0 +1,137 @@
+import random { Rng }
+import statutes { Options, StorageError, Store, root }
+import statutes/device { Address, Device, DeviceFailed }
+import statutes/simulated_disk { SimulatedDisk }
+import ./helpers { outline }
+import ./model { Model, contents, random_habits }
+
+// With these, most requests go to the disk, and checkpoints are frequent.
+const cramped = Options { cache_pages: 4, log_blocks: 12 }
+
+// What the publisher has been told.
+data Promised { committed: Model = Model {}, in_doubt: Model? = none }
+
+// Opens the store, checks that it's as promised, and amends it. Returns false if the disk fails.
+fn work(edit promised: Promised, edit rng: Rng, amendments: Int) -> Bool {
+  {
+    var store = Store.open(cramped)
+    found = contents(edit store)
+    expect found == promised.committed or found == promised.in_doubt
+    promised = Promised { committed: found }
+    census = store.audit()
+    expect census.nodes == found.lines.size
+
+    for _ in 0..amendments {
+      habits = random_habits(edit rng)
+      var amended = copy promised.committed
+      store.amend((edit draft) => {
+        for _ in 0..=rng.below(12) { amended.change_at_random(edit draft, edit rng, habits) }
+      }) catch StorageError(:in_doubt) {
+        promised.in_doubt = amended
+        return false
+      }
+
+      promised.committed = amended
+    }
+  } catch StorageError(:disk_failed) {
+    return false
+  }
+
+  true
+}
+
+test "a power cut at any request leaves each amendment wholly present or wholly absent" (
+  seed: Int,
+) {
+  set_time_limit(120s)
+  var requests = 0, is_finished = false
+  while not is_finished {
+    var disk = SimulatedDisk.new(256), rng = random.new(seed), promised = Promised {}
+    disk.fail_after(requests)
+    is_finished = with Device = edit disk { work(edit promised, edit rng, 5) }
+    disk.cut_power(seed ^ requests)
+    with Device = edit disk { expect work(edit promised, edit rng, 1) }
+    requests += 1
+  }
+}
+
+test "so does one failure after another, even during recovery" (seed: Int) {
+  set_time_limit(120s)
+  var disk = SimulatedDisk.new(256), rng = random.new(seed), promised = Promised {}
+  for _ in 0..40 {
+    disk.fail_after(rng.below([8, 40, 400][rng.below(3)]))
+    _ = with Device = edit disk { work(edit promised, edit rng, 10) }
+
+    // Sometimes only the program stops, and its unsynced writes meet a later power cut.
+    if rng.chance(0.3) { disk.resume() } else { disk.cut_power(rng.below(1 << 30)) }
+  }
+
+  with Device = edit disk { expect work(edit promised, edit rng, 0) }
+}
+
+type FailingReads { left: Int }
+
+FailingReads is Device {
+  forward block_size, write, sync
+
+  fn read(edit self, address: Address) -> List<u8>? {
+    if @left == 0 { fail DeviceFailed {} }
+    @left -= 1
+    Device.read(address)
+  }
+}
+
+test "a change that the disk interrupted isn't committed, even if its failure is ignored" {
+  var requests = 0, is_finished = false
+  while not is_finished {
+    with Device = SimulatedDisk.new(256) {
+      var store = Store.open(cramped)
+      part = store.amend((edit draft) => {
+        filled = draft.insert(:last_in(root), :part, "I")
+        for n in 0..200 { draft.insert(:last_in(filled), :section, "{n}") }
+        filled
+      })
+
+      store.checkpoint()
+      before = outline(edit store)
+      store.amend((edit draft) => {
+        is_finished = true
+        with Device = FailingReads { left: requests } {
+          draft.repeal(part) catch StorageError(:disk_failed) { is_finished = false }
+        }
+      }) catch StorageError(:disk_failed) {}
+
+      expect outline(edit store) == if is_finished { "" } else { before }
+      expect store.audit().nodes == if is_finished { 1 } else { 202 }
+    }
+
+    requests += 1
+  }
+
+  expect requests > 10
+}
+
+test "a store whose commit is in doubt has to be reopened" with Device = SimulatedDisk.new(256) {
+  var store = Store.open()
+  Device.fail_after(2)  // The label is read and the record is written, but its sync fails.
+  expect store.amend(
+    (edit draft) => draft.insert(:last_in(root), :statute, "Act")
+  ) fails StorageError.in_doubt
+
+  Device.resume()
+  expect store.children(root) fails StorageError.needs_reopening
+  expect store.audit() fails StorageError.needs_reopening
+  store = Store.open()
+  expect outline(edit store) == "(Act)"
+}
+
+test "of two stores on one disk, only the later can commit" with Device = SimulatedDisk.new(256) {
+  var first = Store.open(), second = Store.open()
+  expect first.amend((edit draft) => {
+    draft.insert(:last_in(root), :statute, "First")
+    second.amend((edit other) => other.insert(:last_in(root), :statute, "Second"))
+  }) fails StorageError.superseded
+
+  var third = Store.open()
+  expect outline(edit third) == "(Second)"
+}
