@@ -1,0 +1,140 @@
+// How many blocks each kind of request reads and writes.
+
+import random
+import statutes { Amendment, NodeId, Options, Place, Store, root }
+import statutes/device { Address, Device, DeviceFailed }
+import statutes/simulated_disk { SimulatedDisk }
+import ./model { Model, random_habits }
+
+// Notes the fragments that are read. With a cache of one page, that's all that a request needs.
+type Watcher { fragments: Set<Size> = Set() }
+
+Watcher is Device {
+  forward block_size, write, sync
+
+  fn read(edit self, address: Address) -> List<u8>? fails DeviceFailed {
+    if address.area == :fragments and address.index > 0 { @fragments.add(address.index) }
+    Device.read(address)
+  }
+}
+
+const forgetful = Options { cache_pages: 1 }
+
+// The store has to be forgetful, and its log has to be empty.
+fn fragments_in(edit store: Store, id: NodeId) -> Int {
+  var watcher = Watcher {}
+  with Device = edit watcher {
+    store.walk(id, _ => {})
+  }
+
+  watcher.fragments.size
+}
+
+// A section takes about 900 bytes.
+fn add_section(edit draft: Amendment, place: Place) -> NodeId {
+  section = draft.insert(place, :section, "A heading of the usual length")
+  for _ in 0..8 {
+    draft.insert(:last_in(section), :clause, "words ".repeat(16))
+  }
+
+  section
+}
+
+test "a section is in one page, in whatever order the sections were added" {
+  with Device = SimulatedDisk.new() {
+    var store = Store.open(forgetful), rng = random.new(1)
+    sections = store.amend((edit draft) => {
+      parts = List.filled_by(20, _ => draft.insert(:last_in(root), :part, "Part"))
+      var added = parts.map(part => add_section(edit draft, :last_in(part)))
+      for _ in 0..1000 {
+        added.push(add_section(edit draft, :after(added[rng.below(added.size)])))
+      }
+
+      added
+    })
+
+    store.checkpoint()
+    for section in sections { expect fragments_in(edit store, section) == 1 }
+  }
+}
+
+test "after any amendments, the pages that a branch takes are in proportion to its size" (
+  seed: Int,
+) {
+  set_time_limit(120s)
+  with Device = SimulatedDisk.new(512) {
+    var store = Store.open(forgetful), rng = random.new(seed), model = Model {}
+    for _ in 0..5 {
+      habits = random_habits(edit rng)
+      store.amend((edit draft) => {
+        for _ in 0..80 { model.change_at_random(edit draft, edit rng, habits) }
+      })
+    }
+
+    store.checkpoint()
+    for at, line in model.lines {
+      // A node has a header of 14 bytes, and so has each piece of 110 bytes in a long text.
+      size = model.lines[at..model.branch_end(at)].sum(it => {
+        it.text.size + 14 * if it.text.size <= 110 { 1 } else { 2 + it.text.size.ceil_div(110) }
+      })
+
+      // A quarter of a page is 124 bytes, of which the page's own proxy may stand for 9.
+      expect fragments_in(edit store, line.id) <= 1 + size / (124 - 9)
+    }
+  }
+}
+
+test "a node with many children stays shallow, wherever they're added and removed" {
+  with Device = SimulatedDisk.new(256) {
+    var store = Store.open()
+    pattern = each("at the end", "in the middle", "forward and back")
+    store.amend((edit draft) => {
+      middle = draft.insert(:last_in(root), :section, "middle")
+      draft.insert(:last_in(root), :section, "end")
+      place = if pattern == "in the middle" { Place.after(middle) } else { :last_in(root) }
+      for _ in 0..20 {
+        added = List.filled_by(400, _ => draft.insert(place, :section, "section"))
+        if pattern == "forward and back" {
+          for id in reverse added[200..] { draft.repeal(id) }
+        }
+      }
+    })
+
+    expect store.audit().height <= 4
+  }
+}
+
+test "moving a branch costs no more when it's a hundred times as large" {
+  with Device = SimulatedDisk.new(1024) {
+    var store = Store.open(forgetful)
+    (part, destination) = store.amend((edit draft) => {
+      moved = draft.insert(:last_in(root), :part, "To be moved")
+      for _ in 0..each(20, 2000) { _ = add_section(edit draft, :last_in(moved)) }
+      other = draft.insert(:last_in(root), :part, "To stay")
+      (moved, List.filled_by(20, _ => add_section(edit draft, :last_in(other)))[10])
+    })
+
+    store.checkpoint()
+    before = Device.counts
+    var watcher = Watcher {}
+    with Device = edit watcher {
+      store.amend((edit draft) => draft.move(part, :last_in(destination)))
+    }
+
+    expect Device.counts.syncs == before.syncs + 1
+    store.checkpoint()
+
+    // The writes are those of the log and of the checkpoint together.
+    expect watcher.fragments.size <= 4 and Device.counts.writes - before.writes <= 20
+    expect store.parent(part) == destination
+    expect fragments_in(edit store, part) > 20
+  }
+}
+
+test "a small amendment writes one block, and syncs once" with Device = SimulatedDisk.new() {
+  var store = Store.open()
+  section = store.amend((edit draft) => add_section(edit draft, :last_in(root)))
+  before = Device.counts
+  store.amend((edit draft) => draft.insert(:first_in(section), :clause, "One more thing"))
+  expect Device.counts.writes == before.writes + 1 and Device.counts.syncs == before.syncs + 1
+}
