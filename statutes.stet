@@ -43,6 +43,9 @@ pub fn Store.amend<T, E>(
   edit self,
   write: fn(edit Amendment) -> T fails E | Refusal | StorageError,
 ) -> ignorable T fails E | Refusal | StorageError uses Device {
+  claim Tree.commit.calls.size <= 1 except [write]
+  claim if succeeds { Tree.commit returned _ } else { Tree.roll_back called }
+
   {
     answer = write(edit @amendment)
     @amendment.tree.commit()

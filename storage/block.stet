@@ -49,6 +49,14 @@ fn unseal(address: Address, take bytes: List<u8>) -> Found {
   :intact(Block { epoch, payload: bytes })
 }
 
+pub proof fn a_block_reads_back(address: Address, epoch: u64, payload: [u8], size: BlockSize) {
+  require header_size + payload.size <= size
+
+  claim unseal(address, seal(address, epoch, payload, size)) is :intact(found)
+    and found.epoch == epoch
+    and found.payload == payload
+}
+
 // Including the address catches a block that was written to the wrong place.
 fn checksum(address: Address, bytes: [u8]) -> u32 {
   place = u64(address.index * 4 + Int(address.area))

@@ -83,6 +83,7 @@ pub fn Log.size(self) -> Int { @next_index - first_record_index }
 pub fn Log.append(edit self, record: [u8]) fails StorageError {
   require not record.is_empty()
 
+  claim if succeeds { Device.write returned _ }
   claim if succeeds {
     after Device.write(_, _) returned _ { Device.sync returned _ }
   }
@@ -116,9 +117,21 @@ pub fn Log.append(edit self, record: [u8]) fails StorageError {
 
 // Forgets every record. If it fails, the log mustn't be used again.
 pub fn Log.start_epoch(edit self) fails StorageError {
+  // What the caller has written in place of the records has to be safe before they're gone.
+  claim before Device.write(_, _) { Device.sync returned _ }
+
+  // The current label is left alone, in case the new one is torn.
+  claim before Device.write(address, _) {
+    address.area == :log and address.index < 2 and address.index != Int(old @epoch % 2)
+  }
+
+  claim if succeeds { @epoch == old @epoch + 1 and Device.write returned _ }
+  claim if succeeds {
+    after Device.write(_, _) returned _ { Device.sync returned _ }
+  }
+
   address = label_address(@epoch + 1)
   {
-    // What the caller has written in place of the records has to be safe before they're gone.
     Device.sync()
     Device.write(address, block.seal(address, @epoch + 1, label_text, @block_size))
     Device.sync()

@@ -1,7 +1,7 @@
 // A document, as fragments in pages. Each change leaves every page within its limits.
 
 import ../storage/errors { StorageError }
-import ../storage/pager { Options, Page }
+import ../storage/pager { Options, Page, Pager }
 import ./audit
 import ./balance
 import ./cut
@@ -169,6 +169,11 @@ fn long_text(edit pages: Pages, id: Int) -> Text {
 
 // Only the part of the branch that's in its top node's page is moved. The rest follows its proxies.
 pub fn Tree.move(edit self, id: NodeId, place: Place) {
+  // A move that's refused has changed no page.
+  claim if fails Refusal {
+    Pager.change never called and Pager.put never called and Pager.discard never called
+  }
+
   found = @find(id)
   if Int(id) == root_id { fail Refusal.root_is_fixed }
   anchor = @find_anchor(place)
