@@ -27,6 +27,7 @@ pub type Page = Frozen<List<u8>>
 pub type Pager {
   block_size: BlockSize,
   log_limit: Int,
+  is_sound: fn(Address, [u8]) -> Bool,
   log: Log,
   draft: Map<Address, Page> = Map(),
   logged: Map<Address, Page>,
@@ -37,13 +38,23 @@ pub type Pager {
 }
 
 // Recovers what was committed. On a new disk, `format` has to put the first pages, and one of those
-// has to be the fragment area's page 0.
-pub fn Pager.open(options: Options, format: fn(edit Pager) fails StorageError) -> Pager {
+// has to be the fragment area's page 0. A page from the disk counts as damaged unless it
+// `is_sound`.
+pub fn Pager.open(
+  options: Options,
+  take is_sound: fn(Address, [u8]) -> Bool,
+  format: fn(edit Pager) fails StorageError,
+) -> Pager {
   var logged = Map<Address, Page>()
   log = Log.recover(record => replay(record, edit logged))
+  for address, page in logged {
+    if not is_sound(address, page.value) { fail StorageError.damaged(address) }
+  }
+
   var pager = Pager {
     block_size: Device.block_size(),
     log_limit: options.log_blocks,
+    is_sound,
     log,
     logged,
     cache: Lru.new(max_entries: options.cache_pages, max_weight: 0),
@@ -86,6 +97,7 @@ pub fn Pager.read(edit self, address: Address) -> Page {
 
   :intact(found) = take block.load(address) else fail StorageError.damaged(address)
   if found.epoch > @log.epoch { fail StorageError.superseded }
+  if not @is_sound(address, found.payload) { fail StorageError.damaged(address) }
   page = Frozen.of(take found.payload)
   _ = @cache.put(address, page, weight: 0)
   page
@@ -104,9 +116,7 @@ pub fn Pager.change(edit self, address: Address, change: fn(edit List<u8>)) {
 }
 
 // Replaces a page, or makes a new one, without reading it.
-pub fn Pager.put(edit self, address: Address, take bytes: List<u8>) {
-  @draft[address] = Frozen.of(bytes)
-}
+pub fn Pager.put(edit self, address: Address, take page: Page) { @draft[address] = page }
 
 // Drops the draft's changes to a page that won't be read again before it's put.
 pub fn Pager.discard(edit self, address: Address) { @draft.swap_remove(address) }

@@ -4,10 +4,12 @@ const small = Options { cache_pages: 1, log_blocks: 4 }
 
 fn page_at(index: Size) -> Address { Address { area: :fragments, index } }
 
+fn is_sound(_address: Address, bytes: [u8]) -> Bool { not bytes.has(0xff) }
+
 // Opens a pager that has three pages, which start empty.
 fn open_three() -> Pager {
-  Pager.open(small, (edit pager) => {
-    for index in 0..3 { pager.put(page_at(index), []) }
+  Pager.open(small, is_sound, (edit pager) => {
+    for index in 0..3 { pager.put(page_at(index), Frozen.of([])) }
   })
 }
 
@@ -67,7 +69,7 @@ test "nothing more is written after a write has failed" with Device = SimulatedD
   expect commit_round(edit pager, 0) fails :disk_failed
   Device.resume()
   pager.roll_back()
-  pager.put(page_at(0), [1])
+  pager.put(page_at(0), Frozen.of([1]))
   Device.fail_after(1)
   expect pager.commit() fails :in_doubt
   Device.resume()
@@ -81,7 +83,7 @@ test "a pager that's been superseded can't commit, or read newer pages"
   commit_round(edit second, 0)
   second.checkpoint()
   expect first.read(page_at(0)) fails :superseded
-  first.put(page_at(0), [9])
+  first.put(page_at(0), Frozen.of([9]))
   expect first.commit() fails :superseded
   var third = open_three()
   expect has_rounds(edit third, 1)
@@ -91,6 +93,19 @@ test "a damaged page is reported" with Device = SimulatedDisk.new(256) {
   var pager = open_three()
   expect Device.flip_bit(page_at(0), 3)
   expect pager.read(page_at(0)) fails :damaged(address) and address == page_at(0)
+}
+
+test "an unsound page is reported, whether it's in the log or its own block" {
+  with Device = SimulatedDisk.new(256) {
+    var pager = open_three()
+    pager.put(page_at(0), Frozen.of([0xff]))
+    pager.commit()
+    expect open_three() fails :damaged(address) and address == page_at(0)
+
+    pager.checkpoint()
+    pager = open_three()
+    expect pager.read(page_at(0)) fails :damaged(address) and address == page_at(0)
+  }
 }
 
 test "a store that has lost its log isn't formatted again" {

@@ -3,7 +3,6 @@
 
 import bitset { BitSet }
 import ./cut
-import ./fragment
 import ./pages { Pages, no_page, root_page }
 
 pub data Census {
@@ -58,24 +57,23 @@ pub fn audit(edit pages: Pages) -> Census {
 // Returns the pages that the fragment has proxies for.
 fn Audit.check_fragment(edit self, edit pages: Pages, page: u32) -> List<u32> {
   content = pages.read(page)
-  bytes = content.value
-  if page != root_page and bytes.size < cut.minimum_size(pages.capacity()) {
+  if page != root_page and content.size() < cut.minimum_size(pages.capacity()) {
     fail Flaw { page, problem: "should have been rejoined" }
   }
 
   @census.pages += 1
-  @census.bytes += bytes.size
+  @census.bytes += content.size()
 
-  var lower_pages = List<u32>(), families: List<Family> = [Family { end: bytes.size }], at = 0
-  while at < bytes.size {
+  var lower_pages = List<u32>(), families: List<Family> = [Family { end: content.size() }], at = 0
+  while at < content.size() {
     while families[families.size - 1].end == at { families.pop() }
     edit family = families[families.size - 1]
-    children = fragment.children(bytes, at)
+    children = content.children(at)
     if not at < children.start <= children.end <= family.end {
       fail Flaw { page, problem: "has a branch that doesn't fit in its parent" }
     }
 
-    role = fragment.role(bytes, at)
+    role = content.role(at)
     if family.has_proxies == (role != :proxy) {
       fail Flaw { page, problem: "has nodes among proxies" }
     }
@@ -85,14 +83,14 @@ fn Audit.check_fragment(edit self, edit pages: Pages, page: u32) -> List<u32> {
 
     if role.is_node { @census.nodes += 1 }
     if role.has_id {
-      id = fragment.id(bytes, at)
+      id = content.id(at)
       if pages.home(id) != page or not @ids.add(id) {
         fail Flaw { page, problem: "has node {id}, which has another place" }
       }
     }
 
     if role == :proxy {
-      lower = fragment.target(bytes, at)
+      lower = content.target(at)
       if pages.parent(lower) != page { fail Flaw { page: lower, problem: "has the wrong parent" } }
       lower_pages.push(lower)
     }

@@ -2,18 +2,19 @@ import ../device { Device }
 import ../simulated_disk { SimulatedDisk }
 import ../storage/errors { StorageError }
 import ../storage/pager { Options }
+import ./fragment { Fragment }
 
 with Device = SimulatedDisk.new(256)
 
-fn clause(id: Int) -> List<u8> { fragment.entry(:node, :clause, id, "x".repeat(46)) }
+fn clause(id: Int) -> Fragment { fragment.entry(:node, :clause, id, "x".repeat(46)) }
 
-fn append_to_root(edit pages: Pages, branch: [u8]) {
-  children = fragment.children(pages.read(root_page).value, 0)
+fn append_to_root(edit pages: Pages, branch: Fragment) {
+  children = pages.read(root_page).children(0)
   pages.splice(root_page, children.gap_at(children.end), branch)
 }
 
-fn append_to_page(edit pages: Pages, page: u32, branch: [u8]) {
-  whole = fragment.top(pages.read(page).value)
+fn append_to_page(edit pages: Pages, page: u32, branch: Fragment) {
+  whole = pages.read(page).top()
   pages.splice(page, whole.gap_at(whole.end), branch)
 }
 
@@ -50,6 +51,7 @@ test "each kind of flaw is found" {
     == "page 3 has lost node 3"
   expect problem_after((edit pages) => { _ = pages.add(fragment.proxy(2)) })
     == "page 2 has the wrong parent"
-  expect problem_after((edit pages) => append_to_root(edit pages, fragment.proxy(pages.add([]))))
-    == "page 3 should have been rejoined"
+  expect problem_after(
+    (edit pages) => append_to_root(edit pages, fragment.proxy(pages.add(fragment.empty())))
+  ) == "page 3 should have been rejoined"
 }

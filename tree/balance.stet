@@ -13,7 +13,7 @@ pub fn settle(edit pages: Pages, changed: u32, is_appending: Bool = false) {
   // Each step lists the pages that it changed, lowest first, so a page is settled after its parent.
   var unsettled: List<u32> = [changed]
   while unsettled.pop() is some(page) {
-    size = pages.read(page).value.size
+    size = pages.read(page).size()
     if size > pages.capacity() {
       unsettled.append(split(edit pages, page, is_appending))
     } else if size < cut.minimum_size(pages.capacity()) and page != root_page {
@@ -25,20 +25,20 @@ pub fn settle(edit pages: Pages, changed: u32, is_appending: Bool = false) {
 
 // Moves part of a fragment to a new page.
 fn split(edit pages: Pages, page: u32, is_appending: Bool) -> List<u32> {
-  before = pages.read(page)
-  bytes = before.value
-  match cut.choose(bytes, pages.capacity(), is_appending) {
+  content = pages.read(page)
+  match cut.choose(content, pages.capacity(), is_appending) {
     :below(run) => {
-      lower = pages.add(bytes[run.start..run.end])
+      lower = pages.add(content.slice(run))
       pages.splice(page, run, fragment.proxy(lower))
       [lower, page]
     }
     :beside(at) => {
-      right = pages.add(bytes[at..])
-      pages.splice(page, Run { owner: none, start: at, end: bytes.size }, [])
+      run = Run { ..content.top(), start: at }
+      right = pages.add(content.slice(run))
+      pages.splice(page, run, fragment.empty())
 
       (parent, at_proxy) = pages.find_proxy(page)
-      proxy = fragment.branch(pages.read(parent).value, at_proxy)
+      proxy = pages.read(parent).branch(at_proxy)
       pages.splice(parent, proxy.gap_at(proxy.end), fragment.proxy(right))
       [right, page, parent]
     }
@@ -51,20 +51,20 @@ fn rejoin(edit pages: Pages, page: u32) -> List<u32> {
   content = pages.read(page)
   (parent, at) = pages.find_proxy(page)
   above = pages.read(parent)
-  family = fragment.siblings(above.value, at)
+  family = above.siblings(at)
   proxy = Run { owner: family.owner, start: at, end: at + fragment.proxy_size }
   pages.free(page)
 
   if proxy == family {
     if family.owner is none { panic("a settled page has more than one proxy") }
-    pages.splice(parent, proxy, content.value)
+    pages.splice(parent, proxy, content)
     return [parent]
   }
 
   is_first = proxy.start == family.start
-  neighbor = fragment.target(above.value, if is_first { proxy.end } else { at - proxy.size() })
-  whole = fragment.top(pages.read(neighbor).value)
-  pages.splice(neighbor, whole.gap_at(if is_first { 0 } else { whole.end }), content.value)
-  pages.splice(parent, proxy, [])
+  neighbor = above.target(if is_first { proxy.end } else { at - proxy.size() })
+  whole = pages.read(neighbor).top()
+  pages.splice(neighbor, whole.gap_at(if is_first { 0 } else { whole.end }), content)
+  pages.splice(parent, proxy, fragment.empty())
   [neighbor, parent]
 }

@@ -1,7 +1,7 @@
 // Chooses where to cut a fragment that has outgrown its page, so that close relatives stay
 // together.
 
-import ./fragment { Run }
+import ./fragment { Fragment, Run }
 
 pub type Cut =
   | beside(Int)  // The branches from this offset on go to a page of their own.
@@ -16,34 +16,34 @@ pub fn minimum_size(capacity: Int) -> Int { capacity / 4 }
 // no smaller one is ever divided.
 //
 // A fragment that's growing at its end is cut as late as it can be, to leave a fuller page behind.
-pub fn choose(bytes: [u8], capacity: Size, is_appending: Bool) -> Cut {
-  require bytes.size > capacity
+pub fn choose(content: Fragment, capacity: Size, is_appending: Bool) -> Cut {
+  require content.size() > capacity
 
-  claim if result is :beside(at) { capacity / 4 <= at <= bytes.size - capacity / 4 }
+  claim if result is :beside(at) { capacity / 4 <= at <= content.size() - capacity / 4 }
 
   minimum = minimum_size(capacity)
-  ideal = if is_appending { capacity } else { bytes.size / 2 }
+  ideal = if is_appending { capacity } else { content.size() / 2 }
   var best: Int? = none, at = 0
-  while at <= bytes.size - minimum {
-    invariant if best is some(found) { minimum <= found <= bytes.size - minimum }
+  while at <= content.size() - minimum {
+    invariant if best is some(found) { minimum <= found <= content.size() - minimum }
 
     if at >= minimum and (best is not some(other) or (at - ideal).abs() < (other - ideal).abs()) {
       best = at
     }
 
-    at = fragment.branch_end(bytes, at)
+    at = content.branch_end(at)
   }
 
-  if best is some(boundary) { :beside(boundary) } else { :below(deepest_large_family(bytes)) }
+  if best is some(boundary) { :beside(boundary) } else { :below(deepest_large_family(content)) }
 }
 
 // The children of the deepest branch that's over half of the fragment.
-fn deepest_large_family(bytes: [u8]) -> Run {
-  var run = fragment.top(bytes), at = 0
+fn deepest_large_family(content: Fragment) -> Run {
+  var run = content.top(), at = 0
   while at < run.end {
-    end = fragment.branch_end(bytes, at)
-    if 2 * (end - at) > bytes.size {
-      run = fragment.children(bytes, at)
+    end = content.branch_end(at)
+    if 2 * (end - at) > content.size() {
+      run = content.children(at)
       at = run.start
     } else {
       at = end

@@ -9,6 +9,8 @@
 // other entry has a kind (1 byte), an id (8 bytes) and its text. A branch has no offsets in it, so
 // it can be moved as plain bytes.
 
+import ../storage/pager { Page }
+
 pub const proxy_size = 9
 pub const header_size = 14
 
@@ -32,7 +34,59 @@ pub fn Run.size(self) -> Int { @end - @start }
 
 pub fn Run.gap_at(self, at: Int) -> Run { Run { owner: @owner, start: at, end: at } }
 
-pub fn entry(role: Role, kind: Kind, id: Int, text: [u8]) -> List<u8> {
+// Some whole branches. Its methods rely on the layout, which is checked when a page is loaded.
+pub type Fragment { pub readonly bytes: Page }
+
+// The page has to be one that has passed `is_well_formed`, or that only `splice` has changed since.
+pub fn in_page(take page: Page) -> Fragment { Fragment { bytes: page } }
+
+// Whether each entry is whole, and each branch is exactly filled by its entry and its children.
+pub fn is_well_formed(bytes: [u8]) -> Bool {
+  claim never panics
+  claim terminates
+
+  if not is_run(bytes, 0, bytes.size) { return false }
+  var at = 0
+  while at < bytes.size {
+    if bytes.size - at < proxy_size { return false }
+    span = Int(bytes.load_le16(at))
+    size = Int(bytes.load_le16(at + 2))
+    role = Role.all.get(bytes[at + 4]) else return false
+    is_whole = if role == :proxy {
+      size == proxy_size and span == size
+    } else {
+      header_size <= size <= span and bytes[at + 5] < Kind.all.size
+    }
+
+    if not is_whole or span > bytes.size - at or not is_run(bytes, at + size, at + span) {
+      return false
+    }
+
+    at += size
+  }
+
+  true
+}
+
+// Whether going from each branch to the next leads exactly to the end.
+fn is_run(bytes: [u8], start: Size, end: Size) -> Bool {
+  require end <= bytes.size
+
+  var at = start
+  while end - at >= proxy_size {
+    span = Int(bytes.load_le16(at))
+    if span < proxy_size or span > end - at { return false }
+    at += span
+  }
+
+  at == end
+}
+
+pub fn empty() -> Fragment { Fragment { bytes: Frozen.of([]) } }
+
+pub fn entry(role: Role, kind: Kind, id: Int, text: [u8]) -> Fragment {
+  require role != :proxy, header_size + text.size <= 0xffff
+
   size = u16(header_size + text.size)
   var bytes = List<u8>()
   bytes.reserve_exact(size)
@@ -41,63 +95,68 @@ pub fn entry(role: Role, kind: Kind, id: Int, text: [u8]) -> List<u8> {
   bytes.extend([u8(Int(role)), u8(Int(kind))])
   bytes.put_le_i64(id)
   bytes.extend(text)
-  bytes
+  Fragment { bytes: Frozen.of(bytes) }
 }
 
-pub fn proxy(page: u32) -> [u8; proxy_size] {
-  var bytes: [u8; proxy_size] = [proxy_size, 0, proxy_size, 0, u8(Int(Role.proxy)), 0, 0, 0, 0]
+pub fn proxy(page: u32) -> Fragment {
+  var bytes: List<u8> = [proxy_size, 0, proxy_size, 0, u8(Int(Role.proxy)), 0, 0, 0, 0]
   bytes.store_le32(5, page)
-  bytes
+  Fragment { bytes: Frozen.of(bytes) }
+}
+
+pub fn Fragment.size(self) -> Size { @bytes.value.size }
+
+// A copy of some of its branches.
+pub fn Fragment.slice(self, run: Run) -> Fragment {
+  Fragment { bytes: Frozen.of(copy @bytes.value[run.start..run.end]) }
 }
 
 // The offset that follows an entry's descendants.
-pub fn branch_end(bytes: [u8], at: Int) -> Int { at + Int(bytes.load_le16(at)) }
+pub fn Fragment.branch_end(self, at: Int) -> Int { at + Int(@bytes.value.load_le16(at)) }
 
 // The offset that follows the entry itself.
-pub fn entry_end(bytes: [u8], at: Int) -> Int { at + Int(bytes.load_le16(at + 2)) }
+pub fn Fragment.entry_end(self, at: Int) -> Int { at + Int(@bytes.value.load_le16(at + 2)) }
 
-pub fn role(bytes: [u8], at: Int) -> Role { Role.all[bytes[at + 4]] }
+pub fn Fragment.role(self, at: Int) -> Role { Role.all[@bytes.value[at + 4]] }
 
-pub fn target(bytes: [u8], at: Int) -> u32 { bytes.load_le32(at + 5) }
+pub fn Fragment.target(self, at: Int) -> u32 { @bytes.value.load_le32(at + 5) }
 
-pub fn kind(bytes: [u8], at: Int) -> Kind { Kind.all[bytes[at + 5]] }
+pub fn Fragment.kind(self, at: Int) -> Kind { Kind.all[@bytes.value[at + 5]] }
 
-pub fn id(bytes: [u8], at: Int) -> Int { Int.wrap(bytes.load_le64(at + 6)) }
+pub fn Fragment.id(self, at: Int) -> Int { Int.wrap(@bytes.value.load_le64(at + 6)) }
 
-pub fn text(bytes: [u8], at: Int) -> [u8] { bytes[at + header_size..entry_end(bytes, at)] }
+pub fn Fragment.text(self, at: Int) -> [u8] { @bytes.value[at + header_size..@entry_end(at)] }
 
-pub fn find_id(bytes: [u8], wanted: Int) -> Int? {
-  find(bytes, at => role(bytes, at).has_id and id(bytes, at) == wanted)
+pub fn Fragment.find_id(self, id: Int) -> Int? { @find(at => @role(at).has_id and @id(at) == id) }
+
+pub fn Fragment.find_proxy(self, page: u32) -> Int? {
+  @find(at => @role(at) == :proxy and @target(at) == page)
 }
 
-pub fn find_proxy(bytes: [u8], page: u32) -> Int? {
-  find(bytes, at => role(bytes, at) == :proxy and target(bytes, at) == page)
-}
-
-inline fn find(bytes: [u8], matches: fn(Int) -> Bool) -> Int? {
+inline fn Fragment.find(self, matches: fn(Int) -> Bool) -> Int? {
   var at = 0
-  while at < bytes.size {
+  while at < @size() {
     if matches(at) { return at }
-    at = entry_end(bytes, at)
+    at = @entry_end(at)
   }
 
   none
 }
 
-pub fn top(bytes: [u8]) -> Run { Run { owner: none, start: 0, end: bytes.size } }
+pub fn Fragment.top(self) -> Run { Run { owner: none, start: 0, end: @size() } }
 
-pub fn children(bytes: [u8], at: Int) -> Run {
-  Run { owner: at, start: entry_end(bytes, at), end: branch_end(bytes, at) }
+pub fn Fragment.children(self, at: Int) -> Run {
+  Run { owner: at, start: @entry_end(at), end: @branch_end(at) }
 }
 
 // The entry at `at` and all of its siblings in this fragment.
-pub fn siblings(bytes: [u8], at: Int) -> Run {
-  var run = top(bytes), next = 0
+pub fn Fragment.siblings(self, at: Int) -> Run {
+  var run = @top(), next = 0
   while next != at {
-    if branch_end(bytes, next) <= at {
-      next = branch_end(bytes, next)
+    if @branch_end(next) <= at {
+      next = @branch_end(next)
     } else {
-      run = children(bytes, next)
+      run = @children(next)
       next = run.start
     }
   }
@@ -106,24 +165,24 @@ pub fn siblings(bytes: [u8], at: Int) -> Run {
 }
 
 // The entry at `at` and its descendants.
-pub fn branch(bytes: [u8], at: Int) -> Run {
-  Run { owner: siblings(bytes, at).owner, start: at, end: branch_end(bytes, at) }
+pub fn Fragment.branch(self, at: Int) -> Run {
+  Run { owner: @siblings(at).owner, start: at, end: @branch_end(at) }
 }
 
-// Puts some whole branches in place of a run.
-pub fn splice(edit bytes: List<u8>, run: Run, branches: [u8]) {
+// Puts some branches in place of a run, in a fragment's page.
+pub fn splice(edit bytes: List<u8>, run: Run, branches: Fragment) {
   require 0 <= run.start <= run.end <= bytes.size
 
-  growth = branches.size - run.size()
+  growth = branches.size() - run.size()
   if run.owner is some(owner) {
     var at = 0
     while at <= owner {
-      end = branch_end(bytes, at)
+      end = at + Int(bytes.load_le16(at))
       if end <= owner {
         at = end
       } else {
         bytes.store_le16(at, u16(end - at + growth))
-        at = entry_end(bytes, at)
+        at += Int(bytes.load_le16(at + 2))
       }
     }
   }
@@ -131,6 +190,6 @@ pub fn splice(edit bytes: List<u8>, run: Run, branches: [u8]) {
   old_size = bytes.size
   if growth > 0 { bytes.grow_by(growth, 0) }
   bytes.copy_items(run.end, run.end + growth, old_size - run.end)
-  bytes[run.start..run.start + branches.size].copy_from(branches)
+  bytes[run.start..run.start + branches.size()].copy_from(branches.bytes.value)
   bytes.truncate(old_size + growth)
 }

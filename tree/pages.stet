@@ -11,7 +11,7 @@
 import ../device { Address, Area }
 import ../storage/errors { StorageError }
 import ../storage/pager { Options, Page, Pager }
-import ./fragment { Run }
+import ./fragment { Fragment, Run }
 
 pub const root_id = 1
 pub const root_page: u32 = 1
@@ -22,18 +22,26 @@ pub data Header { next_id: Int, next_page: u32, first_free: u32 }
 pub type Pages { pub pager: Pager }
 
 pub fn Pages.open(options: Options) -> Pages {
-  pager = Pager.open(options, (edit blank) => {
+  pager = Pager.open(options, is_sound, (edit blank) => {
     header = Header { next_id: root_id + 1, next_page: root_page + 1, first_free: no_page }
-    blank.put(address_of(0), header.bytes())
-    blank.put(address_of(root_page), fragment.entry(:node, :collection, root_id, []))
-    blank.put(Address { area: :homes, index: 0 }, concat([
-      no_page.le_bytes(),
-      root_page.le_bytes(),
-    ]))
-    blank.put(Address { area: :parents, index: 0 }, no_page.le_bytes().repeat(2))
+    blank.put(address_of(0), Frozen.of(header.bytes()))
+    blank.put(address_of(root_page), fragment.entry(:node, :collection, root_id, []).bytes)
+    blank.put(Address { area: :homes, index: 0 }, table_page([no_page, root_page]))
+    blank.put(Address { area: :parents, index: 0 }, table_page([no_page, no_page]))
   })
 
   Pages { pager }
+}
+
+fn is_sound(address: Address, bytes: [u8]) -> Bool {
+  if address.area != :fragments { return bytes.size % 4 == 0 }
+  if address.index == 0 { bytes.size == 16 } else { fragment.is_well_formed(bytes) }
+}
+
+fn table_page(rows: [u32]) -> Page {
+  var bytes = List<u8>()
+  bytes.put_le32s(rows, row => row)
+  Frozen.of(bytes)
 }
 
 fn address_of(page: u32) -> Address { Address { area: :fragments, index: page } }
@@ -43,7 +51,7 @@ fn Header.bytes(self) -> List<u8> {
 }
 
 pub fn Pages.header(edit self) -> Header {
-  page = @read(0)
+  page = @pager.read(address_of(0))
   Header {
     next_id: Int(page.value.load_le64(0)),
     next_page: page.value.load_le32(8),
@@ -53,32 +61,31 @@ pub fn Pages.header(edit self) -> Header {
 
 pub fn Pages.capacity(self) -> Size { @pager.capacity() }
 
-pub fn Pages.read(edit self, page: u32) -> Page { @pager.read(address_of(page)) }
+pub fn Pages.read(edit self, page: u32) -> Fragment {
+  fragment.in_page(@pager.read(address_of(page)))
+}
 
 // Puts some branches in place of a run, and records that they're now in this page.
-pub fn Pages.splice(edit self, page: u32, run: Run, branches: [u8]) {
+pub fn Pages.splice(edit self, page: u32, run: Run, branches: Fragment) {
   @pager.change(address_of(page), (edit bytes) => fragment.splice(edit bytes, run, branches))
   @record_arrivals(page, branches)
 }
 
 // Makes a fragment of some branches. The caller has to give it a proxy.
-pub fn Pages.add(edit self, branches: [u8]) -> u32 {
+pub fn Pages.add(edit self, branches: Fragment) -> u32 {
   page = @allocate()
-  var bytes = List<u8>()
-  bytes.reserve_exact(@capacity())
-  bytes.extend(branches)
-  @pager.put(address_of(page), bytes)
+  @pager.put(address_of(page), branches.bytes)
   @record_arrivals(page, branches)
   page
 }
 
-fn Pages.record_arrivals(edit self, page: u32, branches: [u8]) {
+fn Pages.record_arrivals(edit self, page: u32, branches: Fragment) {
   var at = 0
-  while at < branches.size {
-    role = fragment.role(branches, at)
-    if role.has_id { @set(:homes, fragment.id(branches, at), page) }
-    if role == :proxy { @set(:parents, fragment.target(branches, at), page) }
-    at = fragment.entry_end(branches, at)
+  while at < branches.size() {
+    role = branches.role(at)
+    if role.has_id { @set(:homes, branches.id(at), page) }
+    if role == :proxy { @set(:parents, branches.target(at), page) }
+    at = branches.entry_end(at)
   }
 }
 
@@ -126,7 +133,7 @@ pub fn Pages.parent(edit self, page: u32) -> u32 { @get(:parents, page) }
 // The page that has this page's proxy, and the proxy's offset in it.
 pub fn Pages.find_proxy(edit self, page: u32) -> (u32, Int) {
   parent = @parent(page)
-  at = fragment.find_proxy(@read(parent).value, page) else panic("a page's parent has its proxy")
+  at = @read(parent).find_proxy(page) else panic("a page's parent has its proxy")
   (parent, at)
 }
 
@@ -149,6 +156,6 @@ fn Pages.set(edit self, area: Area, row: Int, page: u32) {
 // Adds a row, which has to be the table's next one.
 fn Pages.extend(edit self, area: Area, row: Int) {
   (address, offset) = @find_row(area, row)
-  if offset == 0 { @pager.put(address, []) }
+  if offset == 0 { @pager.put(address, table_page([])) }
   @pager.change(address, (edit bytes) => bytes.put_le32(no_page))
 }

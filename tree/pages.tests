@@ -41,6 +41,7 @@ test "freed pages are used again, but ids aren't" {
 
 test "the last page number isn't followed by the first" {
   var pages = Pages.open(Options {})
-  pages.pager.put(address_of(0), Header { ..pages.header(), next_page: 0xffff_ffff }.bytes())
+  header = Header { ..pages.header(), next_page: 0xffff_ffff }
+  pages.pager.put(address_of(0), Frozen.of(header.bytes()))
   expect add_clause(edit pages) fails :full
 }

@@ -1,11 +1,11 @@
 // A document, as fragments in pages. Each change leaves every page within its limits.
 
 import ../storage/errors { StorageError }
-import ../storage/pager { Options, Page, Pager }
+import ../storage/pager { Options, Pager }
 import ./audit
 import ./balance
 import ./cut
-import ./fragment { Kind, Role, Run }
+import ./fragment { Fragment, Kind, Role, Run }
 import ./nodes { Node, NodeId, Place, Refusal, Visit }
 import ./pages { Pages, root_id, root_page }
 import ./scan { scan }
@@ -18,7 +18,7 @@ pub type Tree {
 }
 
 // An entry, which is only good until the tree next changes.
-type Found { page: u32, content: Page, at: Int }
+type Found { page: u32, content: Fragment, at: Int }
 
 // A place between siblings, which is only good until the tree next changes.
 type Gap { page: u32, run: Run }
@@ -47,7 +47,7 @@ fn Tree.change<T>(edit self, work: fn(edit Pages) -> T fails StorageError) -> T 
 fn find_entry(edit pages: Pages, id: Int) -> Found? {
   page = try pages.home(id)
   content = pages.read(page)
-  at = fragment.find_id(content.value, id) else panic("an id's home has its entry")
+  at = content.find_id(id) else panic("an id's home has its entry")
   Found { page, content, at }
 }
 
@@ -79,11 +79,11 @@ fn Tree.find_anchor(edit self, place: Place) -> Found {
   }
 }
 
-fn Found.id(self) -> Int { fragment.id(@content.value, @at) }
+fn Found.id(self) -> Int { @content.id(@at) }
 
-fn Found.role(self) -> Role { fragment.role(@content.value, @at) }
+fn Found.role(self) -> Role { @content.role(@at) }
 
-fn Found.branch(self) -> Run { fragment.branch(@content.value, @at) }
+fn Found.branch(self) -> Run { @content.branch(@at) }
 
 fn gap_for(edit pages: Pages, place: Place, anchor: Found) -> Gap {
   match place {
@@ -104,25 +104,25 @@ fn gap_after(found: Found) -> Gap {
 // Follows proxies down to the first or last child, since a node can't go among proxies.
 fn gap_inside(edit pages: Pages, parent: Found, is_last: Bool) -> Gap {
   var page = parent.page, content = parent.content
-  var run = fragment.children(content.value, parent.at)
-  while run.size() > 0 and fragment.role(content.value, run.start) == :proxy {
+  var run = content.children(parent.at)
+  while run.size() > 0 and content.role(run.start) == :proxy {
     at = if is_last { run.end - fragment.proxy_size } else { run.start }
-    page = fragment.target(content.value, at)
+    page = content.target(at)
     content = pages.read(page)
-    run = fragment.top(content.value)
+    run = content.top()
   }
 
   Gap { page, run: run.gap_at(if is_last { run.end } else { run.start }) }
 }
 
-fn attach(edit pages: Pages, gap: Gap, branch: [u8]) {
-  is_appending = gap.run.end == pages.read(gap.page).value.size
+fn attach(edit pages: Pages, gap: Gap, branch: Fragment) {
+  is_appending = gap.run.end == pages.read(gap.page).size()
   pages.splice(gap.page, gap.run, branch)
   balance.settle(edit pages, gap.page, is_appending)
 }
 
 fn detach(edit pages: Pages, found: Found) {
-  pages.splice(found.page, found.branch(), [])
+  pages.splice(found.page, found.branch(), fragment.empty())
   balance.settle(edit pages, found.page)
 }
 
@@ -151,7 +151,7 @@ fn text_limit(pages: Pages) -> Int { cut.minimum_size(pages.capacity()) - fragme
 // The id of the entry that a long node's pieces are in.
 fn text_id(long_node: Int) -> Int { long_node + 1 }
 
-fn append_child(edit pages: Pages, parent: Int, entry: [u8]) {
+fn append_child(edit pages: Pages, parent: Int, entry: Fragment) {
   gap = gap_inside(edit pages, find_known(edit pages, parent), is_last: true)
   attach(edit pages, gap, entry)
 }
@@ -159,8 +159,8 @@ fn append_child(edit pages: Pages, parent: Int, entry: [u8]) {
 fn long_text(edit pages: Pages, id: Int) -> Text {
   var text = List<u8>()
   found = find_known(edit pages, text_id(id))
-  scan(edit pages, found.content, found.branch(), (edit _, bytes, at, _) => {
-    if fragment.role(bytes, at) == :piece { text.extend(fragment.text(bytes, at)) }
+  scan(edit pages, found.content, found.branch(), (edit _, content, at, _) => {
+    if content.role(at) == :piece { text.extend(content.text(at)) }
     true
   })
 
@@ -182,23 +182,19 @@ pub fn Tree.move(edit self, id: NodeId, place: Place) {
 
   anchor_id = anchor.id()
   @change((edit pages) => {
-    branch = found.branch()
+    branch = found.content.slice(found.branch())
     detach(edit pages, found)
 
     // A rejoin may have moved the anchor.
     settled = find_known(edit pages, anchor_id)
-    attach(
-      edit pages,
-      gap_for(edit pages, place, settled),
-      found.content.value[branch.start..branch.end],
-    )
+    attach(edit pages, gap_for(edit pages, place, settled), branch)
   })
 }
 
 // Whether `inner` is `outer` or one of its descendants. It climbs by the table of parents, so it
 // reads none of the fragments in between.
 fn is_within(edit pages: Pages, inner: Found, outer: Found) -> Bool {
-  end = fragment.branch_end(outer.content.value, outer.at)
+  end = outer.content.branch_end(outer.at)
   if inner.page == outer.page { return outer.at <= inner.at < end }
 
   var page = inner.page
@@ -224,10 +220,10 @@ pub fn Tree.repeal(edit self, id: NodeId) {
 // Gives up the ids in a branch, and the pages below it.
 fn forget_branch(edit pages: Pages, found: Found) {
   var emptied = List<u32>()
-  scan(edit pages, found.content, found.branch(), (edit scanned, bytes, at, _) => {
-    role = fragment.role(bytes, at)
-    if role.has_id { scanned.forget_id(fragment.id(bytes, at)) }
-    if role == :proxy { emptied.push(fragment.target(bytes, at)) }
+  scan(edit pages, found.content, found.branch(), (edit scanned, content, at, _) => {
+    role = content.role(at)
+    if role.has_id { scanned.forget_id(content.id(at)) }
+    if role == :proxy { emptied.push(content.target(at)) }
     true
   })
 
@@ -238,17 +234,17 @@ fn forget_branch(edit pages: Pages, found: Found) {
 pub fn Tree.walk<E>(edit self, id: NodeId, max_depth: Int, visit: fn(Visit) fails E)
     fails E | Refusal | StorageError {
   found = @find(id)
-  scan(edit @pages, found.content, found.branch(), (edit pages, bytes, at, depth) => {
-    role = fragment.role(bytes, at)
+  scan(edit @pages, found.content, found.branch(), (edit pages, content, at, depth) => {
+    role = content.role(at)
     if not role.is_node { return role == :proxy }
 
-    number = fragment.id(bytes, at)
-    kind = fragment.kind(bytes, at)
+    number = content.id(at)
+    kind = content.kind(at)
     if role == :long_node {
       text = long_text(edit pages, number)
       visit(Visit { id: NodeId(number), kind, text, depth })
     } else {
-      text = fragment.text(bytes, at).utf8() else panic("text is stored as it was given")
+      text = content.text(at).utf8() else panic("text is stored as it was given")
       visit(Visit { id: NodeId(number), kind, text, depth })
     }
 
@@ -274,9 +270,7 @@ fn Tree.nodes_at_depth(edit self, id: NodeId, depth: Int) -> List<Node> {
 pub fn Tree.parent(edit self, id: NodeId) -> NodeId? {
   var found = @find(id)
   loop {
-    if found.branch().owner is some(owner) {
-      return NodeId(fragment.id(found.content.value, owner))
-    }
+    if found.branch().owner is some(owner) { return NodeId(found.content.id(owner)) }
 
     if found.page == root_page { return none }
     (page, at) = @pages.find_proxy(found.page)
