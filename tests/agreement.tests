@@ -22,7 +22,7 @@ test "a store agrees with a plain list of lines, and passes its audit" (seed: In
   set_time_limit(120s)
   var rng = random.new(seed), model = Model {}, habits = random_habits(edit rng)
   options = Options { cache_pages: [1, 8, 1000][rng.below(3)], log_blocks: 1 + rng.below(100) }
-  with Device = SimulatedDisk.new([256, 256, 301, 1024][rng.below(4)]) {
+  with Device = SimulatedDisk.new([256, 256, 301, 1024, 16_384][rng.below(5)]) {
     var store = Store.open(options)
     for _ in 0..40 {
       if rng.chance(0.1) { habits = random_habits(edit rng) }

@@ -1,0 +1,76 @@
+// Runs the extreme shapes through the package: very wide, very deep and very wordy.
+import statutes { NodeId, Refusal, Store, root }
+import statutes/device { BlockSize, Device }
+import statutes/simulated_disk { SimulatedDisk }
+
+const count = 200_000
+
+fn check(holds: Bool, what: Str) {
+  if not holds { panic("it's not true that {what}") }
+}
+
+fn add_nodes(edit store: Store, is_chain: Bool) -> List<NodeId> {
+  store.amend((edit draft) => {
+    var ids: List<NodeId> = [draft.insert(:last_in(root), :statute, "0")]
+    for n in 1..count {
+      ids.push(draft.insert(:last_in(if is_chain { ids[n - 1] } else { ids[0] }), :clause, "{n}"))
+    }
+
+    ids
+  })
+}
+
+fn check_nodes(edit store: Store, ids: [NodeId], is_chain: Bool) {
+  var n = 0
+  store.walk(ids[0], node => {
+    check(node.id == ids[n] and node.text.to_int() == n, "the nodes are in order")
+    check(node.depth == if is_chain { n } else { min(n, 1) }, "each node is at its depth")
+    n += 1
+  })
+
+  check(n == count, "every node is there")
+}
+
+fn run(block_size: BlockSize) {
+  var disk = SimulatedDisk.new(block_size)
+  essay = "Whereas the bees — all of them — have left. ".repeat(count)
+  (wide, deep, wordy) = with Device = edit disk {
+    var store = Store.open()
+    siblings = add_nodes(edit store, is_chain: false)
+    chain = add_nodes(edit store, is_chain: true)
+    preamble = store.amend((edit draft) => {
+      draft.move(siblings[0], :last_in(chain[count - 1]))
+      var is_refused = false
+      draft.move(chain[0], :after(siblings[count / 2])) catch Refusal(:inside_itself(_)) {
+        is_refused = true
+      }
+
+      check(is_refused, "a branch can't go inside itself")
+      draft.move(siblings[0], :first_in(root))
+      draft.insert(:last_in(root), :section, essay)
+    })
+
+    (siblings, chain, preamble)
+  }
+
+  disk.cut_power(1)
+  with Device = edit disk {
+    var store = Store.open()
+    check_nodes(edit store, wide, is_chain: false)
+    check_nodes(edit store, deep, is_chain: true)
+    check(store.node(wordy).text == essay, "a long text reads back")
+    check(store.audit().nodes == 2 * count + 2, "the audit finds every node")
+
+    store.amend((edit draft) => {
+      for id in [wide[0], deep[0], wordy] { draft.repeal(id) }
+    })
+
+    check(store.audit().pages == 1, "every page but the root's is freed")
+  }
+}
+
+fn main() {
+  run(256)
+  run(4096)
+  run(16_384)
+}
