@@ -13,3 +13,12 @@
 5. A move that would put a branch inside itself is refused, and changes nothing.
 6. Reading a section touches few pages, however large the store is and however it has been amended.
 7. Moving a large branch doesn't copy it.
+
+## Other rules that a user would notice
+- The root can't be moved, repealed or given siblings.
+- Moving a node to just before or after itself is allowed, and changes nothing.
+- An amendment with no changes writes nothing.
+- An id that was given out by an amendment that didn't commit may be given to another node later.
+- Opening a store always writes to the disk, since it empties the log.
+- A repeal frees its pages for reuse, but doesn't erase their text, and the disk never shrinks. Each id that was ever committed keeps 4 bytes.
+- If the disk fails partway through one change, the whole amendment fails, even if the caller catches that failure and carries on.
