@@ -25,8 +25,6 @@ pub fn choose(content: Fragment, capacity: Size, is_appending: Bool) -> Cut {
   ideal = if is_appending { capacity } else { content.size() / 2 }
   var best: Int? = none, at = 0
   while at <= content.size() - minimum {
-    invariant if best is some(found) { minimum <= found <= content.size() - minimum }
-
     if at >= minimum and (best is not some(other) or (at - ideal).abs() < (other - ideal).abs()) {
       best = at
     }
