@@ -78,7 +78,7 @@ These are from bench/main.stet, with 1,000 statutes: ten million nodes in 1.4 GB
 A repeal reads the whole branch, to free its ids and pages. A move looks up one table row for each page above its destination.
 
 ## What's proved
-- An amendment that changes any page is committed by appending one log record, and no more. The append succeeds only once its writes have been synced, and it only writes past the log's end.
+- An amendment that changes any page is committed by appending one log record, and no more. The append succeeds only once its writes have been synced, and it only writes past the log's end. That the record has all of the changes is only tested.
 - The log is only emptied after a sync, and the label that records this never overwrites the current one.
 - Once a store is marked as needing to be reopened, its commits and checkpoints fail without writing.
 - A move that's refused changes no page. Deciding which moves to refuse is only tested.

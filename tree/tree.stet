@@ -1,6 +1,7 @@
 // A document, as fragments in pages. Each change leaves every page within its limits.
 
 import ../storage/errors { StorageError }
+import ../storage/log { Log }
 import ../storage/pager { Options, Pager }
 import ./audit
 import ./balance
@@ -26,6 +27,10 @@ type Gap { page: u32, run: Run }
 pub fn Tree.open(options: Options) -> Tree { Tree { pages: Pages.open(options) } }
 
 pub fn Tree.commit(edit self) {
+  claim Log.append.calls.size <= 1
+  claim if succeeds { Pager.commit returned _ }
+  claim if old @interruption is not none { fails and Pager.commit never called }
+
   if @interruption is some(failure) { fail failure }
   @pages.pager.commit()
 }
