@@ -77,6 +77,8 @@ These are from bench/main.stet, with 1,000 statutes: ten million nodes in 1.4 GB
 
 A repeal reads the whole branch, to free its ids and pages. A move looks up one table row for each page above its destination.
 
+**A move costs more if its nodes were added far apart.** Each node or proxy that changes page has its table row rewritten, and the rows are in the order that they were made, 1,020 to a 4 KB block. The statutes above were each built in one go, so their rows are together. But if a section gains 150 clauses one at a time, with 1,100 nodes added elsewhere after each, moving those 2 KB writes 153 blocks to the log, and about as many at the next checkpoint. The worst case is one block for each entry of the branch that's in its top page, and a 4 KB page holds at most 291 nodes or 453 proxies. What's below that page costs nothing, so with 600 such clauses the move writes under 10. A split or a rejoin, which any change can cause, pays in the same way for the entries that it moves.
+
 ## What's proved
 - An amendment that changes any page is committed by appending one log record, and no more. The append succeeds only once its writes have been synced, and it only writes past the log's end. That the record has all of the changes is only tested.
 - The log is only emptied after a sync, and the label that records this never overwrites the current one.
@@ -89,6 +91,6 @@ A repeal reads the whole branch, to free its ids and pages. A move looks up one 
 ## What's only tested
 - **Order, text, one place for each node, and refusals.** Random amendments are compared with a plain list of lines, and audited after each one. test/large.stet tries 200,000 siblings, 200,000 levels and a text of 9 MB.
 - **Recovery.** The power is cut at every request of a run, and again during recovery. Each amendment has to be wholly present or wholly absent, and none that was committed may be lost.
-- **Costs.** Tests count the pages that a section takes, and the blocks that a large move writes.
+- **Costs.** Tests count the pages that a section takes, and the blocks that a move writes, both for a large branch and for one whose nodes were added far apart.
 
 Each block's checksum and each page's layout are checked as they're read, and indexes and sums that aren't proved are checked as they run. Two kinds of damage get past that. Rot in the log's very last record looks like a power cut, so that amendment is dropped. And pages that were forged with good checksums, and contradict each other, can make a call panic or hang.

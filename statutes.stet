@@ -61,8 +61,9 @@ pub fn Amendment.insert(edit self, place: Place, kind: Kind, text: Str) -> ignor
   @tree.insert(place, kind, text)
 }
 
-// Moves a node with all that's under it, at a cost that doesn't grow with the branch's size. Moving
-// a node before or after itself leaves it where it is.
+// Moves a node with all that's under it. The cost depends on the part of the branch that's in the
+// node's own page, and not on what's below that. Moving a node before or after itself leaves it
+// where it is.
 pub fn Amendment.move(edit self, id: NodeId, place: Place) fails Refusal | StorageError
     uses Device {
   @tree.move(id, place)

@@ -1,4 +1,4 @@
-// Runs the extreme shapes through the package: very wide, very deep and very wordy.
+// Runs the extreme shapes through the package: very wide, very deep, very wordy and scattered.
 import statutes { NodeId, Refusal, Store, root }
 import statutes/device { BlockSize, Device }
 import statutes/simulated_disk { SimulatedDisk }
@@ -69,8 +69,46 @@ fn run(block_size: BlockSize) {
   }
 }
 
+// A section gains one clause in each amendment, while so many nodes are added elsewhere that each
+// clause has its row in a different page of the table of homes. Returns how many blocks it then
+// takes to commit the section's move.
+fn cost_of_scattered_move(clauses: Size) -> Int {
+  var disk = SimulatedDisk.new(4096)
+  var store = with Device = edit disk { Store.open() }
+  (section, part) = with Device = edit disk {
+    (moved, other) = store.amend((edit draft) => {
+      (draft.insert(:last_in(root), :section, "1"), draft.insert(:last_in(root), :part, "Other"))
+    })
+
+    for _ in 0..clauses {
+      store.amend((edit draft) => {
+        draft.insert(:last_in(moved), :clause, "a")
+        for _ in 0..1100 { draft.insert(:last_in(other), :section, "Elsewhere") }
+      })
+    }
+
+    store = Store.open()
+    (moved, other)
+  }
+
+  before = disk.counts.writes
+  with Device = edit disk {
+    store.amend((edit draft) => draft.move(section, :last_in(part)))
+    check(store.parent(section) == part, "the section has moved")
+  }
+
+  disk.counts.writes - before
+}
+
 fn main() {
   run(256)
   run(4096)
   run(16_384)
+
+  // A page holds about 270 of these clauses.
+  for clauses in [150, 260] {
+    check(cost_of_scattered_move(clauses) <= clauses + 5, "a move writes a block for each row")
+  }
+
+  check(cost_of_scattered_move(600) <= 8, "a move leaves the rows of lower pages alone")
 }

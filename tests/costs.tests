@@ -131,6 +131,45 @@ test "moving a branch costs no more when it's a hundred times as large" {
   }
 }
 
+// Gives a section some one-letter clauses, and uses up a table page's worth of ids after each. So
+// no two of them have their rows in the same page, which is the worst case for a move.
+fn add_scattered_clauses(edit store: Store, section: NodeId, count: Size) {
+  for _ in 0..count {
+    store.amend((edit draft) => {
+      draft.insert(:last_in(section), :clause, "a")
+      for _ in 0..Device.block_size() / 4 {
+        draft.repeal(draft.insert(:last_in(root), :clause, ""))
+      }
+    })
+  }
+}
+
+test "a move writes a block for each scattered row in the branch's top page, and for no others" {
+  set_time_limit(120s)
+  with Device = SimulatedDisk.new(512) {
+    var store = Store.open()
+    (section, destination) = store.amend((edit draft) => {
+      moved = draft.insert(:last_in(root), :section, "To be moved")
+      other = draft.insert(:last_in(root), :part, "To stay")
+      (moved, List.filled_by(20, _ => draft.insert(:last_in(other), :section, "s".repeat(50)))[10])
+    })
+
+    // A page holds 25 of these clauses. Once they've outgrown it, only their proxies are moved.
+    (clauses, rows) = each((5, 5), (25, 25), (100, 0), (400, 0))
+    add_scattered_clauses(edit store, section, clauses)
+
+    // Opening empties the log, so each page that the move changes is logged whole.
+    store = Store.open()
+    before = Device.counts
+    store.amend((edit draft) => draft.move(section, :last_in(destination)))
+    logged = Device.counts.writes - before.writes
+    store.checkpoint()
+    expect logged <= rows + 8
+    expect Device.counts.writes - before.writes - logged <= rows + 8
+    expect store.parent(section) == destination and store.children(section).size == clauses
+  }
+}
+
 test "a small amendment writes one block, and syncs once" with Device = SimulatedDisk.new() {
   var store = Store.open()
   section = store.amend((edit draft) => add_section(edit draft, :last_in(root)))
