@@ -10,6 +10,9 @@
 // it can be moved as plain bytes.
 
 import ../storage/pager { Page }
+import ./outline { Mark, has_entry, has_run, is_whole, marks_after, marks_before, marks_of }
+
+part proofs/fragment
 
 pub const proxy_size = 9
 pub const header_size = 14
@@ -34,6 +37,18 @@ pub fn Run.size(self) -> Int { @end - @start }
 
 pub fn Run.gap_at(self, at: Int) -> Run { Run { owner: @owner, start: at, end: at } }
 
+spec fn Run.owner_offset(self) -> Int { @owner else -1 }
+
+// Whether the run is really some of its owner's children in these bytes, which are whole branches.
+pub spec fn Run.is_in(self, bytes: [u8]) -> Bool {
+  (@owner else 0) >= 0 and has_run(bytes, @owner_offset(), @start, @end)
+}
+
+// The outline of the bytes, with other marks in place of the run's.
+pub spec fn Run.replaced_by(self, marks: [Mark], bytes: [u8]) -> [Mark] {
+  marks_before(bytes, @owner_offset(), @start) + marks + marks_after(bytes, @owner_offset(), @end)
+}
+
 // Some whole branches. Its methods rely on the layout, which is checked when a page is loaded.
 pub type Fragment { pub readonly bytes: Page }
 
@@ -44,6 +59,7 @@ pub fn in_page(take page: Page) -> Fragment { Fragment { bytes: page } }
 pub fn is_well_formed(bytes: [u8]) -> Bool {
   claim never panics
   claim terminates
+  claim if result { is_whole(bytes) }
 
   if not is_run(bytes, 0, bytes.size) { return false }
   var at = 0
@@ -52,25 +68,28 @@ pub fn is_well_formed(bytes: [u8]) -> Bool {
     span = Int(bytes.load_le16(at))
     size = Int(bytes.load_le16(at + 2))
     role = Role.all.get(bytes[at + 4]) else return false
-    is_whole = if role == :proxy {
+    is_complete = if role == :proxy {
       size == proxy_size and span == size
     } else {
       header_size <= size <= span and bytes[at + 5] < Kind.all.size
     }
 
-    if not is_whole or span > bytes.size - at or not is_run(bytes, at + size, at + span) {
+    if not is_complete or span > bytes.size - at or not is_run(bytes, at + size, at + span) {
       return false
     }
 
     at += size
   }
 
+  proof passing_makes_whole(bytes, 0, bytes.size)
   true
 }
 
 // Whether going from each branch to the next leads exactly to the end.
 fn is_run(bytes: [u8], start: Size, end: Size) -> Bool {
   require end <= bytes.size
+
+  claim if result { spans_lead(bytes, start, end) }
 
   var at = start
   while end - at >= proxy_size {
@@ -172,24 +191,51 @@ pub fn Fragment.branch(self, at: Int) -> Run {
 // Puts some branches in place of a run, in a fragment's page.
 pub fn splice(edit bytes: List<u8>, run: Run, branches: Fragment) {
   require 0 <= run.start <= run.end <= bytes.size
+  require bytes.size - run.size() + branches.size() <= 0xffff
+
+  // Every other entry keeps its bytes, its parent and its place among its siblings.
+  claim if run.is_in(old bytes) and is_whole(branches.bytes.value) {
+    is_whole(bytes)
+      and marks_of(bytes) == run.replaced_by(marks_of(branches.bytes.value), old bytes)
+  }
 
   growth = branches.size() - run.size()
+  spec was = bytes
+  spec new = branches.bytes.value
+  spec goal = outline.with_branches(was, run.owner_offset(), run.start, run.end, new)
   if run.owner is some(owner) {
     var at = 0
+    spec var limit = bytes.size
     while at <= owner {
+      // The run is inside the siblings at..limit, and all that's before those is done.
+      invariant if run.is_in(was) {
+        0 <= at <= limit <= was.size
+          and bytes[at..] == was[at..]
+          and has_run(was[at..limit], owner - at, run.start - at, run.end - at)
+          and goal
+            == bytes[..at]
+              + outline.with_branches(was[at..limit], owner - at, run.start - at, run.end - at, new)
+              + was[limit..]
+      }
+
       end = at + Int(bytes.load_le16(at))
       if end <= owner {
         at = end
       } else {
         bytes.store_le16(at, u16(end - at + growth))
         at += Int(bytes.load_le16(at + 2))
+        spec limit = end
       }
     }
   }
 
+  prove if run.is_in(was) { goal == bytes[..run.start] + new + bytes[run.end..] }
   old_size = bytes.size
   if growth > 0 { bytes.grow_by(growth, 0) }
   bytes.copy_items(run.end, run.end + growth, old_size - run.end)
   bytes[run.start..run.start + branches.size()].copy_from(branches.bytes.value)
   bytes.truncate(old_size + growth)
+  proof if run.is_in(was) and is_whole(new) {
+    outline.splices(was, run.owner_offset(), run.start, run.end, new)
+  }
 }

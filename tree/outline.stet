@@ -1,0 +1,120 @@
+// What a fragment's bytes mean, in words that claims can use. None of this runs, and it shares no
+// code with fragment.stet, which it's used to check.
+
+part proofs/outline
+
+// An outline is like XML: each entry opens, its children follow, and it closes. So two equal
+// outlines have the same entries, in the same order and with the same parents. An entry is all of
+// its bytes from the role on, which leaves out only its two sizes.
+pub spec type Mark = open(List<u8>) | close | proxy(u32)
+
+pub spec fn first_span(bytes: [u8]) -> Int {
+  if bytes.size >= 2 { bytes[0] + 256 * bytes[1] } else { 0 }
+}
+
+pub spec fn first_size(bytes: [u8]) -> Int {
+  if bytes.size >= 4 { bytes[2] + 256 * bytes[3] } else { 0 }
+}
+
+pub spec fn starts_with_branch(bytes: [u8]) -> Bool {
+  9 <= first_size(bytes) <= first_span(bytes) <= bytes.size
+    and if bytes[4] == 0 { first_span(bytes) == 9 } else { first_size(bytes) >= 14 }
+}
+
+// Whether the bytes are some whole branches, one after another.
+pub spec fn is_whole(bytes: [u8]) -> Bool {
+  decreases bytes.size
+
+  if not starts_with_branch(bytes) { return bytes.size == 0 }
+  is_whole(bytes[first_size(bytes)..first_span(bytes)]) and is_whole(bytes[first_span(bytes)..])
+}
+
+pub spec fn marks_of(bytes: [u8]) -> [Mark] {
+  decreases bytes.size
+
+  if not starts_with_branch(bytes) { return [] }
+  size = first_size(bytes)
+  span = first_span(bytes)
+  if bytes[4] == 0 {
+    return [Mark.proxy(bytes.load_le32(5))] + marks_of(bytes[span..])
+  }
+
+  [Mark.open(bytes[4..size])] + marks_of(bytes[size..span]) + [Mark.close] + marks_of(bytes[span..])
+}
+
+// Whether an entry begins at this offset.
+pub spec fn has_entry(bytes: [u8], at: Int) -> Bool {
+  decreases bytes.size
+
+  claim if result { 0 <= at <= bytes.size - 9 }
+
+  if not starts_with_branch(bytes) { return false }
+  size = first_size(bytes)
+  span = first_span(bytes)
+  at == 0 or has_entry(bytes[size..span], at - size) or has_entry(bytes[span..], at - span)
+}
+
+// ## A run's place in an outline
+// A run is given by three offsets. Its owner is negative if the run is at the top.
+
+// Whether `start..end` is some whole children of the entry at `owner`.
+pub spec fn has_run(bytes: [u8], owner: Int, start: Int, end: Int) -> Bool {
+  decreases bytes.size
+
+  claim if result { 0 <= start <= end <= bytes.size and owner < start }
+
+  if owner < 0 {
+    return 0 <= start <= end <= bytes.size
+      and is_whole(bytes[..start])
+      and is_whole(bytes[start..end])
+      and is_whole(bytes[end..])
+  }
+
+  if not starts_with_branch(bytes) { return false }
+  size = first_size(bytes)
+  span = first_span(bytes)
+  if owner >= span {
+    is_whole(bytes[size..span]) and has_run(bytes[span..], owner - span, start - span, end - span)
+  } else {
+    bytes[4] != 0
+      and (owner == 0 or owner >= size)
+      and has_run(bytes[size..span], owner - size, start - size, end - size)
+      and is_whole(bytes[span..])
+  }
+}
+
+// The part of the outline that comes before the owner's child at `at`.
+pub spec fn marks_before(bytes: [u8], owner: Int, at: Int) -> [Mark] {
+  decreases bytes.size
+
+  if owner < 0 {
+    return if 0 <= at <= bytes.size { marks_of(bytes[..at]) } else { [] }
+  }
+
+  if not starts_with_branch(bytes) { return [] }
+  size = first_size(bytes)
+  span = first_span(bytes)
+  if owner >= span {
+    marks_of(bytes[..span]) + marks_before(bytes[span..], owner - span, at - span)
+  } else {
+    [Mark.open(bytes[4..size])] + marks_before(bytes[size..span], owner - size, at - size)
+  }
+}
+
+// The rest of the outline.
+pub spec fn marks_after(bytes: [u8], owner: Int, at: Int) -> [Mark] {
+  decreases bytes.size
+
+  if owner < 0 {
+    return if 0 <= at <= bytes.size { marks_of(bytes[at..]) } else { [] }
+  }
+
+  if not starts_with_branch(bytes) { return [] }
+  size = first_size(bytes)
+  span = first_span(bytes)
+  if owner >= span {
+    marks_after(bytes[span..], owner - span, at - span)
+  } else {
+    marks_after(bytes[size..span], owner - size, at - size) + [Mark.close] + marks_of(bytes[span..])
+  }
+}

@@ -1,0 +1,195 @@
+// Lemmas about outlines. Each goes by induction on the branches.
+
+part of outline
+
+pub proof fn joins(left: [u8], right: [u8]) {
+  require is_whole(left)
+  decreases left.size
+
+  claim is_whole(left + right) == is_whole(right)
+  claim marks_of(left + right) == marks_of(left) + marks_of(right)
+
+  if left.size > 0 {
+    size = first_size(left)
+    span = first_span(left)
+    both = left + right
+    joins(left[span..], right)
+    prove first_size(both) == size and first_span(both) == span and starts_with_branch(both)
+  }
+}
+
+pub proof fn parts_after_first_branch(bytes: [u8]) {
+  require starts_with_branch(bytes)
+
+  spec span = first_span(bytes)
+  claim is_whole(bytes[..span]) == is_whole(bytes[first_size(bytes)..span])
+  claim marks_of(bytes) == marks_of(bytes[..span]) + marks_of(bytes[span..])
+}
+
+pub proof fn surrounds(bytes: [u8], owner: Int, start: Int, end: Int) {
+  require has_run(bytes, owner, start, end)
+  decreases bytes.size
+
+  claim is_whole(bytes) and is_whole(bytes[start..end])
+  claim marks_of(bytes)
+    == marks_before(bytes, owner, start)
+      + marks_of(bytes[start..end])
+      + marks_after(bytes, owner, end)
+
+  size = first_size(bytes)
+  span = first_span(bytes)
+  if owner < 0 {
+    joins(bytes[start..end], bytes[end..])
+    joins(bytes[..start], bytes[start..end] + bytes[end..])
+  } else {
+    if owner >= span {
+      surrounds(bytes[span..], owner - span, start - span, end - span)
+      parts_after_first_branch(bytes)
+    } else {
+      surrounds(bytes[size..span], owner - size, start - size, end - size)
+    }
+  }
+}
+
+// The bytes with `branches` in place of a run.
+pub spec fn with_branches(bytes: [u8], owner: Int, start: Int, end: Int, branches: [u8]) -> [u8] {
+  decreases bytes.size
+
+  claim if has_run(bytes, owner, start, end) {
+    result.size == bytes.size + branches.size - (end - start)
+  }
+
+  if not has_run(bytes, owner, start, end) { return bytes }
+  if owner < 0 { return bytes[..start] + branches + bytes[end..] }
+  size = first_size(bytes)
+  span = first_span(bytes)
+  if owner >= span {
+    return bytes[..span]
+      + with_branches(bytes[span..], owner - span, start - span, end - span, branches)
+  }
+
+  grown = span + branches.size - (end - start)
+  [u8(grown % 256), u8(grown / 256 % 256)]
+    + bytes[2..size]
+    + with_branches(bytes[size..span], owner - size, start - size, end - size, branches)
+    + bytes[span..]
+}
+
+pub proof fn splices(bytes: [u8], owner: Int, start: Int, end: Int, branches: [u8]) {
+  require has_run(bytes, owner, start, end), is_whole(branches)
+  require bytes.size + branches.size - (end - start) <= 0xffff
+  decreases bytes.size
+
+  spec spliced = with_branches(bytes, owner, start, end, branches)
+  claim is_whole(spliced)
+  claim marks_of(spliced)
+    == marks_before(bytes, owner, start) + marks_of(branches) + marks_after(bytes, owner, end)
+
+  size = first_size(bytes)
+  span = first_span(bytes)
+  if owner < 0 {
+    joins(branches, bytes[end..])
+    joins(bytes[..start], branches + bytes[end..])
+  } else {
+    if owner >= span {
+      splices(bytes[span..], owner - span, start - span, end - span, branches)
+      joins(
+        bytes[..span],
+        with_branches(bytes[span..], owner - span, start - span, end - span, branches),
+      )
+    } else {
+      splices(bytes[size..span], owner - size, start - size, end - size, branches)
+      children = with_branches(bytes[size..span], owner - size, start - size, end - size, branches)
+      grown = span + branches.size - (end - start)
+      prove first_size(spliced) == size and first_span(spliced) == grown and spliced[4] == bytes[4]
+      prove starts_with_branch(spliced)
+      prove spliced[4..size] == bytes[4..size]
+      prove spliced[size..grown] == children
+      prove spliced[grown..] == bytes[span..]
+    }
+  }
+}
+
+// A run can be cut in two after any of its branches.
+pub proof fn divides(bytes: [u8], owner: Int, start: Int, middle: Int, end: Int) {
+  require has_run(bytes, owner, start, end), start <= middle <= end, is_whole(bytes[start..middle])
+  decreases bytes.size
+
+  claim has_run(bytes, owner, start, middle) and has_run(bytes, owner, middle, end)
+  claim marks_before(bytes, owner, middle)
+    == marks_before(bytes, owner, start) + marks_of(bytes[start..middle])
+  claim marks_after(bytes, owner, middle)
+    == marks_of(bytes[middle..end]) + marks_after(bytes, owner, end)
+
+  size = first_size(bytes)
+  span = first_span(bytes)
+  if owner < 0 {
+    joins(bytes[start..middle], bytes[middle..end])
+    joins(bytes[..start], bytes[start..middle])
+    joins(bytes[middle..end], bytes[end..])
+  } else {
+    if owner >= span {
+      divides(bytes[span..], owner - span, start - span, middle - span, end - span)
+    } else {
+      divides(bytes[size..span], owner - size, start - size, middle - size, end - size)
+    }
+  }
+}
+
+// A run that isn't empty begins with an entry, and can be cut after that entry's branch.
+pub proof fn begins(bytes: [u8], owner: Int, start: Int, end: Int) {
+  require has_run(bytes, owner, start, end), start < end
+  decreases bytes.size
+
+  spec middle = start + first_span(bytes[start..])
+  claim has_entry(bytes, start) and starts_with_branch(bytes[start..])
+  claim middle <= end and is_whole(bytes[start..middle])
+
+  size = first_size(bytes)
+  span = first_span(bytes)
+  if start > 0 {
+    if owner < 0 or owner >= span {
+      begins(bytes[span..], owner - span, start - span, end - span)
+    } else {
+      begins(bytes[size..span], owner - size, start - size, end - size)
+    }
+  }
+}
+
+// An entry's children are a run, which lies between the entry's two marks.
+pub proof fn opens(bytes: [u8], at: Int) {
+  require is_whole(bytes), has_entry(bytes, at), bytes[at + 4] != 0
+  decreases bytes.size
+
+  spec start = at + first_size(bytes[at..])
+  spec end = at + first_span(bytes[at..])
+  claim has_run(bytes, at, start, end)
+  claim marks_before(bytes, at, start).last() == Mark.open(bytes[at + 4..start])
+  claim marks_after(bytes, at, end).first() == Mark.close
+
+  size = first_size(bytes)
+  span = first_span(bytes)
+  if at == 0 {
+    prove is_whole(bytes[size..span][..0]) and is_whole(bytes[size..span][span - size..])
+  } else {
+    if at >= span { opens(bytes[span..], at - span) } else { opens(bytes[size..span], at - size) }
+  }
+}
+
+// Going from each entry to the bytes after it leads to another entry, or to the end.
+pub proof fn steps(bytes: [u8], at: Int) {
+  require is_whole(bytes), has_entry(bytes, at)
+  decreases bytes.size
+
+  spec next = at + first_size(bytes[at..])
+  claim starts_with_branch(bytes[at..])
+  claim next == bytes.size or has_entry(bytes, next)
+
+  size = first_size(bytes)
+  span = first_span(bytes)
+  if at >= span {
+    steps(bytes[span..], at - span)
+  } else {
+    if at > 0 { steps(bytes[size..span], at - size) }
+  }
+}
