@@ -15,9 +15,48 @@ pub data Block { epoch: u64, payload: List<u8> }
 
 pub type Found = blank | unreadable | intact(Block)
 
+// All that a disk holds at some moment. Only claims use it.
+pub type Disk = Map<Address, List<u8>>
+
+// Each read so far has returned what this disk holds.
+pub spec fn was_read_from(disk: Disk) -> Bool {
+  every Device.read(address) returned bytes { disk.get(address) == bytes }
+}
+
+// Each block that's been written so far is on this disk.
+pub spec fn was_written_to(disk: Disk) -> Bool {
+  every Device.write(address, bytes) returned _ { disk.get(address) == bytes }
+}
+
+pub spec fn found_on(disk: Disk, address: Address) -> Found {
+  opaque
+  if disk.get(address) is some(bytes) { unseal(address, bytes) } else { :blank }
+}
+
+pub spec fn is_on(disk: Disk, address: Address, epoch: u64, payload: [u8]) -> Bool {
+  found_on(disk, address) is :intact(found) and found.epoch == epoch and found.payload == payload
+}
+
 pub fn load(address: Address) -> Found {
+  claim every disk: Disk {
+    if succeeds and was_read_from(disk) { result == found_on(disk, address) }
+  }
+
+  claim if fails { fails StorageError.disk_failed and Device.read failed _ }
+
   bytes = Device.read(address) catch _ { fail StorageError.disk_failed }
   unseal(address, take bytes else return :blank)
+}
+
+pub fn store(address: Address, epoch: u64, payload: [u8], block_size: BlockSize) {
+  require header_size + payload.size <= block_size
+
+  claim every disk: Disk {
+    if succeeds and was_written_to(disk) { is_on(disk, address, epoch, payload) }
+  }
+
+  proof a_block_reads_back(address, epoch, payload, block_size)
+  Device.write(address, seal(address, epoch, payload, block_size))
 }
 
 pub fn seal(address: Address, epoch: u64, payload: [u8], block_size: BlockSize) -> List<u8> {

@@ -6,7 +6,7 @@ fn record_of(byte: u8, size: Size) -> List<u8> { List.filled(size, byte) }
 fn disk_with(records: [List<u8>]) -> (SimulatedDisk, Log) {
   var disk = SimulatedDisk.new(256)
   log = with Device = edit disk {
-    var fresh = Log.recover(_ => {})
+    var fresh = Log.open()
     fresh.start_epoch()
     for record in records { fresh.append(record) }
     fresh
@@ -17,7 +17,11 @@ fn disk_with(records: [List<u8>]) -> (SimulatedDisk, Log) {
 
 fn recovered(edit disk: SimulatedDisk) -> List<List<u8>> {
   var records = List<List<u8>>()
-  with Device = edit disk { _ = Log.recover(record => records.push(record)) }
+  with Device = edit disk {
+    var log = Log.open()
+    while log.read_record() is some(record) { records.push(record) }
+  }
+
   records
 }
 
@@ -85,7 +89,7 @@ test "a log notices that another has taken over" {
   with Device = edit disk {
     log.check_is_current()
     for _ in 0..3 {
-      var other = Log.recover(_ => {})
+      var other = Log.open()
       other.start_epoch()
       expect log.check_is_current() fails :superseded
     }

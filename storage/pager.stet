@@ -46,7 +46,8 @@ pub fn Pager.open(
   format: fn(edit Pager) fails StorageError,
 ) -> Pager {
   var logged = Map<Address, Page>()
-  log = Log.recover(record => replay(record, edit logged))
+  var log = Log.open()
+  while log.read_record() is some(record) { replay(record, edit logged) }
   for address, page in logged {
     if not is_sound(address, page.value) { fail StorageError.damaged(address) }
   }
@@ -167,7 +168,7 @@ pub fn Pager.checkpoint(edit self) {
 
   @is_broken = true
   for address, page in @logged {
-    Device.write(address, block.seal(address, @log.epoch, page.value, @block_size)) catch _ {
+    block.store(address, @log.epoch, page.value, @block_size) catch _ {
       fail StorageError.disk_failed
     }
   }

@@ -99,13 +99,9 @@ pub proof fn splices(bytes: [u8], owner: Int, start: Int, end: Int, branches: [u
       )
     } else {
       splices(bytes[size..span], owner - size, start - size, end - size, branches)
-      children = with_branches(bytes[size..span], owner - size, start - size, end - size, branches)
       grown = span + branches.size - (end - start)
       prove first_size(spliced) == size and first_span(spliced) == grown and spliced[4] == bytes[4]
       prove starts_with_branch(spliced)
-      prove spliced[4..size] == bytes[4..size]
-      prove spliced[size..grown] == children
-      prove spliced[grown..] == bytes[span..]
     }
   }
 }
