@@ -9,10 +9,11 @@
 import cursor
 import lru { Lru }
 import ../device { Address, BlockSize, Device }
-import ./block
+import ./block { Disk, was_read_from }
 import ./errors { StorageError }
 import ./log { Log }
 import ./patch
+import ./replay { overlaid, rebuilt, replayed }
 
 pub data Options {
   // How many unchanged pages to keep in memory.
@@ -36,6 +37,9 @@ pub type Pager {
   // After a write fails, only recovery can tell what's on the disk.
   pub readonly is_broken: Bool = false,
 }
+  claim every pub method {
+    if (old self).can_be_rebuilt() { @is_broken or @can_be_rebuilt() }
+  }
 
 // Recovers what was committed. On a new disk, `format` has to put the first pages, and one of those
 // has to be the fragment area's page 0. A page from the disk counts as damaged unless it
@@ -45,9 +49,18 @@ pub fn Pager.open(
   take is_sound: fn(Address, [u8]) -> Bool,
   format: fn(edit Pager) fails StorageError,
 ) -> Pager {
-  var logged = Map<Address, Page>()
-  var log = Log.open()
-  while log.read_record() is some(record) { replay(record, edit logged) }
+  // What was recovered is in its own blocks before the log is emptied.
+  claim before Log.start_epoch(_) {
+    any recover() returned found {
+      found.0.epoch == 0 or every address, page in found.1 {
+        block.store(address, found.0.epoch, page.value) returned _
+      }
+    }
+  }
+
+  claim if succeeds { result.can_be_rebuilt() }
+
+  (log, logged) = recover()
   for address, page in logged {
     if not is_sound(address, page.value) { fail StorageError.damaged(address) }
   }
@@ -75,17 +88,57 @@ pub fn Pager.open(
   pager
 }
 
+// Returns the log, and the pages that are in it.
+fn recover() -> (Log, Map<Address, Page>) {
+  // It reads every whole record that's on the disk, and replays each of them in order.
+  claim every disk: Disk {
+    if succeeds and was_read_from(disk) {
+      result.0.is_on(disk) and result.0.next_record_on(disk) is none
+    }
+  }
+
+  claim if succeeds and rebuilt(result.0.records) is some(pages) {
+    identical(SpecMap.of(result.1), pages)
+  }
+
+  var log = Log.open(), logged = Map<Address, Page>()
+  while log.read_record() is some(record) {
+    invariant every disk: Disk {
+      if was_read_from(disk) { log.is_on(disk) }
+    }
+
+    apply_record(record, edit logged)
+  }
+
+  (log, logged)
+}
+
 // A page's first patch in each epoch is from nothing, so this never needs the page's own block,
 // which a checkpoint may have torn.
-fn replay(record: [u8], edit pages: Map<Address, Page>) {
+fn apply_record(record: [u8], edit pages: Map<Address, Page>) {
+  spec goal = replayed(SpecMap.of(old pages), record)
+  claim if goal is some(after) { succeeds and identical(SpecMap.of(pages), after) }
+
   damaged = StorageError.damaged(Address { area: :log, index: 0 })
   var input = cursor.new(record)
   while not input.is_at_end() {
+    invariant if goal is not none { identical(replayed(SpecMap.of(pages), input.rest), goal) }
+
+    spec rest = input.rest
+    spec was = SpecMap.of(pages)
     (address, change) = patch.read(edit input) else fail damaged
-    edit page = pages.get_or_insert_by(address, () => Frozen.of([]))
-    if not change.fits(page.value) { fail damaged }
-    page = Frozen.of(change.apply(page.value))
+    before = pages.get(address) else Frozen.of(List<u8>())
+    if not change.fits(before.value) { fail damaged }
+    pages[address] = Frozen.of(change.apply(before.value))
+    prove if goal is not none { replay.first_change(rest) == change.for_page(address) }
+    prove if goal is not none { input.rest == rest[change.for_page(address).bytes().size..] }
+    prove identical(replay.changed(was, change.for_page(address)), some(SpecMap.of(pages)))
   }
+}
+
+// Replaying the log's records would give just the logged pages.
+spec fn Pager.can_be_rebuilt(self) -> Bool {
+  identical(rebuilt(@log.records), some(SpecMap.of(@logged)))
 }
 
 // The most bytes that a page can have when it's committed. In the draft it may have more.
@@ -134,12 +187,52 @@ pub fn Pager.commit(edit self) {
   claim if succeeds and not (old @draft).is_empty() { Log.append returned _ }
   claim if old @is_broken { fails and Device.write never called }
 
+  // The record has every changed page: each is now among the logged pages, which the log rebuilds.
+  claim if succeeds {
+    @draft.is_empty() and every address, page in old @draft { @logged.get(address) == page }
+  }
+
+  claim if fails { fails StorageError.in_doubt or Log.append never called }
+
   if @is_broken { fail StorageError.needs_reopening }
   if @draft.is_empty() { return }
   if @log.size() >= @log_limit { @checkpoint() } else { @log.check_is_current() }
 
+  record = @record_of_draft()
+  @is_broken = true
+  @log.append(record)
+  @is_broken = false
+
+  @count_draft_as_logged()
+}
+
+fn Pager.count_draft_as_logged(edit self) {
+  spec base = SpecMap.of(old @logged)
+  spec changes = (old @draft).entry_list()
+  claim identical(SpecMap.of(@logged), overlaid(base, changes))
+  claim @draft.is_empty() and every address, page in old @draft { @logged.get(address) == page }
+
+  for (address, page) in take replace(edit @draft, Map()).into_list() {
+    spec next = SpecMap.of(@logged).with_entry(address, page)
+    if @logged.put(address, page) is none { @cache.remove(address) }
+    prove identical(SpecMap.of(@logged), next)
+  }
+}
+
+// The record that turns the logged pages into those with the draft's changes.
+fn Pager.record_of_draft(self) -> List<u8> {
+  spec base = SpecMap.of(@logged)
+  spec changes = @draft.entry_list()
+  claim identical(replayed(base, result), some(overlaid(base, changes)))
+
   var record = List<u8>()
+  spec var done = 0
   for address, page in @draft {
+    invariant identical(replayed(base, record), some(overlaid(base, changes[..done])))
+    invariant every j in done..changes.size {
+      overlaid(base, changes[..done]).get(changes[j].key) == base.get(changes[j].key)
+    }
+
     if page.value.size > @capacity() { panic("a page has to fit its block before it's committed") }
     change = if @logged.get(address) is some(before) {
       patch.between(before.value, page.value)
@@ -147,21 +240,26 @@ pub fn Pager.commit(edit self) {
       patch.between([], page.value)
     }
 
+    proof replay.extends(base, record, overlaid(base, changes[..done]), change.for_page(address))
     patch.put(edit record, address, change)
+    spec done += 1
   }
 
-  @is_broken = true
-  @log.append(record)
-  @is_broken = false
-
-  for (address, page) in take replace(edit @draft, Map()).into_list() {
-    if @logged.put(address, page) is none { @cache.remove(address) }
-  }
+  record
 }
 
 // Writes each logged page to its own block, and then empties the log.
 pub fn Pager.checkpoint(edit self) {
   claim if old @is_broken { fails and Device.write never called }
+  claim before Log.start_epoch(_) {
+    every address, page in old @logged {
+      block.store(address, old @log.epoch, page.value) returned _
+    }
+  }
+
+  claim if succeeds {
+    @can_be_rebuilt() and @logged.is_empty() and Log.start_epoch returned _
+  }
 
   if @is_broken { fail StorageError.needs_reopening }
   @log.check_is_current()
