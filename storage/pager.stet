@@ -36,10 +36,51 @@ pub type Pager {
 
   // After a write fails, only recovery can tell what's on the disk.
   pub readonly is_broken: Bool = false,
+
+  // What each page's own block should hold, and whether every block that's been read did. Opening
+  // can't know the first, but claims are proved for any value of it, and so for the true one.
+  stored: ProofOnly<replay.Pages> = proof_only(replay.Pages()),
+  pub readonly is_disk_faithful: ProofOnly<Bool> = proof_only(true),
 }
+  // The cache is never stale.
+  claim lru.is_well_formed(@cache)
+  claim if @is_disk_faithful { agrees(@cache, @stored) }
   claim every pub method {
     if (old self).can_be_rebuilt() { @is_broken or @can_be_rebuilt() }
   }
+
+spec fn agrees(cache: Lru<Address, Page>, stored: replay.Pages) -> Bool {
+  every address: Address {
+    if lru.value_of(cache, address) is some(page) { stored.get(address) == page }
+  }
+}
+
+// All of a pager's pages, as claims see them.
+pub spec data View {
+  draft: replay.Pages,
+  logged: replay.Pages,
+  stored: replay.Pages,
+  capacity: Int,
+}
+
+pub spec fn Pager.view(self) -> View {
+  View {
+    draft: SpecMap.of(@draft),
+    logged: SpecMap.of(@logged),
+    stored: @stored,
+    capacity: @block_size - block.header_size,
+  }
+}
+
+// A page's latest bytes.
+pub spec fn View.page(self, address: Address) -> [u8] {
+  if @draft.get(address) is some(page) { page.value } else { @committed(address) }
+}
+
+pub spec fn View.committed(self, address: Address) -> [u8] {
+  if @logged.get(address) is some(page) { return page.value }
+  if @stored.get(address) is some(page) { page.value } else { [] }
+}
 
 // Recovers what was committed. On a new disk, `format` has to put the first pages, and one of those
 // has to be the fragment area's page 0. A page from the disk counts as damaged unless it
@@ -145,6 +186,10 @@ spec fn Pager.can_be_rebuilt(self) -> Bool {
 pub fn Pager.capacity(self) -> Int { @block_size - block.header_size }
 
 pub fn Pager.read(edit self, address: Address) -> Page {
+  claim if succeeds and @is_disk_faithful { result.value == @view().page(address) }
+  claim identical(@view(), (old self).view())
+  claim if @is_disk_faithful { old @is_disk_faithful }
+
   if @draft.get(address) is some(page) { return page }
   if @logged.get(address) is some(page) { return page }
   if @cache.get(address) is some(page) { return page }
@@ -153,6 +198,7 @@ pub fn Pager.read(edit self, address: Address) -> Page {
   if found.epoch > @log.epoch { fail StorageError.superseded }
   if not @is_sound(address, found.payload) { fail StorageError.damaged(address) }
   page = Frozen.of(take found.payload)
+  @is_disk_faithful = proof_only(@is_disk_faithful and @stored.get(address) == page)
   _ = @cache.put(address, page, weight: 0)
   page
 }
@@ -177,6 +223,9 @@ pub fn Pager.discard(edit self, address: Address) { @draft.swap_remove(address) 
 
 pub fn Pager.roll_back(edit self) {
   claim @draft.is_empty() and identical(@logged, old @logged)
+  claim every address: Address {
+    @view().page(address) == (old self).view().committed(address)
+  }
 
   @draft = Map()
 }
@@ -193,6 +242,14 @@ pub fn Pager.commit(edit self) {
   }
 
   claim if fails { fails StorageError.in_doubt or Log.append never called }
+  claim every address: Address {
+    @view().committed(address)
+      == if succeeds {
+        (old self).view().page(address)
+      } else {
+        (old self).view().committed(address)
+      }
+  }
 
   if @is_broken { fail StorageError.needs_reopening }
   if @draft.is_empty() { return }
@@ -210,6 +267,10 @@ fn Pager.count_draft_as_logged(edit self) {
   spec base = SpecMap.of(old @logged)
   spec changes = (old @draft).entry_list()
   claim identical(SpecMap.of(@logged), overlaid(base, changes))
+  claim every other: Address {
+    (old @draft).has(other) or @logged.get(other) == (old @logged).get(other)
+  }
+
   claim @draft.is_empty() and every address, page in old @draft { @logged.get(address) == page }
 
   for (address, page) in take replace(edit @draft, Map()).into_list() {
@@ -274,7 +335,16 @@ pub fn Pager.checkpoint(edit self) {
   @log.start_epoch()
   @is_broken = false
 
-  for (address, page) in take replace(edit @logged, Map()).into_list() {
+  spec base = @stored
+  spec changes = @logged.entry_list()
+  for i, (address, page) in take replace(edit @logged, Map()).into_list() {
+    invariant lru.is_well_formed(@cache) and if @is_disk_faithful { agrees(@cache, @stored) }
+    invariant every j in 0..i { @stored.get(changes[j].key) == changes[j].value }
+    invariant every other: Address {
+      (old @logged).has(other) or @stored.get(other) == base.get(other)
+    }
+
+    @stored = proof_only(@stored.with_entry(address, page))
     _ = @cache.put(address, page, weight: 0)
   }
 }
