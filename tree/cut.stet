@@ -2,6 +2,7 @@
 // together.
 
 import ./fragment { Fragment, Run }
+import ./outline
 
 pub type Cut =
   | beside(Int)  // The branches from this offset on go to a page of their own.
@@ -21,10 +22,20 @@ pub fn choose(content: Fragment, capacity: Size, is_appending: Bool) -> Cut {
 
   claim if result is :beside(at) { capacity / 4 <= at <= content.size() - capacity / 4 }
 
+  // No cut goes through an entry, or parts a node from only some of its children.
+  spec bytes = content.bytes.value
+  claim if content.is_whole() {
+    match result {
+      :beside(at) => Run { owner: none, start: at, end: bytes.size }.is_in(bytes)
+      :below(run) => run.is_family_in(bytes)
+    }
+  }
+
   minimum = minimum_size(capacity)
   ideal = if is_appending { capacity } else { content.size() / 2 }
   var best: Int? = none, at = 0
   while at <= content.size() - minimum {
+    proof if content.is_whole() and at < bytes.size { outline.skips(bytes, -1, at, bytes.size) }
     if at >= minimum and (best is not some(other) or (at - ideal).abs() < (other - ideal).abs()) {
       best = at
     }
@@ -37,8 +48,14 @@ pub fn choose(content: Fragment, capacity: Size, is_appending: Bool) -> Cut {
 
 // The children of the deepest branch that's over half of the fragment.
 fn deepest_large_family(content: Fragment) -> Run {
+  require content.size() >= 2 * fragment.proxy_size
+
+  spec bytes = content.bytes.value
+  claim if content.is_whole() { result.is_family_in(bytes) }
+
   var run = content.top(), at = 0
   while at < run.end {
+    proof if content.is_whole() { outline.skips(bytes, run.owner_offset(), at, run.end) }
     end = content.branch_end(at)
     if 2 * (end - at) > content.size() {
       run = content.children(at)

@@ -10,7 +10,9 @@
 // it can be moved as plain bytes.
 
 import ../storage/pager { Page }
-import ./outline { Mark, has_entry, has_run, is_whole, marks_after, marks_before, marks_of }
+import ./outline {
+  Mark, has_entry, has_run, is_whole, mark_at, marks_after, marks_before, marks_of,
+}
 
 part proofs/fragment
 
@@ -37,20 +39,42 @@ pub fn Run.size(self) -> Int { @end - @start }
 
 pub fn Run.gap_at(self, at: Int) -> Run { Run { owner: @owner, start: at, end: at } }
 
-spec fn Run.owner_offset(self) -> Int { @owner else -1 }
+pub spec fn Run.owner_offset(self) -> Int { @owner else -1 }
 
 // Whether the run is really some of its owner's children in these bytes, which are whole branches.
 pub spec fn Run.is_in(self, bytes: [u8]) -> Bool {
   (@owner else 0) >= 0 and has_run(bytes, @owner_offset(), @start, @end)
 }
 
-// The outline of the bytes, with other marks in place of the run's.
-pub spec fn Run.replaced_by(self, marks: [Mark], bytes: [u8]) -> [Mark] {
-  marks_before(bytes, @owner_offset(), @start) + marks + marks_after(bytes, @owner_offset(), @end)
+// The outline of the bytes has three parts: before the run, in it and after it.
+pub spec fn Run.before(self, bytes: [u8]) -> [Mark] { marks_before(bytes, @owner_offset(), @start) }
+
+pub spec fn Run.marks(self, bytes: [u8]) -> [Mark] {
+  if @is_in(bytes) { marks_of(bytes[@start..@end]) } else { [] }
+}
+
+pub spec fn Run.after(self, bytes: [u8]) -> [Mark] { marks_after(bytes, @owner_offset(), @end) }
+
+// Whether it's all of its owner's children.
+pub spec fn Run.is_family_in(self, bytes: [u8]) -> Bool {
+  @is_in(bytes)
+    and if @owner is none {
+      @start == 0 and @end == bytes.size
+    } else {
+      @before(bytes).last() is some(:open(_)) and @after(bytes).first() == Mark.close
+    }
 }
 
 // Some whole branches. Its methods rely on the layout, which is checked when a page is loaded.
 pub type Fragment { pub readonly bytes: Page }
+
+pub spec fn Fragment.is_whole(self) -> Bool { is_whole(@bytes.value) }
+
+pub spec fn Fragment.marks(self) -> [Mark] { marks_of(@bytes.value) }
+
+pub spec fn Fragment.has_entry(self, at: Int) -> Bool {
+  @is_whole() and has_entry(@bytes.value, at)
+}
 
 // The page has to be one that has passed `is_well_formed`, or that only `splice` has changed since.
 pub fn in_page(take page: Page) -> Fragment { Fragment { bytes: page } }
@@ -101,7 +125,11 @@ fn is_run(bytes: [u8], start: Size, end: Size) -> Bool {
   at == end
 }
 
-pub fn empty() -> Fragment { Fragment { bytes: Frozen.of([]) } }
+pub fn empty() -> Fragment {
+  claim result.is_whole() and result.marks() == []
+
+  Fragment { bytes: Frozen.of([]) }
+}
 
 pub fn entry(role: Role, kind: Kind, id: Int, text: [u8]) -> Fragment {
   require role != :proxy, header_size + text.size <= 0xffff
@@ -118,6 +146,8 @@ pub fn entry(role: Role, kind: Kind, id: Int, text: [u8]) -> Fragment {
 }
 
 pub fn proxy(page: u32) -> Fragment {
+  claim result.is_whole() and result.marks() == [Mark.proxy(page)]
+
   var bytes: List<u8> = [proxy_size, 0, proxy_size, 0, u8(Int(Role.proxy)), 0, 0, 0, 0]
   bytes.store_le32(5, page)
   Fragment { bytes: Frozen.of(bytes) }
@@ -146,15 +176,26 @@ pub fn Fragment.id(self, at: Int) -> Int { Int.wrap(@bytes.value.load_le64(at + 
 
 pub fn Fragment.text(self, at: Int) -> [u8] { @bytes.value[at + header_size..@entry_end(at)] }
 
-pub fn Fragment.find_id(self, id: Int) -> Int? { @find(at => @role(at).has_id and @id(at) == id) }
+pub fn Fragment.find_id(self, id: Int) -> Int? {
+  claim if @is_whole() and result is some(at) {
+    @has_entry(at) and mark_at(@bytes.value, at).row() == :id(id)
+  }
+
+  @find(at => @role(at).has_id and @id(at) == id)
+}
 
 pub fn Fragment.find_proxy(self, page: u32) -> Int? {
+  claim if @is_whole() and result is some(at) {
+    @has_entry(at) and mark_at(@bytes.value, at) == :proxy(page)
+  }
+
   @find(at => @role(at) == :proxy and @target(at) == page)
 }
 
 inline fn Fragment.find(self, matches: fn(Int) -> Bool) -> Int? {
   var at = 0
   while at < @size() {
+    proof if @is_whole() { outline.steps(@bytes.value, at) }
     if matches(at) { return at }
     at = @entry_end(at)
   }
@@ -162,16 +203,51 @@ inline fn Fragment.find(self, matches: fn(Int) -> Bool) -> Int? {
   none
 }
 
-pub fn Fragment.top(self) -> Run { Run { owner: none, start: 0, end: @size() } }
+pub fn Fragment.top(self) -> Run {
+  claim if @is_whole() { result.is_family_in(@bytes.value) }
+
+  Run { owner: none, start: 0, end: @size() }
+}
 
 pub fn Fragment.children(self, at: Int) -> Run {
+  claim if @has_entry(at) and @bytes.value[at + 4] != 0 {
+    result.is_family_in(@bytes.value)
+      and result.before(@bytes.value).last() == mark_at(@bytes.value, at)
+  }
+
+  proof if @has_entry(at) and @bytes.value[at + 4] != 0 {
+    outline.steps(@bytes.value, at)
+    outline.opens(@bytes.value, at)
+  }
+
   Run { owner: at, start: @entry_end(at), end: @branch_end(at) }
 }
 
 // The entry at `at` and all of its siblings in this fragment.
 pub fn Fragment.siblings(self, at: Int) -> Run {
+  spec bytes = @bytes.value
+  claim if @has_entry(at) {
+    result.is_family_in(bytes)
+      and result.start <= at < result.end
+      and Run { ..result, start: at }.is_in(bytes)
+      and is_whole(bytes[result.start..at])
+  }
+
   var run = @top(), next = 0
   while next != at {
+    invariant if @has_entry(at) and next <= at {
+      run.is_family_in(bytes)
+        and run.start <= next
+        and at < run.end
+        and Run { ..run, start: next }.is_in(bytes)
+        and is_whole(bytes[run.start..next])
+    }
+
+    proof if @has_entry(at) and next < at {
+      outline.skips(bytes, run.owner_offset(), next, run.end)
+      outline.joins(bytes[run.start..next], bytes[next..next + outline.first_span(bytes[next..])])
+    }
+
     if @branch_end(next) <= at {
       next = @branch_end(next)
     } else {
@@ -185,7 +261,14 @@ pub fn Fragment.siblings(self, at: Int) -> Run {
 
 // The entry at `at` and its descendants.
 pub fn Fragment.branch(self, at: Int) -> Run {
-  Run { owner: @siblings(at).owner, start: at, end: @branch_end(at) }
+  claim if @has_entry(at) { result.is_in(@bytes.value) }
+
+  family = @siblings(at)
+  proof if @has_entry(at) {
+    outline.skips(@bytes.value, family.owner_offset(), at, family.end)
+  }
+
+  Run { owner: family.owner, start: at, end: @branch_end(at) }
 }
 
 // Puts some branches in place of a run, in a fragment's page.
@@ -194,9 +277,9 @@ pub fn splice(edit bytes: List<u8>, run: Run, branches: Fragment) {
   require bytes.size - run.size() + branches.size() <= 0xffff
 
   // Every other entry keeps its bytes, its parent and its place among its siblings.
-  claim if run.is_in(old bytes) and is_whole(branches.bytes.value) {
+  claim if run.is_in(old bytes) and branches.is_whole() {
     is_whole(bytes)
-      and marks_of(bytes) == run.replaced_by(marks_of(branches.bytes.value), old bytes)
+      and marks_of(bytes) == run.before(old bytes) + branches.marks() + run.after(old bytes)
   }
 
   growth = branches.size() - run.size()

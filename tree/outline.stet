@@ -42,6 +42,26 @@ pub spec fn marks_of(bytes: [u8]) -> [Mark] {
   [Mark.open(bytes[4..size])] + marks_of(bytes[size..span]) + [Mark.close] + marks_of(bytes[span..])
 }
 
+// The first mark of the entry at this offset.
+pub spec fn mark_at(bytes: [u8], at: Int) -> Mark {
+  if not (0 <= at <= bytes.size and starts_with_branch(bytes[at..])) { return :close }
+  if bytes[at + 4] == 0 { return :proxy(bytes.load_le32(at + 5)) }
+  :open(bytes[at + 4..at + first_size(bytes[at..])])
+}
+
+// Something that has to have exactly one place. Each has a row in a table, which names its page.
+pub type Row = id(Int) | page(u32)
+
+pub spec fn Mark.row(self) -> Row? {
+  match self {
+    :open(entry) if entry.size >= 10 and 1 <= entry[0] <= 3 => Row.id(Int.wrap(entry.load_le64(2)))
+    :proxy(page) => Row.page(page)
+    else => none
+  }
+}
+
+pub spec fn times_in(marks: [Mark], row: Row) -> Int { marks.count(mark => mark.row() == row) }
+
 // Whether an entry begins at this offset.
 pub spec fn has_entry(bytes: [u8], at: Int) -> Bool {
   decreases bytes.size

@@ -152,6 +152,20 @@ pub proof fn begins(bytes: [u8], owner: Int, start: Int, end: Int) {
   }
 }
 
+// Its first branch is a run, and so are the rest.
+pub proof fn skips(bytes: [u8], owner: Int, start: Int, end: Int) {
+  require has_run(bytes, owner, start, end), start < end
+
+  spec middle = start + first_span(bytes[start..])
+  claim has_entry(bytes, start)
+    and starts_with_branch(bytes[start..])
+    and is_whole(bytes[start..middle])
+  claim has_run(bytes, owner, start, middle) and has_run(bytes, owner, middle, end)
+
+  begins(bytes, owner, start, end)
+  divides(bytes, owner, start, middle, end)
+}
+
 // An entry's children are a run, which lies between the entry's two marks.
 pub proof fn opens(bytes: [u8], at: Int) {
   require is_whole(bytes), has_entry(bytes, at), bytes[at + 4] != 0
@@ -187,5 +201,37 @@ pub proof fn steps(bytes: [u8], at: Int) {
     steps(bytes[span..], at - span)
   } else {
     if at > 0 { steps(bytes[size..span], at - size) }
+  }
+}
+
+// A branch is a lone proxy, or else its entry's two marks with its children's between them.
+pub proof fn unfolds(bytes: [u8], at: Int) {
+  require is_whole(bytes), has_entry(bytes, at)
+
+  spec start = at + first_size(bytes[at..])
+  spec end = at + first_span(bytes[at..])
+  claim starts_with_branch(bytes[at..])
+  claim marks_of(bytes[at..end])
+    == if bytes[at + 4] == 0 {
+      [mark_at(bytes, at)]
+    } else {
+      [mark_at(bytes, at)] + marks_of(bytes[start..end]) + [Mark.close]
+    }
+
+  steps(bytes, at)
+}
+
+pub proof fn has_its_mark(bytes: [u8], at: Int) {
+  require has_entry(bytes, at)
+  decreases bytes.size
+
+  claim starts_with_branch(bytes[at..]) and marks_of(bytes).has(mark_at(bytes, at))
+
+  size = first_size(bytes)
+  span = first_span(bytes)
+  if at >= span {
+    has_its_mark(bytes[span..], at - span)
+  } else {
+    if at > 0 { has_its_mark(bytes[size..span], at - size) }
   }
 }
