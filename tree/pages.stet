@@ -12,14 +12,32 @@ import ../device { Address, Area }
 import ../storage/errors { StorageError }
 import ../storage/pager { Options, Page, Pager }
 import ./fragment { Fragment, Run }
+import ./layout { Layout }
+import ./outline { Mark, Row, times_from, times_in }
 
 pub const root_id = 1
 pub const root_page: u32 = 1
 pub const no_page: u32 = 0
 
+const next_page_offset = 8
+const first_free_offset = 12
+
 pub data Header { next_id: Int, next_page: u32, first_free: u32 }
 
 pub type Pages { pub pager: Pager }
+
+pub spec fn Pages.layout(self) -> Layout { Layout { view: @pager.view() } }
+
+// Whether the disk has always returned what was written to it.
+pub spec fn Pages.is_faithful(self) -> Bool { @pager.is_disk_faithful }
+
+// A disk that's been faithful until now was faithful before.
+pub spec fn Pages.follows(self, was: Pages) -> Bool { was.is_faithful() or not @is_faithful() }
+
+// Nothing has been done to the pages since `was`, but to read them.
+pub spec fn Pages.is_unchanged_from(self, was: Pages) -> Bool {
+  identical(@layout(), was.layout()) and @follows(was)
+}
 
 pub fn Pages.open(options: Options) -> Pages {
   pager = Pager.open(options, is_sound, (edit blank) => {
@@ -51,37 +69,120 @@ fn Header.bytes(self) -> List<u8> {
 }
 
 pub fn Pages.header(edit self) -> Header {
+  claim @is_unchanged_from(old self)
+  claim if succeeds and @is_faithful() {
+    result.next_id == @layout().next_id()
+      and result.next_page == @layout().next_page()
+      and result.first_free == @layout().first_free()
+  }
+
   page = @pager.read(address_of(0))
   Header {
     next_id: Int(page.value.load_le64(0)),
-    next_page: page.value.load_le32(8),
-    first_free: page.value.load_le32(12),
+    next_page: page.value.load_le32(next_page_offset),
+    first_free: page.value.load_le32(first_free_offset),
   }
 }
 
 pub fn Pages.capacity(self) -> Size { @pager.capacity() }
 
 pub fn Pages.read(edit self, page: u32) -> Fragment {
+  claim @is_unchanged_from(old self)
+  claim if succeeds and @is_faithful() { result.bytes.value == @layout().bytes(page) }
+
   fragment.in_page(@pager.read(address_of(page)))
 }
 
 // Puts some branches in place of a run, and records that they're now in this page.
 pub fn Pages.splice(edit self, page: u32, run: Run, branches: Fragment) {
+  spec bytes = (old self).layout().bytes(page)
+  claim @follows(old self)
+  claim if succeeds and @is_faithful() and page != 0 and run.is_in(bytes) and branches.is_whole() {
+    layout.is_splice(
+      (old self).layout(),
+      @layout(),
+      page,
+      run.before(bytes) + branches.marks() + run.after(bytes),
+      branches.marks(),
+    )
+  }
+
   @pager.change(address_of(page), (edit bytes) => fragment.splice(edit bytes, run, branches))
+  proof if @is_faithful() { layout.leaves_the_rest((old self).layout(), @layout(), page) }
+  prove if @is_faithful() and run.is_in(bytes) and branches.is_whole() {
+    outline.is_whole(@layout().bytes(page))
+      and @layout().marks(page) == run.before(bytes) + branches.marks() + run.after(bytes)
+  }
+
   @record_arrivals(page, branches)
+  proof if @is_faithful()
+      and page != 0
+      and branches.is_whole()
+      and (old self).layout().uses_all(branches.marks()) {
+    layout.keeps_free_list((old self).layout(), @layout())
+  }
 }
 
 // Makes a fragment of some branches. The caller has to give it a proxy.
 pub fn Pages.add(edit self, branches: Fragment) -> u32 {
+  claim @follows(old self)
+  claim if succeeds and @is_faithful() and branches.is_whole() {
+    layout.is_addition((old self).layout(), @layout(), result, branches.marks())
+  }
+
   page = @allocate()
+  spec allocated = @layout()
   @pager.put(address_of(page), branches.bytes)
+  proof layout.leaves_the_rest(allocated, @layout(), page)
+  prove @layout().bytes(page) == branches.bytes.value
   @record_arrivals(page, branches)
+  proof if @is_faithful()
+      and branches.is_whole()
+      and (old self).layout().uses_all(branches.marks()) {
+    layout.keeps_free_list(allocated, @layout())
+  }
+
   page
 }
 
 fn Pages.record_arrivals(edit self, page: u32, branches: Fragment) {
+  spec was = (old self).layout()
+  spec bytes = branches.bytes.value
+  claim if succeeds and @is_faithful() and branches.is_whole() {
+    @layout().has_fragments_of(was) and every row: Row {
+      @layout().holder(row)
+        == if times_in(branches.marks(), row) > 0 { page } else { was.holder(row) }
+    }
+  }
+
+  claim @follows(old self)
+
+  // This is what limits the cost of a move.
+  claim if succeeds and branches.is_whole() {
+    Pages.set.calls.size * fragment.proxy_size <= branches.size()
+  }
+
+  proof if branches.is_whole() { outline.counts_in_order(bytes, 0, bytes.size) }
   var at = 0
   while at < branches.size() {
+    invariant @follows(old self)
+    invariant if branches.is_whole() {
+      (at == bytes.size or branches.has_entry(at)) and Pages.set.calls.size * 9 <= at
+    }
+
+    invariant if @is_faithful() and branches.is_whole() {
+      @layout().has_fragments_of(was) and every row: Row {
+        times_from(bytes, at, row) <= times_from(bytes, 0, row)
+          and @layout().holder(row)
+            == if times_from(bytes, at, row) < times_from(bytes, 0, row) {
+              page
+            } else {
+              was.holder(row)
+            }
+      }
+    }
+
+    proof if branches.is_whole() { outline.steps(bytes, at) }
     role = branches.role(at)
     if role.has_id { @set(:homes, branches.id(at), page) }
     if role == :proxy { @set(:parents, branches.target(at), page) }
@@ -90,26 +191,66 @@ fn Pages.record_arrivals(edit self, page: u32, branches: Fragment) {
 }
 
 fn Pages.allocate(edit self) -> u32 {
+  spec was = (old self).layout()
+  claim @follows(old self)
+  claim if succeeds and @is_faithful() and was.has_free_list() {
+    @layout().has_free_list()
+      and result != 0
+      and not was.is_used(result)
+      and @layout().next_id() == was.next_id()
+      and (every page: u32 {
+        @layout().is_used(page) == (was.is_used(page) or page == result)
+      })
+      and (every page: u32 { page == 0 or @layout().bytes(page) == was.bytes(page) })
+      and every row: Row {
+        (row is :page(page) and not was.is_used(page)) or @layout().holder(row) == was.holder(row)
+      }
+  }
+
   header = @header()
   if header.first_free != no_page {
-    @set_first_free(@parent(header.first_free))
+    @set_in_header(first_free_offset, @parent(header.first_free))
+    proof if @is_faithful() and was.has_free_list() { layout.takes_free_page(was, @layout()) }
     return header.first_free
   }
 
   next_page = header.next_page.checked_add(1) else fail StorageError.full
-  @pager.change(address_of(0), (edit bytes) => bytes.store_le32(8, next_page))
+  @set_in_header(next_page_offset, next_page)
   @extend(:parents, header.next_page)
+  proof if @is_faithful() and was.has_free_list() { layout.keeps_free_list(was, @layout()) }
   header.next_page
 }
 
 pub fn Pages.free(edit self, page: u32) {
+  spec was = (old self).layout()
+  claim @follows(old self)
+  claim if succeeds and @is_faithful() { layout.is_freeing(was, @layout(), page) }
+
   @set(:parents, page, @header().first_free)
-  @set_first_free(page)
+  @set_in_header(first_free_offset, page)
+  spec linked = @layout()
   @pager.discard(address_of(page))
+  proof layout.leaves_the_rest(linked, @layout(), page)
+  proof if @is_faithful() and was.has_free_list() and was.is_used(page) {
+    layout.frees_page(was, @layout(), page)
+  }
 }
 
-fn Pages.set_first_free(edit self, page: u32) {
-  @pager.change(address_of(0), (edit bytes) => bytes.store_le32(12, page))
+fn Pages.set_in_header(edit self, offset: Int, page: u32) {
+  require offset == next_page_offset or offset == first_free_offset
+
+  spec was = (old self).layout()
+  claim @follows(old self)
+  claim if succeeds and @is_faithful() {
+    (every row: Row { @layout().holder(row) == was.holder(row) })
+      and (every other: u32 { other == 0 or @layout().bytes(other) == was.bytes(other) })
+      and @layout().next_id() == was.next_id()
+      and @layout().next_page() == (if offset == 8 { page } else { was.next_page() })
+      and @layout().first_free() == if offset == 12 { page } else { was.first_free() }
+  }
+
+  @pager.change(address_of(0), (edit bytes) => bytes.store_le32(offset, page))
+  proof if @is_faithful() { layout.leaves_the_rest(was, @layout(), 0) }
 }
 
 pub fn Pages.new_id(edit self) -> Int {
@@ -144,17 +285,38 @@ fn Pages.find_row(self, area: Area, row: Int) -> (Address, Int) {
 }
 
 fn Pages.get(edit self, area: Area, row: Int) -> u32 {
+  claim @is_unchanged_from(old self)
+  claim if succeeds and @is_faithful() { result == @layout().cell(area, row) }
+
   (address, offset) = @find_row(area, row)
   @pager.read(address).value.load_le32(offset)
 }
 
 fn Pages.set(edit self, area: Area, row: Int, page: u32) {
+  spec was = (old self).layout()
+  claim @follows(old self)
+  claim if succeeds and @is_faithful() and area != :fragments {
+    @layout().has_fragments_of(was) and every other_area: Area, other: Int {
+      @layout().cell(other_area, other)
+        == if other_area == area and other == row { page } else { was.cell(other_area, other) }
+    }
+  }
+
   (address, offset) = @find_row(area, row)
   @pager.change(address, (edit bytes) => bytes.store_le32(offset, page))
 }
 
 // Adds a row, which has to be the table's next one.
 fn Pages.extend(edit self, area: Area, row: Int) {
+  spec was = (old self).layout()
+  claim @follows(old self)
+  claim if succeeds and @is_faithful() and area != :fragments {
+    @layout().has_fragments_of(was) and every other_area: Area, other: Int {
+      (other_area == area and other >= row)
+        or @layout().cell(other_area, other) == was.cell(other_area, other)
+    }
+  }
+
   (address, offset) = @find_row(area, row)
   if offset == 0 { @pager.put(address, table_page([])) }
   @pager.change(address, (edit bytes) => bytes.put_le32(no_page))

@@ -217,8 +217,6 @@ pub proof fn unfolds(bytes: [u8], at: Int) {
     } else {
       [mark_at(bytes, at)] + marks_of(bytes[start..end]) + [Mark.close]
     }
-
-  steps(bytes, at)
 }
 
 pub proof fn has_its_mark(bytes: [u8], at: Int) {
@@ -233,5 +231,35 @@ pub proof fn has_its_mark(bytes: [u8], at: Int) {
     has_its_mark(bytes[span..], at - span)
   } else {
     if at > 0 { has_its_mark(bytes[size..span], at - size) }
+  }
+}
+
+// How often a row comes up among the entries from here on, taking them in the order of the bytes.
+pub spec fn times_from(bytes: [u8], at: Int, row: Row) -> Int {
+  decreases bytes.size - at
+
+  claim result >= 0
+
+  if not (0 <= at <= bytes.size and starts_with_branch(bytes[at..])) { return 0 }
+  (if mark_at(bytes, at).row() == row { 1 } else { 0 })
+    + times_from(bytes, at + first_size(bytes[at..]), row)
+}
+
+pub proof fn counts_in_order(bytes: [u8], start: Int, end: Int) {
+  require 0 <= start <= end <= bytes.size, is_whole(bytes[start..end])
+  decreases end - start
+
+  claim every row: Row {
+    times_from(bytes, start, row)
+      == times_in(marks_of(bytes[start..end]), row) + times_from(bytes, end, row)
+  }
+
+  if start < end {
+    branches = bytes[start..end]
+    size = first_size(branches)
+    span = first_span(branches)
+    counts_in_order(bytes, start + size, start + span)
+    counts_in_order(bytes, start + span, end)
+    prove mark_at(bytes, start) == marks_of(branches)[0]
   }
 }
