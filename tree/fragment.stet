@@ -261,7 +261,16 @@ pub fn Fragment.siblings(self, at: Int) -> Run {
 
 // The entry at `at` and its descendants.
 pub fn Fragment.branch(self, at: Int) -> Run {
-  claim if @has_entry(at) { result.is_in(@bytes.value) }
+  spec bytes = @bytes.value
+  claim if @has_entry(at) {
+    result.is_in(bytes)
+      and result.start == at
+      and result.end == at + outline.first_span(bytes[at..])
+  }
+
+  claim if @has_entry(at) and mark_at(bytes, at) is :proxy(_) {
+    result.marks(bytes) == [mark_at(bytes, at)]
+  }
 
   family = @siblings(at)
   proof if @has_entry(at) {

@@ -3,9 +3,10 @@
 
 import ../device { Address, Area }
 import ../storage/pager { View }
-import ./outline { Mark, Row, is_whole, marks_of, times_in }
+import ./fragment { Run }
+import ./outline { Mark, Row, is_unmixed, is_whole, marks_of, times_in }
 
-part proofs/items, proofs/tables
+part proofs/items, proofs/rejoins, proofs/soundness, proofs/splits, proofs/tables
 
 // ## Pages and tables
 
@@ -117,6 +118,8 @@ pub spec data Item { mark: Mark, below: List<Item> }
 spec fn Layout.follow(self, marks: [Mark], unvisited: [Int]) -> [Item] {
   decreases (unvisited.size, marks.size)
 
+  claim surface(result) == marks
+
   mark = marks.first() else return []
   below = if mark is :proxy(page) and unvisited.find(Int(page)) is some(at) {
     @follow(@marks(page), unvisited.without(at))
@@ -129,6 +132,9 @@ spec fn Layout.follow(self, marks: [Mark], unvisited: [Int]) -> [Item] {
 
 pub spec fn Layout.items(self, marks: [Mark]) -> [Item] {
   opaque
+
+  claim surface(result) == marks
+
   @follow(marks, all_pages())
 }
 
@@ -155,14 +161,6 @@ pub spec fn places(items: [Item], row: Row) -> Int {
 
 spec fn surface(items: [Item]) -> [Mark] { items.map(item => item.mark) }
 
-// No proxy is the sibling of an entry that isn't one.
-pub spec fn is_unmixed(marks: [Mark]) -> Bool {
-  every i in 1..marks.size {
-    not (marks[i - 1] is :proxy(_) and marks[i] is :open(_))
-      and not (marks[i - 1] is :close and marks[i] is :proxy(_))
-  }
-}
-
 // The page has these marks, and the tables say that they're there.
 spec fn Layout.holds(self, page: u32, marks: [Mark]) -> Bool {
   is_whole(@bytes(page))
@@ -181,15 +179,16 @@ spec fn Layout.stores(self, items: [Item]) -> Bool {
   }
 }
 
-spec fn Layout.may_be_placed(self, row: Row) -> Bool {
+// Whether an id or a page may have this many places.
+spec fn Layout.allows(self, row: Row, count: Int) -> Bool {
   match row {
-    :id(id) => 0 <= id < @next_id()
-    :page(page) => @is_used(page)
+    :page(page) => count == if @is_used(page) { 1 } else { 0 }
+    :id(id) => if 0 <= id < @next_id() {
+      count == 1 or (count == 0 and @holder(row) == 0)
+    } else {
+      count == 0
+    }
   }
-}
-
-spec fn Layout.must_be_placed(self, row: Row) -> Bool {
-  @may_be_placed(row) and (row is :page(_) or @holder(row) != 0)
 }
 
 spec fn Layout.is_sound_as(self, tree: [Item], loose: [Item]) -> Bool {
@@ -197,12 +196,7 @@ spec fn Layout.is_sound_as(self, tree: [Item], loose: [Item]) -> Bool {
     and surface(tree) == [Mark.proxy(1)]
     and @stores(tree)
     and @stores(loose)
-    and every row: Row {
-      total = places(tree, row) + places(loose, row)
-      total <= 1
-        and (total == 0 or @may_be_placed(row))
-        and (total == 1 or not @must_be_placed(row))
-    }
+    and every row: Row { @allows(row, places(tree, row) + places(loose, row)) }
 }
 
 // Each id that hasn't been repealed, and each page that isn't free, has exactly one place. That's
@@ -211,6 +205,17 @@ spec fn Layout.is_sound_as(self, tree: [Item], loose: [Item]) -> Bool {
 pub spec fn Layout.is_sound(self, loose: [Mark]) -> Bool {
   opaque
   @is_sound_as(@tree(), @items(loose))
+}
+
+// Whether an id or a page has a place under the root.
+pub spec fn Layout.has(self, row: Row) -> Bool { places(@tree(), row) > 0 }
+
+// It's sound, and has the same document and loose branch as `was`, however they're cut into pages.
+pub spec fn Layout.is_recut_of(self, was: Layout, loose: [Mark]) -> Bool {
+  @is_sound(loose)
+    and @document() == was.document()
+    and @items(loose) == was.items(loose)
+    and @next_id() == was.next_id()
 }
 
 // ## What each change to a page does
@@ -235,24 +240,22 @@ pub spec fn Layout.uses_all(self, marks: [Mark]) -> Bool {
   @has_free_list() and every page: u32 { times_in(marks, :page(page)) == 0 or @is_used(page) }
 }
 
-pub spec fn is_splice(
-  was: Layout,
-  now: Layout,
-  page: u32,
-  marks: [Mark],
-  arrivals: [Mark],
-) -> Bool {
-  if was.uses_all(arrivals) {
-    is_rewrite(was, now, page, marks, arrivals)
+pub spec fn is_splice(was: Layout, now: Layout, page: u32, run: Run, branches: [u8]) -> Bool {
+  bytes = was.bytes(page)
+  arrivals = marks_of(branches)
+  if page != 0 and run.is_in(bytes) and is_whole(branches) and was.uses_all(arrivals) {
+    is_rewrite(was, now, page, run.before(bytes) + arrivals + run.after(bytes), arrivals)
       and every other: u32 { now.is_used(other) == was.is_used(other) }
   } else {
     true
   }
 }
 
-pub spec fn is_addition(was: Layout, now: Layout, page: u32, marks: [Mark]) -> Bool {
-  if was.uses_all(marks) {
-    is_rewrite(was, now, page, marks, marks)
+pub spec fn is_addition(was: Layout, now: Layout, page: u32, branches: [u8]) -> Bool {
+  arrivals = marks_of(branches)
+  if is_whole(branches) and was.uses_all(arrivals) {
+    is_rewrite(was, now, page, arrivals, arrivals)
+      and page != 0
       and not was.is_used(page)
       and every other: u32 { now.is_used(other) == (was.is_used(other) or other == page) }
   } else {

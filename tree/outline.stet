@@ -42,6 +42,14 @@ pub spec fn marks_of(bytes: [u8]) -> [Mark] {
   [Mark.open(bytes[4..size])] + marks_of(bytes[size..span]) + [Mark.close] + marks_of(bytes[span..])
 }
 
+// No proxy is the sibling of an entry that isn't one.
+pub spec fn is_unmixed(marks: [Mark]) -> Bool {
+  every i in 1..marks.size {
+    not (marks[i - 1] is :proxy(_) and marks[i] is :open(_))
+      and not (marks[i - 1] is :close and marks[i] is :proxy(_))
+  }
+}
+
 // The first mark of the entry at this offset.
 pub spec fn mark_at(bytes: [u8], at: Int) -> Mark {
   if not (0 <= at <= bytes.size and starts_with_branch(bytes[at..])) { return :close }

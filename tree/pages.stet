@@ -97,14 +97,8 @@ pub fn Pages.read(edit self, page: u32) -> Fragment {
 pub fn Pages.splice(edit self, page: u32, run: Run, branches: Fragment) {
   spec bytes = (old self).layout().bytes(page)
   claim @follows(old self)
-  claim if succeeds and @is_faithful() and page != 0 and run.is_in(bytes) and branches.is_whole() {
-    layout.is_splice(
-      (old self).layout(),
-      @layout(),
-      page,
-      run.before(bytes) + branches.marks() + run.after(bytes),
-      branches.marks(),
-    )
+  claim if succeeds and @is_faithful() {
+    layout.is_splice((old self).layout(), @layout(), page, run, branches.bytes.value)
   }
 
   @pager.change(address_of(page), (edit bytes) => fragment.splice(edit bytes, run, branches))
@@ -126,8 +120,8 @@ pub fn Pages.splice(edit self, page: u32, run: Run, branches: Fragment) {
 // Makes a fragment of some branches. The caller has to give it a proxy.
 pub fn Pages.add(edit self, branches: Fragment) -> u32 {
   claim @follows(old self)
-  claim if succeeds and @is_faithful() and branches.is_whole() {
-    layout.is_addition((old self).layout(), @layout(), result, branches.marks())
+  claim if succeeds and @is_faithful() {
+    layout.is_addition((old self).layout(), @layout(), result, branches.bytes.value)
   }
 
   page = @allocate()
@@ -273,6 +267,17 @@ pub fn Pages.parent(edit self, page: u32) -> u32 { @get(:parents, page) }
 
 // The page that has this page's proxy, and the proxy's offset in it.
 pub fn Pages.find_proxy(edit self, page: u32) -> (u32, Int) {
+  require page != root_page
+
+  claim @is_unchanged_from(old self)
+  claim if succeeds and @is_faithful() {
+    bytes = @layout().bytes(result.0)
+    result.0 == @layout().holder(:page(page))
+      and if outline.is_whole(bytes) {
+        outline.has_entry(bytes, result.1) and outline.mark_at(bytes, result.1) == :proxy(page)
+      }
+  }
+
   parent = @parent(page)
   at = @read(parent).find_proxy(page) else panic("a page's parent has its proxy")
   (parent, at)

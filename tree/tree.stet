@@ -123,12 +123,13 @@ fn gap_inside(edit pages: Pages, parent: Found, is_last: Bool) -> Gap {
 fn attach(edit pages: Pages, gap: Gap, branch: Fragment) {
   is_appending = gap.run.end == pages.read(gap.page).size()
   pages.splice(gap.page, gap.run, branch)
-  balance.settle(edit pages, gap.page, is_appending)
+  balance.settle(edit pages, gap.page, proof_only([]), is_appending)
 }
 
 fn detach(edit pages: Pages, found: Found) {
-  pages.splice(found.page, found.branch(), fragment.empty())
-  balance.settle(edit pages, found.page)
+  run = found.branch()
+  pages.splice(found.page, run, fragment.empty())
+  balance.settle(edit pages, found.page, proof_only(run.marks(found.content.bytes.value)))
 }
 
 pub fn Tree.insert(edit self, place: Place, kind: Kind, text: Str) -> NodeId {

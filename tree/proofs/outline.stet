@@ -263,3 +263,27 @@ pub proof fn counts_in_order(bytes: [u8], start: Int, end: Int) {
     prove mark_at(bytes, start) == marks_of(branches)[0]
   }
 }
+
+// What the first and last marks of some branches are.
+pub proof fn ends(bytes: [u8]) {
+  require is_whole(bytes), bytes.size > 0
+  decreases bytes.size
+
+  spec marks = marks_of(bytes)
+  claim bytes.size >= 9 and marks.size > 0
+  claim if bytes[4] == 0 { marks[0] == :proxy(bytes.load_le32(5)) } else { marks[0] is :open(_) }
+  claim marks[marks.size - 1] == :close
+    or (marks[marks.size - 1] == :proxy(bytes.load_le32(bytes.size - 4))
+      and bytes[bytes.size - 5] == 0)
+  claim if is_unmixed(marks) { (marks[marks.size - 1] is :proxy(_)) == (bytes[4] == 0) }
+
+  rest = bytes[first_span(bytes)..]
+  if rest.size > 0 { ends(rest) }
+}
+
+pub proof fn stays_unmixed(left: [Mark], right: [Mark]) {
+  claim is_unmixed(left + right)
+    == (is_unmixed(left)
+      and is_unmixed(right)
+      and (left.size == 0 or right.size == 0 or is_unmixed([left[left.size - 1], right[0]])))
+}
