@@ -3,10 +3,11 @@
 
 import ../device { Address, Area }
 import ../storage/pager { View }
+import ./document
 import ./fragment { Run }
 import ./outline { Mark, Row, is_unmixed, is_whole, marks_of, times_in }
 
-part proofs/items, proofs/rejoins, proofs/soundness, proofs/splits, proofs/tables
+part proofs/finding, proofs/items, proofs/rejoins, proofs/soundness, proofs/splits, proofs/tables
 
 // ## Pages and tables
 

@@ -6,8 +6,11 @@ import ../storage/pager { Options, Pager }
 import ./audit
 import ./balance
 import ./cut
+import ./document
 import ./fragment { Fragment, Kind, Role, Run }
+import ./layout { Layout }
 import ./nodes { Node, NodeId, Place, Refusal, Visit }
+import ./outline { Mark }
 import ./pages { Pages, root_id, root_page }
 import ./scan { scan }
 
@@ -20,6 +23,14 @@ pub type Tree {
 
 // An entry, which is only good until the tree next changes.
 type Found { page: u32, content: Fragment, at: Int }
+
+spec fn Found.is_entry(self, id: Int, store: Layout) -> Bool {
+  store.has_entry(@page, @at, id) and @content.bytes.value == store.bytes(@page)
+}
+
+spec fn Found.stated_id(self) -> Int {
+  if outline.mark_at(@content.bytes.value, @at).row() is some(:id(id)) { id } else { 0 }
+}
 
 // A place between siblings, which is only good until the tree next changes.
 type Gap { page: u32, run: Run }
@@ -49,15 +60,26 @@ fn Tree.change<T>(edit self, work: fn(edit Pages) -> T fails StorageError) -> T 
   }
 }
 
-fn find_entry(edit pages: Pages, id: Int) -> Found? {
+fn find_entry(edit pages: Pages, id: Int, loose: ProofOnly<List<Mark>>) -> Found? {
+  spec store = (old pages).layout()
+  claim pages.is_unchanged_from(old pages)
+  claim if succeeds and pages.is_faithful() and store.is_sound(loose) {
+    if document.has_id(store.document(), id) {
+      result is some(found) and found.is_entry(id, store)
+    } else {
+      result is none or loose.size > 0
+    }
+  }
+
+  proof if store.is_sound(loose) { layout.knows_id(store, loose, id) }
   page = try pages.home(id)
   content = pages.read(page)
   at = content.find_id(id) else panic("an id's home has its entry")
   Found { page, content, at }
 }
 
-fn find_known(edit pages: Pages, id: Int) -> Found {
-  find_entry(edit pages, id) else panic("this entry is known to be in the tree")
+fn find_known(edit pages: Pages, id: Int, loose: ProofOnly<List<Mark>>) -> Found {
+  find_entry(edit pages, id, loose) else panic("this entry is known to be in the tree")
 }
 
 fn Tree.check_is_usable(self) {
@@ -66,14 +88,40 @@ fn Tree.check_is_usable(self) {
 }
 
 fn Tree.find(edit self, id: NodeId) -> Found {
+  spec store = (old @pages).layout()
+  claim @pages.is_unchanged_from(old @pages)
+  claim if @pages.is_faithful() and store.is_sound([]) {
+    fails StorageError
+      or if document.has_node(store.document(), id) {
+        succeeds and result.is_entry(Int(id), store)
+      } else {
+        fails Refusal.no_such_node(id)
+      }
+  }
+
   @check_is_usable()
-  found = find_entry(edit @pages, Int(id)) else fail Refusal.no_such_node(id)
+  found = find_entry(edit @pages, Int(id), proof_only([])) else fail Refusal.no_such_node(id)
+  proof if @pages.is_faithful() and store.is_sound([]) {
+    layout.knows_entry(store, [], found.page, found.at, Int(id))
+  }
+
   if not found.role().is_node { fail Refusal.no_such_node(id) }
   found
 }
 
 // Finds the node that a place is named by.
 fn Tree.find_anchor(edit self, place: Place) -> Found {
+  spec store = (old @pages).layout()
+  claim @pages.is_unchanged_from(old @pages)
+  claim if @pages.is_faithful() and store.is_sound([]) {
+    fails StorageError
+      or if document.refusal_of_place(store.document(), place) is some(refusal) {
+        fails Refusal(given) and given == refusal
+      } else {
+        succeeds and result.is_entry(Int(document.anchor_of(place)), store)
+      }
+  }
+
   match place {
     :first_in(id) | :last_in(id) => @find(id)
     :before(id) | :after(id) => {
@@ -95,7 +143,7 @@ fn gap_for(edit pages: Pages, place: Place, anchor: Found) -> Gap {
     :before(_) => Gap { page: anchor.page, run: anchor.branch().gap_at(anchor.at) }
     :after(_) => gap_after(anchor)
     :first_in(id) if anchor.role() == :long_node =>
-      gap_after(find_known(edit pages, text_id(Int(id))))
+      gap_after(find_known(edit pages, text_id(Int(id)), proof_only([])))
     :first_in(_) => gap_inside(edit pages, anchor, is_last: false)
     :last_in(_) => gap_inside(edit pages, anchor, is_last: true)
   }
@@ -158,13 +206,13 @@ fn text_limit(pages: Pages) -> Int { cut.minimum_size(pages.capacity()) - fragme
 fn text_id(long_node: Int) -> Int { long_node + 1 }
 
 fn append_child(edit pages: Pages, parent: Int, entry: Fragment) {
-  gap = gap_inside(edit pages, find_known(edit pages, parent), is_last: true)
+  gap = gap_inside(edit pages, find_known(edit pages, parent, proof_only([])), is_last: true)
   attach(edit pages, gap, entry)
 }
 
 fn long_text(edit pages: Pages, id: Int) -> Text {
   var text = List<u8>()
-  found = find_known(edit pages, text_id(id))
+  found = find_known(edit pages, text_id(id), proof_only([]))
   scan(edit pages, found.content, found.branch(), (edit _, content, at, _) => {
     if content.role(at) == :piece { text.extend(content.text(at)) }
     true
@@ -180,6 +228,17 @@ pub fn Tree.move(edit self, id: NodeId, place: Place) {
     Pager.change never called and Pager.put never called and Pager.discard never called
   }
 
+  // It's refused just when the document says that it should be, and for that reason.
+  spec was = (old @pages).layout()
+  claim if @pages.is_faithful() and was.is_sound([]) {
+    fails StorageError
+      or if document.refusal_of_move(was.document(), id, place) is some(refusal) {
+        fails Refusal(given) and given == refusal
+      } else {
+        succeeds
+      }
+  }
+
   found = @find(id)
   if Int(id) == root_id { fail Refusal.root_is_fixed }
   anchor = @find_anchor(place)
@@ -187,26 +246,68 @@ pub fn Tree.move(edit self, id: NodeId, place: Place) {
   if is_within(edit @pages, anchor, found) { fail Refusal.inside_itself(id) }
 
   anchor_id = anchor.id()
-  @change((edit pages) => {
-    branch = found.content.slice(found.branch())
-    detach(edit pages, found)
+  @change((edit pages) => relocate(edit pages, found, anchor_id, place))
+}
 
-    // A rejoin may have moved the anchor.
-    settled = find_known(edit pages, anchor_id)
-    attach(edit pages, gap_for(edit pages, place, settled), branch)
-  })
+fn relocate(edit pages: Pages, found: Found, anchor_id: Int, place: Place) {
+  claim pages.follows(old pages)
+
+  branch = found.content.slice(found.branch())
+  detach(edit pages, found)
+
+  // A rejoin may have moved the anchor.
+  settled = find_known(edit pages, anchor_id, proof_only(branch.marks()))
+  attach(edit pages, gap_for(edit pages, place, settled), branch)
 }
 
 // Whether `inner` is `outer` or one of its descendants. It climbs by the table of parents, so it
 // reads none of the fragments in between.
 fn is_within(edit pages: Pages, inner: Found, outer: Found) -> Bool {
-  end = outer.content.branch_end(outer.at)
-  if inner.page == outer.page { return outer.at <= inner.at < end }
+  spec store = (old pages).layout()
+  spec inner_id = inner.stated_id()
+  spec outer_id = outer.stated_id()
+  spec is_sound =
+    store.is_sound([]) and inner.is_entry(inner_id, store) and outer.is_entry(outer_id, store)
+  claim pages.is_unchanged_from(old pages)
+  claim if succeeds and pages.is_faithful() and is_sound {
+    result == document.has_id(document.branch_of(store.document(), outer_id), inner_id)
+  }
+
+  branch = outer.branch()
+  proof if is_sound {
+    layout.knows_entry(store, [], inner.page, inner.at, inner_id)
+    layout.is_in_branch(store, outer.page, branch, outer_id, inner_id)
+    layout.climbs(store, :id(inner_id), outer.page, branch)
+    if inner.page == outer.page {
+      layout.lies_in(store, :id(inner_id), outer.page, branch, inner.at)
+    }
+  }
+
+  if inner.page == outer.page { return branch.start <= inner.at < branch.end }
 
   var page = inner.page
   while page != root_page {
+    invariant pages.is_unchanged_from(old pages)
+    invariant if pages.is_faithful() and is_sound {
+      store.has(:page(page))
+        and store.is_under(:page(page), outer.page, branch)
+          == store.is_under(:id(inner_id), outer.page, branch)
+    }
+
     parent = pages.parent(page)
-    if parent == outer.page { return outer.at <= pages.find_proxy(page).1 < end }
+    proof if pages.is_faithful() and is_sound {
+      layout.climbs(store, :page(page), outer.page, branch)
+    }
+
+    if parent == outer.page {
+      (_, at) = pages.find_proxy(page)
+      proof if pages.is_faithful() and is_sound {
+        layout.lies_in(store, :page(page), outer.page, branch, at)
+      }
+
+      return branch.start <= at < branch.end
+    }
+
     page = parent
   }
 

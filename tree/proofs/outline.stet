@@ -287,3 +287,58 @@ pub proof fn stays_unmixed(left: [Mark], right: [Mark]) {
       and is_unmixed(right)
       and (left.size == 0 or right.size == 0 or is_unmixed([left[left.size - 1], right[0]])))
 }
+
+proof fn has_entry_in_part(left: [u8], right: [u8], at: Int) {
+  require is_whole(left), has_entry(left + right, at)
+  decreases left.size
+
+  claim if at < left.size {
+    has_entry(left, at) and mark_at(left, at) == mark_at(left + right, at)
+  } else {
+    has_entry(right, at - left.size) and mark_at(right, at - left.size) == mark_at(left + right, at)
+  }
+
+  both = left + right
+  if left.size > 0 {
+    span = first_span(left)
+    if at >= span { has_entry_in_part(left[span..], right, at - span) }
+  }
+
+  if at < left.size { has_its_mark(left, at) } else { prove both[at..] == right[at - left.size..] }
+}
+
+// An entry's mark is before a run, in it or after it, just as its offset is.
+pub proof fn takes_sides(bytes: [u8], owner: Int, start: Int, end: Int, at: Int) {
+  require has_run(bytes, owner, start, end), has_entry(bytes, at)
+  decreases bytes.size
+
+  spec mark = mark_at(bytes, at)
+  claim if at < start { marks_before(bytes, owner, start).has(mark) }
+  claim if start <= at < end { marks_of(bytes[start..end]).has(mark) }
+  claim if at >= end { marks_after(bytes, owner, end).has(mark) }
+
+  size = first_size(bytes)
+  span = first_span(bytes)
+  if owner < 0 {
+    has_entry_in_part(bytes[..start], bytes[start..], at)
+    if at < start {
+      has_its_mark(bytes[..start], at)
+    } else {
+      has_entry_in_part(bytes[start..end], bytes[end..], at - start)
+    }
+  } else {
+    if at >= span {
+      if owner >= span {
+        takes_sides(bytes[span..], owner - span, start - span, end - span, at - span)
+      }
+    } else {
+      if owner >= span {
+        has_entry_in_part(bytes[..span], bytes[span..], at)
+      } else {
+        if at > 0 {
+          takes_sides(bytes[size..span], owner - size, start - size, end - size, at - size)
+        }
+      }
+    }
+  }
+}

@@ -1,0 +1,82 @@
+// What each request should do to a document, which is an outline with no proxies. Claims compare
+// the store with this. It knows nothing of pages, and none of it runs.
+
+import ./nodes { NodeId, Place, Refusal }
+import ./outline { Mark, is_whole, marks_of, times_in }
+
+part proofs/document
+
+pub spec fn has_id(document: [Mark], id: Int) -> Bool { times_in(document, :id(id)) > 0 }
+
+// The index of the mark that opens an entry.
+pub spec fn start_of(document: [Mark], id: Int) -> Int {
+  document.find_where(mark => mark.row() == :id(id)) else document.size
+}
+
+// The index after the mark that closes it.
+pub spec fn end_of(document: [Mark], id: Int) -> Int {
+  claim start_of(document, id) <= result <= document.size
+
+  start = start_of(document, id)
+  if start == document.size { start } else { start + 1 + to_close(document[start + 1..], 1) }
+}
+
+spec fn to_close(marks: [Mark], open_entries: Int) -> Int {
+  claim 0 <= result <= marks.size
+
+  if open_entries <= 0 or marks.size == 0 {
+    0
+  } else {
+    1 + to_close(marks[1..], open_entries + step(marks[0]))
+  }
+}
+
+spec fn step(mark: Mark) -> Int {
+  match mark {
+    :open(_) => 1
+    :close => -1
+    :proxy(_) => 0
+  }
+}
+
+pub spec fn branch_of(document: [Mark], id: Int) -> [Mark] {
+  document[start_of(document, id)..end_of(document, id)]
+}
+
+pub spec fn without_branch(document: [Mark], id: Int) -> [Mark] {
+  document[..start_of(document, id)] + document[end_of(document, id)..]
+}
+
+// It's 1 for a node, 2 for one with a long text and 3 for the entry that holds that text.
+pub spec fn role_of(document: [Mark], id: Int) -> u8? {
+  :open(entry) = try document.get(start_of(document, id)) else return none
+  entry.first()
+}
+
+pub spec fn has_node(document: [Mark], id: NodeId) -> Bool {
+  role_of(document, Int(id)) is some(1 | 2)
+}
+
+pub spec fn anchor_of(place: Place) -> NodeId {
+  match place {
+    :first_in(id) | :last_in(id) | :before(id) | :after(id) => id
+  }
+}
+
+pub spec fn refusal_of_place(document: [Mark], place: Place) -> Refusal? {
+  anchor = anchor_of(place)
+  if not has_node(document, anchor) { return :no_such_node(anchor) }
+  if Int(anchor) == 1 and place is :before(_) | :after(_) { :beside_root } else { none }
+}
+
+pub spec fn refusal_of_move(document: [Mark], id: NodeId, place: Place) -> Refusal? {
+  if not has_node(document, id) { return :no_such_node(id) }
+  if Int(id) == 1 { return :root_is_fixed }
+  if refusal_of_place(document, place) is some(refusal) { return refusal }
+  if place == :before(id) or place == :after(id) { return none }
+  if has_id(branch_of(document, Int(id)), Int(anchor_of(place))) {
+    :inside_itself(id)
+  } else {
+    none
+  }
+}
