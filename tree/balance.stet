@@ -60,7 +60,7 @@ fn split(
     }
   }
 
-  proof if is_sound { layout.has_whole_page(was, loose, page) }
+  proof if is_sound { layout.has_whole_page(was, page) }
   content = pages.read(page)
   match cut.choose(content, pages.capacity(), is_appending) {
     :below(run) => {
@@ -76,7 +76,7 @@ fn split(
     }
     :beside(at) => {
       (parent, at_proxy) = pages.find_proxy(page)
-      proof if is_sound { layout.has_holder(was, loose, :page(page)) }
+      proof if is_sound { layout.has_holder(was, :page(page)) }
       old_proxy = pages.read(parent).branch(at_proxy)
 
       run = Run { ..content.top(), start: at }
@@ -126,7 +126,7 @@ fn rejoin(edit pages: Pages, page: u32, loose: ProofOnly<List<Mark>>) -> List<u3
   family = above.siblings(at)
   proxy = Run { owner: family.owner, start: at, end: at + fragment.proxy_size }
   proof if is_sound and pages.is_faithful() {
-    layout.has_holder(was, loose, :page(page))
+    layout.has_holder(was, :page(page))
     layout.has_neighbors(above.bytes.value, family, at)
   }
 

@@ -80,3 +80,40 @@ pub spec fn refusal_of_move(document: [Mark], id: NodeId, place: Place) -> Refus
     none
   }
 }
+
+// The index at which a place is. A long node's text stays ahead of its children.
+pub spec fn index_of(document: [Mark], place: Place) -> Int {
+  claim 0 <= result <= document.size
+
+  anchor = Int(anchor_of(place))
+  if not has_id(document, anchor) { return 0 }
+  match place {
+    :before(_) => start_of(document, anchor)
+    :after(_) => end_of(document, anchor)
+    :first_in(_) if role_of(document, anchor) == 2 and anchor < Int.max_value() =>
+      end_of(document, anchor + 1)
+    :first_in(_) => start_of(document, anchor) + 1
+    :last_in(_) => end_of(document, anchor) - 1
+  }
+}
+
+// If the place is first in a long node, that node's text hasn't gone missing.
+pub spec fn has_text_for(document: [Mark], place: Place) -> Bool {
+  anchor = Int(anchor_of(place))
+  place is not :first_in(_)
+    or role_of(document, anchor) != 2
+    or (anchor < Int.max_value() and has_id(document, anchor + 1))
+}
+
+pub spec fn inserted(document: [Mark], at: Int, branch: [Mark]) -> [Mark] {
+  if 0 <= at <= document.size { document[..at] + branch + document[at..] } else { document }
+}
+
+pub spec fn moved(document: [Mark], id: NodeId, place: Place) -> [Mark] {
+  // Nothing is lost or doubled.
+  claim is_permutation(result, document)
+
+  if place == :before(id) or place == :after(id) { return document }
+  rest = without_branch(document, Int(id))
+  inserted(rest, index_of(rest, place), branch_of(document, Int(id)))
+}

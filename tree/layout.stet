@@ -7,7 +7,13 @@ import ./document
 import ./fragment { Run }
 import ./outline { Mark, Row, is_unmixed, is_whole, marks_of, times_in }
 
-part proofs/finding, proofs/items, proofs/rejoins, proofs/soundness, proofs/splits, proofs/tables
+part proofs/finding
+part proofs/items
+part proofs/moves
+part proofs/rejoins
+part proofs/soundness
+part proofs/splits
+part proofs/tables
 
 // ## Pages and tables
 
@@ -205,7 +211,18 @@ spec fn Layout.is_sound_as(self, tree: [Item], loose: [Item]) -> Bool {
 // where each one is, and each page is some whole branches.
 pub spec fn Layout.is_sound(self, loose: [Mark]) -> Bool {
   opaque
+
+  claim if result { @has_sound_tree() }
+
   @is_sound_as(@tree(), @items(loose))
+}
+
+// The part of that which is about what's under the root. It's all that a search relies on.
+pub spec fn Layout.has_sound_tree(self) -> Bool {
+  opaque
+  surface(@tree()) == [Mark.proxy(1)] and @stores(@tree()) and every row: Row {
+    places(@tree(), row) == 0 or @allows(row, places(@tree(), row))
+  }
 }
 
 // Whether an id or a page has a place under the root.

@@ -10,7 +10,7 @@ import ./document
 import ./fragment { Fragment, Kind, Role, Run }
 import ./layout { Layout }
 import ./nodes { Node, NodeId, Place, Refusal, Visit }
-import ./outline { Mark }
+import ./outline
 import ./pages { Pages, root_id, root_page }
 import ./scan { scan }
 
@@ -60,26 +60,26 @@ fn Tree.change<T>(edit self, work: fn(edit Pages) -> T fails StorageError) -> T 
   }
 }
 
-fn find_entry(edit pages: Pages, id: Int, loose: ProofOnly<List<Mark>>) -> Found? {
+fn find_entry(edit pages: Pages, id: Int) -> Found? {
   spec store = (old pages).layout()
   claim pages.is_unchanged_from(old pages)
-  claim if succeeds and pages.is_faithful() and store.is_sound(loose) {
+  claim if succeeds and pages.is_faithful() and store.has_sound_tree() {
     if document.has_id(store.document(), id) {
       result is some(found) and found.is_entry(id, store)
     } else {
-      result is none or loose.size > 0
+      result is none or not store.is_sound([])
     }
   }
 
-  proof if store.is_sound(loose) { layout.knows_id(store, loose, id) }
+  proof if store.has_sound_tree() { layout.knows_id(store, id) }
   page = try pages.home(id)
   content = pages.read(page)
   at = content.find_id(id) else panic("an id's home has its entry")
   Found { page, content, at }
 }
 
-fn find_known(edit pages: Pages, id: Int, loose: ProofOnly<List<Mark>>) -> Found {
-  find_entry(edit pages, id, loose) else panic("this entry is known to be in the tree")
+fn find_known(edit pages: Pages, id: Int) -> Found {
+  find_entry(edit pages, id) else panic("this entry is known to be in the tree")
 }
 
 fn Tree.check_is_usable(self) {
@@ -100,9 +100,9 @@ fn Tree.find(edit self, id: NodeId) -> Found {
   }
 
   @check_is_usable()
-  found = find_entry(edit @pages, Int(id), proof_only([])) else fail Refusal.no_such_node(id)
+  found = find_entry(edit @pages, Int(id)) else fail Refusal.no_such_node(id)
   proof if @pages.is_faithful() and store.is_sound([]) {
-    layout.knows_entry(store, [], found.page, found.at, Int(id))
+    layout.knows_entry(store, found.page, found.at, Int(id))
   }
 
   if not found.role().is_node { fail Refusal.no_such_node(id) }
@@ -139,45 +139,148 @@ fn Found.role(self) -> Role { @content.role(@at) }
 fn Found.branch(self) -> Run { @content.branch(@at) }
 
 fn gap_for(edit pages: Pages, place: Place, anchor: Found) -> Gap {
+  spec store = (old pages).layout()
+  spec id = Int(document.anchor_of(place))
+  spec is_sound = store.has_sound_tree()
+    and anchor.is_entry(id, store)
+    and document.has_text_for(store.document(), place)
+  claim pages.is_unchanged_from(old pages)
+  claim if succeeds and pages.is_faithful() and is_sound {
+    store.has_gap(result.page, result.run, document.index_of(store.document(), place))
+  }
+
+  proof if is_sound {
+    layout.knows_entry(store, anchor.page, anchor.at, id)
+    layout.knows_id(store, id)
+  }
+
   match place {
-    :before(_) => Gap { page: anchor.page, run: anchor.branch().gap_at(anchor.at) }
-    :after(_) => gap_after(anchor)
-    :first_in(id) if anchor.role() == :long_node =>
-      gap_after(find_known(edit pages, text_id(Int(id)), proof_only([])))
+    :before(_) => gap_beside(anchor, is_after: false)
+    :after(_) => gap_beside(anchor, is_after: true)
+    :first_in(node) if anchor.role() == :long_node => {
+      text = find_known(edit pages, text_id(Int(node)))
+      gap_beside(text, is_after: true)
+    }
     :first_in(_) => gap_inside(edit pages, anchor, is_last: false)
     :last_in(_) => gap_inside(edit pages, anchor, is_last: true)
   }
 }
 
-fn gap_after(found: Found) -> Gap {
+fn gap_beside(found: Found, is_after: Bool) -> Gap {
+  spec id = found.stated_id()
+  claim every store: Layout {
+    if store.has_sound_tree() and found.is_entry(id, store) {
+      whole = store.document()
+      store.has_gap(
+        result.page,
+        result.run,
+        if is_after { document.end_of(whole, id) } else { document.start_of(whole, id) },
+      )
+    }
+  }
+
   branch = found.branch()
-  Gap { page: found.page, run: branch.gap_at(branch.end) }
+  prove every store: Layout {
+    if store.has_sound_tree() and found.is_entry(id, store) {
+      store.has_gaps_beside(found.page, branch, id)
+    }
+  } by {
+    layout.finds_gaps_beside(store, found.page, branch, id)
+  }
+
+  Gap { page: found.page, run: branch.gap_at(if is_after { branch.end } else { branch.start }) }
 }
 
 // Follows proxies down to the first or last child, since a node can't go among proxies.
 fn gap_inside(edit pages: Pages, parent: Found, is_last: Bool) -> Gap {
+  spec store = (old pages).layout()
+  spec id = parent.stated_id()
+  spec is_sound = store.has_sound_tree() and parent.is_entry(id, store)
+  spec index = if is_last {
+    document.end_of(store.document(), id) - 1
+  } else {
+    document.start_of(store.document(), id) + 1
+  }
+
+  claim pages.is_unchanged_from(old pages)
+  claim if succeeds and pages.is_faithful() and is_sound {
+    store.has_gap(result.page, result.run, index)
+  }
+
+  proof if is_sound { layout.knows_entry(store, parent.page, parent.at, id) }
   var page = parent.page, content = parent.content
   var run = content.children(parent.at)
   while run.size() > 0 and content.role(run.start) == :proxy {
-    at = if is_last { run.end - fragment.proxy_size } else { run.start }
-    page = content.target(at)
-    content = pages.read(page)
+    invariant pages.is_unchanged_from(old pages)
+    invariant if pages.is_faithful() and is_sound {
+      content.bytes.value == store.bytes(page) and store.has_family(page, run, is_last, index)
+    }
+
+    lower = content.target(if is_last { run.end - fragment.proxy_size } else { run.start })
+    content = pages.read(lower)
+    proof if pages.is_faithful() and is_sound {
+      layout.goes_down(store, page, run, is_last, index, lower)
+    }
+
+    page = lower
     run = content.top()
+  }
+
+  proof if pages.is_faithful() and is_sound {
+    layout.has_gap_at_end(store, page, run, is_last, index)
   }
 
   Gap { page, run: run.gap_at(if is_last { run.end } else { run.start }) }
 }
 
 fn attach(edit pages: Pages, gap: Gap, branch: Fragment) {
+  spec was = (old pages).layout()
+  spec index = was.index_after(gap.page, gap.run.before(was.bytes(gap.page)))
+  spec is_sound = was.is_sound(branch.marks())
+    and was.has_gap(gap.page, gap.run, index)
+    and branch.is_whole()
+    and layout.fits_a_gap(branch.marks())
+  claim pages.follows(old pages)
+  claim if succeeds and pages.is_faithful() and is_sound {
+    pages.layout().is_sound([])
+      and pages.layout().next_id() == was.next_id()
+      and pages.layout().document()
+        == document.inserted(was.document(), index, was.expanded(branch.marks()))
+  }
+
   is_appending = gap.run.end == pages.read(gap.page).size()
   pages.splice(gap.page, gap.run, branch)
+  proof if pages.is_faithful() and is_sound {
+    layout.attaches(was, pages.layout(), gap.page, gap.run, index, branch.bytes.value)
+  }
+
   balance.settle(edit pages, gap.page, proof_only([]), is_appending)
 }
 
-fn detach(edit pages: Pages, found: Found) {
+// Takes out an entry with its descendants in the same page, and returns them.
+fn detach(edit pages: Pages, found: Found) -> Fragment {
+  spec was = (old pages).layout()
+  spec id = found.stated_id()
+  spec is_sound = was.is_sound([]) and found.is_entry(id, was)
+  claim pages.follows(old pages)
+  claim if succeeds and pages.is_faithful() and is_sound {
+    pages.layout().is_sound(result.marks())
+      and result.is_whole()
+      and layout.fits_a_gap(result.marks())
+      and pages.layout().document() == document.without_branch(was.document(), id)
+      and pages.layout().expanded(result.marks()) == document.branch_of(was.document(), id)
+  }
+
   run = found.branch()
+  branch = found.content.slice(run)
   pages.splice(found.page, run, fragment.empty())
-  balance.settle(edit pages, found.page, proof_only(run.marks(found.content.bytes.value)))
+  proof if pages.is_faithful() and is_sound {
+    outline.surrounds(found.content.bytes.value, run.owner_offset(), run.start, run.end)
+    layout.detaches(was, pages.layout(), found.page, run, id)
+  }
+
+  balance.settle(edit pages, found.page, proof_only(branch.marks()))
+  branch
 }
 
 pub fn Tree.insert(edit self, place: Place, kind: Kind, text: Str) -> NodeId {
@@ -206,13 +309,13 @@ fn text_limit(pages: Pages) -> Int { cut.minimum_size(pages.capacity()) - fragme
 fn text_id(long_node: Int) -> Int { long_node + 1 }
 
 fn append_child(edit pages: Pages, parent: Int, entry: Fragment) {
-  gap = gap_inside(edit pages, find_known(edit pages, parent, proof_only([])), is_last: true)
+  gap = gap_inside(edit pages, find_known(edit pages, parent), is_last: true)
   attach(edit pages, gap, entry)
 }
 
 fn long_text(edit pages: Pages, id: Int) -> Text {
   var text = List<u8>()
-  found = find_known(edit pages, text_id(id), proof_only([]))
+  found = find_known(edit pages, text_id(id))
   scan(edit pages, found.content, found.branch(), (edit _, content, at, _) => {
     if content.role(at) == :piece { text.extend(content.text(at)) }
     true
@@ -239,6 +342,15 @@ pub fn Tree.move(edit self, id: NodeId, place: Place) {
       }
   }
 
+  // The branch is now at that place, all else is as it was, and each node still has one place.
+  claim if succeeds
+      and @pages.is_faithful()
+      and was.is_sound([])
+      and document.has_text_for(document.without_branch(was.document(), Int(id)), place) {
+    @pages.layout().is_sound([])
+      and @pages.layout().document() == document.moved(was.document(), id, place)
+  }
+
   found = @find(id)
   if Int(id) == root_id { fail Refusal.root_is_fixed }
   anchor = @find_anchor(place)
@@ -246,17 +358,34 @@ pub fn Tree.move(edit self, id: NodeId, place: Place) {
   if is_within(edit @pages, anchor, found) { fail Refusal.inside_itself(id) }
 
   anchor_id = anchor.id()
+  proof document.parts_with_branch(was.document(), Int(id), anchor_id)
   @change((edit pages) => relocate(edit pages, found, anchor_id, place))
 }
 
 fn relocate(edit pages: Pages, found: Found, anchor_id: Int, place: Place) {
+  spec was = (old pages).layout()
+  spec id = found.stated_id()
+  spec rest = document.without_branch(was.document(), id)
   claim pages.follows(old pages)
+  claim if succeeds
+      and pages.is_faithful()
+      and was.is_sound([])
+      and found.is_entry(id, was)
+      and anchor_id == Int(document.anchor_of(place))
+      and document.has_id(rest, anchor_id)
+      and document.has_text_for(rest, place) {
+    pages.layout().is_sound([])
+      and pages.layout().document() == document.inserted(
+        rest,
+        document.index_of(rest, place),
+        document.branch_of(was.document(), id),
+      )
+  }
 
-  branch = found.content.slice(found.branch())
-  detach(edit pages, found)
+  branch = detach(edit pages, found)
 
   // A rejoin may have moved the anchor.
-  settled = find_known(edit pages, anchor_id, proof_only(branch.marks()))
+  settled = find_known(edit pages, anchor_id)
   attach(edit pages, gap_for(edit pages, place, settled), branch)
 }
 
@@ -275,7 +404,7 @@ fn is_within(edit pages: Pages, inner: Found, outer: Found) -> Bool {
 
   branch = outer.branch()
   proof if is_sound {
-    layout.knows_entry(store, [], inner.page, inner.at, inner_id)
+    layout.knows_entry(store, inner.page, inner.at, inner_id)
     layout.is_in_branch(store, outer.page, branch, outer_id, inner_id)
     layout.climbs(store, :id(inner_id), outer.page, branch)
     if inner.page == outer.page {
@@ -320,7 +449,7 @@ pub fn Tree.repeal(edit self, id: NodeId) {
 
   @change((edit pages) => {
     forget_branch(edit pages, found)
-    detach(edit pages, found)
+    _ = detach(edit pages, found)
   })
 }
 

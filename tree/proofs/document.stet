@@ -74,3 +74,9 @@ pub proof fn bounds(before: [Mark], mark: Mark, inside: [Mark], after: [Mark], i
 
   passes_over(inside, [Mark.close] + after, 1)
 }
+
+pub proof fn parts_with_branch(document: [Mark], id: Int, other: Int) {
+  claim if role_of(document, other) is not none { has_id(document, other) }
+  claim has_id(document, other)
+    == (has_id(branch_of(document, id), other) or has_id(without_branch(document, id), other))
+}

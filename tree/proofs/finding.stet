@@ -27,8 +27,8 @@ proof fn flattens(layout: Layout, items: [Item]) {
 }
 
 // An id is under the root just when it's in the document, and the table of homes says which are.
-pub proof fn knows_id(layout: Layout, loose: [Mark], id: Int) {
-  require layout.is_sound(loose)
+pub proof fn knows_id(layout: Layout, id: Int) {
+  require layout.has_sound_tree()
 
   spec home = layout.holder(:id(id))
   claim layout.has(:id(id)) == document.has_id(layout.document(), id)
@@ -40,12 +40,12 @@ pub proof fn knows_id(layout: Layout, loose: [Mark], id: Int) {
       and is_whole(layout.bytes(home))
   } else {
     document.role_of(layout.document(), id) is none
-      and (loose.size > 0 or not 0 <= id < layout.next_id() or home == 0)
+      and (not layout.is_sound([]) or not 0 <= id < layout.next_id() or home == 0)
   }
 
-  prove layout.is_sound_as(layout.tree(), layout.items(loose))
+  prove layout.items([]) == []
   flattens(layout, layout.tree())
-  if layout.has(:id(id)) { has_holder(layout, loose, :id(id)) }
+  if layout.has(:id(id)) { has_holder(layout, :id(id)) }
 }
 
 // The index in the document of whatever follows the first few marks of a page.
@@ -61,7 +61,6 @@ proof fn stands_alone(layout: Layout, mark: Mark) {
 
 proof fn locates(
   layout: Layout,
-  loose: [Mark],
   page: u32,
   before: [Mark],
   mark: Mark,
@@ -71,7 +70,7 @@ proof fn locates(
 ) {
   spec branch = [mark] + inside + [Mark.close]
 
-  require layout.is_sound(loose),
+  require layout.has_sound_tree(),
     layout.has(:page(page)),
     layout.marks(page) == before + branch + after
   require mark.row() == :id(id), document.is_balanced(inside)
@@ -88,7 +87,7 @@ proof fn locates(
       + trail(layout.tree(), page)
   claim mark is :open(entry) and document.role_of(whole, id) == entry[0]
 
-  has_page(layout, loose, page)
+  has_page(layout, page)
   lines_up(layout, before, branch, after)
   lines_up(layout, [mark], inside, [Mark.close])
   lines_up(layout, before, [mark], inside)
@@ -98,7 +97,7 @@ proof fn locates(
   stands_alone(layout, mark)
   stands_alone(layout, Mark.close)
   flattens(layout, layout.items(inside))
-  knows_id(layout, loose, id)
+  knows_id(layout, id)
   ahead = lead(layout.tree(), page) + layout.expanded(before)
   behind = layout.expanded(after) + trail(layout.tree(), page)
   prove whole == ahead + [mark] + layout.expanded(inside) + [Mark.close] + behind
@@ -120,8 +119,8 @@ pub spec fn Layout.has_branch(self, page: u32, run: Run, id: Int) -> Bool {
     and run.end == run.start + outline.first_span(@bytes(page)[run.start..])
 }
 
-pub proof fn knows_entry(layout: Layout, loose: [Mark], page: u32, at: Int, id: Int) {
-  require layout.is_sound(loose), layout.has_entry(page, at, id)
+pub proof fn knows_entry(layout: Layout, page: u32, at: Int, id: Int) {
+  require layout.has_sound_tree(), layout.has_entry(page, at, id)
 
   spec bytes = layout.bytes(page)
   spec children = Run {
@@ -140,27 +139,18 @@ pub proof fn knows_entry(layout: Layout, loose: [Mark], page: u32, at: Int, id: 
     == layout.index_after(page, children.before(bytes) + children.marks(bytes))
 
   outline.has_its_mark(bytes, at)
-  has_whole_page(layout, loose, page)
+  has_whole_page(layout, page)
   outline.opens(bytes, at)
   parts(bytes, children)
   document.balances(bytes[children.start..children.end])
   (ahead, behind) = (children.before(bytes), children.after(bytes))
   mark = outline.mark_at(bytes, at)
   prove ahead == ahead[..ahead.size - 1] + [mark] and behind == [Mark.close] + behind[1..]
-  locates(
-    layout,
-    loose,
-    page,
-    ahead[..ahead.size - 1],
-    mark,
-    children.marks(bytes),
-    behind[1..],
-    id,
-  )
+  locates(layout, page, ahead[..ahead.size - 1], mark, children.marks(bytes), behind[1..], id)
 }
 
-pub proof fn knows_branch(layout: Layout, loose: [Mark], page: u32, run: Run, id: Int) {
-  require layout.is_sound(loose), layout.has_branch(page, run, id)
+pub proof fn knows_branch(layout: Layout, page: u32, run: Run, id: Int) {
+  require layout.has_sound_tree(), layout.has_branch(page, run, id)
 
   spec bytes = layout.bytes(page)
   spec (before, branch, after) = (run.before(bytes), run.marks(bytes), run.after(bytes))
@@ -177,16 +167,7 @@ pub proof fn knows_branch(layout: Layout, loose: [Mark], page: u32, run: Run, id
   children = bytes[run.start + outline.first_size(bytes[run.start..])..run.end]
   parts(bytes, run)
   document.balances(children)
-  locates(
-    layout,
-    loose,
-    page,
-    before,
-    outline.mark_at(bytes, run.start),
-    marks_of(children),
-    after,
-    id,
-  )
+  locates(layout, page, before, outline.mark_at(bytes, run.start), marks_of(children), after, id)
 }
 
 // Whether an id or a page is in a run of a page, or anywhere below that.
@@ -202,8 +183,8 @@ pub proof fn is_in_branch(layout: Layout, page: u32, run: Run, id: Int, inner: I
   claim not layout.is_under(:page(1), page, run)
 
   bytes = layout.bytes(page)
-  knows_branch(layout, [], page, run, id)
-  has_page(layout, [], page)
+  knows_branch(layout, page, run, id)
+  has_page(layout, page)
   parts(bytes, run)
   lines_up(layout, run.before(bytes), run.marks(bytes), run.after(bytes))
   flattens(layout, layout.items(run.marks(bytes)))
@@ -225,8 +206,8 @@ pub proof fn climbs(layout: Layout, row: Row, page: u32, run: Run) {
 
   bytes = layout.bytes(page)
   items = layout.items(run.marks(bytes))
-  has_holder(layout, [], row)
-  has_page(layout, [], page)
+  has_holder(layout, row)
+  has_page(layout, page)
   parts(bytes, run)
   lines_up(layout, run.before(bytes), run.marks(bytes), run.after(bytes))
   if places(items, row) > times_in(run.marks(bytes), row) { is_held(layout, items, row) }
@@ -245,7 +226,7 @@ pub proof fn lies_in(layout: Layout, row: Row, page: u32, run: Run, at: Int) {
 
   claim (times_in(run.marks(bytes), row) > 0) == (run.start <= at < run.end)
 
-  has_whole_page(layout, [], page)
+  has_whole_page(layout, page)
   parts(bytes, run)
   outline.takes_sides(bytes, run.owner_offset(), run.start, run.end, at)
   prove times_in(layout.marks(page), row)

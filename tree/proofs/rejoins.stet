@@ -57,9 +57,9 @@ pub proof fn rejoins_parent(
   (before, moved, after) = (proxy.before(above), was.marks(page), proxy.after(above))
   prove was.is_sound_as(was.tree(), was.items(loose))
   parts(above, proxy)
-  hangs_from(was, loose, page, before, after)
-  has_page(was, loose, page)
-  has_page(was, loose, parent)
+  hangs_from(was, page, before, after)
+  has_page(was, page)
+  has_page(was, parent)
   prove freed.bytes(parent) == above and freed.uses_all(moved)
   prove is_rewrite(freed, now, parent, before + moved + after, moved)
   prove every row: Row {
@@ -127,11 +127,11 @@ pub proof fn rejoins_neighbor(
   parts(above, proxy)
   prove was.marks(parent) == before + [Mark.proxy(left), Mark.proxy(right)] + after
   prove ahead + [] + behind == before + [Mark.proxy(neighbor)] + after
-  has_holder(was, loose, :page(page))
-  are_neighbors(was, loose, parent, before, left, right, after)
-  has_page(was, loose, left)
-  has_page(was, loose, right)
-  has_page(was, loose, parent)
+  has_holder(was, :page(page))
+  are_neighbors(was, parent, before, left, right, after)
+  has_page(was, left)
+  has_page(was, right)
+  has_page(was, parent)
   parts(other_bytes, Run { owner: none, start: 0, end: other_bytes.size })
   prove freed.bytes(neighbor) == other_bytes and freed.uses_all(moved)
   prove is_rewrite(freed, joined, neighbor, was.marks(left) + was.marks(right), moved)
@@ -182,14 +182,13 @@ proof fn are_alike(left: [u8], right: [u8]) {
 
 proof fn are_neighbors(
   was: Layout,
-  loose: [Mark],
   parent: u32,
   before: [Mark],
   left: u32,
   right: u32,
   after: [Mark],
 ) {
-  require was.is_sound(loose), was.has(:page(parent))
+  require was.has_sound_tree(), was.has(:page(parent))
   require was.marks(parent) == before + [Mark.proxy(left), Mark.proxy(right)] + after
 
   claim was.has(:page(left))
@@ -214,15 +213,15 @@ proof fn are_neighbors(
       and times_in(after, row) <= places(was.items(after), row)
   }
 
-  has_whole_page(was, loose, parent)
-  has_page(was, loose, parent)
+  has_whole_page(was, parent)
+  has_page(was, parent)
   lines_up(was, before, [Mark.proxy(left), Mark.proxy(right)], after)
   lines_up(was, [Mark.proxy(left)], [Mark.proxy(right)], [])
   prove was.items([]) == []
   prove times_in(was.marks(parent), :page(left)) > 0
     and times_in(was.marks(parent), :page(right)) > 0
-  has_page(was, loose, left)
-  has_page(was, loose, right)
+  has_page(was, left)
+  has_page(was, right)
   stands_for(was, left, was.items_in(left))
   stands_for(was, right, was.items_in(right))
 }

@@ -69,8 +69,8 @@ proof fn stands_for(layout: Layout, page: u32, items: [Item]) {
 // The items of a page's own marks.
 spec fn Layout.items_in(self, page: u32) -> [Item] { @items(@marks(page)) }
 
-proof fn has_page(layout: Layout, loose: [Mark], page: u32) {
-  require layout.is_sound(loose), layout.has(:page(page))
+proof fn has_page(layout: Layout, page: u32) {
+  require layout.has_sound_tree(), layout.has(:page(page))
 
   spec items = layout.items_in(page)
   claim items == below(layout.tree(), page)
@@ -88,7 +88,7 @@ proof fn has_page(layout: Layout, loose: [Mark], page: u32) {
     == lead(layout.tree(), page) + flattened(items) + trail(layout.tree(), page)
 
   found = below(layout.tree(), page)
-  prove layout.is_sound_as(layout.tree(), layout.items(loose))
+  unfold layout.has_sound_tree()
   finds(layout, layout.tree(), page)
   covers_surface(found)
   stands_for(layout, page, found)
@@ -97,8 +97,8 @@ proof fn has_page(layout: Layout, loose: [Mark], page: u32) {
 }
 
 // A page that's under the root is some whole branches, and so are the pages below it.
-pub proof fn has_whole_page(layout: Layout, loose: [Mark], page: u32) {
-  require layout.is_sound(loose), layout.has(:page(page))
+pub proof fn has_whole_page(layout: Layout, page: u32) {
+  require layout.has_sound_tree(), layout.has(:page(page))
 
   claim is_whole(layout.bytes(page)) and is_unmixed(layout.marks(page))
   claim every row: Row {
@@ -106,12 +106,12 @@ pub proof fn has_whole_page(layout: Layout, loose: [Mark], page: u32) {
       or (times_in(layout.marks(page), row) == 1 and layout.has(row) and layout.holder(row) == page)
   }
 
-  has_page(layout, loose, page)
+  has_page(layout, page)
 }
 
 // Whatever is under the root is in the page that the tables give for it.
-pub proof fn has_holder(layout: Layout, loose: [Mark], row: Row) {
-  require layout.is_sound(loose), layout.has(row), row != :page(1)
+pub proof fn has_holder(layout: Layout, row: Row) {
+  require layout.has_sound_tree(), layout.has(row), row != :page(1)
 
   spec holder = layout.holder(row)
   claim layout.has(:page(holder)) and holder != 0 and row != :page(holder)
@@ -119,9 +119,9 @@ pub proof fn has_holder(layout: Layout, loose: [Mark], row: Row) {
     and is_unmixed(layout.marks(holder))
     and times_in(layout.marks(holder), row) == 1
 
-  prove layout.is_sound_as(layout.tree(), layout.items(loose))
+  unfold layout.has_sound_tree()
   is_held(layout, layout.tree(), row)
-  has_page(layout, loose, holder)
+  has_page(layout, holder)
 }
 
 // To show that a layout is sound, it's enough to account for one page and what's below it.
@@ -154,7 +154,7 @@ proof fn stays_sound(
 
   tree = with_below(was.tree(), page, new)
   prove was.is_sound_as(was.tree(), was.items(loose))
-  has_page(was, loose, page)
+  has_page(was, page)
   replaces(was, was.tree(), page, new)
   reworks(was, now, was.tree(), page, new)
   prove now.is_sound_as(tree, new_loose)

@@ -26,7 +26,7 @@ pub proof fn splits_below(
   bytes = was.bytes(page)
   (before, moved, after) = (run.before(bytes), run.marks(bytes), run.after(bytes))
   prove was.is_sound_as(was.tree(), was.items(loose))
-  has_page(was, loose, page)
+  has_page(was, page)
   parts(bytes, run)
   lines_up(was, before, moved, after)
   prove was.uses_all(moved)
@@ -61,8 +61,8 @@ pub proof fn splits_below(
 }
 
 // A page other than the root's has a proxy in its parent, between these marks.
-proof fn hangs_from(was: Layout, loose: [Mark], page: u32, before: [Mark], after: [Mark]) {
-  require was.is_sound(loose), was.has(:page(page)), page != 1
+proof fn hangs_from(was: Layout, page: u32, before: [Mark], after: [Mark]) {
+  require was.has_sound_tree(), was.has(:page(page)), page != 1
   require was.marks(was.holder(:page(page))) == before + [Mark.proxy(page)] + after
 
   spec parent = was.holder(:page(page))
@@ -80,9 +80,9 @@ proof fn hangs_from(was: Layout, loose: [Mark], page: u32, before: [Mark], after
       and times_in(after, row) <= places(was.items(after), row)
   }
 
-  has_holder(was, loose, :page(page))
-  has_page(was, loose, page)
-  has_page(was, loose, parent)
+  has_holder(was, :page(page))
+  has_page(was, page)
+  has_page(was, parent)
   lines_up(was, before, [Mark.proxy(page)], after)
   stands_for(was, page, was.items_in(page))
 }
@@ -123,9 +123,9 @@ pub proof fn splits_beside(
   parts(bytes, run)
   parts(above, old_proxy)
   prove run.after(bytes) == [] and was.marks(page) == kept + moved + []
-  hangs_from(was, loose, page, before, after)
-  has_page(was, loose, page)
-  has_page(was, loose, parent)
+  hangs_from(was, page, before, after)
+  has_page(was, page)
+  has_page(was, parent)
   lines_up(was, kept, moved, [])
   prove was.items([]) == []
   prove was.uses_all(moved)
