@@ -1,8 +1,9 @@
 // What each request should do to a document, which is an outline with no proxies. Claims compare
 // the store with this. It knows nothing of pages, and none of it runs.
 
+import ./fragment { Kind }
 import ./nodes { NodeId, Place, Refusal }
-import ./outline { Mark, is_whole, marks_of, times_in }
+import ./outline { Mark, entry_mark, marks_of, times_in }
 
 part proofs/document
 
@@ -116,4 +117,20 @@ pub spec fn moved(document: [Mark], id: NodeId, place: Place) -> [Mark] {
   if place == :before(id) or place == :after(id) { return document }
   rest = without_branch(document, Int(id))
   inserted(rest, index_of(rest, place), branch_of(document, Int(id)))
+}
+
+// A node with no children. If its text is over the limit for one entry, it's kept in pieces.
+pub spec fn new_node(id: Int, kind: Kind, text: [u8], limit: Int) -> [Mark] {
+  if text.size <= limit { return [entry_mark(1, u8(Int(kind)), id, text), Mark.close] }
+  [entry_mark(2, u8(Int(kind)), id, []), entry_mark(3, u8(Int(kind)), id + 1, [])]
+    + pieces(kind, text, limit)
+    + [Mark.close, Mark.close]
+}
+
+pub spec fn pieces(kind: Kind, text: [u8], limit: Int) -> [Mark] {
+  decreases text.size
+
+  size = min(limit, text.size)
+  if size <= 0 { return [] }
+  [entry_mark(4, u8(Int(kind)), 0, text[..size]), Mark.close] + pieces(kind, text[size..], limit)
 }

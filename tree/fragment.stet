@@ -134,6 +134,11 @@ pub fn empty() -> Fragment {
 pub fn entry(role: Role, kind: Kind, id: Int, text: [u8]) -> Fragment {
   require role != :proxy, header_size + text.size <= 0xffff
 
+  claim result.is_whole()
+  claim if id >= 0 {
+    result.marks() == [outline.entry_mark(u8(Int(role)), u8(Int(kind)), id, text), Mark.close]
+  }
+
   size = u16(header_size + text.size)
   var bytes = List<u8>()
   bytes.reserve_exact(size)

@@ -8,7 +8,7 @@ import ./fragment { Run }
 import ./outline { Mark, Row, is_unmixed, is_whole, marks_of, times_in }
 
 part proofs/finding
-part proofs/items
+part proofs/insertions, proofs/items
 part proofs/moves
 part proofs/rejoins
 part proofs/soundness
@@ -293,4 +293,15 @@ pub spec fn is_freeing(was: Layout, now: Layout, page: u32) -> Bool {
   } else {
     true
   }
+}
+
+// `now` has the same fragments and the same pages in use, and each row of `was` but this id's.
+pub spec fn differs_only_for(was: Layout, now: Layout, id: Int?) -> Bool {
+  now.next_page() == was.next_page()
+    and now.first_free() == was.first_free()
+    and (every page: u32 { page == 0 or now.bytes(page) == was.bytes(page) })
+    and every row: Row {
+      (row is :id(other) and (other == id or other >= was.next_id()))
+        or now.holder(row) == was.holder(row)
+    }
 }

@@ -68,6 +68,15 @@ pub spec fn Mark.row(self) -> Row? {
   }
 }
 
+pub spec fn entry_mark(role: u8, kind: u8, id: Int, text: [u8]) -> Mark {
+  claim result is :open(_)
+  claim if 0 <= id <= Int.max_value() {
+    result.row() == if 1 <= role <= 3 { some(Row.id(id)) } else { none }
+  }
+
+  :open([role, kind] + (if 0 <= id <= Int.max_value() { u64(id) } else { 0 }).le_bytes() + text)
+}
+
 pub spec fn times_in(marks: [Mark], row: Row) -> Int { marks.count(mark => mark.row() == row) }
 
 // Whether an entry begins at this offset.

@@ -248,8 +248,23 @@ fn Pages.set_in_header(edit self, offset: Int, page: u32) {
 }
 
 pub fn Pages.new_id(edit self) -> Int {
+  spec was = (old self).layout()
+  claim @follows(old self) and @capacity() == (old self).capacity()
+  claim if succeeds and @is_faithful() {
+    result == was.next_id()
+      and @layout().next_id() == result + 1
+      and layout.differs_only_for(was, @layout(), none)
+  }
+
   id = @header().next_id
   @pager.change(address_of(0), (edit bytes) => bytes.store_le64(0, u64(id + 1)))
+  proof if @is_faithful() { layout.leaves_the_rest(was, @layout(), 0) }
+  prove if @is_faithful() {
+    @layout().next_id() == id + 1
+      and @layout().next_page() == was.next_page()
+      and @layout().first_free() == was.first_free()
+  }
+
   @extend(:homes, id)
   id
 }

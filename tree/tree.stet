@@ -10,7 +10,7 @@ import ./document
 import ./fragment { Fragment, Kind, Role, Run }
 import ./layout { Layout }
 import ./nodes { Node, NodeId, Place, Refusal, Visit }
-import ./outline
+import ./outline { Mark, entry_mark }
 import ./pages { Pages, root_id, root_page }
 import ./scan { scan }
 
@@ -34,6 +34,12 @@ spec fn Found.stated_id(self) -> Int {
 
 // A place between siblings, which is only good until the tree next changes.
 type Gap { page: u32, run: Run }
+
+spec fn Gap.index_in(self, store: Layout) -> Int {
+  store.index_after(@page, @run.before(store.bytes(@page)))
+}
+
+spec fn Gap.is_in(self, store: Layout) -> Bool { store.has_gap(@page, @run, @index_in(store)) }
 
 pub fn Tree.open(options: Options) -> Tree { Tree { pages: Pages.open(options) } }
 
@@ -235,9 +241,9 @@ fn gap_inside(edit pages: Pages, parent: Found, is_last: Bool) -> Gap {
 
 fn attach(edit pages: Pages, gap: Gap, branch: Fragment) {
   spec was = (old pages).layout()
-  spec index = was.index_after(gap.page, gap.run.before(was.bytes(gap.page)))
+  spec index = gap.index_in(was)
   spec is_sound = was.is_sound(branch.marks())
-    and was.has_gap(gap.page, gap.run, index)
+    and gap.is_in(was)
     and branch.is_whole()
     and layout.fits_a_gap(branch.marks())
   claim pages.follows(old pages)
@@ -284,22 +290,126 @@ fn detach(edit pages: Pages, found: Found) -> Fragment {
 }
 
 pub fn Tree.insert(edit self, place: Place, kind: Kind, text: Str) -> NodeId {
+  spec was = (old @pages).layout()
+  claim if @pages.is_faithful() and was.is_sound([]) {
+    fails StorageError
+      or if document.refusal_of_place(was.document(), place) is some(refusal) {
+        fails Refusal(given) and given == refusal and @pages.is_unchanged_from(old @pages)
+      } else {
+        succeeds
+      }
+  }
+
+  // A node with a new id is at that place, all else is as it was, and each node has one place.
+  claim if succeeds
+      and @pages.is_faithful()
+      and was.is_sound([])
+      and document.has_text_for(was.document(), place) {
+    node = document.new_node(Int(result), kind, text.bytes, text_limit(old @pages))
+    @pages.layout().is_sound([])
+      and Int(result) == was.next_id() < @pages.layout().next_id()
+      and not document.has_id(was.document(), Int(result))
+      and @pages.layout().document()
+        == document.inserted(was.document(), document.index_of(was.document(), place), node)
+  }
+
   anchor = @find_anchor(place)
   gap = gap_for(edit @pages, place, anchor)
-  @change((edit pages) => {
-    id = pages.new_id()
+  proof if was.is_sound([]) and was.next_id() <= Int.max_value() {
+    layout.knows_id(was, was.next_id())
+  }
+
+  NodeId(@change((edit pages) => {
     if text.size <= text_limit(pages) {
-      attach(edit pages, gap, fragment.entry(:node, kind, id, text))
+      add_entry(edit pages, gap, :node, kind, text)
     } else {
-      attach(edit pages, gap, fragment.entry(:long_node, kind, id, []))
-      append_child(edit pages, id, fragment.entry(:text, kind, pages.new_id(), []))
-      for piece in text.bytes.chunks(text_limit(pages)) {
-        append_child(edit pages, text_id(id), fragment.entry(:piece, kind, 0, piece))
-      }
+      add_long_node(edit pages, gap, kind, text)
+    }
+  }))
+}
+
+// Returns the entry's id, or 0 if its role has none.
+fn add_entry(edit pages: Pages, gap: Gap, role: Role, kind: Kind, text: [u8]) -> Int {
+  spec was = (old pages).layout()
+  spec is_sound = was.is_sound([]) and gap.is_in(was)
+  claim pages.follows(old pages)
+  claim if succeeds and pages.is_faithful() and is_sound {
+    entry = [entry_mark(u8(Int(role)), u8(Int(kind)), result, text), Mark.close]
+    pages.layout().is_sound([])
+      and result == (if role.has_id { was.next_id() } else { 0 })
+      and pages.layout().next_id() == was.next_id() + (if role.has_id { 1 } else { 0 })
+      and pages.layout().document() == document.inserted(was.document(), gap.index_in(was), entry)
+  }
+
+  id = if role.has_id { pages.new_id() } else { 0 }
+  entry = fragment.entry(role, kind, id, text)
+  proof if pages.is_faithful() and is_sound {
+    layout.makes_entry(was, pages.layout(), entry.marks()[0])
+    layout.keeps_gap(was, pages.layout(), gap.page, gap.run, gap.index_in(was))
+  }
+
+  attach(edit pages, gap, entry)
+  id
+}
+
+fn add_long_node(edit pages: Pages, gap: Gap, kind: Kind, text: [u8]) -> Int {
+  require text.size > text_limit(pages)
+
+  spec was = (old pages).layout()
+  spec is_sound =
+    was.is_sound([]) and gap.is_in(was) and 0 <= gap.index_in(was) <= was.document().size
+  claim pages.follows(old pages)
+  claim if succeeds and pages.is_faithful() and is_sound {
+    node = document.new_node(result, kind, text, text_limit(old pages))
+    pages.layout().is_sound([])
+      and result == was.next_id() < pages.layout().next_id()
+      and pages.layout().document() == document.inserted(was.document(), gap.index_in(was), node)
+  }
+
+  limit = text_limit(pages)
+  id = add_entry(edit pages, gap, :long_node, kind, [])
+  spec at = gap.index_in(was).clamp(0, was.document().size)
+  spec before = was.document()[..at]
+  spec after = was.document()[at..]
+  spec node = entry_mark(2, u8(Int(kind)), id, [])
+  spec holder = entry_mark(3, u8(Int(kind)), id + 1, [])
+  holder_id = text_id(id)
+  proof if pages.is_faithful() and is_sound {
+    layout.knows_id(was, id)
+    layout.knows_id(was, holder_id)
+    prove was.document() == before + after
+    prove not document.has_id(before, holder_id) and not document.has_id(before + [node], holder_id)
+    document.appends(before, node, [], after, id, holder)
+  }
+
+  append_child(edit pages, id, :text, kind, [])
+  spec var done: [Mark] = []
+  var start = 0
+  while start < text.size {
+    invariant pages.follows(old pages) and 0 <= start <= text.size
+    invariant done + document.pieces(kind, text[start..], limit)
+      == document.pieces(kind, text, limit)
+    invariant if pages.is_faithful() and is_sound {
+      pages.layout().is_sound([])
+        and id < pages.layout().next_id()
+        and document.is_balanced(done)
+        and not document.has_id(before + [node], holder_id)
+        and pages.layout().document()
+          == before + [node] + [holder] + done + [Mark.close] + ([Mark.close] + after)
     }
 
-    NodeId(id)
-  })
+    piece = text[start..].first_items(limit)
+    spec mark = entry_mark(4, u8(Int(kind)), 0, piece)
+    proof if pages.is_faithful() and is_sound {
+      document.appends(before + [node], holder, done, [Mark.close] + after, holder_id, mark)
+    }
+
+    append_child(edit pages, holder_id, :piece, kind, piece)
+    spec done = done + [mark, Mark.close]
+    start += piece.size
+  }
+
+  id
 }
 
 // The most text that one entry can hold.
@@ -308,9 +418,25 @@ fn text_limit(pages: Pages) -> Int { cut.minimum_size(pages.capacity()) - fragme
 // The id of the entry that a long node's pieces are in.
 fn text_id(long_node: Int) -> Int { long_node + 1 }
 
-fn append_child(edit pages: Pages, parent: Int, entry: Fragment) {
+fn append_child(edit pages: Pages, parent: Int, role: Role, kind: Kind, text: [u8]) {
+  spec was = (old pages).layout()
+  claim pages.follows(old pages)
+  claim if succeeds
+      and pages.is_faithful()
+      and was.is_sound([])
+      and document.has_id(was.document(), parent) {
+    entry = [
+      entry_mark(u8(Int(role)), u8(Int(kind)), if role.has_id { was.next_id() } else { 0 }, text),
+      Mark.close,
+    ]
+    pages.layout().is_sound([])
+      and pages.layout().next_id() >= was.next_id()
+      and pages.layout().document()
+        == document.inserted(was.document(), document.end_of(was.document(), parent) - 1, entry)
+  }
+
   gap = gap_inside(edit pages, find_known(edit pages, parent), is_last: true)
-  attach(edit pages, gap, entry)
+  _ = add_entry(edit pages, gap, role, kind, text)
 }
 
 fn long_text(edit pages: Pages, id: Int) -> Text {

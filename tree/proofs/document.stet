@@ -80,3 +80,24 @@ pub proof fn parts_with_branch(document: [Mark], id: Int, other: Int) {
   claim has_id(document, other)
     == (has_id(branch_of(document, id), other) or has_id(without_branch(document, id), other))
 }
+
+// What's added just before an entry closes comes after all else that's inside it.
+pub proof fn appends(
+  before: [Mark],
+  mark: Mark,
+  inside: [Mark],
+  after: [Mark],
+  id: Int,
+  child: Mark,
+) {
+  require not has_id(before, id), mark.row() == :id(id), is_balanced(inside), child is :open(_)
+
+  spec document = before + [mark] + inside + [Mark.close] + after
+  spec grown = inside + [child, Mark.close]
+  claim has_id(document, id) and is_balanced(grown)
+  claim inserted(document, end_of(document, id) - 1, [child, Mark.close])
+    == before + [mark] + grown + [Mark.close] + after
+
+  bounds(before, mark, inside, after, id)
+  adds_up(inside, [child, Mark.close])
+}
