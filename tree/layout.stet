@@ -11,6 +11,7 @@ part proofs/finding
 part proofs/insertions, proofs/items
 part proofs/moves
 part proofs/rejoins
+part proofs/repeals
 part proofs/soundness
 part proofs/splits
 part proofs/tables
@@ -228,12 +229,14 @@ pub spec fn Layout.has_sound_tree(self) -> Bool {
 // Whether an id or a page has a place under the root.
 pub spec fn Layout.has(self, row: Row) -> Bool { places(@tree(), row) > 0 }
 
-// It's sound, and has the same document and loose branch as `was`, however they're cut into pages.
+// It's sound, and has the same document as `was`, however that's cut into pages.
+pub spec fn Layout.keeps_document_of(self, was: Layout, loose: [Mark]) -> Bool {
+  @is_sound(loose) and @document() == was.document() and @next_id() == was.next_id()
+}
+
+// It has the same loose branch too.
 pub spec fn Layout.is_recut_of(self, was: Layout, loose: [Mark]) -> Bool {
-  @is_sound(loose)
-    and @document() == was.document()
-    and @items(loose) == was.items(loose)
-    and @next_id() == was.next_id()
+  @keeps_document_of(was, loose) and @items(loose) == was.items(loose)
 }
 
 // ## What each change to a page does

@@ -13,7 +13,7 @@ import ../storage/errors { StorageError }
 import ../storage/pager { Options, Page, Pager }
 import ./fragment { Fragment, Run }
 import ./layout { Layout }
-import ./outline { Mark, Row, times_from, times_in }
+import ./outline { Mark, Row, entries_from, times_in }
 
 pub const root_id = 1
 pub const root_page: u32 = 1
@@ -156,7 +156,7 @@ fn Pages.record_arrivals(edit self, page: u32, branches: Fragment) {
     Pages.set.calls.size * fragment.proxy_size <= branches.size()
   }
 
-  proof if branches.is_whole() { outline.counts_in_order(bytes, 0, bytes.size) }
+  proof if branches.is_whole() { outline.lists_in_order(bytes, 0, bytes.size) }
   var at = 0
   while at < branches.size() {
     invariant @follows(old self)
@@ -166,9 +166,9 @@ fn Pages.record_arrivals(edit self, page: u32, branches: Fragment) {
 
     invariant if @is_faithful() and branches.is_whole() {
       @layout().has_fragments_of(was) and every row: Row {
-        times_from(bytes, at, row) <= times_from(bytes, 0, row)
+        times_in(entries_from(bytes, at), row) <= times_in(branches.marks(), row)
           and @layout().holder(row)
-            == if times_from(bytes, at, row) < times_from(bytes, 0, row) {
+            == if times_in(entries_from(bytes, at), row) < times_in(branches.marks(), row) {
               page
             } else {
               was.holder(row)
@@ -269,7 +269,17 @@ pub fn Pages.new_id(edit self) -> Int {
   id
 }
 
-pub fn Pages.forget_id(edit self, id: Int) { @set(:homes, id, no_page) }
+pub fn Pages.forget_id(edit self, id: Int) {
+  spec was = (old self).layout()
+  claim @follows(old self)
+  claim if succeeds and @is_faithful() {
+    @layout().holder(:id(id)) == 0
+      and @layout().next_id() == was.next_id()
+      and layout.differs_only_for(was, @layout(), id)
+  }
+
+  @set(:homes, id, no_page)
+}
 
 // Returns none for an id that has been repealed, or was never given out.
 pub fn Pages.home(edit self, id: Int) -> u32? {

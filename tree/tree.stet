@@ -274,6 +274,7 @@ fn detach(edit pages: Pages, found: Found) -> Fragment {
       and result.is_whole()
       and layout.fits_a_gap(result.marks())
       and pages.layout().document() == document.without_branch(was.document(), id)
+      and pages.layout().next_id() == was.next_id()
       and pages.layout().expanded(result.marks()) == document.branch_of(was.document(), id)
   }
 
@@ -570,27 +571,113 @@ fn is_within(edit pages: Pages, inner: Found, outer: Found) -> Bool {
 }
 
 pub fn Tree.repeal(edit self, id: NodeId) {
+  spec was = (old @pages).layout()
+  claim if @pages.is_faithful() and was.is_sound([]) {
+    fails StorageError
+      or if document.refusal_of_repeal(was.document(), id) is some(refusal) {
+        fails Refusal(given) and given == refusal and @pages.is_unchanged_from(old @pages)
+      } else {
+        succeeds
+      }
+  }
+
+  // The branch has gone, with its ids and pages, and all else is as it was.
+  claim if succeeds and @pages.is_faithful() and was.is_sound([]) {
+    @pages.layout().is_sound([])
+      and @pages.layout().next_id() == was.next_id()
+      and @pages.layout().document() == document.without_branch(was.document(), Int(id))
+  }
+
   found = @find(id)
   if Int(id) == root_id { fail Refusal.root_is_fixed }
-
   @change((edit pages) => {
-    forget_branch(edit pages, found)
-    _ = detach(edit pages, found)
+    branch = detach(edit pages, found)
+    forget_branch(edit pages, branch)
   })
 }
 
-// Gives up the ids in a branch, and the pages below it.
-fn forget_branch(edit pages: Pages, found: Found) {
-  var emptied = List<u32>()
-  scan(edit pages, found.content, found.branch(), (edit scanned, content, at, _) => {
-    role = content.role(at)
-    if role.has_id { scanned.forget_id(content.id(at)) }
-    if role == :proxy { emptied.push(content.target(at)) }
-    true
-  })
+// Gives up the ids in a branch that has been detached, and the pages below it.
+fn forget_branch(edit pages: Pages, branch: Fragment) {
+  spec was = (old pages).layout()
+  spec is_sound = was.is_sound(branch.marks()) and branch.is_whole()
+  claim pages.follows(old pages)
+  claim if succeeds and pages.is_faithful() and is_sound {
+    pages.layout().keeps_document_of(was, [])
+  }
 
-  // The last page to be freed is the first to be reused.
-  for page in reverse emptied { pages.free(page) }
+  // The last page to be freed is the first to be reused, so they're freed from the end.
+  var lower_pages = List<u32>()
+  forget_entries(edit pages, branch, edit lower_pages)
+  while lower_pages.pop() is some(page) {
+    invariant pages.follows(old pages)
+    invariant if pages.is_faithful() and is_sound {
+      pages.layout().keeps_document_of(was, layout.proxies(lower_pages))
+    }
+
+    spec before = pages.layout()
+    content = pages.read(page)
+    pages.free(page)
+    proof if pages.is_faithful() and is_sound {
+      layout.frees_loose_page(before, pages.layout(), layout.proxies(lower_pages), page)
+    }
+
+    forget_entries(edit pages, content, edit lower_pages)
+  }
+}
+
+// Gives up the ids in one fragment, and lists the pages that it has proxies for.
+fn forget_entries(edit pages: Pages, content: Fragment, edit lower_pages: List<u32>) {
+  spec was = (old pages).layout()
+  spec bytes = content.bytes.value
+  spec is_sound =
+    was.is_sound(layout.proxies(old lower_pages) + content.marks()) and content.is_whole()
+  claim pages.follows(old pages)
+  claim if succeeds and pages.is_faithful() and is_sound {
+    pages.layout().keeps_document_of(was, layout.proxies(lower_pages))
+  }
+
+  proof if is_sound {
+    outline.lists_in_order(bytes, 0, bytes.size)
+    layout.drops_closes(was, layout.proxies(lower_pages), content.marks())
+  }
+
+  var at = 0
+  while at < content.size() {
+    invariant if is_sound { at == bytes.size or content.has_entry(at) }
+    invariant if pages.is_faithful() and is_sound {
+      pages.layout()
+        .keeps_document_of(was, layout.proxies(lower_pages) + outline.entries_from(bytes, at))
+    }
+
+    spec before = pages.layout()
+    spec earlier = layout.proxies(lower_pages)
+    proof if is_sound { outline.steps(bytes, at) }
+    role = content.role(at)
+    if role.has_id { pages.forget_id(content.id(at)) }
+    if role == :proxy { lower_pages.push(content.target(at)) }
+    next = content.entry_end(at)
+    prove if is_sound {
+      outline.entries_from(bytes, at)
+        == [outline.mark_at(bytes, at)] + outline.entries_from(bytes, next)
+    }
+
+    prove if is_sound and role == :proxy {
+      layout.proxies(lower_pages) + outline.entries_from(bytes, next)
+        == earlier + outline.entries_from(bytes, at)
+    }
+
+    proof if pages.is_faithful() and is_sound and role != :proxy {
+      layout.forgets(
+        before,
+        pages.layout(),
+        earlier,
+        outline.mark_at(bytes, at),
+        outline.entries_from(bytes, next),
+      )
+    }
+
+    at = next
+  }
 }
 
 pub fn Tree.walk<E>(edit self, id: NodeId, max_depth: Int, visit: fn(Visit) fails E)

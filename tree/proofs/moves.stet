@@ -151,6 +151,7 @@ pub proof fn detaches(was: Layout, now: Layout, page: u32, run: Run, id: Int) {
 
   spec branch = run.marks(was.bytes(page))
   claim now.is_sound(branch) and now.has(:page(page)) and fits_a_gap(branch)
+  claim now.next_id() == was.next_id()
   claim now.document() == document.without_branch(was.document(), id)
   claim now.expanded(branch) == document.branch_of(was.document(), id)
 

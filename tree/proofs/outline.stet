@@ -234,33 +234,34 @@ pub proof fn has_its_mark(bytes: [u8], at: Int) {
   }
 }
 
-// How often a row comes up among the entries from here on, taking them in the order of the bytes.
-pub spec fn times_from(bytes: [u8], at: Int, row: Row) -> Int {
+pub spec fn without_closes(marks: [Mark]) -> [Mark] { marks.filter(mark => mark != :close) }
+
+// The first mark of each entry from here on, taking them in the order of the bytes.
+pub spec fn entries_from(bytes: [u8], at: Int) -> [Mark] {
   decreases bytes.size - at
 
-  claim result >= 0
-
-  if not (0 <= at <= bytes.size and starts_with_branch(bytes[at..])) { return 0 }
-  (if mark_at(bytes, at).row() == row { 1 } else { 0 })
-    + times_from(bytes, at + first_size(bytes[at..]), row)
+  if not (0 <= at <= bytes.size and starts_with_branch(bytes[at..])) { return [] }
+  [mark_at(bytes, at)] + entries_from(bytes, at + first_size(bytes[at..]))
 }
 
-pub proof fn counts_in_order(bytes: [u8], start: Int, end: Int) {
+pub proof fn lists_in_order(bytes: [u8], start: Int, end: Int) {
   require 0 <= start <= end <= bytes.size, is_whole(bytes[start..end])
   decreases end - start
 
-  claim every row: Row {
-    times_from(bytes, start, row)
-      == times_in(marks_of(bytes[start..end]), row) + times_from(bytes, end, row)
-  }
+  spec marks = marks_of(bytes[start..end])
+  claim entries_from(bytes, start) == without_closes(marks) + entries_from(bytes, end)
+  claim every row: Row { times_in(without_closes(marks), row) == times_in(marks, row) }
 
   if start < end {
     branches = bytes[start..end]
     size = first_size(branches)
     span = first_span(branches)
-    counts_in_order(bytes, start + size, start + span)
-    counts_in_order(bytes, start + span, end)
-    prove mark_at(bytes, start) == marks_of(branches)[0]
+    prove first_size(bytes[start..]) == size and first_span(bytes[start..]) == span
+    prove branches[size..span] == bytes[start + size..start + span]
+      and branches[span..] == bytes[start + span..end]
+    lists_in_order(bytes, start + size, start + span)
+    lists_in_order(bytes, start + span, end)
+    prove mark_at(bytes, start) == marks[0]
   }
 }
 
@@ -332,9 +333,7 @@ pub proof fn takes_sides(bytes: [u8], owner: Int, start: Int, end: Int, at: Int)
         takes_sides(bytes[span..], owner - span, start - span, end - span, at - span)
       }
     } else {
-      if owner >= span {
-        has_entry_in_part(bytes[..span], bytes[span..], at)
-      } else {
+      if owner >= span {} else {
         if at > 0 {
           takes_sides(bytes[size..span], owner - size, start - size, end - size, at - size)
         }
