@@ -45,6 +45,12 @@ pub type Pager {
   // The cache is never stale.
   claim lru.is_well_formed(@cache)
   claim if @is_disk_faithful { agrees(@cache, @stored) }
+  // Only a commit changes what's committed.
+  claim every pub method except [commit] {
+    every address: Address {
+      @view().committed(address) == (old self).view().committed(address)
+    }
+  }
   claim every pub method {
     if (old self).can_be_rebuilt() { @is_broken or @can_be_rebuilt() }
   }
@@ -241,6 +247,7 @@ pub fn Pager.commit(edit self) {
     @draft.is_empty() and every address, page in old @draft { @logged.get(address) == page }
   }
 
+  claim @capacity() == (old self).capacity()
   claim if fails { fails StorageError.in_doubt or Log.append never called }
   claim every address: Address {
     @view().committed(address)

@@ -7,6 +7,7 @@ import ./document
 import ./fragment { Run }
 import ./outline { Mark, Row, is_unmixed, is_whole, marks_of, times_in }
 
+part proofs/commits
 part proofs/finding
 part proofs/insertions, proofs/items
 part proofs/moves
@@ -116,6 +117,14 @@ pub spec fn Layout.has_free_list(self) -> Bool {
 pub spec fn Layout.is_used(self, page: u32) -> Bool {
   opaque
   0 < page < @next_page() and not @free_pages().has(page)
+}
+
+// The pages as they were at the last commit.
+pub spec fn Layout.committed(self) -> Layout { Layout { view: View { ..@view, draft: SpecMap() } } }
+
+pub spec fn Layout.has_pages_of(self, other: Layout) -> Bool {
+  @view.capacity == other.view.capacity
+    and every address: Address { @view.page(address) == other.view.page(address) }
 }
 
 // ## The document

@@ -26,7 +26,9 @@ pub data Header { next_id: Int, next_page: u32, first_free: u32 }
 
 pub type Pages { pub pager: Pager }
 
-pub spec fn Pages.layout(self) -> Layout { Layout { view: @pager.view() } }
+spec fn layout_of(pager: Pager) -> Layout { Layout { view: pager.view() } }
+
+pub spec fn Pages.layout(self) -> Layout { layout_of(@pager) }
 
 // Whether the disk has always returned what was written to it.
 pub spec fn Pages.is_faithful(self) -> Bool { @pager.is_disk_faithful }
@@ -40,15 +42,20 @@ pub spec fn Pages.is_unchanged_from(self, was: Pages) -> Bool {
 }
 
 pub fn Pages.open(options: Options) -> Pages {
-  pager = Pager.open(options, is_sound, (edit blank) => {
-    header = Header { next_id: root_id + 1, next_page: root_page + 1, first_free: no_page }
-    blank.put(address_of(0), Frozen.of(header.bytes()))
-    blank.put(address_of(root_page), fragment.entry(:node, :collection, root_id, []).bytes)
-    blank.put(Address { area: :homes, index: 0 }, table_page([no_page, root_page]))
-    blank.put(Address { area: :parents, index: 0 }, table_page([no_page, no_page]))
-  })
+  Pages { pager: Pager.open(options, is_sound, format) }
+}
 
-  Pages { pager }
+fn format(edit pager: Pager) {
+  // A new store is sound, and has only its root. Each change then keeps it sound.
+  claim layout_of(pager).is_sound([])
+  claim layout_of(pager).document() == [outline.entry_mark(1, 0, root_id, []), Mark.close]
+
+  header = Header { next_id: root_id + 1, next_page: root_page + 1, first_free: no_page }
+  pager.put(address_of(0), Frozen.of(header.bytes()))
+  pager.put(address_of(root_page), fragment.entry(:node, :collection, root_id, []).bytes)
+  pager.put(Address { area: :homes, index: 0 }, table_page([no_page, root_page]))
+  pager.put(Address { area: :parents, index: 0 }, table_page([no_page, no_page]))
+  proof layout.starts_sound(layout_of(pager))
 }
 
 fn is_sound(address: Address, bytes: [u8]) -> Bool {
@@ -258,7 +265,11 @@ pub fn Pages.new_id(edit self) -> Int {
 
   id = @header().next_id
   @pager.change(address_of(0), (edit bytes) => bytes.store_le64(0, u64(id + 1)))
-  proof if @is_faithful() { layout.leaves_the_rest(was, @layout(), 0) }
+  proof if @is_faithful() {
+    layout.leaves_the_rest(was, @layout(), 0)
+    layout.loads_in_halves(@layout().bytes(0))
+  }
+
   prove if @is_faithful() {
     @layout().next_id() == id + 1
       and @layout().next_page() == was.next_page()

@@ -1,5 +1,6 @@
 // A document, as fragments in pages. Each change leaves every page within its limits.
 
+import ../device { Device }
 import ../storage/errors { StorageError }
 import ../storage/log { Log }
 import ../storage/pager { Options, Pager }
@@ -48,14 +49,29 @@ pub fn Tree.commit(edit self) {
   claim if succeeds { Pager.commit returned _ }
   claim if old @interruption is not none { fails and Pager.commit never called }
 
+  // What's now committed is the amended document. After a failure, it's what it was.
+  spec was = (old @pages).layout()
+  claim if succeeds and was.is_sound([]) {
+    @pages.layout().keeps_document_of(was, [])
+      and @pages.layout().committed().keeps_document_of(was, [])
+  }
+
+  claim if fails { @pages.layout().committed().has_pages_of(was.committed()) }
+
   if @interruption is some(failure) { fail failure }
   @pages.pager.commit()
+  proof if was.is_sound([]) { layout.goes_by_pages(was, @pages.layout()) }
 }
 
 pub fn Tree.roll_back(edit self) {
+  claim identical(@pages.layout(), (old @pages).layout().committed())
+
   @pages.pager.roll_back()
   @interruption = none
 }
+
+// Nothing has been committed, or written to the disk.
+spec fn is_only_drafting() -> Bool { Pager.commit never called and Device.write never called }
 
 // Runs the part of a change that edits pages, in case the caller catches its failure and carries
 // on.
@@ -291,6 +307,7 @@ fn detach(edit pages: Pages, found: Found) -> Fragment {
 }
 
 pub fn Tree.insert(edit self, place: Place, kind: Kind, text: Str) -> NodeId {
+  claim is_only_drafting()
   spec was = (old @pages).layout()
   claim if @pages.is_faithful() and was.is_sound([]) {
     fails StorageError
@@ -453,6 +470,8 @@ fn long_text(edit pages: Pages, id: Int) -> Text {
 
 // Only the part of the branch that's in its top node's page is moved. The rest follows its proxies.
 pub fn Tree.move(edit self, id: NodeId, place: Place) {
+  claim is_only_drafting()
+
   // A move that's refused has changed no page.
   claim if fails Refusal {
     Pager.change never called and Pager.put never called and Pager.discard never called
@@ -571,6 +590,7 @@ fn is_within(edit pages: Pages, inner: Found, outer: Found) -> Bool {
 }
 
 pub fn Tree.repeal(edit self, id: NodeId) {
+  claim is_only_drafting()
   spec was = (old @pages).layout()
   claim if @pages.is_faithful() and was.is_sound([]) {
     fails StorageError
@@ -659,11 +679,6 @@ fn forget_entries(edit pages: Pages, content: Fragment, edit lower_pages: List<u
     prove if is_sound {
       outline.entries_from(bytes, at)
         == [outline.mark_at(bytes, at)] + outline.entries_from(bytes, next)
-    }
-
-    prove if is_sound and role == :proxy {
-      layout.proxies(lower_pages) + outline.entries_from(bytes, next)
-        == earlier + outline.entries_from(bytes, at)
     }
 
     proof if pages.is_faithful() and is_sound and role != :proxy {

@@ -9,6 +9,12 @@ pub proof fn leaves_the_rest(was: Layout, now: Layout, page: u32) {
   claim every other: u32 { other == page or now.bytes(other) == was.bytes(other) }
 }
 
+pub proof fn loads_in_halves(bytes: [u8]) {
+  require bytes.size >= 8
+
+  claim bytes.load_le64(0) == number_at(bytes, 0) + number_at(bytes, 4) * (1 << 32)
+}
+
 proof fn is_walked(layout: Layout, first: u32, free: [u32], unvisited: [Int]) {
   require layout.links(first, free), every page in free { unvisited.has(Int(page)) }
   decreases free.size
