@@ -73,6 +73,16 @@ pub fn Tree.roll_back(edit self) {
 // Nothing has been committed, or written to the disk.
 spec fn is_only_drafting() -> Bool { Pager.commit never called and Device.write never called }
 
+// Either the draft is as it was, or it can't be committed.
+spec fn Tree.is_safe_after_failure(self, was: Tree) -> Bool {
+  @pages.is_unchanged_from(was.pages) or @interruption is not none
+}
+
+// A page couldn't be read, or there are none left, or something had already gone wrong.
+spec fn Tree.has_cause_for(self, failure: StorageError) -> Bool {
+  Pager.read failed _ or failure == :full or @pages.pager.is_broken or @interruption is not none
+}
+
 // Runs the part of a change that edits pages, in case the caller catches its failure and carries
 // on.
 fn Tree.change<T>(edit self, work: fn(edit Pages) -> T fails StorageError) -> T {
@@ -308,6 +318,9 @@ fn detach(edit pages: Pages, found: Found) -> Fragment {
 
 pub fn Tree.insert(edit self, place: Place, kind: Kind, text: Str) -> NodeId {
   claim is_only_drafting()
+  claim if fails { @is_safe_after_failure(old self) }
+  claim if fails StorageError(failure) { (old self).has_cause_for(failure) }
+
   spec was = (old @pages).layout()
   claim if @pages.is_faithful() and was.is_sound([]) {
     fails StorageError
@@ -471,6 +484,8 @@ fn long_text(edit pages: Pages, id: Int) -> Text {
 // Only the part of the branch that's in its top node's page is moved. The rest follows its proxies.
 pub fn Tree.move(edit self, id: NodeId, place: Place) {
   claim is_only_drafting()
+  claim if fails { @is_safe_after_failure(old self) }
+  claim if fails StorageError(failure) { (old self).has_cause_for(failure) }
 
   // A move that's refused has changed no page.
   claim if fails Refusal {
@@ -591,6 +606,9 @@ fn is_within(edit pages: Pages, inner: Found, outer: Found) -> Bool {
 
 pub fn Tree.repeal(edit self, id: NodeId) {
   claim is_only_drafting()
+  claim if fails { @is_safe_after_failure(old self) }
+  claim if fails StorageError(failure) { (old self).has_cause_for(failure) }
+
   spec was = (old @pages).layout()
   claim if @pages.is_faithful() and was.is_sound([]) {
     fails StorageError
