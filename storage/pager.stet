@@ -241,6 +241,8 @@ pub fn Pager.commit(edit self) {
   claim Log.append.calls.size <= 1
   claim if succeeds and not (old @draft).is_empty() { Log.append returned _ }
   claim if old @is_broken { fails and Device.write never called }
+  claim before Device.write(_, _) { Log.check_is_current returned _ }
+  claim if fails and (Device.write failed _ or Device.sync failed _) { @is_broken }
 
   // The record has every changed page: each is now among the logged pages, which the log rebuilds.
   claim if succeeds {
@@ -319,6 +321,8 @@ fn Pager.record_of_draft(self) -> List<u8> {
 // Writes each logged page to its own block, and then empties the log.
 pub fn Pager.checkpoint(edit self) {
   claim if old @is_broken { fails and Device.write never called }
+  claim before Device.write(_, _) { Log.check_is_current returned _ }
+  claim if fails and (Device.write failed _ or Device.sync failed _) { @is_broken }
   claim before Log.start_epoch(_) {
     every address, page in old @logged {
       block.store(address, old @log.epoch, page.value) returned _

@@ -122,3 +122,10 @@ test "a store that has lost its log isn't formatted again" {
     expect open_three() fails :damaged(_)
   }
 }
+
+test "a record that makes no sense is reported" with Device = SimulatedDisk.new(256) {
+  // It has no such area, or is cut short, or keeps a byte of a page that has none.
+  var pager = open_three()
+  pager.log.append(each<List<u8>>([9, 0, 0, 0, 0], [1, 0, 0, 0, 5], [1, 0, 1, 0, 0]))
+  expect open_three() fails :damaged(Address { area: :log, .. })
+}

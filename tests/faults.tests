@@ -1,0 +1,134 @@
+// Faults other than a power cut. After one of those, every request fails, which would hide code
+// that ignored a failure.
+
+import random { Rng }
+import statutes { Options, StorageError, Store, root }
+import statutes/device { Address, Area, Device, DeviceFailed }
+import statutes/simulated_disk { SimulatedDisk }
+import ./helpers { outline }
+import ./model { Model, contents, random_habits }
+
+const cramped = Options { cache_pages: 4, log_blocks: 12 }
+
+// Fails just one request. A write or a sync that fails may have been carried out anyway.
+type Hiccup { requests_left: Int, is_carried_out: Bool }
+
+fn Hiccup.request(edit self, carry_out: fn() fails DeviceFailed) {
+  @requests_left -= 1
+  is_failing = @requests_left == -1
+  if not is_failing or @is_carried_out { carry_out() }
+  if is_failing { fail DeviceFailed {} }
+}
+
+Hiccup is Device {
+  forward block_size
+
+  fn read(edit self, address: Address) -> List<u8>? {
+    @request(() => {})
+    Device.read(address)
+  }
+
+  fn write(edit self, address: Address, take block: List<u8>) {
+    @request(() => Device.write(address, block))
+  }
+
+  fn sync(edit self) { @request(() => Device.sync()) }
+}
+
+// Makes `amended` what the document would be if the amendment were committed.
+fn amend_at_random(edit store: Store, edit amended: Model, edit rng: Rng) {
+  habits = random_habits(edit rng)
+  store.amend((edit draft) => {
+    for _ in 0..=rng.below(12) { amended.change_at_random(edit draft, edit rng, habits) }
+  })
+}
+
+// Carries on with the same store until it asks to be reopened. Returns what the disk may now hold.
+fn amend_despite_failure(edit rng: Rng) -> List<Model> {
+  var store = Store.open(cramped) catch StorageError(:disk_failed) { return [Model {}] }
+  var committed = Model {}
+  for _ in 0..6 {
+    var amended = copy committed
+    amend_at_random(edit store, edit amended, edit rng) catch StorageError(failure) {
+      if failure == :in_doubt { return [committed, amended] }
+      if failure == :needs_reopening { break }
+      expect failure == :disk_failed
+      continue
+    }
+
+    committed = amended
+  }
+
+  [committed]
+}
+
+test "whichever one request fails, each amendment is wholly present or wholly absent" (seed: Int) {
+  set_time_limit(120s)
+  for requests in 0..1000 {
+    with Device = SimulatedDisk.new(256) {
+      var rng = random.new(seed)
+      var hiccup = Hiccup { requests_left: requests, is_carried_out: rng.chance(0.5) }
+      possible = with Device = edit hiccup { amend_despite_failure(edit rng) }
+
+      Device.cut_power(seed ^ requests)
+      var store = Store.open(cramped)
+      found = contents(edit store)
+      expect possible.has(found)
+      expect store.audit().nodes == found.lines.size
+      if hiccup.requests_left >= 0 { return }
+    }
+  }
+
+  panic("the amendments never outran the failure")
+}
+
+test "a flipped bit in any block is reported, or does no harm" (seed: Int) {
+  set_time_limit(120s)
+  var disk = SimulatedDisk.new(256), rng = random.new(seed), model = Model {}
+  with Device = edit disk {
+    var store = Store.open(cramped)
+    for _ in 0..8 { amend_at_random(edit store, edit model, edit rng) }
+
+    // Rot in the log's very last record looks like a power cut, so that one changes no node.
+    store.amend((edit draft) => draft.repeal(draft.insert(:last_in(root), :clause, "")))
+  }
+
+  for area in Area.all {
+    for index in 0..200 {
+      var worn = copy disk
+      if not worn.flip_bit(Address { area, index }, rng.below(8 * [14, 256][rng.below(2)])) {
+        continue
+      }
+
+      with Device = edit worn {
+        {
+          var store = Store.open(cramped)
+          found = contents(edit store)
+          expect found == model
+          census = store.audit()
+          expect census.nodes == model.lines.size
+        } catch StorageError(:damaged(_)) {}
+      }
+    }
+  }
+}
+
+test "a store that's been superseded can't undo an amendment by a checkpoint" {
+  with Device = SimulatedDisk.new(256) {
+    var first = Store.open(Options { log_blocks: each(1, 100) })
+    first.amend((edit draft) => draft.insert(:last_in(root), :statute, "First"))
+    var second = Store.open()
+    second.amend((edit draft) => draft.insert(:last_in(root), :statute, "Second"))
+    for _ in 0..each(0, 1, 2) { second.checkpoint() }
+
+    writes = Device.counts.writes
+    expect first.checkpoint() fails :superseded
+    expect first.amend(
+      (edit draft) => draft.insert(:last_in(root), :statute, "Late")
+    ) fails StorageError.superseded
+    expect Device.counts.writes == writes
+
+    var third = Store.open()
+    expect outline(edit third) == "(First Second)"
+  }
+}
