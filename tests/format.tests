@@ -1,0 +1,30 @@
+// Claims and other tests only show that the store can read what it writes today. This shows that it
+// can still read a disk that an earlier version wrote.
+
+import codec
+import statutes { NodeId, Store, root }
+import statutes/device { Address, Area, Device }
+import statutes/simulated_disk { SimulatedDisk }
+import ./helpers { outline }
+
+// Each line has a block's area, its index and its bytes, without the zeros at the end. The disk has
+// proxies, a long text and free pages, and its log has a repeal and a move.
+const format_1: [u8] = embed "format_1.txt"
+
+test "a disk in format 1 can be read and amended" with Device = SimulatedDisk.new(256) {
+  for line in (try format_1.utf8()).lines() {
+    words = line.words().list()
+    address = Address { area: try Area.from_name(words[0]), index: try words[1].to_int() }
+    var block = try codec.from_base64(words[2])
+    block.grow_to(256, 0)
+    Device.write(address, block)
+  }
+
+  var store = Store.open()
+  sections = List.filled_by(20, n => "{n}").join(" ")
+  expect outline(edit store) == "({"bee ".repeat(20)} Act({sections}))"
+  expect store.children(root).map(node => node.kind) == [:section, :statute]
+  census = store.audit()
+  expect census.nodes == 23 and census.free_pages > 0
+  expect store.amend((edit draft) => draft.insert(:last_in(root), :statute, "New")) == NodeId(46)
+}
