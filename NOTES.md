@@ -4,6 +4,7 @@
 - **Does a repeal leave a stub?** Printed statutes often keep a line such as "5. [Repealed]". Here a repeal removes the node and all that's under it. A publisher who wants a stub inserts one in the same amendment.
 - **May anything go inside anything?** The spec gives no rule, so a part may go inside a clause.
 - **How is a node reworded?** The spec lists insertions, moves and repeals, so that's all there is. To reword a node, insert its successor, move its children across and repeal it, in one amendment.
+- **How much may a move write?** The spec only says that a large branch isn't copied. Here the cost is limited by what one page holds, but a small section whose clauses were added far apart can take a block for each clause (README.md, Speed). Doing better would need another kind of table on the disk.
 
 ## Rules that must always hold
 1. An amendment is wholly present or wholly absent, whether it's refused, the disk fails or the power is cut.

@@ -49,7 +49,7 @@ demo/main.stet goes on to a repeal, a refused move and a power cut in the middle
 
 A place is `:first_in(id)`, `:last_in(id)`, `:before(id)` or `:after(id)`. A kind is `:collection`, `:statute`, `:part`, `:section` or `:clause`. There's no limit on a document's depth, a node's children or a text's size. An amendment is held in memory until it commits, so load a large library a statute at a time.
 
-A request that makes no sense fails with a `Refusal`, such as `:inside_itself`, and trouble with the disk is a `StorageError`. An amendment that fails is absent, unless the failure is `:in_doubt`. Then it's wholly present or wholly absent, and you find out which by opening the store again. Only the latest Store to open a disk can commit to it.
+A request that makes no sense fails with a `Refusal`, such as `:inside_itself`, and trouble with the disk is a `StorageError`. An amendment that fails is absent, unless the failure is `:in_doubt`. Then it's wholly present or wholly absent, and you find out which by opening the store again. Only the latest Store to open a disk can commit to it. That's checked before each commit, and isn't a lock, so don't open a disk while another thread or process may be in the middle of a commit or a checkpoint.
 
 `SimulatedDisk` counts its requests, can fail at any of them, and loses, tears or garbles unsynced writes at a power cut. Any other provider of the port in device.stet can take its place.
 
@@ -80,17 +80,42 @@ A repeal reads the whole branch, to free its ids and pages. A move looks up one 
 **A move costs more if its nodes were added far apart.** Each node or proxy that changes page has its table row rewritten, and the rows are in the order that they were made, 1,020 to a 4 KB block. The statutes above were each built in one go, so their rows are together. But if a section gains 150 clauses one at a time, with 1,100 nodes added elsewhere after each, moving those 2 KB writes 153 blocks to the log, and about as many at the next checkpoint. The worst case is one block for each entry of the branch that's in its top page, and a 4 KB page holds at most 291 nodes or 453 proxies. What's below that page costs nothing, so with 600 such clauses the move writes under 10. A split or a rejoin, which any change can cause, pays in the same way for the entries that it moves.
 
 ## What's proved
-- An amendment that changes any page is committed by appending one log record, and no more. The append succeeds only once its writes have been synced, and it only writes past the log's end. That the record has all of the changes is only tested.
-- The log is only emptied after a sync, and the label that records this never overwrites the current one.
-- Once a store is marked as needing to be reopened, its commits and checkpoints fail without writing.
-- A move that's refused changes no page. Deciding which moves to refuse is only tested.
-- A block reads back as it was sealed, and the patch between two pages rebuilds the second from the first. Writing a patch into a record and reading it back is only tested.
-- No bytes can make the check of a block's frame, or of a fragment's layout, panic.
-- A cut between siblings leaves at least a quarter of a page on each side.
+### Changes to a document
+tree/document.stet says what each request should do to a plain outline, and tree/layout.stet says which outline the pages hold. A store is *sound* if each id and each page that's in use has exactly one place under the root, and the tables say where.
+
+- A new store is sound, and an insertion, a move, a repeal and a commit each leave a sound store sound.
+- Splits and rejoins leave the document as it was. Each node keeps its text, its parent and its place among its siblings.
+- A move puts its whole branch at the place that was asked for. An insertion adds one node there, with all of its text and an id that no node has. A repeal removes just its branch, and gives up all of its ids and pages. None of them changes anything else in the document.
+- A move inside itself is refused, however many pages lie between. So is a request that names no node, moves or repeals the root, or gives it a sibling. Nothing else is refused, and a refusal changes nothing.
+- Otherwise a change only fails if a page can't be read, no page numbers are left, or the disk has already failed it. What it had done by then can't be committed.
+- A splice rewrites at most one table row for each 9 bytes that it puts in a page, and a cut between siblings leaves at least a quarter of a page on each side.
+
+Where these stop:
+- They suppose that the store is sound when the call begins, and that each block that's read holds what was last written to it. That a store is still sound once it's reopened is only tested.
+- They're about what the pages hold. Reading that back, by `walk`, `node`, `children` or `parent`, is only tested.
+- For `:first_in` a node with a long text, they suppose that the entry which holds that text is still in the node. That's only tested.
+- They're about calls that return. That a change never panics or runs forever is only tested.
+
+### Commits and recovery
+- Nothing is written to the disk until an amendment commits. One that changes any page is then committed by appending one log record, and no more. If it's rolled back, every page reads as it was last committed.
+- That record holds every changed page. Replaying the log's records from nothing always gives just the pages that have been committed since the last checkpoint.
+- An append succeeds only once its writes have been synced, and it only writes past the log's end. A commit that fails has appended nothing, unless it's `:in_doubt`.
+- Recovery reads the records that were appended, whole and in order, and replays each one. It may lack some from the end, but none that was synced. This supposes that a power cut leaves synced blocks alone, and that any other either is as written or doesn't pass for a block of the current log.
+- A checkpoint writes every logged page to its own block before it empties the log, and so does opening a store. The log is only emptied after a sync, and the label that records this never overwrites the current one.
+- A page reads as it was last changed, whether it's in the draft, the log or the cache. From its own block it does so if the disk returns what was written.
+- A commit or a checkpoint looks for a later Store before it writes. If a write or a sync fails, the store is marked as needing to be reopened, and then its commits and checkpoints fail without writing.
+- A block reads back as it was sealed. No bytes can make the check of a block's frame, or of a fragment's layout, panic, and a fragment that passes is whole branches.
+
+Each of those is about one call, or one log. That they add up to "wholly present or wholly absent" through any run of power cuts, checkpoints and reopenings is only tested. So is that a checksum catches a torn block, and that the look for a later Store finds one.
 
 ## What's only tested
-- **Order, text, one place for each node, and refusals.** Random amendments are compared with a plain list of lines, and audited after each one. test/large.stet tries 200,000 siblings, 200,000 levels and a text of 9 MB.
-- **Recovery.** The power is cut at every request of a run, and again during recovery. Each amendment has to be wholly present or wholly absent, and none that was committed may be lost.
-- **Costs.** Tests count the pages that a section takes, and the blocks that a move writes, both for a large branch and for one whose nodes were added far apart.
+- **Reading, and the store as a whole.** Random amendments are compared with a plain list of lines, and audited after each one. test/large.stet tries 200,000 siblings, 200,000 levels and a text of 9 MB.
+- **Power cuts and failures.** The power is cut at every request of a run, and again during recovery. Each request is also made to fail alone, with the store carrying on. Each amendment has to be wholly present or wholly absent, and none that was committed may be lost.
+- **Damage.** A bit is flipped in each block in turn, and has to be reported or do no harm.
+- **Costs.** Tests count the pages that a section takes, and the blocks that a move writes, both for a large branch and for one whose nodes were added far apart. The audit checks that no page but the root's is under a quarter full.
+- **The format.** A disk that the first version wrote still has to open.
 
-Each block's checksum and each page's layout are checked as they're read, and indexes and sums that aren't proved are checked as they run. Two kinds of damage get past that. Rot in the log's very last record looks like a power cut, so that amendment is dropped. And pages that were forged with good checksums, and contradict each other, can make a call panic or hang.
+## What's checked as it runs
+Each block's checksum and each page's layout are checked as they're read. A commit checks that each page fits its block, a rejoin checks that its two pages are at the same level, and indexes and sums that aren't proved are checked too. Those three panic if they fail.
+
+Two kinds of damage get past the checks. Rot in the log's very last record looks like a power cut, so that amendment is dropped. And pages that were forged with good checksums, and contradict each other, can make a call panic or hang.
