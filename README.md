@@ -83,21 +83,22 @@ A repeal reads the whole branch, to free its ids and pages. A move looks up one 
 ### Changes to a document
 tree/document.stet says what each request should do to a plain outline, and tree/layout.stet says which outline the pages hold. A store is *sound* if each id and each page that's in use has exactly one place under the root, and the tables say where.
 
-- A new store is sound, and an insertion, a move, a repeal and a commit each leave a sound store sound.
+- A new store's first pages are sound, and an insertion, a move, a repeal and a commit each leave a sound store sound.
 - Splits and rejoins leave the document as it was. Each node keeps its text, its parent and its place among its siblings.
 - A move puts its whole branch at the place that was asked for. An insertion adds one node there, with all of its text and an id that no node has. A repeal removes just its branch, and gives up all of its ids and pages. None of them changes anything else in the document.
 - A move inside itself is refused, however many pages lie between. So is a request that names no node, moves or repeals the root, or gives it a sibling. Nothing else is refused, and a refusal changes nothing.
 - Otherwise a change only fails if a page can't be read, no page numbers are left, or the disk has already failed it. What it had done by then can't be committed.
-- A splice rewrites at most one table row for each 9 bytes that it puts in a page, and a cut between siblings leaves at least a quarter of a page on each side.
+- Recording which page some entries have gone to rewrites at most one table row for each 9 bytes of them.
+- A cut between siblings leaves at least a quarter of a page on each side.
 
 Where these stop:
-- They suppose that the store is sound when the call begins, and that each block that's read holds what was last written to it. That a store is still sound once it's reopened is only tested.
+- They suppose that the store is sound when the call begins, and that each block that's read holds what was last written to it. That it's sound just after `Store.open` is only tested.
 - They're about what the pages hold. Reading that back, by `walk`, `node`, `children` or `parent`, is only tested.
 - For `:first_in` a node with a long text, they suppose that the entry which holds that text is still in the node. That's only tested.
 - They're about calls that return. That a change never panics or runs forever is only tested.
 
 ### Commits and recovery
-- Nothing is written to the disk until an amendment commits. One that changes any page is then committed by appending one log record, and no more. If it's rolled back, every page reads as it was last committed.
+- An insertion, a move or a repeal writes nothing to the disk. An amendment that changes any page is committed by appending one log record, and no more. If it's rolled back, every page reads as it was last committed.
 - That record holds every changed page. Replaying the log's records from nothing always gives just the pages that have been committed since the last checkpoint.
 - An append succeeds only once its writes have been synced, and it only writes past the log's end. A commit that fails has appended nothing, unless it's `:in_doubt`.
 - Recovery reads the records that were appended, whole and in order, and replays each one. It may lack some from the end, but none that was synced. This supposes that a power cut leaves synced blocks alone, and that any other either is as written or doesn't pass for a block of the current log.
@@ -106,7 +107,7 @@ Where these stop:
 - A commit or a checkpoint looks for a later Store before it writes. If a write or a sync fails, the store is marked as needing to be reopened, and then its commits and checkpoints fail without writing.
 - A block reads back as it was sealed. No bytes can make the check of a block's frame, or of a fragment's layout, panic, and a fragment that passes is whole branches.
 
-Each of those is about one call, or one log. That they add up to "wholly present or wholly absent" through any run of power cuts, checkpoints and reopenings is only tested. So is that a checksum catches a torn block, and that the look for a later Store finds one.
+Each of those is about one call, or one log. That they add up to "wholly present or wholly absent" through any run of power cuts, checkpoints and reopenings is only tested. So is that a checksum catches a torn block, that the look for a later Store finds one, and that opening, reading a page, committing and a checkpoint succeed on a disk that works.
 
 ## What's only tested
 - **Reading, and the store as a whole.** Random amendments are compared with a plain list of lines, and audited after each one. test/large.stet tries 200,000 siblings, 200,000 levels and a text of 9 MB.

@@ -32,7 +32,8 @@ pub fn Tree.commit(edit self) {
   claim if succeeds { Pager.commit returned _ }
   claim if old @interruption is not none { fails and Pager.commit never called }
 
-  // What's now committed is the amended document. After a failure, it's what it was.
+  // What's now committed is the amended document. After a failure this store keeps the earlier
+  // one, though with :in_doubt the disk may have either.
   spec was = (old @pages).layout()
   claim if succeeds and was.is_sound([]) {
     @pages.layout().keeps_document_of(was, [])
