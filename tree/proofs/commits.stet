@@ -14,7 +14,6 @@ pub proof fn starts_sound(layout: Layout) {
   items = [Item { mark: root[0], below: [] }, Item { mark: root[1], below: [] }]
   tree = proxy_for(1, items)
   prove surface(items) == root and layout.holds(1, root)
-  stands_for(layout, 1, items)
   prove layout.is_sound_as(tree, [])
   is_followed(layout, tree, all_pages())
 }
