@@ -171,6 +171,7 @@ fn add_long_node(edit pages: Pages, gap: Gap, kind: Kind, text: [u8]) -> Int {
     invariant if pages.is_faithful() and is_sound {
       pages.layout().is_sound([])
         and id < pages.layout().next_id()
+        and holder.row() == :id(holder_id)
         and document.is_balanced(done)
         and not document.has_id(before + [node], holder_id)
         and pages.layout().document()

@@ -264,20 +264,26 @@ pub fn Pages.new_id(edit self) -> Int {
   }
 
   id = @header().next_id
-  @pager.change(address_of(0), (edit bytes) => bytes.store_le64(0, u64(id + 1)))
-  proof if @is_faithful() {
-    layout.leaves_the_rest(was, @layout(), 0)
-    layout.loads_in_halves(@layout().bytes(0))
-  }
-
-  prove if @is_faithful() {
-    @layout().next_id() == id + 1
-      and @layout().next_page() == was.next_page()
-      and @layout().first_free() == was.first_free()
-  }
-
+  @set_next_id(id + 1)
   @extend(:homes, id)
   id
+}
+
+fn Pages.set_next_id(edit self, id: Int) {
+  spec was = (old self).layout()
+  claim @follows(old self) and @capacity() == (old self).capacity()
+  claim if succeeds and @is_faithful() {
+    @layout().next_id() == id and layout.differs_only_for(was, @layout(), none)
+  }
+
+  @pager.change(address_of(0), (edit bytes) => bytes.store_le64(0, u64(id)))
+  proof if @is_faithful() {
+    layout.leaves_the_rest(was, @layout(), 0)
+
+    // Without these two steps, the search is slow.
+    prove @layout().bytes(0).size >= 8 and @layout().bytes(0).load_le64(0) == id
+    layout.loads_in_halves(@layout(), id)
+  }
 }
 
 pub fn Pages.forget_id(edit self, id: Int) {

@@ -262,6 +262,10 @@ proof fn is_followed(layout: Layout, items: [Item], unvisited: [Int]) {
       }
     }
 
-    prove surface(items)[1..] == surface(items[1..])
+    // The two lists have the same first item, and the same rest.
+    followed = layout.follow(surface(items), unvisited)
+    prove surface(items)[0] == first.mark and surface(items)[1..] == surface(items[1..])
+    prove followed[0] == first
+    prove followed == [first] + items[1..] and items == [first] + items[1..]
   }
 }

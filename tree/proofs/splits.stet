@@ -157,12 +157,12 @@ pub proof fn splits_beside(
   stands_for(now, right, was.items(moved))
   appends(now, proxy_for(page, was.items(kept)), proxy_for(right, was.items(moved)))
   appends_three(now, was.items(before), both, was.items(after))
-  stays_sound(
-    was,
-    now,
-    loose,
-    parent,
-    was.items(before) + both + was.items(after),
-    was.items(loose),
-  )
+  new = was.items(before) + both + was.items(after)
+
+  // The new page is all that's been added.
+  prove every row: Row {
+    places(new, row) == places(was.items_in(parent), row) + if row == :page(right) { 1 } else { 0 }
+  }
+
+  stays_sound(was, now, loose, parent, new, was.items(loose))
 }

@@ -9,10 +9,10 @@ pub proof fn leaves_the_rest(was: Layout, now: Layout, page: u32) {
   claim every other: u32 { other == page or now.bytes(other) == was.bytes(other) }
 }
 
-pub proof fn loads_in_halves(bytes: [u8]) {
-  require bytes.size >= 8
+pub proof fn loads_in_halves(layout: Layout, id: Int) {
+  require layout.bytes(0).size >= 8, layout.bytes(0).load_le64(0) == id
 
-  claim bytes.load_le64(0) == number_at(bytes, 0) + number_at(bytes, 4) * (1 << 32)
+  claim layout.next_id() == id
 }
 
 proof fn is_walked(layout: Layout, first: u32, free: [u32], unvisited: [Int]) {
