@@ -132,3 +132,40 @@ test "a store that's been superseded can't undo an amendment by a checkpoint" {
     expect outline(edit third) == "(First Second)"
   }
 }
+
+test "a store that's been superseded can't commit after a power cut has garbled a label" {
+  with Device = SimulatedDisk.new(256) {
+    var first = Store.open(), second = Store.open()
+    for _ in 0..each(0, 1) { second.checkpoint() }
+    second.amend((edit draft) => draft.insert(:last_in(root), :statute, "Second"))
+    Device.fail_after(each(0..8))
+    second.checkpoint() catch StorageError(:disk_failed) {}
+    Device.cut_power_with(_ => :garbled)
+
+    expect first.amend(
+      (edit draft) => draft.insert(:last_in(root), :statute, "Late")
+    ) fails StorageError(:superseded | :damaged(_))
+
+    var third = Store.open()
+    expect outline(edit third) == "(Second)"
+  }
+}
+
+test "a store is superseded even if a label rots, before or after the next one opens" {
+  with Device = SimulatedDisk.new(256) {
+    label = Address { area: :log, index: each(0, 1) }
+    is_before = each(true, false)
+    var first = Store.open()
+    first.checkpoint()
+    if is_before { expect Device.flip_bit(label, 3) }
+    var second = Store.open()
+    second.amend((edit draft) => draft.insert(:last_in(root), :statute, "Second"))
+    if not is_before { expect Device.flip_bit(label, 3) }
+
+    writes = Device.counts.writes
+    expect first.amend(
+      (edit draft) => draft.insert(:last_in(root), :statute, "Late")
+    ) fails StorageError(:superseded | :damaged(_))
+    expect Device.counts.writes == writes
+  }
+}
