@@ -274,6 +274,13 @@ pub fn Log.start_epoch(edit self) fails StorageError {
 
 // Fails if someone else has started an epoch, since recovery would ignore this log's records.
 pub fn Log.check_is_current(self) fails StorageError {
+  // It only succeeds if the disk still has a label from before this log's time.
+  claim every disk: Disk {
+    if succeeds and was_read_from(disk) {
+      any index in 0..2 { 0 < label_on(disk, index) < @epoch }
+    }
+  }
+
   if labeled_epoch(label_address(@epoch + 1)) > @epoch { fail StorageError.superseded }
 }
 
