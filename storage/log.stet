@@ -272,7 +272,8 @@ pub fn Log.start_epoch(edit self) fails StorageError {
   @records = proof_only([])
 }
 
-// Fails if someone else has started an epoch, since recovery would ignore this log's records.
+// Fails if someone else has started an epoch, since recovery would ignore this log's records. It
+// also fails if the other label can't be read, since that may be where they started it.
 pub fn Log.check_is_current(self) fails StorageError {
   // It only succeeds if the disk still has a label from before this log's time.
   claim every disk: Disk {
@@ -281,7 +282,10 @@ pub fn Log.check_is_current(self) fails StorageError {
     }
   }
 
-  if labeled_epoch(label_address(@epoch + 1)) > @epoch { fail StorageError.superseded }
+  address = label_address(@epoch + 1)
+  other = labeled_epoch(address)
+  if other == 0 { fail StorageError.damaged(address) }
+  if other >= @epoch { fail StorageError.superseded }
 }
 
 // Recovery reads back the records that were appended, whole and in order. It may lack some from the

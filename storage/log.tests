@@ -87,6 +87,7 @@ test "damage to the latest label isn't mistaken for an earlier epoch" {
 test "a log notices that another has taken over" {
   var (disk, log) = disk_with([])
   with Device = edit disk {
+    log.start_epoch()  // An open store has written both labels.
     log.check_is_current()
     for _ in 0..3 {
       var other = Log.open()

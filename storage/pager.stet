@@ -107,6 +107,11 @@ pub fn Pager.open(
 
   claim if succeeds { result.can_be_rebuilt() }
 
+  // It passes the epoch that it found, and the next one, which an unreadable label may have named.
+  claim if succeeds {
+    any recover() returned found { result.log.epoch == found.0.epoch + 2 }
+  }
+
   (log, logged) = recover()
   for address, page in logged {
     if not is_sound(address, page.value) { fail StorageError.damaged(address) }
@@ -131,7 +136,10 @@ pub fn Pager.open(
     swap(edit pager.draft, edit pager.logged)
   }
 
-  pager.checkpoint()
+  pager.empty_log()
+
+  // With a second epoch both labels are new, so every earlier store is shut out by either of them.
+  pager.log.start_epoch()
   pager
 }
 
@@ -318,7 +326,7 @@ fn Pager.record_of_draft(self) -> List<u8> {
   record
 }
 
-// Writes each logged page to its own block, and then empties the log.
+// Empties the log, unless another store has taken it over.
 pub fn Pager.checkpoint(edit self) {
   claim if old @is_broken { fails and Device.write never called }
   claim before Device.write(_, _) { Log.check_is_current returned _ }
@@ -335,6 +343,22 @@ pub fn Pager.checkpoint(edit self) {
 
   if @is_broken { fail StorageError.needs_reopening }
   @log.check_is_current()
+  @empty_log()
+}
+
+// Writes each logged page to its own block, and then starts a new epoch.
+fn Pager.empty_log(edit self) {
+  claim before Log.start_epoch(_) {
+    every address, page in old @logged {
+      block.store(address, old @log.epoch, page.value) returned _
+    }
+  }
+
+  claim if succeeds {
+    every address, page in old @logged {
+      block.store(address, old @log.epoch, page.value) returned _
+    }
+  }
 
   @is_broken = true
   for address, page in @logged {

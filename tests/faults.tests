@@ -169,3 +169,17 @@ test "a store is superseded even if a label rots, before or after the next one o
     expect Device.counts.writes == writes
   }
 }
+
+test "reopening mends a label that has stopped a store from committing" {
+  with Device = SimulatedDisk.new(256) {
+    var store = Store.open()
+    store.amend((edit draft) => draft.insert(:last_in(root), :statute, "First"))
+    older_label = Address { area: :log, index: 1 }
+    expect Device.flip_bit(older_label, 3)
+    expect store.checkpoint() fails :damaged(address) and address == older_label
+
+    store = Store.open()
+    store.amend((edit draft) => draft.insert(:last_in(root), :statute, "Second"))
+    expect outline(edit store) == "(First Second)"
+  }
+}
