@@ -183,3 +183,29 @@ test "reopening mends a label that has stopped a store from committing" {
     expect outline(edit store) == "(First Second)"
   }
 }
+
+test "nothing is lost if a store's own label rots while its log is empty" {
+  with Device = SimulatedDisk.new(256) {
+    var store = Store.open()
+    store.amend((edit draft) => draft.insert(:last_in(root), :statute, "First"))
+    store.checkpoint()
+    own_label = Address { area: :log, index: 1 }
+    expect Device.flip_bit(own_label, 3)
+
+    // Another opening goes back to the previous log, and the power fails as it rewrites the pages.
+    Device.fail_after(each(0..11))
+    expect Store.open() fails :disk_failed
+    Device.cut_power_with(_ => :garbled)
+
+    if each(true, false) {
+      expect store.checkpoint() fails :damaged(address) and address == own_label
+    } else {
+      expect store.amend(
+        (edit draft) => draft.insert(:last_in(root), :statute, "Late")
+      ) fails StorageError(:damaged(_))
+    }
+
+    store = Store.open()
+    expect outline(edit store) == "(First)"
+  }
+}
