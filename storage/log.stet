@@ -282,6 +282,14 @@ pub fn Log.check_is_current(self) fails StorageError {
     }
   }
 
+  // An empty log has no record to show its epoch, so that has to be the one that recovery would
+  // find.
+  claim every disk: Disk {
+    if succeeds and was_read_from(disk) and @size() == 0 {
+      max(label_on(disk, 0), label_on(disk, 1)) == @epoch
+    }
+  }
+
   address = label_address(@epoch + 1)
   other = labeled_epoch(address)
   if other == 0 { fail StorageError.damaged(address) }
