@@ -21,6 +21,6 @@
 - An amendment with no changes writes nothing.
 - An id that was given out by an amendment that didn't commit may be given to another node later.
 - Opening a store always writes to the disk, since it empties the log.
-- If the older of the log's two labels becomes unreadable, an open store can't tell whether another has taken over. Its commits and checkpoints then fail with `:damaged`, and opening the store again mends the label.
+- An open store stops writing if the older of the log's two labels becomes unreadable, or if the newer one does while the log is empty. Its commits and checkpoints then fail with `:damaged`, and opening the store again mends the label.
 - A repeal frees its pages for reuse, but doesn't erase their text, and the disk never shrinks. Each id that was ever committed keeps 4 bytes.
 - If the disk fails partway through one change, the whole amendment fails, even if the caller catches that failure and carries on.

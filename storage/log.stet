@@ -290,10 +290,16 @@ pub fn Log.check_is_current(self) fails StorageError {
     }
   }
 
-  address = label_address(@epoch + 1)
-  other = labeled_epoch(address)
-  if other == 0 { fail StorageError.damaged(address) }
+  other_address = label_address(@epoch + 1)
+  other = labeled_epoch(other_address)
+  if other == 0 { fail StorageError.damaged(other_address) }
   if other >= @epoch { fail StorageError.superseded }
+
+  // Once there's a record, carrying on is safer, since the next checkpoint writes a good label.
+  own_address = label_address(@epoch)
+  if @size() == 0 and labeled_epoch(own_address) != @epoch {
+    fail StorageError.damaged(own_address)
+  }
 }
 
 // Recovery reads back the records that were appended, whole and in order. It may lack some from the

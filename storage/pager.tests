@@ -70,7 +70,7 @@ test "nothing more is written after a write has failed" with Device = SimulatedD
   Device.resume()
   pager.roll_back()
   pager.put(page_at(0), Frozen.of([1]))
-  Device.fail_after(1)
+  Device.fail_after(2)  // The labels are read, but the record's write fails.
   expect pager.commit() fails :in_doubt
   Device.resume()
   expect pager.commit() fails :needs_reopening

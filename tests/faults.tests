@@ -138,7 +138,7 @@ test "a store that's been superseded can't commit after a power cut has garbled 
     var first = Store.open(), second = Store.open()
     for _ in 0..each(0, 1) { second.checkpoint() }
     second.amend((edit draft) => draft.insert(:last_in(root), :statute, "Second"))
-    Device.fail_after(each(0..8))
+    Device.fail_after(each(0..10))
     second.checkpoint() catch StorageError(:disk_failed) {}
     Device.cut_power_with(_ => :garbled)
 

@@ -113,7 +113,7 @@ test "a change that the disk interrupted isn't committed, even if its failure is
 
 test "a store whose commit is in doubt has to be reopened" with Device = SimulatedDisk.new(256) {
   var store = Store.open()
-  Device.fail_after(2)  // The label is read and the record is written, but its sync fails.
+  Device.fail_after(3)  // The labels are read and the record is written, but its sync fails.
   expect store.amend(
     (edit draft) => draft.insert(:last_in(root), :statute, "Act")
   ) fails StorageError.in_doubt
