@@ -111,6 +111,26 @@ test "a change that the disk interrupted isn't committed, even if its failure is
   expect requests > 10
 }
 
+test "an amendment isn't committed without a change whose very first read failed" {
+  with Device = SimulatedDisk.new(256) {
+    var store = Store.open(cramped)
+    old_act = store.amend((edit draft) => draft.insert(:last_in(root), :statute, "Old"))
+
+    // After the first opening its pages are in their own blocks, and after the second in no cache.
+    store = Store.open(cramped)
+    store = Store.open(cramped)
+    expect store.amend((edit draft) => {
+      with Device = FailingReads { left: 0 } {
+        draft.repeal(old_act) catch StorageError(:disk_failed) {}
+      }
+
+      draft.insert(:last_in(root), :statute, "New")
+    }) fails StorageError.disk_failed
+
+    expect outline(edit store) == "(Old)"
+  }
+}
+
 test "a store whose commit is in doubt has to be reopened" with Device = SimulatedDisk.new(256) {
   var store = Store.open()
   Device.fail_after(3)  // The labels are read and the record is written, but its sync fails.
