@@ -130,6 +130,7 @@ pub fn Tree.insert(edit self, place: Place, kind: Kind, text: Str) -> NodeId {
   claim is_only_drafting()
   claim if fails { @is_safe_after_failure(old self) }
   claim if fails StorageError(failure) { (old self).has_cause_for(failure) }
+  claim if fails StorageError or old @interruption is not none { @interruption is not none }
 
   spec was = (old @pages).layout()
   claim if @pages.is_faithful() and was.is_sound([]) {
@@ -185,6 +186,7 @@ pub fn Tree.move(edit self, id: NodeId, place: Place) {
   claim is_only_drafting()
   claim if fails { @is_safe_after_failure(old self) }
   claim if fails StorageError(failure) { (old self).has_cause_for(failure) }
+  claim if fails StorageError or old @interruption is not none { @interruption is not none }
 
   // A move that's refused has changed no page.
   claim if fails Refusal {
@@ -226,6 +228,7 @@ pub fn Tree.repeal(edit self, id: NodeId) {
   claim is_only_drafting()
   claim if fails { @is_safe_after_failure(old self) }
   claim if fails StorageError(failure) { (old self).has_cause_for(failure) }
+  claim if fails StorageError or old @interruption is not none { @interruption is not none }
 
   spec was = (old @pages).layout()
   claim if @pages.is_faithful() and was.is_sound([]) {
