@@ -23,4 +23,4 @@
 - Opening a store always writes to the disk, since it empties the log.
 - An open store stops writing if the older of the log's two labels becomes unreadable, or if the newer one does while the log is empty. Its commits and checkpoints then fail with `:damaged`, and opening the store again mends the label.
 - A repeal frees its pages for reuse, but doesn't erase their text, and the disk never shrinks. Each id that was ever committed keeps 4 bytes.
-- If the disk fails partway through one change, the whole amendment fails, even if the caller catches that failure and carries on.
+- If an insertion, a move or a repeal fails with a `StorageError`, the whole amendment fails, even if the caller catches that failure and carries on. A refusal, or a failure in just reading the draft, can be caught.

@@ -21,7 +21,7 @@ part searching
 pub type Tree {
   pub pages: Pages,
 
-  // What stopped a change halfway. The draft is then of no use until it's rolled back.
+  // The storage failure that stopped a change. The draft is then of no use until it's rolled back.
   interruption: StorageError? = none,
 }
 
@@ -67,12 +67,12 @@ spec fn Tree.has_cause_for(self, failure: StorageError) -> Bool {
   Pager.read failed _ or failure == :full or @pages.pager.is_broken or @interruption is not none
 }
 
-// Runs the part of a change that edits pages, in case the caller catches its failure and carries
-// on.
-fn Tree.change<T>(edit self, work: fn(edit Pages) -> T fails StorageError) -> T {
-  work(edit @pages) catch e {
-    @interruption = e
-    fail e
+// Runs the whole of a change, and remembers a storage failure, in case the caller catches it and
+// carries on.
+fn Tree.change<T>(edit self, work: fn(edit Tree) -> T fails Refusal | StorageError) -> T {
+  work(edit self) catch StorageError(failure) {
+    @interruption = failure
+    fail failure
   }
 }
 
@@ -155,17 +155,17 @@ pub fn Tree.insert(edit self, place: Place, kind: Kind, text: Str) -> NodeId {
         == document.inserted(was.document(), document.index_of(was.document(), place), node)
   }
 
-  anchor = @find_anchor(place)
-  gap = gap_for(edit @pages, place, anchor)
   proof if was.is_sound([]) and was.next_id() <= Int.max_value() {
     layout.knows_id(was, was.next_id())
   }
 
-  NodeId(@change((edit pages) => {
-    if text.size <= text_limit(pages) {
-      add_entry(edit pages, gap, :node, kind, text)
+  NodeId(@change((edit tree) => {
+    anchor = tree.find_anchor(place)
+    gap = gap_for(edit tree.pages, place, anchor)
+    if text.size <= text_limit(tree.pages) {
+      add_entry(edit tree.pages, gap, :node, kind, text)
     } else {
-      add_long_node(edit pages, gap, kind, text)
+      add_long_node(edit tree.pages, gap, kind, text)
     }
   }))
 }
@@ -213,15 +213,17 @@ pub fn Tree.move(edit self, id: NodeId, place: Place) {
       and @pages.layout().document() == document.moved(was.document(), id, place)
   }
 
-  found = @find(id)
-  if Int(id) == root_id { fail Refusal.root_is_fixed }
-  anchor = @find_anchor(place)
-  if place == :before(id) or place == :after(id) { return }
-  if is_within(edit @pages, anchor, found) { fail Refusal.inside_itself(id) }
+  @change((edit tree) => {
+    found = tree.find(id)
+    if Int(id) == root_id { fail Refusal.root_is_fixed }
+    anchor = tree.find_anchor(place)
+    if place == :before(id) or place == :after(id) { return }
+    if is_within(edit tree.pages, anchor, found) { fail Refusal.inside_itself(id) }
 
-  anchor_id = anchor.id()
-  proof document.parts_with_branch(was.document(), Int(id), anchor_id)
-  @change((edit pages) => relocate(edit pages, found, anchor_id, place))
+    anchor_id = anchor.id()
+    proof document.parts_with_branch(was.document(), Int(id), anchor_id)
+    relocate(edit tree.pages, found, anchor_id, place)
+  })
 }
 
 pub fn Tree.repeal(edit self, id: NodeId) {
@@ -247,11 +249,11 @@ pub fn Tree.repeal(edit self, id: NodeId) {
       and @pages.layout().document() == document.without_branch(was.document(), Int(id))
   }
 
-  found = @find(id)
-  if Int(id) == root_id { fail Refusal.root_is_fixed }
-  @change((edit pages) => {
-    branch = detach(edit pages, found)
-    forget_branch(edit pages, branch)
+  @change((edit tree) => {
+    found = tree.find(id)
+    if Int(id) == root_id { fail Refusal.root_is_fixed }
+    branch = detach(edit tree.pages, found)
+    forget_branch(edit tree.pages, branch)
   })
 }
 
