@@ -204,6 +204,17 @@ pub fn Pager.read(edit self, address: Address) -> Page {
   claim identical(@view(), (old self).view())
   claim if @is_disk_faithful { old @is_disk_faithful }
 
+  // The disk only counts as unfaithful if this page's own block is wrong.
+  claim every disk: Disk {
+    if old @is_disk_faithful
+        and was_read_from(disk)
+        and block.found_on(disk, address) is :intact(found)
+        and @stored.get(address) is some(page)
+        and found.payload == page.value {
+      @is_disk_faithful
+    }
+  }
+
   if @draft.get(address) is some(page) { return page }
   if @logged.get(address) is some(page) { return page }
   if @cache.get(address) is some(page) { return page }
