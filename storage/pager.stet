@@ -348,6 +348,11 @@ pub fn Pager.checkpoint(edit self) {
     }
   }
 
+  // Apart from the label, it writes nothing else.
+  claim before block.store(address, _, payload) {
+    address.area == :log or ((old @logged).get(address) is some(page) and payload == page.value)
+  }
+
   claim if succeeds {
     @can_be_rebuilt() and @logged.is_empty() and Log.start_epoch returned _
   }
