@@ -49,7 +49,11 @@ demo/main.stet goes on to a repeal, a refused move and a power cut in the middle
 
 A place is `:first_in(id)`, `:last_in(id)`, `:before(id)` or `:after(id)`. A kind is `:collection`, `:statute`, `:part`, `:section` or `:clause`. There's no limit on a document's depth, a node's children or a text's size. An amendment is held in memory until it commits, so load a large library a statute at a time.
 
-A request that makes no sense fails with a `Refusal`, such as `:inside_itself`, and trouble with the disk is a `StorageError`. An amendment that fails is absent, unless the failure is `:in_doubt`. Then it's wholly present or wholly absent, and you find out which by opening the store again. Only the latest Store to open a disk can commit to it. That's checked before each commit, and isn't a lock, so don't open a disk while another thread or process may be in the middle of a commit or a checkpoint.
+A request that makes no sense fails with a `Refusal`, such as `:inside_itself`, and trouble with the disk is a `StorageError`. An amendment that fails is absent, unless the failure is `:in_doubt`. Then it's wholly present or wholly absent, and you find out which by opening the store again.
+
+Only the latest Store to open a disk can commit to it. An earlier one may still answer reads, from the document as it last knew it. Two mistakes aren't detected, and can lose committed amendments:
+- **Opening a disk during a commit or a checkpoint** by another thread or process. The check for a later Store isn't a lock.
+- **Using a Store with another disk.** Each call goes to the `Device` that surrounds it. So to copy between two stores, put each one's calls inside its own `with`.
 
 `SimulatedDisk` counts its requests, can fail at any of them, and loses, tears or garbles unsynced writes at a power cut. Any other provider of the port in device.stet can take its place.
 
@@ -58,7 +62,7 @@ A request that makes no sense fails with a `Refusal`, such as `:inside_itself`, 
 - **Splitting.** A page that overflows is cut between its top branches if it can be, which parts no child from its parent. Otherwise it's cut below the deepest branch that fills over half of it. A node's children form a B-tree, so a million of them are only two pages below it.
 - **Rejoining.** A page that's under a quarter full joins its neighbor, or its parent if it has none. So a branch that's smaller than that is always in one page.
 - **Moving.** Only the part of a branch that's in its top page is moved. Two tables give each node's page and each page's parent, and the test for a move inside itself climbs the second.
-- **Committing.** An amendment's changes to pages are one record in a write-ahead log, with one sync. Pages are written to their own blocks at a checkpoint.
+- **Committing.** An amendment's changes to pages are one record in a write-ahead log, with one sync. Pages are written to their own blocks at a checkpoint, which empties the log by starting a new *epoch*. Two *labels* take turns to name the current one.
 
 tree/ has the first four, and storage/ has the last.
 
@@ -87,7 +91,7 @@ tree/document.stet says what each request should do to a plain outline, and tree
 - Splits and rejoins leave the document as it was. Each node keeps its text, its parent and its place among its siblings.
 - A move puts its whole branch at the place that was asked for. An insertion adds one node there, with all of its text and an id that no node has. A repeal removes just its branch, and gives up all of its ids and pages. None of them changes anything else in the document.
 - A move inside itself is refused, however many pages lie between. So is a request that names no node, moves or repeals the root, or gives it a sibling. Nothing else is refused, and a refusal changes nothing.
-- Otherwise a change only fails if a page can't be read, no page numbers are left, or the disk has already failed it. What it had done by then can't be committed.
+- Otherwise a change only fails if a page can't be read, no page numbers are left, or the disk has already failed it. The amendment then can't be committed, even if the caller catches the failure.
 - Recording which page some entries have gone to rewrites at most one table row for each 9 bytes of them.
 - A cut between siblings leaves at least a quarter of a page on each side.
 
@@ -102,16 +106,18 @@ Where these stop:
 - That record holds every changed page. Replaying the log's records from nothing always gives just the pages that have been committed since the last checkpoint.
 - An append succeeds only once its writes have been synced, and it only writes past the log's end. A commit that fails has appended nothing, unless it's `:in_doubt`.
 - Recovery reads the records that were appended, whole and in order, and replays each one. It may lack some from the end, but none that was synced. This supposes that a power cut leaves synced blocks alone, and that any other either is as written or doesn't pass for a block of the current log.
-- A checkpoint writes every logged page to its own block before it empties the log, and so does opening a store. The log is only emptied after a sync, and the label that records this never overwrites the current one.
+- A checkpoint writes every logged page to its own block before it empties the log, and so does opening a store. A checkpoint writes no other page. The log is only emptied after a sync, and the label that records this never overwrites the current one.
 - A page reads as it was last changed, whether it's in the draft, the log or the cache. From its own block it does so if the disk returns what was written.
-- A commit or a checkpoint looks for a later Store before it writes. If a write or a sync fails, the store is marked as needing to be reopened, and then its commits and checkpoints fail without writing.
+- A commit or a checkpoint only writes if the disk still has a readable label that's older than its own. Opening a store starts two epochs, which replaces both labels.
+- If a write or a sync fails in a commit or a checkpoint, the store is marked as needing to be reopened, and then its commits and checkpoints fail without writing.
 - A block reads back as it was sealed. No bytes can make the check of a block's frame, or of a fragment's layout, panic, and a fragment that passes is whole branches.
 
-Each of those is about one call, or one log. That they add up to "wholly present or wholly absent" through any run of power cuts, checkpoints and reopenings is only tested. So is that a checksum catches a torn block, that the look for a later Store finds one, and that opening, reading a page, committing and a checkpoint succeed on a disk that works.
+Each of those is about one call, or one log. That they add up to "wholly present or wholly absent" through any run of power cuts, checkpoints and reopenings is only tested. So is that `amend` commits nothing when its closure fails, that a checksum catches a torn block, that the labels shut out every earlier Store, and that opening, reading a page, committing and a checkpoint succeed on a disk that works.
 
 ## What's only tested
 - **Reading, and the store as a whole.** Random amendments are compared with a plain list of lines, and audited after each one. test/large.stet tries 200,000 siblings, 200,000 levels and a text of 9 MB.
 - **Power cuts and failures.** The power is cut at every request of a run, and again during recovery. Each request is also made to fail alone, with the store carrying on. Each amendment has to be wholly present or wholly absent, and none that was committed may be lost.
+- **Several stores.** They take turns on one disk while it fails and a label rots. Only the latest may commit, and nothing that was committed may be lost without an error.
 - **Damage.** A bit is flipped in each block in turn, and has to be reported or do no harm.
 - **Costs.** Tests count the pages that a section takes, and the blocks that a move writes, both for a large branch and for one whose nodes were added far apart. The audit checks that no page but the root's is under a quarter full.
 - **The format.** A disk that the first version wrote still has to open.
@@ -119,4 +125,9 @@ Each of those is about one call, or one log. That they add up to "wholly present
 ## What's checked as it runs
 Each block's checksum and each page's layout are checked as they're read. A commit checks that each page fits its block, a rejoin checks that its two pages are at the same level, and indexes and sums that aren't proved are checked too. Those three panic if they fail.
 
-Two kinds of damage get past the checks. Rot in the log's very last record looks like a power cut, so that amendment is dropped. And pages that were forged with good checksums, and contradict each other, can make a call panic or hang.
+Some damage gets past the checks:
+- **Rot in the log's very last record** looks like a power cut, so that amendment is dropped. If a checkpoint had also been interrupted, part of it can remain, with a node lost or doubled. Calling `checkpoint` before you stop leaves no such record.
+- **A log that's been cut short** loses the amendments in the missing blocks.
+- **A block with a good checksum but the wrong contents,** such as an older copy of itself or a forgery, can give a wrong answer, or make a call panic or hang.
+
+`audit` reports pages that contradict each other, but can't tell that a whole amendment is missing.
