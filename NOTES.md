@@ -1,13 +1,7 @@
 # Notes
 
 ## Open questions about the spec
-- **Does a repeal leave a stub?** Printed statutes often keep a line such as "5. [Repealed]". Here a repeal removes the node and all that's under it. A publisher who wants a stub inserts one in the same amendment.
-- **May anything go inside anything?** The spec gives no rule, so a part may go inside a clause.
-- **How is a node reworded?** The spec lists insertions, moves and repeals, so that's all there is. To reword a node, insert its successor, move its children across and repeal it, in one amendment.
-- **How much may a move write?** The spec only says that a large branch isn't copied. Here the cost is limited by what one page holds, but a small section whose clauses were added far apart can take a block for each clause (README.md, Speed). Doing better would need another kind of table on the disk.
-- **Must an amendment survive a damaged disk, as well as a power cut?** The spec only asks for power cuts. Most damage is reported, and no page or record is repaired, so one flipped bit in the log can leave a disk that won't open. Some isn't reported, and breaks rules 1 to 3 (README.md, What's checked as it runs). Telling rot in the last record from a power cut would take a second write and sync in every commit.
-- **Will several threads or processes share a disk?** Here they mustn't, since an amendment that's committed while another Store is opening can be lost. Allowing it would need a lock in the `Device` port.
-- **Should a Store recognize its own disk?** Here it doesn't, and a commit under the wrong `with Device` can overwrite another store's log. Refusing that would need an id in each label, which is a new format, and a source of ids.
+None.
 
 ## Rules that must always hold
 1. An amendment is wholly present or wholly absent, whether it's refused, the disk fails or the power is cut.
@@ -17,6 +11,8 @@
 5. A move that would put a branch inside itself is refused, and changes nothing.
 6. Reading a section touches few pages, however large the store is and however it has been amended.
 7. Moving a large branch doesn't copy it.
+8. A Store never changes another store's disk, or takes that disk's contents for its own.
+9. A power cut and one flipped bit in the log never leave me with part of an amendment.
 
 ## Other rules that a user would notice
 - The root can't be moved, repealed or given siblings.

@@ -47,12 +47,14 @@ demo/main.stet goes on to a repeal, a refused move and a power cut in the middle
 | `store.audit()` | Checks that every node and page has exactly one place, and counts them. |
 | `store.checkpoint()` | Empties the log now, rather than when it's full. |
 
-A place is `:first_in(id)`, `:last_in(id)`, `:before(id)` or `:after(id)`. A kind is `:collection`, `:statute`, `:part`, `:section` or `:clause`. There's no limit on a document's depth, a node's children or a text's size. An amendment is held in memory until it commits, so load a large library a statute at a time.
+A place is `:first_in(id)`, `:last_in(id)`, `:before(id)` or `:after(id)`. A kind is `:collection`, `:statute`, `:part`, `:section` or `:clause`, and any kind may go inside any other. There's no limit on a document's depth, a node's children or a text's size. An amendment is held in memory until it commits, so load a large library a statute at a time.
+
+A repeal leaves no stub such as "5. [Repealed]", so insert one in the same amendment if you want it. There's no call to reword a node. Insert its successor, move its children across and repeal it, in one amendment.
 
 A request that makes no sense fails with a `Refusal`, such as `:inside_itself`, and trouble with the disk is a `StorageError`. An amendment that fails is absent, unless the failure is `:in_doubt`. Then it's wholly present or wholly absent, and you find out which by opening the store again.
 
 Only the latest Store to open a disk can commit to it. An earlier one may still answer reads, from the document as it last knew it. Two mistakes aren't detected, and can lose committed amendments:
-- **Opening a disk during a commit or a checkpoint** by another thread or process. The check for a later Store isn't a lock.
+- **Opening a disk during a commit or a checkpoint** by another thread or process. There's no lock, so threads and processes mustn't use one disk at the same time.
 - **Using a Store with another disk.** Each call goes to the `Device` that surrounds it. So to copy between two stores, put each one's calls inside its own `with`.
 
 `SimulatedDisk` counts its requests, can fail at any of them, and loses, tears or garbles unsynced writes at a power cut. Any other provider of the port in device.stet can take its place.
@@ -125,7 +127,7 @@ Each of those is about one call, or one log. That they add up to "wholly present
 ## What's checked as it runs
 Each block's checksum and each page's layout are checked as they're read. A commit checks that each page fits its block, a rejoin checks that its two pages are at the same level, and indexes and sums that aren't proved are checked too. Those three panic if they fail.
 
-Some damage gets past the checks:
+No page or record is repaired, so one flipped bit in the log can leave a disk that won't open. Some damage gets past the checks:
 - **Rot in the log's very last record** looks like a power cut, so that amendment is dropped. If a checkpoint had also been interrupted, part of it can remain, with a node lost or doubled. Calling `checkpoint` before you stop leaves no such record.
 - **A log that's been cut short** loses the amendments in the missing blocks.
 - **A block with a good checksum but the wrong contents,** such as an older copy of itself or a forgery, can give a wrong answer, or make a call panic or hang.
