@@ -11,15 +11,22 @@ import ./helpers { outline }
 // proxies, a long text and free pages, and its log has a repeal and a move.
 const format_1: [u8] = embed "format_1.txt"
 
-test "a disk in format 1 can be read and amended" with Device = SimulatedDisk.new(256) {
-  for line in (try format_1.utf8()).lines() {
+fn disk_from(listing: [u8]) -> SimulatedDisk? {
+  var disk = SimulatedDisk.new(256)
+  for line in (try listing.utf8()).lines() {
     words = line.words().list()
     address = Address { area: try Area.from_name(words[0]), index: try words[1].to_int() }
     var block = try codec.from_base64(words[2])
     block.grow_to(256, 0)
-    Device.write(address, block)
+    with Device = edit disk { Device.write(address, block) }
   }
 
+  disk
+}
+
+pub fn format_1_disk() -> SimulatedDisk { disk_from(format_1) else panic("the listing is valid") }
+
+test "a disk in format 1 can be read and amended" with Device = format_1_disk() {
   var store = Store.open()
   sections = List.filled_by(20, n => "{n}").join(" ")
   expect outline(edit store) == "({"bee ".repeat(20)} Act({sections}))"

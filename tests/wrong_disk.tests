@@ -1,0 +1,114 @@
+// A Store is used under the `with Device` of another store's disk.
+
+import statutes { StorageError, Store, root }
+import statutes/device { BlockSize, Device }
+import statutes/simulated_disk { SimulatedDisk }
+import ./format { format_1_disk }
+import ./helpers { outline }
+
+type Library { disk: SimulatedDisk, store: Store }
+
+fn enact(edit store: Store, title: Str) {
+  store.amend((edit draft) => draft.insert(:last_in(root), :statute, title))
+}
+
+fn Library.on(take disk: SimulatedDisk) -> Library {
+  store = with Device = edit disk { Store.open() }
+  Library { disk, store }
+}
+
+fn Library.of(titles: [Str], block_size: BlockSize = 4096) -> Library {
+  var library = Library.on(SimulatedDisk.new(block_size))
+  with Device = edit library.disk {
+    for title in titles { enact(edit library.store, title) }
+  }
+
+  library
+}
+
+// Opens the store again, and returns what it holds.
+fn Library.reopen(edit self) -> Text {
+  with Device = edit @disk {
+    @store = Store.open()
+    outline(edit @store)
+  }
+}
+
+test "a store can't amend or checkpoint another's disk, and carries on under its own" {
+  var a = Library.of(["Apples"]), b = Library.of(["Bees", "Boats"], each(4096, 256))
+  writes = (a.disk.counts.writes, b.disk.counts.writes)
+  with Device = edit b.disk {
+    expect enact(edit a.store, "Axes") fails StorageError.wrong_disk
+    expect a.store.checkpoint() fails :wrong_disk
+  }
+
+  expect (a.disk.counts.writes, b.disk.counts.writes) == writes
+  with Device = edit a.disk { enact(edit a.store, "Axes") }
+  expect a.reopen() == "(Apples Axes)"
+  expect b.reopen() == "(Bees Boats)"
+}
+
+test "a store with nothing in memory doesn't read another's disk" {
+  var a = Library.of(["Apples"]), b = Library.of(["Bees", "Boats"])
+  for _ in 0..2 {
+    a.store = with Device = edit a.disk { Store.open() }
+    b.store = with Device = edit b.disk { Store.open() }
+  }
+
+  var visited = List<Text>()
+  with Device = edit b.disk {
+    expect a.store.walk(root, node => visited.push(node.text)) fails StorageError.wrong_disk
+  }
+
+  expect visited.is_empty()
+  with Device = edit a.disk { enact(edit a.store, "Axes") }
+  expect a.reopen() == "(Apples Axes)"
+}
+
+test "a disk that the first version wrote is protected, even from another with the same blocks" {
+  var first = Library.on(format_1_disk())
+  var other = if each(true, false) {
+    Library.of(["Bees", "Boats"])
+  } else {
+    Library.on(format_1_disk())
+  }
+
+  first_had = with Device = edit first.disk { outline(edit first.store) }
+  other_had = with Device = edit other.disk { outline(edit other.store) }
+  with Device = edit other.disk {
+    expect enact(edit first.store, "Axes") fails StorageError.wrong_disk
+  }
+
+  with Device = edit first.disk {
+    expect enact(edit other.store, "Axes") fails StorageError.wrong_disk
+  }
+
+  expect first.reopen() == first_had
+  expect other.reopen() == other_had
+}
+
+test "disks that have had the same calls are told apart, even if they were copied while new" {
+  blank = SimulatedDisk.new()
+  var a = Library.on(blank), b = Library.on(blank), unused = copy blank
+  with Device = edit b.disk {
+    expect enact(edit a.store, "Axes") fails StorageError.wrong_disk
+  }
+
+  with Device = edit unused {
+    expect enact(edit a.store, "Axes") fails StorageError.wrong_disk
+  }
+
+  expect b.reopen() == "" and unused.counts.writes == 0
+}
+
+test "a copy of a simulated disk that's been opened counts as the same disk" {
+  var a = Library.of(["Apples"])
+  var twin = copy a.disk
+  with Device = edit twin {
+    enact(edit a.store, "Axes")
+    var store = Store.open()
+    expect outline(edit store) == "(Apples Axes)"
+  }
+
+  expect a.reopen() == "(Apples)"
+}
