@@ -9,6 +9,9 @@ pub type BlockSize = Int where 256 <= it <= 16_384
 // A disk has four areas, each of which grows as a file would.
 pub type Area = log | fragments | homes | parents
 
+// Tells a disk apart from every other that the program uses. It isn't stored on the disk.
+pub type DiskId = distinct Int
+
 pub data Address { area: Area, index: Size }
 
 // The disk didn't carry out a request. A write that fails may still have changed its block.
@@ -21,6 +24,10 @@ DeviceFailed is Shown {
 // Until `sync` succeeds, a power cut may leave anything at all in a block that has been written.
 // It has to leave every other block alone.
 pub port Device {
+  // A Store asks this before it uses the disk, so it should be quick. Every provider of one disk
+  // has to give the same answer for as long as a Store is open on it, even after a power cut.
+  id() -> DiskId
+
   block_size() -> BlockSize
 
   // Returns what was last written to a block, or none if nothing ever was.

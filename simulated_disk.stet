@@ -2,8 +2,9 @@
 
 pub module
 
+import clock { random_id }
 import random
-import ./device { Address, BlockSize, Device, DeviceFailed }
+import ./device { Address, BlockSize, Device, DeviceFailed, DiskId }
 
 // What a power cut does to a write that hadn't been synced. A torn write has its first half on the
 // disk, and a garbled one leaves noise.
@@ -13,6 +14,7 @@ pub data Counts { reads: Int = 0, writes: Int = 0, syncs: Int = 0 }
 
 pub type SimulatedDisk {
   block_size: BlockSize,
+  id: DiskId? = none,
   durable: Map<Address, List<u8>> = Map(),
   unsynced: Map<Address, List<u8>> = Map(),
   requests_left: Size? = none,
@@ -77,6 +79,13 @@ fn SimulatedDisk.begin_request(edit self) {
 }
 
 pub SimulatedDisk is Device {
+  // It's drawn when it's first needed, so that copies of a new disk are different disks.
+  fn id(edit self) -> DiskId uses Random {
+    id = @id else DiskId(random_id(Int.max_value()))
+    @id = id
+    id
+  }
+
   fn block_size(self) -> BlockSize { @block_size }
 
   fn read(edit self, address: Address) -> List<u8>? {

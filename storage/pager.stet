@@ -8,7 +8,7 @@
 
 import cursor
 import lru { Lru }
-import ../device { Address, BlockSize, Device }
+import ../device { Address, BlockSize, Device, DiskId }
 import ./block { Disk, was_read_from }
 import ./errors { StorageError }
 import ./log { Log }
@@ -26,6 +26,7 @@ pub data Options {
 pub type Page = Frozen<List<u8>>
 
 pub type Pager {
+  disk_id: DiskId,
   block_size: BlockSize,
   log_limit: Int,
   is_sound: fn(Address, [u8]) -> Bool,
@@ -54,6 +55,20 @@ pub type Pager {
   claim every pub method {
     if (old self).can_be_rebuilt() { @is_broken or @can_be_rebuilt() }
   }
+  // It only makes requests of the disk that it opened.
+  claim every pub method { @disk_id == old @disk_id }
+  claim every pub method {
+    before Device.read(_) { is_on_disk(old @disk_id) }
+  }
+  claim every pub method {
+    before Device.write(_, _) { is_on_disk(old @disk_id) }
+  }
+  claim every pub method {
+    before Device.sync() { is_on_disk(old @disk_id) }
+  }
+
+// The surrounding disk has said that it's this one.
+spec fn is_on_disk(id: DiskId) -> Bool { last Device.id returned id }
 
 spec fn agrees(cache: Lru<Address, Page>, stored: replay.Pages) -> Bool {
   every address: Address {
@@ -105,7 +120,7 @@ pub fn Pager.open(
     }
   }
 
-  claim if succeeds { result.can_be_rebuilt() }
+  claim if succeeds { result.can_be_rebuilt() and is_on_disk(result.disk_id) }
 
   // It passes the epoch that it found, and the next one, which an unreadable label may have named.
   claim if succeeds {
@@ -118,6 +133,7 @@ pub fn Pager.open(
   }
 
   var pager = Pager {
+    disk_id: Device.id(),
     block_size: Device.block_size(),
     log_limit: options.log_blocks,
     is_sound,

@@ -10,7 +10,7 @@ import ./model { Model, random_habits }
 type Watcher { fragments: Set<Size> = Set() }
 
 Watcher is Device {
-  forward block_size, write, sync
+  forward id, block_size, write, sync
 
   fn read(edit self, address: Address) -> List<u8>? fails DeviceFailed {
     if address.area == :fragments and address.index > 0 { @fragments.add(address.index) }

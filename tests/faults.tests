@@ -21,7 +21,7 @@ fn Hiccup.request(edit self, carry_out: fn() fails DeviceFailed) {
 }
 
 Hiccup is Device {
-  forward block_size
+  forward id, block_size
 
   fn read(edit self, address: Address) -> List<u8>? {
     @request(() => {})

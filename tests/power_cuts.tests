@@ -72,7 +72,7 @@ test "so does one failure after another, even during recovery" (seed: Int) {
 type FailingReads { left: Int }
 
 FailingReads is Device {
-  forward block_size, write, sync
+  forward id, block_size, write, sync
 
   fn read(edit self, address: Address) -> List<u8>? {
     if @left == 0 { fail DeviceFailed {} }

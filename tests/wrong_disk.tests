@@ -1,10 +1,12 @@
 // A Store is used under the `with Device` of another store's disk.
 
-import statutes { StorageError, Store, root }
+import random { Rng }
+import statutes { Options, StorageError, Store, root }
 import statutes/device { BlockSize, Device }
 import statutes/simulated_disk { SimulatedDisk }
 import ./format { format_1_disk }
 import ./helpers { outline }
+import ./model { Model, contents, random_habits }
 
 type Library { disk: SimulatedDisk, store: Store }
 
@@ -111,4 +113,68 @@ test "a copy of a simulated disk that's been opened counts as the same disk" {
   }
 
   expect a.reopen() == "(Apples)"
+}
+
+fn open_at_random(edit rng: Rng) -> Store {
+  Store.open(Options { cache_pages: [1, 1000][rng.below(2)], log_blocks: 1 + rng.below(20) })
+}
+
+// Makes one call under the surrounding disk. `model` has what the store should hold.
+fn call_at_random(edit store: Store, edit model: Model, edit rng: Rng) {
+  match rng.below(5) {
+    0 => store.checkpoint()
+    1 => {
+      found = contents(edit store)
+      expect found == model
+    }
+    2 => {
+      census = store.audit()
+      expect census.nodes == model.lines.size
+    }
+    else => {
+      habits = random_habits(edit rng)
+      var amended = copy model
+      store.amend((edit draft) => {
+        for _ in 0..=rng.below(12) { amended.change_at_random(edit draft, edit rng, habits) }
+      })
+
+      model = amended
+    }
+  }
+}
+
+test "whichever disk each call is made under, each library keeps just its own law" (seed: Int) {
+  set_time_limit(120s)
+  var rng = random.new(seed), models = List.filled(3, Model {})
+  var disks = List<SimulatedDisk>(), stores = List<Store>()
+  for at in 0..3 {
+    disks.push(SimulatedDisk.new([256, 256, 1024][rng.below(3)]))
+    stores.push(with Device = edit disks[at] { open_at_random(edit rng) })
+  }
+
+  for _ in 0..60 {
+    own = rng.below(3)
+    used = if rng.chance(0.5) { own } else { rng.below(3) }
+    writes = disks[used].counts.writes
+    with Device = edit disks[used] {
+      if rng.chance(0.1) {
+        stores[used] = open_at_random(edit rng)
+        continue
+      }
+
+      call_at_random(edit stores[own], edit models[own], edit rng) catch StorageError(:wrong_disk) {
+        expect used != own
+      }
+    }
+
+    expect used == own or disks[used].counts.writes == writes
+  }
+
+  for at, model in models {
+    with Device = edit disks[at] {
+      expect contents(edit stores[at]) == model
+      var reopened = Store.open()
+      expect contents(edit reopened) == model and reopened.audit().nodes == model.lines.size
+    }
+  }
 }
