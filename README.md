@@ -1,7 +1,7 @@
 # statutes
 A Stet package that stores huge nested documents, such as a library of statutes, as page-sized subtrees on a simulated disk. An amendment's insertions, moves and repeals are one commit. Reading a section takes a page or two, and moving a branch doesn't copy it.
 
-Add it to a program with `stet add PATH_TO_THIS_FOLDER law/statutes`.
+Add it to a program with `stet add PATH_TO_THIS_FOLDER law/statutes`. A `SimulatedDisk` draws its id at random, so to use one, write `may use Random`, indented, below the package's line in package.stet.
 
 ```stet
 import law/statutes { Store, root }
@@ -53,11 +53,15 @@ A repeal leaves no stub such as "5. [Repealed]", so insert one in the same amend
 
 A request that makes no sense fails with a `Refusal`, such as `:inside_itself`, and trouble with the disk is a `StorageError`. An amendment that fails is absent, unless the failure is `:in_doubt`. Then it's wholly present or wholly absent, and you find out which by opening the store again.
 
-Only the latest Store to open a disk can commit to it. An earlier one may still answer reads, from the document as it last knew it. Two mistakes aren't detected, and can lose committed amendments:
-- **Opening a disk during a commit or a checkpoint** by another thread or process. There's no lock, so threads and processes mustn't use one disk at the same time.
-- **Using a Store with another disk.** Each call goes to the `Device` that surrounds it. So to copy between two stores, put each one's calls inside its own `with`.
+Only the latest Store to open a disk can commit to it. An earlier one may still answer reads, from the document as it last knew it. Threads and processes mustn't use one disk at the same time. There's no lock, so opening a disk during a commit or a checkpoint can lose committed amendments.
 
-`SimulatedDisk` counts its requests, can fail at any of them, and loses, tears or garbles unsynced writes at a power cut. Any other provider of the port in device.stet can take its place.
+Each call goes to the `Device` that surrounds it, so to copy between two stores, put each one's calls inside its own `with`. A call that would read or write any disk but the one that its Store opened fails with `:wrong_disk`, and the Store carries on once it's back under its own. A call that needs nothing from the disk answers as usual.
+
+A disk is known by `Device.id`, and not by what it holds:
+- **Blocks that are copied to another disk** make a different disk, which the original's Store refuses.
+- **A copy of a `SimulatedDisk` value** counts as the same disk, if it's made after the disk was first opened. Nothing stops a Store from being used under both, which can lose amendments.
+
+`SimulatedDisk` counts its requests, can fail at any of them, and loses, tears or garbles unsynced writes at a power cut. Any other provider of the port in device.stet can take its place. It has to give each disk an id of its own, and one that wraps another provider forwards `id`.
 
 ## How it works
 - **Fragments.** A page holds a run of siblings with their descendants. A 9-byte proxy stands for a run that's in another page. A long text is cut into pieces, which are packed in the same way.

@@ -66,6 +66,12 @@ pub type Pager {
   claim every pub method {
     before Device.sync() { is_on_disk(old @disk_id) }
   }
+  // Refusing another disk can only affect the cache, so it can carry on under its own.
+  claim every pub method except [put, discard, roll_back] {
+    if fails StorageError.wrong_disk {
+      not is_on_disk(@disk_id) and identical(self, Pager { ..old self, cache: @cache })
+    }
+  }
 
 // The surrounding disk has said that it's this one.
 spec fn is_on_disk(id: DiskId) -> Bool { last Device.id returned id }
@@ -215,6 +221,13 @@ spec fn Pager.can_be_rebuilt(self) -> Bool {
 // The most bytes that a page can have when it's committed. In the draft it may have more.
 pub fn Pager.capacity(self) -> Int { @block_size - block.header_size }
 
+// Each call goes to whichever `Device` surrounds it, which may not be the one that was opened.
+fn Pager.check_is_own_disk(self) {
+  claim succeeds == is_on_disk(@disk_id)
+
+  if Device.id() != @disk_id { fail StorageError.wrong_disk }
+}
+
 pub fn Pager.read(edit self, address: Address) -> Page {
   claim if succeeds and @is_disk_faithful { result.value == @view().page(address) }
   claim identical(@view(), (old self).view())
@@ -235,6 +248,7 @@ pub fn Pager.read(edit self, address: Address) -> Page {
   if @logged.get(address) is some(page) { return page }
   if @cache.get(address) is some(page) { return page }
 
+  @check_is_own_disk()
   :intact(found) = take block.load(address) else fail StorageError.damaged(address)
   if found.epoch > @log.epoch { fail StorageError.superseded }
   if not @is_sound(address, found.payload) { fail StorageError.damaged(address) }
@@ -297,6 +311,7 @@ pub fn Pager.commit(edit self) {
 
   if @is_broken { fail StorageError.needs_reopening }
   if @draft.is_empty() { return }
+  @check_is_own_disk()
   if @log.size() >= @log_limit { @checkpoint() } else { @log.check_is_current() }
 
   record = @record_of_draft()
@@ -374,6 +389,7 @@ pub fn Pager.checkpoint(edit self) {
   }
 
   if @is_broken { fail StorageError.needs_reopening }
+  @check_is_own_disk()
   @log.check_is_current()
   @empty_log()
 }
