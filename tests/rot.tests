@@ -1,9 +1,11 @@
 // A power cut stops some work, and a bit of the log flips as well.
 
-import statutes { StorageError, Store, root }
-import statutes/device { Address, Device }
+import random { Rng }
+import statutes { Options, StorageError, Store, root }
+import statutes/device { Address, Area, Device }
 import statutes/simulated_disk { Fate, SimulatedDisk }
 import ./helpers { outline }
+import ./model { Model, contents, random_habits }
 
 const before_move = "(A(A1 A2 A3 A4) B(B1 B2 B3 B4))"
 const after_move = "(A(A1 A2 A3) B(B1 B2 B3 B4 A4))"
@@ -135,4 +137,102 @@ test "a rotten label doesn't bring back part of an old log, once a commit has ga
   spared = each(2..6)
   disk.cut_power_with(address => if address.index <= spared { :lost } else { :garbled })
   expect_whole_or_damaged(disk)
+}
+
+// What the publisher has been told.
+data Promised {
+  committed: Model = Model {},
+  in_doubt: Model? = none,
+
+  // Rot may drop the last amendment, until a checkpoint or an opening has finished.
+  without_last: Model? = none,
+}
+
+fn Promised.allows(self, found: Model, has_rot: Bool) -> Bool {
+  found == @committed or found == @in_doubt or (has_rot and found == @without_last)
+}
+
+fn Promised.expect_kept(self, edit store: Store, has_rot: Bool) -> ignorable Model {
+  found = contents(edit store)
+  expect @allows(found, has_rot)
+  census = store.audit()
+  expect census.nodes == found.lines.size
+  found
+}
+
+const brief_log = Options { log_blocks: 8 }
+
+fn Promised.reopen(edit self, edit disk: SimulatedDisk, edit store: Store) {
+  store = with Device = edit disk { Store.open(brief_log) }
+  disk.resume()
+  found = with Device = edit disk { @expect_kept(edit store, has_rot: false) }
+  self = Promised { committed: found }
+}
+
+fn Promised.amend_or_checkpoint(edit self, edit store: Store, edit rng: Rng) {
+  if rng.chance(0.25) {
+    store.checkpoint()
+    @without_last = none
+    return
+  }
+
+  habits = random_habits(edit rng)
+  var amended = copy @committed
+  store.amend((edit draft) => {
+    for _ in 0..=rng.below(12) { amended.change_at_random(edit draft, edit rng, habits) }
+  }) catch StorageError(:in_doubt) {
+    @in_doubt = amended
+    return
+  }
+
+  if amended != @committed { @without_last = replace(edit @committed, amended) }
+}
+
+// Cuts the power to a copy of the disk, and opens it as it is, and with a bit flipped in each block
+// that isn't a page.
+fn Promised.expect_to_survive(self, take disk: SimulatedDisk, edit rng: Rng) {
+  disk.cut_power(rng.below(1 << 30))
+  for area in Area.all.filter(area => area is not :fragments | :homes | :parents) {
+    for index in 0..Size.largest() {
+      var worn = copy disk
+      if not worn.flip_bit(Address { area, index }, rng.below(8 * [22, 256][rng.below(2)])) {
+        // A power cut may have lost this block and kept later ones.
+        if index < 64 { continue } else { break }
+      }
+
+      with Device = edit worn {
+        var store = Store.open() catch StorageError(:damaged(_)) { continue }
+        @expect_kept(edit store, has_rot: true)
+      }
+    }
+  }
+
+  with Device = edit disk {
+    var store = Store.open()
+    @expect_kept(edit store, has_rot: false)
+  }
+}
+
+test "after any run of failures, a power cut and a flipped bit leave no part of an amendment" (
+  seed: Int,
+) {
+  set_time_limit(120s)
+  var disk = SimulatedDisk.new(256), rng = random.new(seed), promised = Promised {}
+  var store = with Device = edit disk { Store.open(brief_log) }
+  for _ in 0..25 {
+    if rng.chance(0.5) { disk.fail_after(rng.below(24)) }
+    if rng.chance(0.3) {
+      promised.reopen(edit disk, edit store) catch StorageError(:disk_failed) {}
+    } else {
+      // An opening that failed may have replaced or garbled one of this store's labels.
+      with Device = edit disk {
+        promised.amend_or_checkpoint(edit store, edit rng) catch StorageError(
+          :disk_failed | :needs_reopening | :superseded | :damaged(_)
+        ) {}
+      }
+    }
+
+    promised.expect_to_survive(disk, edit rng)
+    if rng.chance(0.3) { disk.resume() } else { disk.cut_power(rng.below(1 << 30)) }
+  }
 }
