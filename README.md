@@ -68,7 +68,7 @@ A disk is known by `Device.id`, and not by what it holds:
 - **Splitting.** A page that overflows is cut between its top branches if it can be, which parts no child from its parent. Otherwise it's cut below the deepest branch that fills over half of it. A node's children form a B-tree, so a million of them are only two pages below it.
 - **Rejoining.** A page that's under a quarter full joins its neighbor, or its parent if it has none. So a branch that's smaller than that is always in one page.
 - **Moving.** Only the part of a branch that's in its top page is moved. Two tables give each node's page and each page's parent, and the test for a move inside itself climbs the second.
-- **Committing.** An amendment's changes to pages are one record in a write-ahead log, with one sync. Pages are written to their own blocks at a checkpoint, which empties the log by starting a new *epoch*. Two *labels* take turns to name the current one.
+- **Committing.** An amendment's changes to pages are one record in a write-ahead log, with one sync. Pages are written to their own blocks at a checkpoint, which empties the log by starting a new *epoch*. Two *labels* take turns to name the current one. Before it writes any page, a checkpoint or an opening syncs a *watermark* that says how far the log reaches, and recovery refuses a log that ends sooner.
 
 tree/ has the first four, and storage/ has the last.
 
@@ -132,7 +132,7 @@ Each of those is about one call, or one log. That they add up to "wholly present
 Each block's checksum and each page's layout are checked as they're read. A commit checks that each page fits its block, a rejoin checks that its two pages are at the same level, and indexes and sums that aren't proved are checked too. Those three panic if they fail.
 
 No page or record is repaired, so one flipped bit in the log can leave a disk that won't open. Some damage gets past the checks:
-- **Rot in the log's very last record** looks like a power cut, so that amendment is dropped. If a checkpoint had also been interrupted, part of it can remain, with a node lost or doubled. Calling `checkpoint` before you stop leaves no such record.
+- **Rot in the log's very last record** looks like a power cut, so that amendment is dropped whole. Calling `checkpoint` before you stop leaves no such record. Once a checkpoint or an opening has begun to write its pages, the rot is reported as `:damaged`. That takes a watermark, so part of the amendment can still remain if it was the first version of this package that was cut short.
 - **A log that's been cut short** loses the amendments in the missing blocks.
 - **A block with a good checksum but the wrong contents,** such as an older copy of itself or a forgery, can give a wrong answer, or make a call panic or hang.
 

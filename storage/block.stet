@@ -96,7 +96,8 @@ pub proof fn a_block_reads_back(address: Address, epoch: u64, payload: [u8], siz
     and found.payload == payload
 }
 
-// Including the address catches a block that was written to the wrong place.
+// Including the address catches a block that was written to the wrong place. The factor is from
+// when there were four areas, so the watermark counts as having the same place as the second label.
 fn checksum(address: Address, bytes: [u8]) -> u32 {
   place = u64(address.index * 4 + Int(address.area))
   crc.crc32c(crc.crc32c(0, place.le_bytes()), bytes)

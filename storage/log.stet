@@ -6,6 +6,12 @@
 //
 // A record block's payload has the index of its record's first block (8 bytes), whether it's the
 // record's last block (1 byte), and then its share of the record.
+//
+// A last record that has rotted looks like one that a power cut tore, and is dropped. That's only
+// safe while none of its pages is in its own block. So before any is, the watermark records how far
+// the log reaches, and recovery refuses a log that ends sooner. It's a block with the log's epoch,
+// whose payload is the index that follows the last record (8 bytes). Format 1 had no watermark, and
+// was otherwise the same.
 
 import ../device { Address, BlockSize, Device }
 import ./block { Disk, found_on, was_read_from, was_written_to }
@@ -13,7 +19,9 @@ import ./errors { StorageError }
 
 part proofs/log
 
-const label_text = "statutes, format 1"
+const label_text = "statutes, format 2"
+const earlier_label_text = "statutes, format 1"
+const watermark_address = Address { area: :watermark, index: 0 }
 const first_record_index = 2
 const record_header_size = 9
 
@@ -101,7 +109,10 @@ pub fn Log.open() -> Log fails StorageError {
 // Returns 0 if there's no label at this address.
 fn labeled_epoch(address: Address) -> u64 {
   :intact(label) = block.load(address) else return 0
-  if label.payload != label_text.bytes { fail StorageError.damaged(address) }
+  if label.payload != label_text.bytes and label.payload != earlier_label_text.bytes {
+    fail StorageError.damaged(address)
+  }
+
   label.epoch
 }
 
@@ -142,10 +153,10 @@ pub fn Log.read_record(edit self) -> List<u8>? {
     }
 
     match block.load(address_of(index)) {
-      :blank => return none
+      :blank => break
       :unreadable => first_unreadable = first_unreadable else index
       :intact(found) => {
-        if found.epoch < @epoch { return none }
+        if found.epoch < @epoch { break }
         if found.epoch > @epoch { fail StorageError.damaged(label_address(found.epoch)) }
 
         // A later record is only begun once this one is synced, so no power cut explains this.
@@ -164,6 +175,30 @@ pub fn Log.read_record(edit self) -> List<u8>? {
 
     index += 1
   }
+
+  if @next_index < @watermark() {
+    fail StorageError.damaged(address_of(first_unreadable else index))
+  }
+
+  none
+}
+
+// The index that this epoch's records are known to reach.
+fn Log.watermark(self) -> Int {
+  :intact(found) = block.load(watermark_address) else return first_record_index
+  if found.epoch < @epoch { return first_record_index }
+  if found.epoch > @epoch { fail StorageError.damaged(label_address(found.epoch)) }
+  found.payload.le_i64(0) else fail StorageError.damaged(watermark_address)
+}
+
+// Whether the watermark covers every record, as it always does if there are none.
+pub fn Log.is_watermarked(self) -> Bool { @watermark() >= @next_index }
+
+// Makes the watermark cover every record. The caller has to sync it.
+pub fn Log.write_watermark(self) {
+  var payload = List<u8>()
+  payload.put_le_i64(@next_index)
+  block.store(watermark_address, @epoch, payload, @block_size)
 }
 
 // The number of blocks that this epoch's records take.

@@ -73,6 +73,20 @@ test "damage before the last record isn't mistaken for the end of the log" {
   expect recovered(edit disk) fails :damaged(address) and address.index == index
 }
 
+test "damage to the last record is reported once the watermark covers it" {
+  var (disk, log) = disk_with([record_of(1, 10), record_of(2, 400)])
+  with Device = edit disk {
+    expect not log.is_watermarked()
+    log.write_watermark()
+    Device.sync()
+    expect log.is_watermarked()
+  }
+
+  index = each(3, 4)
+  expect disk.flip_bit(address_of(index), 130)
+  expect recovered(edit disk) fails :damaged(address) and address == address_of(index)
+}
+
 test "damage to the latest label isn't mistaken for an earlier epoch" {
   var (disk, log) = disk_with([])
   with Device = edit disk {
@@ -99,6 +113,6 @@ test "a log notices that another has taken over" {
 
 test "a label in another format is refused" {
   var (disk, _) = disk_with([])
-  with Device = edit disk { block.store(address_of(0), 2, "statutes, format 2", 256) }
+  with Device = edit disk { block.store(address_of(0), 2, "statutes, format 3", 256) }
   expect recovered(edit disk) fails :damaged(Address { area: :log, index: 0 })
 }

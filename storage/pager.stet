@@ -379,9 +379,11 @@ pub fn Pager.checkpoint(edit self) {
     }
   }
 
-  // Apart from the label, it writes nothing else.
+  // Apart from the watermark and the label, it writes nothing else.
   claim before block.store(address, _, payload) {
-    address.area == :log or ((old @logged).get(address) is some(page) and payload == page.value)
+    address.area == :log
+      or address == Address { area: :watermark, index: 0 }
+      or ((old @logged).get(address) is some(page) and payload == page.value)
   }
 
   claim if succeeds {
@@ -408,11 +410,16 @@ fn Pager.empty_log(edit self) {
     }
   }
 
+  is_watermarked = @log.is_watermarked()
   @is_broken = true
-  for address, page in @logged {
-    block.store(address, @log.epoch, page.value, @block_size) catch _ {
-      fail StorageError.disk_failed
-    }
+  {
+    // An attempt that was cut short may have left a watermark, which some pages already depend on.
+    // Writing it again could garble it, but it may still need a sync.
+    if not is_watermarked { @log.write_watermark() }
+    Device.sync()
+    for address, page in @logged { block.store(address, @log.epoch, page.value, @block_size) }
+  } catch _ {
+    fail StorageError.disk_failed
   }
 
   @log.start_epoch()

@@ -37,7 +37,7 @@ test "a draft can be read, and is gone once it's rolled back" with Device = Simu
 }
 
 test "wherever the power is cut, each commit is whole and none is lost" (seed: Int) {
-  for requests in 0..80 {
+  for requests in 0..100 {
     var disk = SimulatedDisk.new(256), committed = 0, is_in_doubt = false
     disk.fail_after(requests)
     with Device = edit disk {
@@ -59,7 +59,7 @@ test "wherever the power is cut, each commit is whole and none is lost" (seed: I
         or (is_in_doubt and has_rounds(edit pager, committed + 1))
     }
 
-    if requests == 79 { expect committed == 10 }
+    if requests == 99 { expect committed == 10 }
   }
 }
 

@@ -177,3 +177,17 @@ test "a small amendment writes one block, and syncs once" with Device = Simulate
   store.amend((edit draft) => draft.insert(:first_in(section), :clause, "One more thing"))
   expect Device.counts.writes == before.writes + 1 and Device.counts.syncs == before.syncs + 1
 }
+
+test "beside its pages, a checkpoint writes two blocks and an opening writes three" {
+  with Device = SimulatedDisk.new() {
+    // This changes the header, the root's page and a page of the table of homes.
+    var store = Store.open()
+    store.amend((edit draft) => draft.insert(:last_in(root), :statute, "Act"))
+    before = Device.counts
+    is_opening = each(true, false)
+    if is_opening { store = Store.open() } else { store.checkpoint() }
+
+    cost = (Device.counts.writes - before.writes - 3, Device.counts.syncs - before.syncs)
+    expect cost == if is_opening { (3, 6) } else { (2, 3) }
+  }
+}

@@ -138,7 +138,7 @@ test "a store that's been superseded can't commit after a power cut has garbled 
     var first = Store.open(), second = Store.open()
     for _ in 0..each(0, 1) { second.checkpoint() }
     second.amend((edit draft) => draft.insert(:last_in(root), :statute, "Second"))
-    Device.fail_after(each(0..10))
+    Device.fail_after(each(0..13))
     second.checkpoint() catch StorageError(:disk_failed) {}
     Device.cut_power_with(_ => :garbled)
 
@@ -193,7 +193,7 @@ test "nothing is lost if a store's own label rots while its log is empty" {
     expect Device.flip_bit(own_label, 3)
 
     // Another opening goes back to the previous log, and the power fails as it rewrites the pages.
-    Device.fail_after(each(0..11))
+    Device.fail_after(each(0..14))
     expect Store.open() fails :disk_failed
     Device.cut_power_with(_ => :garbled)
 

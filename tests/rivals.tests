@@ -45,7 +45,7 @@ test "only the latest store commits, and no other can lose its amendments" (seed
           _ = Device.flip_bit(Address { area: :log, index: rng.below(2) }, 3)
         }
 
-        if rng.chance(0.3) { Device.fail_after(rng.below(12)) }
+        if rng.chance(0.3) { Device.fail_after(rng.below(16)) }
         rivals.take_turn(edit rng, "{turn}") catch StorageError(_) {}
         if rng.chance(0.7) { Device.cut_power(rng.below(1 << 30)) } else { Device.resume() }
       }
