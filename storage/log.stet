@@ -44,6 +44,17 @@ spec fn label_on(disk: Disk, index: Size) -> u64 {
   if found_on(disk, address_of(index)) is :intact(label) { label.epoch } else { 0 }
 }
 
+// The index that this disk's watermark says an epoch's records reach.
+spec fn watermark_on(disk: Disk, epoch: u64) -> Int {
+  if found_on(disk, watermark_address) is :intact(found)
+      and found.epoch == epoch
+      and found.payload.le_i64(0) is some(end) {
+    end
+  } else {
+    first_record_index
+  }
+}
+
 // A record, and the index that follows its last block.
 pub spec data Record { bytes: List<u8>, end: Int }
 
@@ -79,6 +90,11 @@ pub spec fn Log.is_on(self, disk: Disk) -> Bool {
   @next_index == @index_after(@records.size) and every i, record in @records {
     record_on(disk, @epoch, @index_after(i), @index_after(i)) == record
   }
+}
+
+// Whether the log has every record that this disk's watermark covers.
+pub spec fn Log.reaches_watermark_on(self, disk: Disk) -> Bool {
+  @next_index >= watermark_on(disk, @epoch)
 }
 
 // Finds the start of the log. There may be part of a record after the ones that `read_record`
@@ -131,6 +147,10 @@ pub fn Log.read_record(edit self) -> List<u8>? {
         fails or (result is none and @next_index == old @next_index)
       }
     }
+  }
+
+  claim every disk: Disk {
+    if succeeds and was_read_from(disk) and result is none { @reaches_watermark_on(disk) }
   }
 
   claim @epoch == old @epoch
@@ -192,10 +212,21 @@ fn Log.watermark(self) -> Int {
 }
 
 // Whether the watermark covers every record, as it always does if there are none.
-pub fn Log.is_watermarked(self) -> Bool { @watermark() >= @next_index }
+pub fn Log.is_watermarked(self) -> Bool {
+  claim every disk: Disk {
+    if succeeds and was_read_from(disk) { result == (watermark_on(disk, @epoch) >= @next_index) }
+  }
+
+  @watermark() >= @next_index
+}
 
 // Makes the watermark cover every record. The caller has to sync it.
 pub fn Log.write_watermark(self) {
+  claim if succeeds { Device.write returned _ }
+  claim every disk: Disk {
+    if succeeds and was_written_to(disk) { watermark_on(disk, @epoch) == @next_index }
+  }
+
   var payload = List<u8>()
   payload.put_le_i64(@next_index)
   block.store(watermark_address, @epoch, payload, @block_size)
@@ -384,6 +415,27 @@ pub proof fn recovery_reads_what_was_appended(
       reader.next_index,
     )
   }
+}
+
+// However many record blocks have rotted, recovery either fails or has each record that the
+// watermark covers. It can't stop at a point before the one that the pages' own blocks have
+// reached.
+pub proof fn recovery_has_what_the_watermark_covers(
+  writer: Log,
+  written: Disk,
+  covered: Size,
+  reader: Log,
+  found: Disk,
+) {
+  require writer.is_on(written), covered <= writer.records.size
+  require watermark_on(found, writer.epoch) == writer.index_after(covered)
+  require survives(written, found, writer.epoch, first_record_index)
+  require reader.is_on(found), reader.reaches_watermark_on(found), reader.epoch == writer.epoch
+
+  claim writer.records[..covered].is_prefix_of(reader.records)
+
+  agree(writer, written, reader, found, first_record_index, min(reader.records.size, covered))
+  if reader.records.size < covered { ascends(writer, written, reader.records.size + 1, covered) }
 }
 
 // The record blocks before `end` are as they were written. Each later one is too, or else it isn't

@@ -72,6 +72,20 @@ pub type Pager {
       not is_on_disk(@disk_id) and identical(self, Pager { ..old self, cache: @cache })
     }
   }
+  // No page is written in place until rot in its record would be noticed.
+  claim every pub method except [read, change, put, discard, roll_back] {
+    before block.store(address) { address.area is :log | :watermark or has_synced_watermark() }
+  }
+  claim every pub method except [read, change, put, discard, roll_back] {
+    before Log.write_watermark(_) { Log.is_watermarked returned false }
+  }
+
+// A watermark that covers the log has been found or written, and then synced.
+spec fn has_synced_watermark() -> Bool {
+  (Log.is_watermarked returned true or Log.write_watermark returned _)
+    and (after Log.is_watermarked(_) returned _ { Device.sync returned _ })
+    and after Log.write_watermark(_) returned _ { Device.sync returned _ }
+}
 
 // The surrounding disk has said that it's this one.
 spec fn is_on_disk(id: DiskId) -> Bool { last Device.id returned id }
@@ -126,6 +140,8 @@ pub fn Pager.open(
     }
   }
 
+  claim before block.store(address) { address.area is :log | :watermark or has_synced_watermark() }
+  claim before Log.write_watermark(_) { Log.is_watermarked returned false }
   claim if succeeds { result.can_be_rebuilt() and is_on_disk(result.disk_id) }
 
   // It passes the epoch that it found, and the next one, which an unreadable label may have named.
@@ -170,7 +186,9 @@ fn recover() -> (Log, Map<Address, Page>) {
   // It reads every whole record that's on the disk, and replays each of them in order.
   claim every disk: Disk {
     if succeeds and was_read_from(disk) {
-      result.0.is_on(disk) and result.0.next_record_on(disk) is none
+      result.0.is_on(disk)
+        and result.0.next_record_on(disk) is none
+        and result.0.reaches_watermark_on(disk)
     }
   }
 
