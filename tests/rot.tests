@@ -146,15 +146,12 @@ data Promised {
 
   // Rot may drop the last amendment, until a checkpoint or an opening has finished.
   without_last: Model? = none,
-}
-
-fn Promised.allows(self, found: Model, has_rot: Bool) -> Bool {
-  found == @committed or found == @in_doubt or (has_rot and found == @without_last)
+  has_rot: Bool = false,
 }
 
 fn Promised.expect_kept(self, edit store: Store, has_rot: Bool) -> ignorable Model {
   found = contents(edit store)
-  expect @allows(found, has_rot)
+  expect found == @committed or found == @in_doubt or (has_rot and found == @without_last)
   census = store.audit()
   expect census.nodes == found.lines.size
   found
@@ -165,8 +162,8 @@ const brief_log = Options { log_blocks: 8 }
 fn Promised.reopen(edit self, edit disk: SimulatedDisk, edit store: Store) {
   store = with Device = edit disk { Store.open(brief_log) }
   disk.resume()
-  found = with Device = edit disk { @expect_kept(edit store, has_rot: false) }
-  self = Promised { committed: found }
+  found = with Device = edit disk { @expect_kept(edit store, @has_rot) }
+  self = Promised { committed: found, has_rot: @has_rot }
 }
 
 fn Promised.amend_or_checkpoint(edit self, edit store: Store, edit rng: Rng) {
@@ -186,6 +183,20 @@ fn Promised.amend_or_checkpoint(edit self, edit store: Store, edit rng: Rng) {
   }
 
   if amended != @committed { @without_last = replace(edit @committed, amended) }
+}
+
+fn Promised.take_turn(edit self, edit disk: SimulatedDisk, edit store: Store, edit rng: Rng) {
+  if rng.chance(0.5) { disk.fail_after(rng.below(24)) }
+  if rng.chance(0.3) {
+    @reopen(edit disk, edit store) catch StorageError(:disk_failed) {}
+  } else {
+    // An opening that failed may have replaced or garbled one of this store's labels.
+    with Device = edit disk {
+      @amend_or_checkpoint(edit store, edit rng) catch StorageError(
+        :disk_failed | :needs_reopening | :superseded | :damaged(_)
+      ) {}
+    }
+  }
 }
 
 // Cuts the power to a copy of the disk, and opens it as it is, and with a bit flipped in each block
@@ -220,19 +231,35 @@ test "after any run of failures, a power cut and a flipped bit leave no part of 
   var disk = SimulatedDisk.new(256), rng = random.new(seed), promised = Promised {}
   var store = with Device = edit disk { Store.open(brief_log) }
   for _ in 0..25 {
-    if rng.chance(0.5) { disk.fail_after(rng.below(24)) }
-    if rng.chance(0.3) {
-      promised.reopen(edit disk, edit store) catch StorageError(:disk_failed) {}
-    } else {
-      // An opening that failed may have replaced or garbled one of this store's labels.
-      with Device = edit disk {
-        promised.amend_or_checkpoint(edit store, edit rng) catch StorageError(
-          :disk_failed | :needs_reopening | :superseded | :damaged(_)
-        ) {}
-      }
-    }
-
+    promised.take_turn(edit disk, edit store, edit rng)
     promised.expect_to_survive(disk, edit rng)
     if rng.chance(0.3) { disk.resume() } else { disk.cut_power(rng.below(1 << 30)) }
+  }
+}
+
+test "nor do they if the bit flips first, while the store is in use" (seed: Int) {
+  set_time_limit(120s)
+  for run in 0..10 {
+    var disk = SimulatedDisk.new(256), rng = random.new(seed ^ run), promised = Promised {}
+    var store = with Device = edit disk { Store.open(brief_log) }
+    for _ in 0..rng.below(8) {
+      promised.take_turn(edit disk, edit store, edit rng)
+      disk.resume()
+    }
+
+    area = if rng.chance(0.2) { Area.watermark } else { :log }
+    promised.has_rot =
+      disk.flip_bit(Address { area, index: if area == :log { rng.below(8) } else { 0 } }, 3)
+    for _ in 0..4 {
+      promised.take_turn(edit disk, edit store, edit rng) catch StorageError(:damaged(_)) {
+        expect promised.has_rot
+      }
+
+      disk.cut_power(rng.below(1 << 30))
+    }
+
+    promised.reopen(edit disk, edit store) catch StorageError(:damaged(_)) {
+      expect promised.has_rot
+    }
   }
 }
