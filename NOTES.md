@@ -1,7 +1,7 @@
 # Notes
 
 ## Open questions about the spec
-None.
+- **Is it all right that `SimulatedDisk` needs a grant?** Two disks that have had just the same calls can only be told apart by something from outside, so each draws a random id. README.md's example is unchanged, but a program that runs it has to grant this package `Random`. One with its own `Device` doesn't.
 
 ## Rules that must always hold
 1. An amendment is wholly present or wholly absent, whether it's refused, the disk fails or the power is cut.

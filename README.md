@@ -127,9 +127,11 @@ Each of those is about one call, or one log. That they add up to "wholly present
 - **Reading, and the store as a whole.** Random amendments are compared with a plain list of lines, and audited after each one. test/large.stet tries 200,000 siblings, 200,000 levels and a text of 9 MB.
 - **Power cuts and failures.** The power is cut at every request of a run, and again during recovery. Each request is also made to fail alone, with the store carrying on. Each amendment has to be wholly present or wholly absent, and none that was committed may be lost.
 - **Several stores.** They take turns on one disk while it fails and a label rots. Only the latest may commit, and nothing that was committed may be lost without an error.
+- **Several disks.** Random calls are made under random disks. Each has to fail with `:wrong_disk` or be right, and none may write to another store's disk.
 - **Damage.** A bit is flipped in each block in turn, and has to be reported or do no harm.
+- **Power cuts and damage together.** Amendments, checkpoints and openings are cut short at random, and a bit of the log or the watermark flips, before or after. Opening has to fail with `:damaged`, or give every amendment whole, less at most the last.
 - **Costs.** Tests count the pages that a section takes, and the blocks that a move writes, both for a large branch and for one whose nodes were added far apart. The audit checks that no page but the root's is under a quarter full.
-- **The format.** A disk that the first version wrote still has to open.
+- **The format.** A disk in each format still has to open. Opening one that the first version wrote turns it into format 2, which that version refuses.
 
 ## What's checked as it runs
 Each block's checksum and each page's layout are checked as they're read. A commit checks that each page fits its block, a rejoin checks that its two pages are at the same level, and indexes and sums that aren't proved are checked too. Those three panic if they fail.

@@ -11,6 +11,9 @@ import ./helpers { outline }
 // proxies, a long text and free pages, and its log has a repeal and a move.
 const format_1: [u8] = embed "format_1.txt"
 
+// This disk's log has one amendment, and a checkpoint has written the first of its pages.
+const format_2: [u8] = embed "format_2.txt"
+
 fn disk_from(listing: [u8]) -> SimulatedDisk? {
   var disk = SimulatedDisk.new(256)
   for line in (try listing.utf8()).lines() {
@@ -34,4 +37,20 @@ test "a disk in format 1 can be read and amended" with Device = format_1_disk() 
   census = store.audit()
   expect census.nodes == 23 and census.free_pages > 0
   expect store.amend((edit draft) => draft.insert(:last_in(root), :statute, "New")) == NodeId(46)
+}
+
+test "a disk in format 2 can be recovered, and its watermark still counts" {
+  var disk = try disk_from(format_2)
+  with Device = edit disk { Device.sync() }
+  var worn = copy disk
+  with Device = edit disk {
+    var store = Store.open()
+    expect outline(edit store) == "(Act(Hives))"
+  }
+
+  record = Address { area: :log, index: 2 }
+  expect worn.flip_bit(record, 200)
+  with Device = edit worn {
+    expect Store.open() fails :damaged(address) and address == record
+  }
 }
