@@ -113,9 +113,9 @@ Where these stop:
 - An append succeeds only once its writes have been synced, and it only writes past the log's end. A commit that fails has appended nothing, unless it's `:in_doubt`.
 - Recovery reads the records that were appended, whole and in order, and replays each one. It may lack some from the end, but none that was synced. This supposes that a power cut leaves synced blocks alone, and that any other either is as written or doesn't pass for a block of the current log.
 - A checkpoint writes every logged page to its own block before it empties the log, and so does opening a store. A checkpoint writes no other page. The log is only emptied after a sync, and the label that records this never overwrites the current one.
-- Neither of those writes a page until a watermark that covers the whole log has been found or written, and then synced. One that covers it already isn't written again.
+- Neither a checkpoint nor an opening writes a page until a watermark that covers the whole log has been found or written, and then synced. One that covers it already isn't written again.
 - Recovery only succeeds if it has every record that the watermark covers, however many of the records' blocks have rotted. This supposes that the watermark and the log's label can be read, and that a rotten block doesn't pass for a block of the current log.
-- An open store only reads, writes or syncs a disk that gives the id of the one that it opened, and only fails with `:wrong_disk` under one that doesn't. That failure leaves its committed pages and its log as they were. That different disks give different ids is up to the provider, and is only tested of `SimulatedDisk`.
+- Reading or changing a page, a commit and a checkpoint only make requests of a disk that gives the id of the one that was opened. They only fail with `:wrong_disk` under one that doesn't, and then leave the pages and the log as they were. It's only tested that a Store reaches the disk in no other way, and that simulated disks have different ids.
 - A page reads as it was last changed, whether it's in the draft, the log or the cache. From its own block it does so if the disk returns what was written.
 - A commit or a checkpoint only writes if the disk still has a readable label that's older than its own. Opening a store starts two epochs, which replaces both labels.
 - If a write or a sync fails in a commit or a checkpoint, the store is marked as needing to be reopened, and then its commits and checkpoints fail without writing.
