@@ -20,6 +20,7 @@ fn disk_from(listing: [u8]) -> SimulatedDisk? {
     words = line.words().list()
     address = Address { area: try Area.from_name(words[0]), index: try words[1].to_int() }
     var block = try codec.from_base64(words[2])
+    if block.size > 256 { return none }
     block.grow_to(256, 0)
     with Device = edit disk { Device.write(address, block) }
   }
