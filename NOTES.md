@@ -1,8 +1,5 @@
 # Notes
 
-## Open questions about the spec
-- **Is it all right that `SimulatedDisk` needs a grant?** Two disks that have had just the same calls can only be told apart by something from outside, so each draws a random id. README.md's example is unchanged, but a program that runs it has to grant this package `Random`. One with its own `Device` doesn't.
-
 ## Rules that must always hold
 1. An amendment is wholly present or wholly absent, whether it's refused, the disk fails or the power is cut.
 2. An amendment that I was told is committed is never lost.
@@ -13,15 +10,18 @@
 7. Moving a large branch doesn't copy it.
 8. A Store never changes another store's disk, or takes that disk's contents for its own.
 9. A power cut and one flipped bit in the log never leave me with part of an amendment.
+10. A published edition never changes. It reads just as the library did when its amendment committed, through later amendments, checkpoints, reopenings and power cuts.
+11. A rewording changes one node's text, and nothing else.
 
 ## Other rules that a user would notice
-- The root can't be moved, repealed or given siblings.
+- The root can't be moved, reworded, repealed or given siblings.
 - Moving a node to just before or after itself is allowed, and changes nothing.
-- An amendment with no changes writes nothing.
+- An amendment with no changes writes nothing, unless it publishes.
+- A second request to publish is refused as `:already_publishing`, whatever its date. A request that was refused doesn't count as the first.
 - An id that was given out by an amendment that didn't commit may be given to another node later.
 - Opening a store always writes to the disk, since it empties the log.
 - An open store stops writing if the older of the log's two labels becomes unreadable, or if the newer one does while the log is empty. Its commits and checkpoints then fail with `:damaged`, and opening the store again mends the label.
 - `audit` takes a page from memory if it's there. To check the disk itself, audit a store that's just been opened.
 - `children` also reads the parent's own text, which is slow if that takes many pages.
-- A repeal frees its pages for reuse, but doesn't erase their text, and the disk never shrinks. Each id that was ever committed keeps 4 bytes.
-- If an insertion, a move or a repeal fails with a `StorageError`, the whole amendment fails, even if the caller catches that failure and carries on. A refusal, or a failure in just reading the draft, can be caught.
+- A repeal or a rewording frees pages for reuse, but doesn't erase their text, and the disk never shrinks. Each id that was ever committed keeps 4 bytes, and each text of over about a quarter of a page uses up an id of its own.
+- If an insertion, a move, a rewording, a repeal or a request to publish fails with a `StorageError`, the whole amendment fails, even if the caller catches that failure and carries on. A refusal, or a failure in just reading the draft, can be caught.
