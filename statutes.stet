@@ -69,6 +69,11 @@ pub fn Amendment.move(edit self, id: NodeId, place: Place) fails Refusal | Stora
   @tree.move(id, place)
 }
 
+// Gives a node a new text. It keeps its id, kind, place and children.
+pub fn Amendment.reword(edit self, id: NodeId, text: Str) fails Refusal | StorageError uses Device {
+  @tree.reword(id, text)
+}
+
 // Removes a node and all that's under it.
 pub fn Amendment.repeal(edit self, id: NodeId) fails Refusal | StorageError uses Device {
   @tree.repeal(id)

@@ -19,8 +19,8 @@ import ./errors { StorageError }
 
 part proofs/log
 
-const label_text = "statutes, format 2"
-const earlier_label_text = "statutes, format 1"
+const label_text = "statutes, format 3"
+const earlier_label_texts: List<Text> = ["statutes, format 1", "statutes, format 2"]
 const watermark_address = Address { area: :watermark, index: 0 }
 const first_record_index = 2
 const record_header_size = 9
@@ -125,7 +125,8 @@ pub fn Log.open() -> Log fails StorageError {
 // Returns 0 if there's no label at this address.
 fn labeled_epoch(address: Address) -> u64 {
   :intact(label) = block.load(address) else return 0
-  if label.payload != label_text.bytes and label.payload != earlier_label_text.bytes {
+  if label.payload != label_text.bytes
+      and earlier_label_texts.all(text => label.payload != text.bytes) {
     fail StorageError.damaged(address)
   }
 

@@ -52,6 +52,12 @@ fn Model.repeal(edit self, id: NodeId) {
   @lines.remove_range(at, @branch_end(at))
 }
 
+fn Model.reword(edit self, id: NodeId, text: Str) {
+  at = @position(id)
+  if at == 0 { fail Refusal.root_is_fixed }
+  @lines[at].text = text
+}
+
 fn Model.move(edit self, id: NodeId, place: Place) {
   at = @position(id)
   if at == 0 { fail Refusal.root_is_fixed }
@@ -67,12 +73,20 @@ fn Model.move(edit self, id: NodeId, place: Place) {
 }
 
 // What sort of changes to make, so that different runs grow wide, deep, wordy or sparse documents.
-pub data Habits { repeals: F64, moves: F64, nesting: F64, locality: F64, longest_text: Int }
+pub data Habits {
+  repeals: F64,
+  moves: F64,
+  rewordings: F64,
+  nesting: F64,
+  locality: F64,
+  longest_text: Int,
+}
 
 pub fn random_habits(edit rng: Rng) -> Habits {
   Habits {
     repeals: [0.0, 0.02, 0.1, 0.4][rng.below(4)],
     moves: [0.0, 0.1, 0.6][rng.below(3)],
+    rewordings: [0.0, 0.1, 0.5][rng.below(3)],
     nesting: [0.02, 0.5, 0.95][rng.below(3)],
     locality: [0.0, 0.5, 0.98][rng.below(3)],
     longest_text: [3, 46, 60, 400][rng.below(4)],
@@ -99,6 +113,12 @@ fn Model.random_place(self, edit rng: Rng, habits: Habits) -> Place {
   }
 }
 
+fn random_text(edit rng: Rng, habits: Habits) -> Text {
+  var text = ""
+  for _ in 0..rng.below(habits.longest_text + 1) { text.push(u8('a' + rng.below(26))) }
+  text
+}
+
 fn refusal_of<E>(request: fn() fails E | Refusal) -> Refusal? fails E {
   request() catch Refusal(refusal) { return refusal }
   none
@@ -114,11 +134,13 @@ pub fn Model.change_at_random(edit self, edit draft: Amendment, edit rng: Rng, h
   } else if rng.chance(habits.moves) {
     refusal = refusal_of(() => draft.move(id, place))
     expect refusal == refusal_of(() => @move(id, place))
+  } else if rng.chance(habits.rewordings) {
+    text = random_text(edit rng, habits)
+    refusal = refusal_of(() => draft.reword(id, text))
+    expect refusal == refusal_of(() => @reword(id, text))
   } else {
     kind = Kind.all[rng.below(Kind.all.size)]
-    var text = ""
-    for _ in 0..rng.below(habits.longest_text + 1) { text.push(u8('a' + rng.below(26))) }
-
+    text = random_text(edit rng, habits)
     new_id = draft.insert(place, kind, text) catch Refusal(refusal) {
       expect refusal_of(() => { _ = @resolve(place) }) == refusal
       return

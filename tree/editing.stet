@@ -1,4 +1,4 @@
-// The steps that an insertion, a move and a repeal are made of.
+// The steps that an insertion, a move, a rewording and a repeal are made of.
 
 part of tree
 
@@ -83,9 +83,6 @@ fn relocate(edit pages: Pages, found: Found, anchor_id: Int, place: Place) {
 // The most text that one entry can hold.
 fn text_limit(pages: Pages) -> Int { cut.minimum_size(pages.capacity()) - fragment.header_size }
 
-// The id of the entry that a long node's pieces are in.
-fn text_id(long_node: Int) -> Int { long_node + 1 }
-
 // Returns the entry's id, or 0 if its role has none.
 fn add_entry(edit pages: Pages, gap: Gap, role: Role, kind: Kind, text: [u8]) -> Int {
   spec was = (old pages).layout()
@@ -145,51 +142,43 @@ fn add_long_node(edit pages: Pages, gap: Gap, kind: Kind, text: [u8]) -> Int {
       and pages.layout().document() == document.inserted(was.document(), gap.index_in(was), node)
   }
 
-  limit = text_limit(pages)
   id = add_entry(edit pages, gap, :long_node, kind, [])
-  spec at = gap.index_in(was).clamp(0, was.document().size)
-  spec before = was.document()[..at]
-  spec after = was.document()[at..]
-  spec node = entry_mark(2, u8(Int(kind)), id, [])
-  spec holder = entry_mark(3, u8(Int(kind)), id + 1, [])
-  holder_id = text_id(id)
-  proof if pages.is_faithful() and is_sound {
-    layout.knows_id(was, id)
-    layout.knows_id(was, holder_id)
-    prove was.document() == before + after
-    prove not document.has_id(before, holder_id) and not document.has_id(before + [node], holder_id)
-    document.appends(before, node, [], after, id, holder)
-  }
+  add_long_text(edit pages, id, kind, text)
+  id
+}
 
-  append_child(edit pages, id, :text, kind, [])
-  spec var done: [Mark] = []
+// Puts a text first in a long node, as an entry with the next id that holds its pieces.
+fn add_long_text(edit pages: Pages, id: Int, kind: Kind, text: [u8]) {
+  limit = text_limit(pages)
+  gap = gap_inside(edit pages, find_known(edit pages, id), is_last: false)
+  holder_id = add_entry(edit pages, gap, :text, kind, [])
   var start = 0
   while start < text.size {
-    invariant pages.follows(old pages) and 0 <= start <= text.size
-    invariant done + document.pieces(kind, text[start..], limit)
-      == document.pieces(kind, text, limit)
-    invariant if pages.is_faithful() and is_sound {
-      pages.layout().is_sound([])
-        and id < pages.layout().next_id()
-        and holder.row() == :id(holder_id)
-        and document.is_balanced(done)
-        and not document.has_id(before + [node], holder_id)
-        and pages.layout().document()
-          == before + [node] + [holder] + done + [Mark.close] + ([Mark.close] + after)
-    }
-
     piece = text[start..].first_items(limit)
-    spec mark = entry_mark(4, u8(Int(kind)), 0, piece)
-    proof if pages.is_faithful() and is_sound {
-      document.appends(before + [node], holder, done, [Mark.close] + after, holder_id, mark)
-    }
-
     append_child(edit pages, holder_id, :piece, kind, piece)
-    spec done = done + [mark, Mark.close]
     start += piece.size
   }
+}
 
-  id
+// Gives up the pieces of a node's text, if it's in pieces. Returns where the node then is.
+fn drop_long_text(edit pages: Pages, node: Found) -> Found {
+  if node.role() != :long_node { return node }
+  text = detach(edit pages, find_known(edit pages, node.text_id()))
+  forget_branch(edit pages, text)
+  find_known(edit pages, node.id())
+}
+
+// Gives an entry another role and text, and leaves its children where they are.
+fn rewrite_entry(edit pages: Pages, found: Found, role: Role, text: [u8]) {
+  pages.rewrite(found.page, found.branch(), found.content.reworded(found.at, role, text))
+  balance.settle(edit pages, found.page, proof_only([]))
+}
+
+// Makes a long node of one that has no pieces.
+fn give_long_text(edit pages: Pages, node: Found, text: [u8]) {
+  text_id = pages.header().next_id
+  rewrite_entry(edit pages, node, :long_node, u64(text_id).le_bytes())
+  add_long_text(edit pages, node.id(), node.content.kind(node.at), text)
 }
 
 // Gives up the ids in a branch that has been detached, and the pages below it.

@@ -21,8 +21,10 @@ pub const header_size = 14
 
 pub type Kind = collection | statute | part | section | clause
 
-// A long node's text is too large for one entry. So its first child is a `text` entry, with the
-// next id, whose children are the pieces of the text. Those are packed into pages like any others.
+// A long node's text is too large for one entry. So its first child is a `text` entry, whose
+// children are the pieces of the text. Those are packed into pages like any others. The `text`
+// entry has the next id, unless it came from a rewording. Then the node has that entry's id (8
+// bytes) in place of a text, which formats 1 and 2 didn't allow.
 pub table Role | is_node: Bool | has_id: Bool {
   proxy        | false         | false
   node         | true          | true
@@ -180,6 +182,17 @@ pub fn Fragment.kind(self, at: Int) -> Kind { Kind.all[@bytes.value[at + 5]] }
 pub fn Fragment.id(self, at: Int) -> Int { Int.wrap(@bytes.value.load_le64(at + 6)) }
 
 pub fn Fragment.text(self, at: Int) -> [u8] { @bytes.value[at + header_size..@entry_end(at)] }
+
+// The id of the entry that a long node's pieces are in.
+pub fn Fragment.text_id(self, at: Int) -> Int { @text(at).le_i64(0) else (@id(at) + 1) }
+
+// A copy of the branch at `at`, with another role and text for its top entry.
+pub fn Fragment.reworded(self, at: Int, role: Role, text: [u8]) -> Fragment {
+  top = entry(role, @kind(at), @id(at), text)
+  var bytes = copy top.bytes.value
+  splice(edit bytes, top.children(0), @slice(@children(at)))
+  Fragment { bytes: Frozen.of(bytes) }
+}
 
 pub fn Fragment.find_id(self, id: Int) -> Int? {
   claim if @is_whole() and result is some(at) {

@@ -22,7 +22,7 @@ Refusal is Shown {
     match self {
       :no_such_node(id) => "there's no node {Int(id)}"
       :beside_root => "the root can't have siblings"
-      :root_is_fixed => "the root can't be moved or repealed"
+      :root_is_fixed => "the root can't be moved, reworded or repealed"
       :inside_itself(id) => "node {Int(id)} can't be moved inside itself"
     }
   }

@@ -100,6 +100,12 @@ pub fn Pages.read(edit self, page: u32) -> Fragment {
   fragment.in_page(@pager.read(address_of(page)))
 }
 
+// Puts some branches in place of a run that has the same ids and proxies, so no table has to
+// change.
+pub fn Pages.rewrite(edit self, page: u32, run: Run, branches: Fragment) {
+  @pager.change(address_of(page), (edit bytes) => fragment.splice(edit bytes, run, branches))
+}
+
 // Puts some branches in place of a run, and records that they're now in this page.
 pub fn Pages.splice(edit self, page: u32, run: Run, branches: Fragment) {
   spec bytes = (old self).layout().bytes(page)

@@ -17,6 +17,8 @@ fn Found.id(self) -> Int { @content.id(@at) }
 
 fn Found.role(self) -> Role { @content.role(@at) }
 
+fn Found.text_id(self) -> Int { @content.text_id(@at) }
+
 fn Found.branch(self) -> Run { @content.branch(@at) }
 
 fn find_entry(edit pages: Pages, id: Int) -> Found? {
@@ -39,6 +41,23 @@ fn find_entry(edit pages: Pages, id: Int) -> Found? {
 
 fn find_known(edit pages: Pages, id: Int) -> Found {
   find_entry(edit pages, id) else panic("this entry is known to be in the tree")
+}
+
+// Finds the entry that a long node's pieces are in, and returns its fragment and offset.
+fn find_text(edit pages: Pages, content: Fragment, at: Int) -> (Fragment, Int) {
+  if content.text_id(at) == content.id(at) + 1 {
+    found = find_known(edit pages, content.text_id(at))
+    return (found.content, found.at)
+  }
+
+  // Looking up a later id would take another page of the table, so this goes to the first child.
+  var lower = content, first = content.entry_end(at)
+  while lower.role(first) == :proxy {
+    lower = pages.read(lower.target(first))
+    first = 0
+  }
+
+  (lower, first)
 }
 
 // Whether `inner` is `outer` or one of its descendants. It climbs by the table of parents, so it
@@ -123,8 +142,8 @@ fn gap_for(edit pages: Pages, place: Place, anchor: Found) -> Gap {
   match place {
     :before(_) => gap_beside(anchor, is_after: false)
     :after(_) => gap_beside(anchor, is_after: true)
-    :first_in(node) if anchor.role() == :long_node => {
-      text = find_known(edit pages, text_id(Int(node)))
+    :first_in(_) if anchor.role() == :long_node => {
+      text = find_known(edit pages, anchor.text_id())
       gap_beside(text, is_after: true)
     }
     :first_in(_) => gap_inside(edit pages, anchor, is_last: false)

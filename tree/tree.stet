@@ -170,10 +170,10 @@ pub fn Tree.insert(edit self, place: Place, kind: Kind, text: Str) -> NodeId {
   }))
 }
 
-fn long_text(edit pages: Pages, id: Int) -> Text {
+fn long_text(edit pages: Pages, node_content: Fragment, node_at: Int) -> Text {
   var text = List<u8>()
-  found = find_known(edit pages, text_id(id))
-  scan(edit pages, found.content, found.branch(), (edit _, content, at, _) => {
+  (holder, start) = find_text(edit pages, node_content, node_at)
+  scan(edit pages, holder, holder.branch(start), (edit _, content, at, _) => {
     if content.role(at) == :piece { text.extend(content.text(at)) }
     true
   })
@@ -226,6 +226,21 @@ pub fn Tree.move(edit self, id: NodeId, place: Place) {
   })
 }
 
+pub fn Tree.reword(edit self, id: NodeId, text: Str) {
+  @change((edit tree) => {
+    found = tree.find(id)
+    if Int(id) == root_id { fail Refusal.root_is_fixed }
+
+    // The old text goes first, so that the new one can have its pages.
+    node = drop_long_text(edit tree.pages, found)
+    if text.size <= text_limit(tree.pages) {
+      rewrite_entry(edit tree.pages, node, :node, text)
+    } else {
+      give_long_text(edit tree.pages, node, text)
+    }
+  })
+}
+
 pub fn Tree.repeal(edit self, id: NodeId) {
   claim is_only_drafting()
   claim if fails { @is_safe_after_failure(old self) }
@@ -267,7 +282,7 @@ pub fn Tree.walk<E>(edit self, id: NodeId, max_depth: Int, visit: fn(Visit) fail
     number = content.id(at)
     kind = content.kind(at)
     if role == :long_node {
-      text = long_text(edit pages, number)
+      text = long_text(edit pages, content, at)
       visit(Visit { id: NodeId(number), kind, text, depth })
     } else {
       text = content.text(at).utf8() else panic("text is stored as it was given")
