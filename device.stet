@@ -6,8 +6,8 @@ pub module
 // even while it has overflowed.
 pub type BlockSize = Int where 256 <= it <= 16_384
 
-// A disk has five areas, each of which grows as a file would. The last has only one block.
-pub type Area = log | fragments | homes | parents | watermark
+// A disk has six areas, each of which grows as a file would. The watermark has only one block.
+pub type Area = log | fragments | homes | parents | watermark | editions
 
 // Tells a disk apart from every other that the program uses. It isn't stored on the disk.
 pub type DiskId = distinct Int

@@ -98,7 +98,9 @@ pub proof fn a_block_reads_back(address: Address, epoch: u64, payload: [u8], siz
 
 // Including the address catches a block that was written to the wrong place. The factor is from
 // when there were four areas, so the watermark counts as having the same place as the second label.
+// The editions have places above all the others.
 fn checksum(address: Address, bytes: [u8]) -> u32 {
-  place = u64(address.index * 4 + Int(address.area))
+  first_place = if address.area == :editions { 1 << 62 } else { Int(address.area) }
+  place = u64(first_place + address.index * 4)
   crc.crc32c(crc.crc32c(0, place.le_bytes()), bytes)
 }

@@ -1,3 +1,5 @@
+import ../device { Area }
+
 const here = Address { area: :fragments, index: 7 }
 
 type Payload = List<u8> where it.size <= 256 - header_size
@@ -22,4 +24,10 @@ test "a block in the wrong place, or one of zeros, is unreadable" {
   expect unseal(Address { ..here, index: 8 }, sealed) == :unreadable
   expect unseal(Address { ..here, area: :homes }, sealed) == :unreadable
   expect unseal(Address { area: :log, index: 0 }, List.filled(256, u8(0))) == :unreadable
+}
+
+test "a block of the editions doesn't pass for a nearby block of any area" {
+  kept = Address { area: :editions, index: 7 }
+  other = Address { area: each(Area.all), index: each(5..10) }
+  expect (unseal(other, seal(kept, 3, "text", 256)) == :unreadable) == (other != kept)
 }
