@@ -79,6 +79,17 @@ pub fn Amendment.repeal(edit self, id: NodeId) fails Refusal | StorageError uses
   @tree.repeal(id)
 }
 
+// Has the amendment publish an edition, which is the whole library as the amendment leaves it. That
+// includes the changes that come after this call. The date has to be later than the last edition's.
+pub fn Amendment.publish(edit self, date: Int) fails Refusal | StorageError uses Device {
+  @tree.publish(date)
+}
+
+// The editions' dates, oldest first.
+pub fn Store.editions(edit self) -> List<Int> fails StorageError uses Device {
+  @amendment.editions()
+}
+
 // Visits a node and its descendants in the order of the document, down to `max_depth` levels below
 // it. It stops if `visit` fails.
 pub fn Store.walk<E>(
@@ -104,7 +115,12 @@ pub fn Store.parent(edit self, id: NodeId) -> NodeId? fails Refusal | StorageErr
   @amendment.parent(id)
 }
 
-// An amendment can read in the same ways, and sees its own changes.
+// An amendment can read in the same ways, and sees its own changes. Its own edition doesn't count
+// until it commits.
+
+pub fn Amendment.editions(edit self) -> List<Int> fails StorageError uses Device {
+  @tree.editions()
+}
 
 pub fn Amendment.walk<E>(
   edit self,

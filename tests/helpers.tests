@@ -16,3 +16,5 @@ pub fn outline(edit store: Store, id: NodeId = root) -> Text {
 
   line + ")".repeat(last_depth)
 }
+
+pub fn publish(edit store: Store, date: Int) { store.amend((edit draft) => draft.publish(date)) }

@@ -69,9 +69,9 @@ test "so does one failure after another, even during recovery" (seed: Int) {
   with Device = edit disk { expect work(edit promised, edit rng, 0) }
 }
 
-type FailingReads { left: Int }
+pub data FailingReads { left: Int }
 
-FailingReads is Device {
+pub FailingReads is Device {
   forward id, block_size, write, sync
 
   fn read(edit self, address: Address) -> List<u8>? {

@@ -15,7 +15,13 @@ pub data Node { id: NodeId, kind: Kind, text: Text }
 pub data Visit { id: NodeId, kind: Kind, text: Str, depth: Int }
 
 // A request that makes no sense, and so has changed nothing.
-pub type Refusal = no_such_node(NodeId) | beside_root | root_is_fixed | inside_itself(NodeId)
+pub type Refusal =
+  | no_such_node(NodeId)
+  | beside_root
+  | root_is_fixed
+  | inside_itself(NodeId)
+  | not_after_last_edition(Int)  // This is the last edition's date.
+  | already_publishing(Int)      // This is the date that the amendment has asked for already.
 
 Refusal is Shown {
   fn text(self) -> Text {
@@ -24,6 +30,8 @@ Refusal is Shown {
       :beside_root => "the root can't have siblings"
       :root_is_fixed => "the root can't be moved, reworded or repealed"
       :inside_itself(id) => "node {Int(id)} can't be moved inside itself"
+      :not_after_last_edition(date) => "an edition has to be dated later than the last, {date}"
+      :already_publishing(date) => "this amendment is already publishing an edition, {date}"
     }
   }
 }

@@ -6,9 +6,12 @@
 // touched.
 //
 // Page 0 isn't a fragment. It has the next id (8 bytes), the next unused page (4 bytes) and the
-// first free page (4 bytes).
+// first free page (4 bytes). From the first edition on, a byte of 1 follows, to say that the
+// editions area is in use. Formats 1 and 2 had no editions.
 
 import ../device { Address, Area }
+import ../storage/archive
+import ../storage/editions { Pending }
 import ../storage/errors { StorageError }
 import ../storage/pager { Options, Page, Pager }
 import ./fragment { Fragment, Run }
@@ -21,10 +24,17 @@ pub const no_page: u32 = 0
 
 const next_page_offset = 8
 const first_free_offset = 12
+const header_size = 16
 
 pub data Header { next_id: Int, next_page: u32, first_free: u32 }
 
-pub type Pages { pub pager: Pager }
+pub type Pages {
+  pub pager: Pager,
+  pub readonly pending: Pending = Pending {},
+
+  // What the header said when it was last read, so that a commit needn't read it again.
+  archive_in_header: Bool? = none,
+}
 
 spec fn layout_of(pager: Pager) -> Layout { Layout { view: pager.view() } }
 
@@ -59,8 +69,13 @@ fn format(edit pager: Pager) {
 }
 
 fn is_sound(address: Address, bytes: [u8]) -> Bool {
+  if address.area == :editions { return true }  // Their layout is checked as they're used.
   if address.area != :fragments { return bytes.size % 4 == 0 }
-  if address.index == 0 { bytes.size == 16 } else { fragment.is_well_formed(bytes) }
+  if address.index == 0 {
+    header_size <= bytes.size <= header_size + 1
+  } else {
+    fragment.is_well_formed(bytes)
+  }
 }
 
 fn table_page(rows: [u32]) -> Page {
@@ -84,11 +99,48 @@ pub fn Pages.header(edit self) -> Header {
   }
 
   page = @pager.read(address_of(0))
+  @archive_in_header = page.value.size > header_size
   Header {
     next_id: Int(page.value.load_le64(0)),
     next_page: page.value.load_le32(next_page_offset),
     first_free: page.value.load_le32(first_free_offset),
   }
+}
+
+fn Pages.has_archive(edit self) -> Bool {
+  @archive_in_header else (@pager.read(address_of(0)).value.size > header_size)
+}
+
+// The date of the last edition that's dated then or earlier.
+pub fn Pages.latest_edition(edit self, up_to: Int = Int.max_value()) -> Int? {
+  if @has_archive() { editions.latest(edit @pager, up_to) } else { none }
+}
+
+pub fn Pages.edition_dates(edit self) -> List<Int> {
+  if @has_archive() { editions.dates(edit @pager) } else { [] }
+}
+
+// Has the next commit publish an edition.
+pub fn Pages.publish(edit self, date: Int) {
+  if not @has_archive() {
+    @pager.change(address_of(0), (edit bytes) => bytes.push(1))
+    @archive_in_header = true
+    archive.format(edit @pager)
+  }
+
+  @pending.date = date
+}
+
+pub fn Pages.commit(edit self) {
+  if @pending.date is not none { @pending.record(edit @pager) }
+  @pager.commit()
+  @pending = Pending {}
+}
+
+pub fn Pages.roll_back(edit self) {
+  @pager.roll_back()
+  @pending = Pending {}
+  @archive_in_header = none
 }
 
 pub fn Pages.capacity(self) -> Size { @pager.capacity() }

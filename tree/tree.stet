@@ -43,14 +43,14 @@ pub fn Tree.commit(edit self) {
   claim if fails { @pages.layout().committed().has_pages_of(was.committed()) }
 
   if @interruption is some(failure) { fail failure }
-  @pages.pager.commit()
+  @pages.commit()
   proof if was.is_sound([]) { layout.goes_by_pages(was, @pages.layout()) }
 }
 
 pub fn Tree.roll_back(edit self) {
   claim identical(@pages.layout(), (old @pages).layout().committed())
 
-  @pages.pager.roll_back()
+  @pages.roll_back()
   @interruption = none
 }
 
@@ -270,6 +270,23 @@ pub fn Tree.repeal(edit self, id: NodeId) {
     branch = detach(edit tree.pages, found)
     forget_branch(edit tree.pages, branch)
   })
+}
+
+pub fn Tree.publish(edit self, date: Int) {
+  @change((edit tree) => {
+    tree.check_is_usable()
+    if tree.pages.pending.date is some(first) { fail Refusal.already_publishing(first) }
+    if tree.pages.latest_edition() is some(last) and date <= last {
+      fail Refusal.not_after_last_edition(last)
+    }
+
+    tree.pages.publish(date)
+  })
+}
+
+pub fn Tree.editions(edit self) -> List<Int> {
+  @check_is_usable()
+  @pages.edition_dates()
 }
 
 pub fn Tree.walk<E>(edit self, id: NodeId, max_depth: Int, visit: fn(Visit) fails E)
