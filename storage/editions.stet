@@ -1,14 +1,38 @@
-// Dated editions of a pager's pages.
+// Dated editions of a pager's pages. An edition shares each page with the present until that page
+// is next written, and the commit that writes it also copies its earlier bytes to the archive.
 //
-// The archive's index has a row for each edition, whose topic is -1 and whose number is the date.
+// The archive's index has three kinds of row:
+// - An edition's has the topic -1, and its date as the number.
+// - A page has one for each edition after which it was written. The topic is 8 * index + area, and
+//   the number is -1 - date, which puts the latest first. The value is the archive's page with the
+//   copy, or 0 if no edition had those bytes.
+// - A page that's freed while an edition shares it is *held*, and is only copied if it's used
+//   again, so that a large branch can be dropped without copying it. Those rows have the topic -2 -
+//   area and the number index / 32, and a bit for each of their 32 pages.
 
+import ../device { Address }
 import ./archive { Key }
 import ./pager { Pager }
 
 const dates_topic = -1
+const no_copy = 0
 
 // What an amendment means for the editions. None of it is in the archive until it's committed.
-pub type Pending { pub date: Int? = none }
+pub type Pending {
+  pub date: Int? = none,
+  added: Set<Address> = Set(),  // These weren't in use at the last commit.
+  freed: Set<Address> = Set(),  // These were. Either kind is in use now if it's in the draft.
+}
+
+pub fn Pending.new() -> Pending { Pending {} }
+
+pub fn Pending.note_added(edit self, address: Address) {
+  if not @freed.has(address) { @added.add(address) }
+}
+
+pub fn Pending.note_freed(edit self, address: Address) {
+  if not @added.has(address) { @freed.add(address) }
+}
 
 // The date of the last edition that's dated then or earlier.
 pub fn latest(edit pager: Pager, up_to: Int = Int.max_value()) -> Int? {
@@ -26,9 +50,72 @@ pub fn dates(edit pager: Pager) -> List<Int> {
   found.reversed()
 }
 
+// Where a page of the edition with this date is now, among the committed pages.
+pub fn locate(edit pager: Pager, address: Address, date: Int) -> Address {
+  first_write = archive.last_up_to(edit pager, write_key(address, date)) else return address
+  if first_write.value == no_copy { panic("an edition only leads to pages that it had") }
+  archive.address_of(first_write.value)
+}
+
 // Adds to the draft what the archive needs. This has to come just before the commit.
 pub fn Pending.record(self, edit pager: Pager) {
+  if latest(edit pager) is some(last) {
+    for address in pager.drafted() {
+      if not was_written_after(edit pager, address, last) { @keep(edit pager, address, last) }
+    }
+
+    for address in @freed {
+      if not pager.is_drafted(address) and not was_written_after(edit pager, address, last) {
+        set_held(edit pager, address, true)
+      }
+    }
+  }
+
   if @date is some(date) {
     archive.set(edit pager, Key { topic: dates_topic, number: date }, 0)
   }
+}
+
+// Records a page's first write since the last edition, with a copy if any edition needs one.
+fn Pending.keep(self, edit pager: Pager, address: Address, last: Int) {
+  is_added = @added.has(address)
+
+  // Such a page's block may never have been written, so it mustn't be read.
+  if is_added and not is_held(edit pager, address) {
+    return archive.set(edit pager, write_key(address, last), no_copy)
+  }
+
+  earlier = pager.read_committed(address)
+  if is_added {
+    set_held(edit pager, address, false)
+  } else if earlier == pager.read(address) {
+    return
+  }
+
+  page = archive.add_page(edit pager, earlier)
+  archive.set(edit pager, write_key(address, last), page)
+}
+
+fn write_key(address: Address, date: Int) -> Key {
+  Key { topic: 8 * address.index + Int(address.area), number: ~date }
+}
+
+fn was_written_after(edit pager: Pager, address: Address, date: Int) -> Bool {
+  archive.get(edit pager, write_key(address, date)) is not none
+}
+
+// The row that says whether a page is held, and the page's bit in it.
+fn held_bit(address: Address) -> (Key, Int) {
+  (Key { topic: -2 - Int(address.area), number: address.index / 32 }, 1 << (address.index % 32))
+}
+
+fn is_held(edit pager: Pager, address: Address) -> Bool {
+  (key, bit) = held_bit(address)
+  archive.get(edit pager, key) is some(bits) and (bits & bit) != 0
+}
+
+fn set_held(edit pager: Pager, address: Address, is_now_held: Bool) {
+  (key, bit) = held_bit(address)
+  bits = archive.get(edit pager, key) else 0
+  archive.set(edit pager, key, if is_now_held { bits | bit } else { bits & ~bit })
 }

@@ -73,10 +73,10 @@ pub type Pager {
     }
   }
   // No page is written in place until rot in its record would be noticed.
-  claim every pub method except [read, change, put, discard, roll_back] {
+  claim every pub method except [read, read_committed, change, put, discard, roll_back] {
     before block.store(address) { address.area is :log | :watermark or has_synced_watermark() }
   }
-  claim every pub method except [read, change, put, discard, roll_back] {
+  claim every pub method except [read, read_committed, change, put, discard, roll_back] {
     before Log.write_watermark(_) { Log.is_watermarked returned false }
   }
 
@@ -263,6 +263,13 @@ pub fn Pager.read(edit self, address: Address) -> Page {
   }
 
   if @draft.get(address) is some(page) { return page }
+  @read_committed(address)
+}
+
+// Reads a page as it was at the last commit, whatever is in the draft.
+pub fn Pager.read_committed(edit self, address: Address) -> Page {
+  claim if succeeds and @is_disk_faithful { result.value == @view().committed(address) }
+
   if @logged.get(address) is some(page) { return page }
   if @cache.get(address) is some(page) { return page }
 
@@ -275,6 +282,13 @@ pub fn Pager.read(edit self, address: Address) -> Page {
   _ = @cache.put(address, page, weight: 0)
   page
 }
+
+// The pages that a commit would write.
+pub fn Pager.drafted(self) -> List<Address> { @draft.keys() }
+
+pub fn Pager.is_drafted(self, address: Address) -> Bool { @draft.has(address) }
+
+pub fn Pager.has_draft(self) -> Bool { not @draft.is_empty() }
 
 // Changes a page in the draft. Whoever has read it keeps the bytes that they read.
 pub fn Pager.change(edit self, address: Address, change: fn(edit List<u8>)) {

@@ -30,7 +30,7 @@ pub data Header { next_id: Int, next_page: u32, first_free: u32 }
 
 pub type Pages {
   pub pager: Pager,
-  pub readonly pending: Pending = Pending {},
+  pub readonly pending: Pending = Pending.new(),
 
   // What the header said when it was last read, so that a commit needn't read it again.
   archive_in_header: Bool? = none,
@@ -132,14 +132,17 @@ pub fn Pages.publish(edit self, date: Int) {
 }
 
 pub fn Pages.commit(edit self) {
-  if @pending.date is not none { @pending.record(edit @pager) }
+  if (@pager.has_draft() or @pending.date is not none) and @has_archive() {
+    @pending.record(edit @pager)
+  }
+
   @pager.commit()
-  @pending = Pending {}
+  @pending = Pending.new()
 }
 
 pub fn Pages.roll_back(edit self) {
   @pager.roll_back()
-  @pending = Pending {}
+  @pending = Pending.new()
   @archive_in_header = none
 }
 
@@ -191,7 +194,7 @@ pub fn Pages.add(edit self, branches: Fragment) -> u32 {
 
   page = @allocate()
   spec allocated = @layout()
-  @pager.put(address_of(page), branches.bytes)
+  @put_new(address_of(page), branches.bytes)
   proof layout.leaves_the_rest(allocated, @layout(), page)
   prove @layout().bytes(page) == branches.bytes.value
   @record_arrivals(page, branches)
@@ -202,6 +205,11 @@ pub fn Pages.add(edit self, branches: Fragment) -> u32 {
   }
 
   page
+}
+
+fn Pages.put_new(edit self, address: Address, take page: Page) {
+  @pager.put(address, page)
+  @pending.note_added(address)
 }
 
 fn Pages.record_arrivals(edit self, page: u32, branches: Fragment) {
@@ -289,6 +297,7 @@ pub fn Pages.free(edit self, page: u32) {
   @set_in_header(first_free_offset, page)
   spec linked = @layout()
   @pager.discard(address_of(page))
+  @pending.note_freed(address_of(page))
   proof layout.leaves_the_rest(linked, @layout(), page)
   proof if @is_faithful() and was.has_free_list() and was.is_used(page) {
     layout.frees_page(was, @layout(), page)
@@ -423,6 +432,6 @@ fn Pages.extend(edit self, area: Area, row: Int) {
   }
 
   (address, offset) = @find_row(area, row)
-  if offset == 0 { @pager.put(address, table_page([])) }
+  if offset == 0 { @put_new(address, table_page([])) }
   @pager.change(address, (edit bytes) => bytes.put_le32(no_page))
 }
