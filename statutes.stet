@@ -92,27 +92,32 @@ pub fn Store.editions(edit self) -> List<Int> fails StorageError uses Device {
 
 // Visits a node and its descendants in the order of the document, down to `max_depth` levels below
 // it. It stops if `visit` fails.
+//
+// With `as_at`, this and the next three read the latest edition that's dated then or earlier.
 pub fn Store.walk<E>(
   edit self,
   id: NodeId,
   visit: fn(Visit) fails E | Refusal | StorageError,
   max_depth: Size? = none,
+  as_at: Int? = none,
 ) fails E | Refusal | StorageError uses Device {
-  @amendment.walk(id, visit, max_depth)
+  @amendment.walk(id, visit, max_depth, as_at)
 }
 
-pub fn Store.node(edit self, id: NodeId) -> Node fails Refusal | StorageError uses Device {
-  @amendment.node(id)
-}
-
-pub fn Store.children(edit self, id: NodeId) -> List<Node> fails Refusal | StorageError
+pub fn Store.node(edit self, id: NodeId, as_at: Int? = none) -> Node fails Refusal | StorageError
     uses Device {
-  @amendment.children(id)
+  @amendment.node(id, as_at)
+}
+
+pub fn Store.children(edit self, id: NodeId, as_at: Int? = none) -> List<Node>
+    fails Refusal | StorageError uses Device {
+  @amendment.children(id, as_at)
 }
 
 // Returns none for the root.
-pub fn Store.parent(edit self, id: NodeId) -> NodeId? fails Refusal | StorageError uses Device {
-  @amendment.parent(id)
+pub fn Store.parent(edit self, id: NodeId, as_at: Int? = none) -> NodeId?
+    fails Refusal | StorageError uses Device {
+  @amendment.parent(id, as_at)
 }
 
 // An amendment can read in the same ways, and sees its own changes. Its own edition doesn't count
@@ -127,26 +132,35 @@ pub fn Amendment.walk<E>(
   id: NodeId,
   visit: fn(Visit) fails E | Refusal | StorageError,
   max_depth: Size? = none,
+  as_at: Int? = none,
 ) fails E | Refusal | StorageError uses Device {
-  @tree.walk(id, max_depth else Int.max_value(), visit)
+  @tree.walk(id, max_depth else Int.max_value(), as_at, visit)
 }
 
-pub fn Amendment.node(edit self, id: NodeId) -> Node fails Refusal | StorageError uses Device {
-  @tree.node(id)
+pub fn Amendment.node(edit self, id: NodeId, as_at: Int? = none) -> Node
+    fails Refusal | StorageError uses Device {
+  @tree.node(id, as_at)
 }
 
-pub fn Amendment.children(edit self, id: NodeId) -> List<Node> fails Refusal | StorageError
-    uses Device {
-  @tree.children(id)
+pub fn Amendment.children(edit self, id: NodeId, as_at: Int? = none) -> List<Node>
+    fails Refusal | StorageError uses Device {
+  @tree.children(id, as_at)
 }
 
-pub fn Amendment.parent(edit self, id: NodeId) -> NodeId? fails Refusal | StorageError uses Device {
-  @tree.parent(id)
+pub fn Amendment.parent(edit self, id: NodeId, as_at: Int? = none) -> NodeId?
+    fails Refusal | StorageError uses Device {
+  @tree.parent(id, as_at)
 }
 
-// Checks the whole store against its rules, and counts what it holds. This reads every page.
+// Checks the present law against the store's rules, and counts it. This reads all of its pages.
 pub fn Store.audit(edit self) -> Census fails Flaw | StorageError uses Device {
   @amendment.tree.audit()
+}
+
+// Does the same for the latest edition that's dated then or earlier.
+pub fn Store.audit_as_at(edit self, date: Int) -> Census fails Flaw | Refusal | StorageError
+    uses Device {
+  @amendment.tree.audit_as_at(date)
 }
 
 // Empties the log, and frees the memory that its pages take. A commit does this when it needs to,

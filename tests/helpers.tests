@@ -1,7 +1,7 @@
 import statutes { NodeId, Store, root }
 
 // A branch on one line, as in "Act(s1(a b) s2)".
-pub fn outline(edit store: Store, id: NodeId = root) -> Text {
+pub fn outline(edit store: Store, id: NodeId = root, as_at: Int? = none) -> Text {
   var line = "", last_depth = 0
   store.walk(id, node => {
     if node.depth > last_depth {
@@ -12,7 +12,7 @@ pub fn outline(edit store: Store, id: NodeId = root) -> Text {
 
     line.add(node.text)
     last_depth = node.depth
-  })
+  }, as_at: as_at)
 
   line + ")".repeat(last_depth)
 }

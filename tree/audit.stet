@@ -3,7 +3,7 @@
 
 import bitset { BitSet }
 import ./cut
-import ./pages { Pages, no_page, root_page }
+import ./pages { Pages, Version, no_page, root_page }
 
 pub data Census {
   nodes: Int = 0,  // The root counts.
@@ -25,20 +25,22 @@ type Audit { census: Census = Census {}, ids: BitSet = BitSet(), pages: BitSet =
 // A list of siblings that has been entered and not yet left.
 type Family { end: Int, has_proxies: Bool? = none }
 
-pub fn audit(edit pages: Pages) -> Census {
+pub fn audit(edit pages: Pages, version: Version = :present) -> Census {
   var seen = Audit {}, waiting: List<(u32, Int)> = [(root_page, 1)]
   while waiting.pop() is some((page, height)) {
     if not seen.pages.add(page) { fail Flaw { page, problem: "has two proxies" } }
     seen.census.height = max(seen.census.height, height)
-    for lower in seen.check_fragment(edit pages, page) { waiting.push((lower, height + 1)) }
+    for lower in seen.check_fragment(edit pages, version, page) {
+      waiting.push((lower, height + 1))
+    }
   }
 
-  header = pages.header()
+  header = pages.header(version)
   var free = header.first_free
   while free != no_page {
     if not seen.pages.add(free) { fail Flaw { page: free, problem: "is free and in use" } }
     seen.census.free_pages += 1
-    free = pages.parent(free)
+    free = pages.parent(free, version)
   }
 
   for page in root_page..header.next_page {
@@ -46,7 +48,7 @@ pub fn audit(edit pages: Pages) -> Census {
   }
 
   for id in 0..header.next_id {
-    if not seen.ids.has(id) and pages.home(id) is some(page) {
+    if not seen.ids.has(id) and pages.home(id, version) is some(page) {
       fail Flaw { page, problem: "has lost node {id}" }
     }
   }
@@ -55,8 +57,8 @@ pub fn audit(edit pages: Pages) -> Census {
 }
 
 // Returns the pages that the fragment has proxies for.
-fn Audit.check_fragment(edit self, edit pages: Pages, page: u32) -> List<u32> {
-  content = pages.read(page)
+fn Audit.check_fragment(edit self, edit pages: Pages, version: Version, page: u32) -> List<u32> {
+  content = pages.read(page, version)
   if page != root_page and content.size() < cut.minimum_size(pages.capacity()) {
     fail Flaw { page, problem: "should have been rejoined" }
   }
@@ -84,14 +86,17 @@ fn Audit.check_fragment(edit self, edit pages: Pages, page: u32) -> List<u32> {
     if role.is_node { @census.nodes += 1 }
     if role.has_id {
       id = content.id(at)
-      if pages.home(id) != page or not @ids.add(id) {
+      if pages.home(id, version) != page or not @ids.add(id) {
         fail Flaw { page, problem: "has node {id}, which has another place" }
       }
     }
 
     if role == :proxy {
       lower = content.target(at)
-      if pages.parent(lower) != page { fail Flaw { page: lower, problem: "has the wrong parent" } }
+      if pages.parent(lower, version) != page {
+        fail Flaw { page: lower, problem: "has the wrong parent" }
+      }
+
       lower_pages.push(lower)
     }
 

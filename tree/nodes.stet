@@ -22,6 +22,7 @@ pub type Refusal =
   | inside_itself(NodeId)
   | not_after_last_edition(Int)  // This is the last edition's date.
   | already_publishing(Int)      // This is the date that the amendment has asked for already.
+  | no_edition(Int)              // None is dated this or earlier.
 
 Refusal is Shown {
   fn text(self) -> Text {
@@ -32,6 +33,7 @@ Refusal is Shown {
       :inside_itself(id) => "node {Int(id)} can't be moved inside itself"
       :not_after_last_edition(date) => "an edition has to be dated later than the last, {date}"
       :already_publishing(date) => "this amendment is already publishing an edition, {date}"
+      :no_edition(date) => "there's no edition dated {date} or earlier"
     }
   }
 }

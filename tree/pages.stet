@@ -28,6 +28,9 @@ const header_size = 16
 
 pub data Header { next_id: Int, next_page: u32, first_free: u32 }
 
+// Which pages a reading is of: the latest, with the draft's changes, or an edition's, by its date.
+pub type Version = present | edition(Int)
+
 pub type Pages {
   pub pager: Pager,
   pub readonly pending: Pending = Pending.new(),
@@ -90,15 +93,23 @@ fn Header.bytes(self) -> List<u8> {
   concat([u64(@next_id).le_bytes(), @next_page.le_bytes(), @first_free.le_bytes()])
 }
 
-pub fn Pages.header(edit self) -> Header {
+fn Pages.load(edit self, address: Address, version: Version) -> Page {
+  :edition(date) = version else return @pager.read(address)
+  source = editions.locate(edit @pager, address, date)
+  page = @pager.read_committed(source)
+  if source != address and not is_sound(address, page.value) { fail StorageError.damaged(source) }
+  page
+}
+
+pub fn Pages.header(edit self, version: Version = :present) -> Header {
   claim @is_unchanged_from(old self)
-  claim if succeeds and @is_faithful() {
+  claim if succeeds and @is_faithful() and version == :present {
     result.next_id == @layout().next_id()
       and result.next_page == @layout().next_page()
       and result.first_free == @layout().first_free()
   }
 
-  page = @pager.read(address_of(0))
+  page = @load(address_of(0), version)
   @archive_in_header = page.value.size > header_size
   Header {
     next_id: Int(page.value.load_le64(0)),
@@ -148,11 +159,13 @@ pub fn Pages.roll_back(edit self) {
 
 pub fn Pages.capacity(self) -> Size { @pager.capacity() }
 
-pub fn Pages.read(edit self, page: u32) -> Fragment {
+pub fn Pages.read(edit self, page: u32, version: Version = :present) -> Fragment {
   claim @is_unchanged_from(old self)
-  claim if succeeds and @is_faithful() { result.bytes.value == @layout().bytes(page) }
+  claim if succeeds and @is_faithful() and version == :present {
+    result.bytes.value == @layout().bytes(page)
+  }
 
-  fragment.in_page(@pager.read(address_of(page)))
+  fragment.in_page(@load(address_of(page), version))
 }
 
 // Puts some branches in place of a run that has the same ids and proxies, so no table has to
@@ -366,20 +379,22 @@ pub fn Pages.forget_id(edit self, id: Int) {
 }
 
 // Returns none for an id that has been repealed, or was never given out.
-pub fn Pages.home(edit self, id: Int) -> u32? {
-  if not 0 <= id < @header().next_id { return none }
-  page = @get(:homes, id)
+pub fn Pages.home(edit self, id: Int, version: Version = :present) -> u32? {
+  if not 0 <= id < @header(version).next_id { return none }
+  page = @get(:homes, id, version)
   if page == no_page { none } else { page }
 }
 
-pub fn Pages.parent(edit self, page: u32) -> u32 { @get(:parents, page) }
+pub fn Pages.parent(edit self, page: u32, version: Version = :present) -> u32 {
+  @get(:parents, page, version)
+}
 
 // The page that has this page's proxy, and the proxy's offset in it.
-pub fn Pages.find_proxy(edit self, page: u32) -> (u32, Int) {
+pub fn Pages.find_proxy(edit self, page: u32, version: Version = :present) -> (u32, Int) {
   require page != root_page
 
   claim @is_unchanged_from(old self)
-  claim if succeeds and @is_faithful() {
+  claim if succeeds and @is_faithful() and version == :present {
     bytes = @layout().bytes(result.0)
     result.0 == @layout().holder(:page(page))
       and if outline.is_whole(bytes) {
@@ -387,8 +402,8 @@ pub fn Pages.find_proxy(edit self, page: u32) -> (u32, Int) {
       }
   }
 
-  parent = @parent(page)
-  at = @read(parent).find_proxy(page) else panic("a page's parent has its proxy")
+  parent = @parent(page, version)
+  at = @read(parent, version).find_proxy(page) else panic("a page's parent has its proxy")
   (parent, at)
 }
 
@@ -398,12 +413,14 @@ fn Pages.find_row(self, area: Area, row: Int) -> (Address, Int) {
   (Address { area, index: row / rows_in_page }, row % rows_in_page * 4)
 }
 
-fn Pages.get(edit self, area: Area, row: Int) -> u32 {
+fn Pages.get(edit self, area: Area, row: Int, version: Version) -> u32 {
   claim @is_unchanged_from(old self)
-  claim if succeeds and @is_faithful() { result == @layout().cell(area, row) }
+  claim if succeeds and @is_faithful() and version == :present {
+    result == @layout().cell(area, row)
+  }
 
   (address, offset) = @find_row(area, row)
-  @pager.read(address).value.load_le32(offset)
+  @load(address, version).value.load_le32(offset)
 }
 
 fn Pages.set(edit self, area: Area, row: Int, page: u32) {

@@ -1,6 +1,6 @@
 import ../storage/errors { StorageError }
 import ./fragment { Fragment, Run }
-import ./pages { Pages }
+import ./pages { Pages, Version }
 
 // Siblings that are still to be visited.
 type Level { content: Fragment, start: Int, end: Int, depth: Int }
@@ -12,6 +12,7 @@ type Level { content: Fragment, start: Int, end: Int, depth: Int }
 // This doesn't recurse, so that a document can be of any depth.
 pub fn scan<E>(
   edit pages: Pages,
+  version: Version,
   take content: Fragment,
   run: Run,
   visit: fn(edit Pages, Fragment, Int, Int) -> Bool fails E,
@@ -27,7 +28,7 @@ pub fn scan<E>(
         if children.end < level.end { levels.push(Level { ..level, start: children.end }) }
         levels.push(
           if is_proxy {
-            lower = pages.read(content.target(at))
+            lower = pages.read(content.target(at), version)
             Level { start: 0, end: lower.size(), depth: level.depth, content: lower }
           } else {
             Level { ..level, start: children.start, end: children.end, depth: level.depth + 1 }

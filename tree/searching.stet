@@ -21,10 +21,10 @@ fn Found.text_id(self) -> Int { @content.text_id(@at) }
 
 fn Found.branch(self) -> Run { @content.branch(@at) }
 
-fn find_entry(edit pages: Pages, id: Int) -> Found? {
+fn find_entry(edit pages: Pages, id: Int, version: Version) -> Found? {
   spec store = (old pages).layout()
   claim pages.is_unchanged_from(old pages)
-  claim if succeeds and pages.is_faithful() and store.has_sound_tree() {
+  claim if succeeds and pages.is_faithful() and version == :present and store.has_sound_tree() {
     if document.has_id(store.document(), id) {
       result is some(found) and found.is_entry(id, store)
     } else {
@@ -33,27 +33,27 @@ fn find_entry(edit pages: Pages, id: Int) -> Found? {
   }
 
   proof if store.has_sound_tree() { layout.knows_id(store, id) }
-  page = try pages.home(id)
-  content = pages.read(page)
+  page = try pages.home(id, version)
+  content = pages.read(page, version)
   at = content.find_id(id) else panic("an id's home has its entry")
   Found { page, content, at }
 }
 
-fn find_known(edit pages: Pages, id: Int) -> Found {
-  find_entry(edit pages, id) else panic("this entry is known to be in the tree")
+fn find_known(edit pages: Pages, id: Int, version: Version = :present) -> Found {
+  find_entry(edit pages, id, version) else panic("this entry is known to be in the tree")
 }
 
 // Finds the entry that a long node's pieces are in, and returns its fragment and offset.
-fn find_text(edit pages: Pages, content: Fragment, at: Int) -> (Fragment, Int) {
+fn find_text(edit pages: Pages, version: Version, content: Fragment, at: Int) -> (Fragment, Int) {
   if content.text_id(at) == content.id(at) + 1 {
-    found = find_known(edit pages, content.text_id(at))
+    found = find_known(edit pages, content.text_id(at), version)
     return (found.content, found.at)
   }
 
   // Looking up a later id would take another page of the table, so this goes to the first child.
   var lower = content, first = content.entry_end(at)
   while lower.role(first) == :proxy {
-    lower = pages.read(lower.target(first))
+    lower = pages.read(lower.target(first), version)
     first = 0
   }
 

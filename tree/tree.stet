@@ -12,7 +12,7 @@ import ./fragment { Fragment, Kind, Role, Run }
 import ./layout { Layout }
 import ./nodes { Node, NodeId, Place, Refusal, Visit }
 import ./outline { Mark, entry_mark }
-import ./pages { Pages, root_id, root_page }
+import ./pages { Pages, Version, root_id, root_page }
 import ./scan { scan }
 
 part editing
@@ -81,10 +81,17 @@ fn Tree.check_is_usable(self) {
   if @interruption is some(failure) { fail failure }
 }
 
-fn Tree.find(edit self, id: NodeId) -> Found {
+// The latest edition that's dated then or earlier, or the present law if there's no date.
+fn Tree.version_as_at(edit self, as_at: Int?) -> Version {
+  date = as_at else return :present
+  @check_is_usable()
+  :edition(@pages.latest_edition(date) else fail Refusal.no_edition(date))
+}
+
+fn Tree.find(edit self, id: NodeId, version: Version = :present) -> Found {
   spec store = (old @pages).layout()
   claim @pages.is_unchanged_from(old @pages)
-  claim if @pages.is_faithful() and store.is_sound([]) {
+  claim if @pages.is_faithful() and version == :present and store.is_sound([]) {
     fails StorageError
       or if document.has_node(store.document(), id) {
         succeeds and result.is_entry(Int(id), store)
@@ -94,8 +101,8 @@ fn Tree.find(edit self, id: NodeId) -> Found {
   }
 
   @check_is_usable()
-  found = find_entry(edit @pages, Int(id)) else fail Refusal.no_such_node(id)
-  proof if @pages.is_faithful() and store.is_sound([]) {
+  found = find_entry(edit @pages, Int(id), version) else fail Refusal.no_such_node(id)
+  proof if @pages.is_faithful() and version == :present and store.is_sound([]) {
     layout.knows_entry(store, found.page, found.at, Int(id))
   }
 
@@ -170,10 +177,10 @@ pub fn Tree.insert(edit self, place: Place, kind: Kind, text: Str) -> NodeId {
   }))
 }
 
-fn long_text(edit pages: Pages, node_content: Fragment, node_at: Int) -> Text {
+fn long_text(edit pages: Pages, version: Version, node_content: Fragment, node_at: Int) -> Text {
   var text = List<u8>()
-  (holder, start) = find_text(edit pages, node_content, node_at)
-  scan(edit pages, holder, holder.branch(start), (edit _, content, at, _) => {
+  (holder, start) = find_text(edit pages, version, node_content, node_at)
+  scan(edit pages, version, holder, holder.branch(start), (edit _, content, at, _) => {
     if content.role(at) == :piece { text.extend(content.text(at)) }
     true
   })
@@ -289,17 +296,18 @@ pub fn Tree.editions(edit self) -> List<Int> {
   @pages.edition_dates()
 }
 
-pub fn Tree.walk<E>(edit self, id: NodeId, max_depth: Int, visit: fn(Visit) fails E)
+pub fn Tree.walk<E>(edit self, id: NodeId, max_depth: Int, as_at: Int?, visit: fn(Visit) fails E)
     fails E | Refusal | StorageError {
-  found = @find(id)
-  scan(edit @pages, found.content, found.branch(), (edit pages, content, at, depth) => {
+  version = @version_as_at(as_at)
+  found = @find(id, version)
+  scan(edit @pages, version, found.content, found.branch(), (edit pages, content, at, depth) => {
     role = content.role(at)
     if not role.is_node { return role == :proxy }
 
     number = content.id(at)
     kind = content.kind(at)
     if role == :long_node {
-      text = long_text(edit pages, content, at)
+      text = long_text(edit pages, version, content, at)
       visit(Visit { id: NodeId(number), kind, text, depth })
     } else {
       text = content.text(at).utf8() else panic("text is stored as it was given")
@@ -310,13 +318,15 @@ pub fn Tree.walk<E>(edit self, id: NodeId, max_depth: Int, visit: fn(Visit) fail
   })
 }
 
-pub fn Tree.node(edit self, id: NodeId) -> Node { @nodes_at_depth(id, 0)[0] }
+pub fn Tree.node(edit self, id: NodeId, as_at: Int?) -> Node { @nodes_at_depth(id, 0, as_at)[0] }
 
-pub fn Tree.children(edit self, id: NodeId) -> List<Node> { @nodes_at_depth(id, 1) }
+pub fn Tree.children(edit self, id: NodeId, as_at: Int?) -> List<Node> {
+  @nodes_at_depth(id, 1, as_at)
+}
 
-fn Tree.nodes_at_depth(edit self, id: NodeId, depth: Int) -> List<Node> {
+fn Tree.nodes_at_depth(edit self, id: NodeId, depth: Int, as_at: Int?) -> List<Node> {
   var nodes = List<Node>()
-  @walk(id, depth, node => {
+  @walk(id, depth, as_at, node => {
     if node.depth == depth {
       nodes.push(Node { id: node.id, kind: node.kind, text: node.text })
     }
@@ -325,18 +335,24 @@ fn Tree.nodes_at_depth(edit self, id: NodeId, depth: Int) -> List<Node> {
   nodes
 }
 
-pub fn Tree.parent(edit self, id: NodeId) -> NodeId? {
-  var found = @find(id)
+pub fn Tree.parent(edit self, id: NodeId, as_at: Int?) -> NodeId? {
+  version = @version_as_at(as_at)
+  var found = @find(id, version)
   loop {
     if found.branch().owner is some(owner) { return NodeId(found.content.id(owner)) }
 
     if found.page == root_page { return none }
-    (page, at) = @pages.find_proxy(found.page)
-    found = Found { page, content: @pages.read(page), at }
+    (page, at) = @pages.find_proxy(found.page, version)
+    found = Found { page, content: @pages.read(page, version), at }
   }
 }
 
 pub fn Tree.audit(edit self) -> audit.Census {
   @check_is_usable()
   audit.audit(edit @pages)
+}
+
+pub fn Tree.audit_as_at(edit self, date: Int) -> audit.Census {
+  version = @version_as_at(date)
+  audit.audit(edit @pages, version)
 }
