@@ -6,15 +6,15 @@ import ./model { Model, contents, random_habits }
 
 data Withdrawn {}
 
-fn expect_same_relatives(edit store: Store, model: Model) {
+fn expect_same_relatives(edit store: Store, model: Model, as_at: Int? = none) {
   var path = List<NodeId>()
   for at, line in model.lines {
     path.truncate(line.depth)
-    expect store.parent(line.id) == path.last()
+    expect store.parent(line.id, as_at) == path.last()
     path.push(line.id)
 
     children = model.lines[at..model.branch_end(at)].filter(other => other.depth == line.depth + 1)
-    expect store.children(line.id).map(node => node.id) == children.map(child => child.id)
+    expect store.children(line.id, as_at).map(node => node.id) == children.map(child => child.id)
   }
 }
 
@@ -29,7 +29,7 @@ test "a store agrees with a plain list of lines, and passes its audit" (seed: In
       var amended = copy model
       {
         store.amend((edit draft) => {
-          for _ in 0..rng.below(30) { amended.change_at_random(edit draft, edit rng, habits) }
+          amended.amend_at_random(edit draft, edit rng, habits, changes: rng.below(30))
           if rng.chance(0.1) { fail Withdrawn {} }
         })
 
@@ -42,5 +42,9 @@ test "a store agrees with a plain list of lines, and passes its audit" (seed: In
     }
 
     expect_same_relatives(edit store, model)
+    model.expect_audits_of_editions(edit store)
+    if rng.choice(model.editions) is some(edition) {
+      expect_same_relatives(edit store, Model { lines: edition.lines }, as_at: edition.date)
+    }
   }
 }

@@ -39,7 +39,7 @@ Hiccup is Device {
 fn amend_at_random(edit store: Store, edit amended: Model, edit rng: Rng) {
   habits = random_habits(edit rng)
   store.amend((edit draft) => {
-    for _ in 0..=rng.below(12) { amended.change_at_random(edit draft, edit rng, habits) }
+    amended.amend_at_random(edit draft, edit rng, habits, changes: 1 + rng.below(12))
   })
 }
 

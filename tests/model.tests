@@ -1,20 +1,39 @@
 // A plain version of a store, written from the spec: the document as a list of lines, each with its
-// depth. It also makes up changes, and makes each one to both itself and a real store.
+// depth, and a full copy of that for each edition. It also makes up changes, and makes each one to
+// both itself and a real store.
 
 import random { Rng }
 import statutes { Amendment, Kind, NodeId, Place, Refusal, Store, root }
 
 pub data Line { id: NodeId, depth: Int, kind: Kind, text: Text }
 
-pub data Model { lines: List<Line> = [Line { id: root, depth: 0, kind: :collection, text: "" }] }
+pub data Edition { date: Int, lines: List<Line> }
 
+pub data Model {
+  lines: List<Line> = [Line { id: root, depth: 0, kind: :collection, text: "" }],
+  editions: List<Edition> = [],
+}
+
+// Reads the present law and every edition.
 pub fn contents(edit store: Store) -> Model {
+  editions = store.editions().map(date => Edition { date, lines: lines_as_at(edit store, date) })
+  Model { lines: lines_as_at(edit store, none), editions }
+}
+
+fn lines_as_at(edit store: Store, as_at: Int?) -> List<Line> {
   var lines = List<Line>()
   store.walk(root, node => {
     lines.push(Line { id: node.id, depth: node.depth, kind: node.kind, text: node.text })
-  })
+  }, as_at: as_at)
 
-  Model { lines }
+  lines
+}
+
+pub fn Model.expect_audits_of_editions(self, edit store: Store) {
+  for edition in @editions {
+    census = store.audit_as_at(edition.date)
+    expect census.nodes == edition.lines.size
+  }
 }
 
 fn anchor_of(place: Place) -> NodeId {
@@ -150,4 +169,53 @@ pub fn Model.change_at_random(edit self, edit draft: Amendment, edit rng: Rng, h
     (at, depth) = @resolve(place)
     @lines.insert(at, Line { id: new_id, depth, kind, text })
   }
+}
+
+// A date that's near the last edition's, and usually later.
+fn Model.random_date(self, edit rng: Rng) -> Int {
+  (@editions.last()?.date else -3) + rng.below(6) - 1
+}
+
+// Sometimes asks to publish, and returns the date if the store agrees to that.
+fn Model.ask_to_publish(self, edit draft: Amendment, edit rng: Rng) -> Int? {
+  if not rng.chance(0.4) { return none }
+  date = @random_date(edit rng)
+  refusal = refusal_of(() => draft.publish(date))
+  if @editions.last() is some(last) and last.date >= date {
+    expect refusal == :not_after_last_edition(last.date)
+    return none
+  }
+
+  expect refusal is none
+  date
+}
+
+// Makes all of an amendment's changes to both, and may ask to publish among them.
+pub fn Model.amend_at_random(
+  edit self,
+  edit draft: Amendment,
+  edit rng: Rng,
+  habits: Habits,
+  changes: Size,
+) {
+  early_changes = rng.below(changes + 1)
+  for _ in 0..early_changes { @change_at_random(edit draft, edit rng, habits) }
+  request = @ask_to_publish(edit draft, edit rng)
+  for _ in early_changes..changes { @change_at_random(edit draft, edit rng, habits) }
+  @expect_same_node_as_at(edit draft, @random_date(edit rng) - rng.below(8), edit rng)
+  if request is some(date) { @editions.push(Edition { date, lines: @lines }) }
+}
+
+// Reads a node of the present law, as it was at a date.
+fn Model.expect_same_node_as_at(self, edit draft: Amendment, date: Int, edit rng: Rng) {
+  id = @lines[rng.below(@lines.size)].id
+  edition = @editions.last_where(it => it.date <= date)
+  line = edition?.lines.first_where(it => it.id == id)
+  node = draft.node(id, as_at: date) catch Refusal(refusal) {
+    expect line is none
+    expect refusal == if edition is none { Refusal.no_edition(date) } else { :no_such_node(id) }
+    return
+  }
+
+  expect line is some(was) and was.kind == node.kind and was.text == node.text
 }

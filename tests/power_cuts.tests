@@ -20,12 +20,13 @@ fn work(edit promised: Promised, edit rng: Rng, amendments: Int) -> Bool {
     promised = Promised { committed: found }
     census = store.audit()
     expect census.nodes == found.lines.size
+    found.expect_audits_of_editions(edit store)
 
     for _ in 0..amendments {
       habits = random_habits(edit rng)
       var amended = copy promised.committed
       store.amend((edit draft) => {
-        for _ in 0..=rng.below(12) { amended.change_at_random(edit draft, edit rng, habits) }
+        amended.amend_at_random(edit draft, edit rng, habits, changes: 1 + rng.below(12))
       }) catch StorageError(:in_doubt) {
         promised.in_doubt = amended
         return false

@@ -176,7 +176,7 @@ fn Promised.amend_or_checkpoint(edit self, edit store: Store, edit rng: Rng) {
   habits = random_habits(edit rng)
   var amended = copy @committed
   store.amend((edit draft) => {
-    for _ in 0..=rng.below(12) { amended.change_at_random(edit draft, edit rng, habits) }
+    amended.amend_at_random(edit draft, edit rng, habits, changes: 1 + rng.below(12))
   }) catch StorageError(:in_doubt) {
     @in_doubt = amended
     return
@@ -203,7 +203,7 @@ fn Promised.take_turn(edit self, edit disk: SimulatedDisk, edit store: Store, ed
 // that isn't a page.
 fn Promised.expect_to_survive(self, take disk: SimulatedDisk, edit rng: Rng) {
   disk.cut_power(rng.below(1 << 30))
-  for area in Area.all.filter(area => area is not :fragments | :homes | :parents) {
+  for area in Area.all.filter(area => area is not :fragments | :homes | :parents | :editions) {
     for index in 0..Size.largest() {
       var worn = copy disk
       if not worn.flip_bit(Address { area, index }, rng.below(8 * [22, 256][rng.below(2)])) {

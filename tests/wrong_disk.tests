@@ -135,7 +135,7 @@ fn call_at_random(edit store: Store, edit model: Model, edit rng: Rng) {
       habits = random_habits(edit rng)
       var amended = copy model
       store.amend((edit draft) => {
-        for _ in 0..=rng.below(12) { amended.change_at_random(edit draft, edit rng, habits) }
+        amended.amend_at_random(edit draft, edit rng, habits, changes: 1 + rng.below(12))
       })
 
       model = amended
