@@ -5,7 +5,8 @@ import codec
 import statutes { NodeId, Store, root }
 import statutes/device { Address, Area, Device }
 import statutes/simulated_disk { SimulatedDisk }
-import ./helpers { outline }
+import ./helpers { outline, publish }
+import ./model { contents }
 
 // Each line has a block's area, its index and its bytes, without the zeros at the end. The disk has
 // proxies, a long text and free pages, and its log has a repeal and a move.
@@ -13,6 +14,10 @@ const format_1: [u8] = embed "format_1.txt"
 
 // This disk's log has one amendment, and a checkpoint has written the first of its pages.
 const format_2: [u8] = embed "format_2.txt"
+
+// This one has five editions, a long text from a rewording, and free pages that the editions need.
+// Its log has another rewording.
+const format_3: [u8] = embed "format_3.txt"
 
 fn disk_from(listing: [u8]) -> SimulatedDisk? {
   var disk = SimulatedDisk.new(256)
@@ -53,5 +58,44 @@ test "a disk in format 2 can be recovered, and its watermark still counts" {
   expect worn.flip_bit(record, 200)
   with Device = edit worn {
     expect Store.open() fails :damaged(address) and address == record
+  }
+}
+
+test "a disk in an earlier format has no editions, and can be given one" {
+  var disk = try disk_from(if each(1, 2) == 1 { format_1 } else { format_2 })
+  var other = SimulatedDisk.new(256)
+  with Device = edit other { _ = Store.open() }
+  var store = with Device = edit disk { Store.open() }
+  with Device = edit disk {
+    expect store.editions() == []
+    before = contents(edit store).lines
+    publish(edit store, 1)
+
+    // This is long enough to take all of the free pages.
+    text = "new ".repeat(1000)
+    store.amend((edit draft) => draft.reword(before[1].id, text))
+    store = Store.open()
+    expect store.node(before[1].id).text == text
+    expect contents(edit store).editions.map(edition => edition.lines) == [before]
+    expect store.audit_as_at(1).nodes == before.size
+
+    // This leaves nothing in memory.
+    store = Store.open()
+  }
+
+  with Device = edit other { expect outline(edit store, as_at: 1) fails :wrong_disk }
+  with Device = edit disk { expect store.node(root, as_at: 1).id == root }
+}
+
+test "a disk in format 3 keeps its editions when it's amended" {
+  with Device = try disk_from(format_3) {
+    var store = Store.open()
+    (hives, bees) = ("hive ".repeat(20), "bee ".repeat(150))
+    expect outline(edit store) == "(Law({hives}))" and store.audit().free_pages > 0
+
+    store.amend((edit draft) => draft.insert(:last_in(root), :statute, "new ".repeat(1000)))
+    expect store.editions() == [-1, 2, 3, 4, 5]
+    expect outline(edit store, as_at: 1) == "(Act(Hives {bees}))"
+    expect outline(edit store, as_at: 5) == "(Act({hives} {bees}))"
   }
 }
