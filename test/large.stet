@@ -20,13 +20,13 @@ fn add_nodes(edit store: Store, is_chain: Bool) -> List<NodeId> {
   })
 }
 
-fn check_nodes(edit store: Store, ids: [NodeId], is_chain: Bool) {
+fn check_nodes(edit store: Store, ids: [NodeId], is_chain: Bool, as_at: Int? = none) {
   var n = 0
   store.walk(ids[0], node => {
     check(node.id == ids[n] and node.text.to_int() == n, "the nodes are in order")
     check(node.depth == if is_chain { n } else { min(n, 1) }, "each node is at its depth")
     n += 1
-  })
+  }, as_at: as_at)
 
   check(n == count, "every node is there")
 }
@@ -61,11 +61,27 @@ fn run(block_size: BlockSize) {
     check(store.node(wordy).text == essay, "a long text reads back")
     check(store.audit().nodes == 2 * count + 2, "the audit finds every node")
 
+    store.amend((edit draft) => draft.publish(1))
+    retraction = essay.replace("left", "come back")
+    store.amend((edit draft) => {
+      for id in [wide[0], deep[count / 2], wordy] { draft.reword(id, retraction) }
+    })
+
+    for id in [wide[0], deep[count / 2], wordy] {
+      check(store.node(id).text == retraction, "a long rewording reads back")
+    }
+
     store.amend((edit draft) => {
       for id in [wide[0], deep[0], wordy] { draft.repeal(id) }
     })
 
     check(store.audit().pages == 1, "every page but the root's is freed")
+
+    _ = add_nodes(edit store, is_chain: false)
+    check_nodes(edit store, wide, is_chain: false, as_at: 1)
+    check_nodes(edit store, deep, is_chain: true, as_at: 1)
+    check(store.node(wordy, as_at: 1).text == essay, "an edition keeps a long text")
+    check(store.audit_as_at(1).nodes == 2 * count + 2, "an edition keeps every node")
   }
 }
 

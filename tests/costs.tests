@@ -4,6 +4,7 @@ import random
 import statutes { Amendment, NodeId, Options, Place, Store, root }
 import statutes/device { Address, Device, DeviceFailed }
 import statutes/simulated_disk { SimulatedDisk }
+import ./helpers { publish }
 import ./model { Model, random_habits }
 
 // Notes the fragments that are read. With a cache of one page, that's all that a request needs.
@@ -190,4 +191,50 @@ test "beside its pages, a checkpoint writes two blocks and an opening writes thr
     cost = (Device.counts.writes - before.writes - 3, Device.counts.syncs - before.syncs)
     expect cost == if is_opening { (3, 6) } else { (2, 3) }
   }
+}
+
+test "a commit syncs once, even if it publishes or keeps pages for an edition" {
+  with Device = SimulatedDisk.new() {
+    var store = Store.open()
+    before = Device.counts.syncs
+    publish(edit store, 1)
+    store.amend((edit draft) => add_section(edit draft, :last_in(root)))
+    expect Device.counts.syncs == before + 2
+  }
+}
+
+test "before the first edition, a commit reads only the labels" with Device = SimulatedDisk.new() {
+  var store = Store.open(forgetful)
+  section = store.amend((edit draft) => add_section(edit draft, :last_in(root)))
+  store.checkpoint()
+  reads = store.amend((edit draft) => {
+    draft.move(section, :first_in(root))
+    Device.counts.reads
+  })
+
+  expect Device.counts.reads == reads + 2
+}
+
+// How many blocks of the disk's editions area have been written.
+fn archive_size() -> Int {
+  var size = 0
+  while Device.read(Address { area: :editions, index: size }) is not none { size += 1 }
+  size
+}
+
+test "a text that no edition has takes no space in them" with Device = SimulatedDisk.new() {
+  var store = Store.open()
+  section = store.amend((edit draft) => draft.insert(:last_in(root), :section, "S"))
+  for date in 0..10 {
+    store.amend((edit draft) => draft.reword(section, "{date}".repeat(400_000)))
+    store.amend((edit draft) => {
+      draft.reword(section, "S")
+      draft.publish(date)
+    })
+  }
+
+  // The long text takes 100 pages. An edition has a copy of the header, the root's page and a page
+  // of each table, and 100 rows of the index.
+  store.checkpoint()
+  expect archive_size() <= 10 * 6
 }
