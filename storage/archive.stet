@@ -20,8 +20,20 @@ data Header { next_page: Int, top: Int, levels_below: Int }
 
 pub fn address_of(page: Int) -> Address { Address { area: :editions, index: page } }
 
+// Nothing has been committed since `was`, and only this area's pages have changed in the draft.
+pub spec fn is_only_change(was: Pager, now: Pager) -> Bool {
+  (was.is_disk_faithful or not now.is_disk_faithful)
+    and now.view().capacity == was.view().capacity
+    and every address: Address {
+      now.view().committed(address) == was.view().committed(address)
+        and (address.area == :editions or now.view().page(address) == was.view().page(address))
+    }
+}
+
 // Makes an archive that has nothing in it.
 pub fn format(edit pager: Pager) {
+  claim is_only_change(old pager, pager)
+
   // With the lowest key in the index, every search has a row to stop at.
   lowest = Row { key: Key { topic: Int.min_value(), number: Int.min_value() }, value: 0 }
   pager.put(address_of(1), Frozen.of(lowest.bytes()))
@@ -30,6 +42,8 @@ pub fn format(edit pager: Pager) {
 
 // Returns the number of a new page that has these bytes.
 pub fn add_page(edit pager: Pager, take bytes: Page) -> Int {
+  claim is_only_change(old pager, pager)
+
   header = read_header(edit pager)
   pager.put(address_of(header.next_page), bytes)
   put_header(edit pager, Header { ..header, next_page: header.next_page + 1 })
@@ -38,6 +52,8 @@ pub fn add_page(edit pager: Pager, take bytes: Page) -> Int {
 
 // The last row of the key's topic whose number is no greater than the key's.
 pub fn last_up_to(edit pager: Pager, key: Key) -> Row? {
+  claim pager.is_unchanged_from(old pager)
+
   header = read_header(edit pager)
   var page = header.top
   for _ in 0..header.levels_below { page = search(edit pager, page, key).1.value }
@@ -51,6 +67,8 @@ pub fn get(edit pager: Pager, key: Key) -> Int? {
 }
 
 pub fn set(edit pager: Pager, key: Key, value: Int) {
+  claim is_only_change(old pager, pager)
+
   header = read_header(edit pager)
   row = Row { key, value }
   second = set_below(edit pager, header.top, header.levels_below, row) else return
@@ -61,9 +79,14 @@ pub fn set(edit pager: Pager, key: Key, value: Int) {
 }
 
 // If this splits the page, it returns the row that the level above needs for the second half.
+// allow(deep-input): each level has at least five times the pages of the one above, bar the top.
 fn set_below(edit pager: Pager, page: Int, levels_below: Int, row: Row) -> Row? {
+  decreases levels_below
+
+  claim is_only_change(old pager, pager)
+
   (at, found) = search(edit pager, page, row.key)
-  new = if levels_below == 0 {
+  new = if levels_below <= 0 {
     row
   } else {
     try set_below(edit pager, found.value, levels_below - 1, row)
@@ -76,6 +99,8 @@ fn set_below(edit pager: Pager, page: Int, levels_below: Int, row: Row) -> Row? 
 }
 
 fn split_if_too_large(edit pager: Pager, page: Int) -> Row? {
+  claim is_only_change(old pager, pager)
+
   size = read_rows(edit pager, page).value.size
   if size <= pager.capacity() { return none }
 
@@ -89,6 +114,8 @@ fn split_if_too_large(edit pager: Pager, page: Int) -> Row? {
 
 // Returns the last row of a page whose key is no greater than this one, with its position.
 fn search(edit pager: Pager, page: Int, key: Key) -> (Int, Row) {
+  claim pager.is_unchanged_from(old pager)
+
   rows = read_rows(edit pager, page)
   var low = 0, high = rows.value.size / row_size
   while high - low > 1 {
@@ -103,6 +130,8 @@ fn Key.is_before(self, other: Key) -> Bool { (@topic, @number) < (other.topic, o
 
 // The pager can't check this area's layout, since a copy may hold anything.
 fn read_rows(edit pager: Pager, page: Int) -> Page {
+  claim pager.is_unchanged_from(old pager)
+
   rows = pager.read(address_of(page))
   if rows.value.is_empty() or rows.value.size % row_size != 0 {
     fail StorageError.damaged(address_of(page))

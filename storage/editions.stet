@@ -52,6 +52,8 @@ pub fn dates(edit pager: Pager) -> List<Int> {
 
 // Where a page of the edition with this date is now, among the committed pages.
 pub fn locate(edit pager: Pager, address: Address, date: Int) -> Address {
+  claim pager.is_unchanged_from(old pager)
+
   first_write = archive.last_up_to(edit pager, write_key(address, date)) else return address
   if first_write.value == no_copy { panic("an edition only leads to pages that it had") }
   archive.address_of(first_write.value)
@@ -59,12 +61,18 @@ pub fn locate(edit pager: Pager, address: Address, date: Int) -> Address {
 
 // Adds to the draft what the archive needs. This has to come just before the commit.
 pub fn Pending.record(self, edit pager: Pager) {
+  claim archive.is_only_change(old pager, pager)
+
   if latest(edit pager) is some(last) {
     for address in pager.drafted() {
+      invariant archive.is_only_change(old pager, pager)
+
       if not was_written_after(edit pager, address, last) { @keep(edit pager, address, last) }
     }
 
     for address in @freed {
+      invariant archive.is_only_change(old pager, pager)
+
       if not pager.is_drafted(address) and not was_written_after(edit pager, address, last) {
         set_held(edit pager, address, true)
       }
@@ -78,6 +86,8 @@ pub fn Pending.record(self, edit pager: Pager) {
 
 // Records a page's first write since the last edition, with a copy if any edition needs one.
 fn Pending.keep(self, edit pager: Pager, address: Address, last: Int) {
+  claim archive.is_only_change(old pager, pager)
+
   is_added = @added.has(address)
 
   // Such a page's block may never have been written, so it mustn't be read.
@@ -101,6 +111,8 @@ fn write_key(address: Address, date: Int) -> Key {
 }
 
 fn was_written_after(edit pager: Pager, address: Address, date: Int) -> Bool {
+  claim pager.is_unchanged_from(old pager)
+
   archive.get(edit pager, write_key(address, date)) is not none
 }
 
@@ -115,6 +127,8 @@ fn is_held(edit pager: Pager, address: Address) -> Bool {
 }
 
 fn set_held(edit pager: Pager, address: Address, is_now_held: Bool) {
+  claim archive.is_only_change(old pager, pager)
+
   (key, bit) = held_bit(address)
   bits = archive.get(edit pager, key) else 0
   archive.set(edit pager, key, if is_now_held { bits | bit } else { bits & ~bit })

@@ -96,6 +96,11 @@ spec fn agrees(cache: Lru<Address, Page>, stored: replay.Pages) -> Bool {
   }
 }
 
+// Nothing has been done to it since `was`, but to read pages.
+pub spec fn Pager.is_unchanged_from(self, was: Pager) -> Bool {
+  identical(@view(), was.view()) and (was.is_disk_faithful or not @is_disk_faithful)
+}
+
 // All of a pager's pages, as claims see them.
 pub spec data View {
   draft: replay.Pages,
@@ -269,6 +274,8 @@ pub fn Pager.read(edit self, address: Address) -> Page {
 // Reads a page as it was at the last commit, whatever is in the draft.
 pub fn Pager.read_committed(edit self, address: Address) -> Page {
   claim if succeeds and @is_disk_faithful { result.value == @view().committed(address) }
+  claim identical(@view(), (old self).view())
+  claim if @is_disk_faithful { old @is_disk_faithful }
 
   if @logged.get(address) is some(page) { return page }
   if @cache.get(address) is some(page) { return page }

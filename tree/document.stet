@@ -54,6 +54,18 @@ pub spec fn role_of(document: [Mark], id: Int) -> u8? {
   entry.first()
 }
 
+pub spec fn kind_of(document: [Mark], id: Int) -> Kind? {
+  :open(entry) = try document.get(start_of(document, id)) else return none
+  Kind.all.get(try entry.get(1))
+}
+
+// The id of the entry that holds a long node's text. It's the next one, unless the node names it.
+pub spec fn text_id_of(document: [Mark], id: Int) -> Int? {
+  :open(entry) = try document.get(start_of(document, id)) else return none
+  if entry.size >= 18 { return Int.wrap(entry.load_le64(10)) }
+  if id < Int.max_value() { id + 1 } else { none }
+}
+
 pub spec fn has_node(document: [Mark], id: NodeId) -> Bool {
   role_of(document, Int(id)) is some(1 | 2)
 }
@@ -95,8 +107,9 @@ pub spec fn index_of(document: [Mark], place: Place) -> Int {
   match place {
     :before(_) => start_of(document, anchor)
     :after(_) => end_of(document, anchor)
-    :first_in(_) if role_of(document, anchor) == 2 and anchor < Int.max_value() =>
-      end_of(document, anchor + 1)
+    :first_in(_)
+      if role_of(document, anchor) == 2 and text_id_of(document, anchor) is some(text_id) =>
+        end_of(document, text_id)
     :first_in(_) => start_of(document, anchor) + 1
     :last_in(_) => end_of(document, anchor) - 1
   }
@@ -107,7 +120,7 @@ pub spec fn has_text_for(document: [Mark], place: Place) -> Bool {
   anchor = Int(anchor_of(place))
   place is not :first_in(_)
     or role_of(document, anchor) != 2
-    or (anchor < Int.max_value() and has_id(document, anchor + 1))
+    or (text_id_of(document, anchor) is some(text_id) and has_id(document, text_id))
 }
 
 pub spec fn inserted(document: [Mark], at: Int, branch: [Mark]) -> [Mark] {
@@ -126,9 +139,12 @@ pub spec fn moved(document: [Mark], id: NodeId, place: Place) -> [Mark] {
 // A node with no children. If its text is over the limit for one entry, it's kept in pieces.
 pub spec fn new_node(id: Int, kind: Kind, text: [u8], limit: Int) -> [Mark] {
   if text.size <= limit { return [entry_mark(1, u8(Int(kind)), id, text), Mark.close] }
-  [entry_mark(2, u8(Int(kind)), id, []), entry_mark(3, u8(Int(kind)), id + 1, [])]
-    + pieces(kind, text, limit)
-    + [Mark.close, Mark.close]
+  [entry_mark(2, u8(Int(kind)), id, [])] + long_text(id + 1, kind, text, limit) + [Mark.close]
+}
+
+// An entry with this id that holds a text's pieces.
+pub spec fn long_text(id: Int, kind: Kind, text: [u8], limit: Int) -> [Mark] {
+  [entry_mark(3, u8(Int(kind)), id, [])] + pieces(kind, text, limit) + [Mark.close]
 }
 
 pub spec fn pieces(kind: Kind, text: [u8], limit: Int) -> [Mark] {
@@ -137,4 +153,39 @@ pub spec fn pieces(kind: Kind, text: [u8], limit: Int) -> [Mark] {
   size = min(limit, text.size)
   if size <= 0 { return [] }
   [entry_mark(4, u8(Int(kind)), 0, text[..size]), Mark.close] + pieces(kind, text[size..], limit)
+}
+
+// If the node is a long one, its text hasn't gone missing, and the node isn't inside that text.
+pub spec fn has_text_of(document: [Mark], id: Int) -> Bool {
+  role_of(document, id) != 2
+    or (text_id_of(document, id) is some(text_id)
+      and has_id(document, text_id)
+      and has_id(without_branch(document, text_id), id))
+}
+
+pub spec fn without_long_text(document: [Mark], id: Int) -> [Mark] {
+  if role_of(document, id) == 2 and text_id_of(document, id) is some(text_id) {
+    without_branch(document, text_id)
+  } else {
+    document
+  }
+}
+
+// The document with other marks in place of the one that opens an entry.
+pub spec fn reopened(document: [Mark], id: Int, opening: [Mark]) -> [Mark] {
+  at = start_of(document, id)
+  if at < document.size { document[..at] + opening + document[at + 1..] } else { document }
+}
+
+// If the new text is over the limit for one entry, it's kept in pieces, under `text_id`.
+pub spec fn reworded(document: [Mark], id: Int, text: [u8], text_id: Int, limit: Int) -> [Mark]? {
+  rest = without_long_text(document, id)
+  kind = try kind_of(rest, id)
+  if text.size <= limit {
+    return reopened(rest, id, [entry_mark(1, u8(Int(kind)), id, text)])
+  }
+
+  if not 0 <= text_id <= Int.max_value() { return none }
+  node = entry_mark(2, u8(Int(kind)), id, u64(text_id).le_bytes())
+  reopened(rest, id, [node] + long_text(text_id, kind, text, limit))
 }

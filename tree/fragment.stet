@@ -188,9 +188,33 @@ pub fn Fragment.text_id(self, at: Int) -> Int { @text(at).le_i64(0) else (@id(at
 
 // A copy of the branch at `at`, with another role and text for its top entry.
 pub fn Fragment.reworded(self, at: Int, role: Role, text: [u8]) -> Fragment {
+  spec was = @bytes.value
+  claim if @has_entry(at) and was[at + 4] != 0 and @id(at) >= 0 {
+    branch = marks_of(was[at..at + outline.first_span(was[at..])])
+    result.is_whole()
+      and was[at + 5] < Kind.all.size
+      and branch.size > 0
+      and result.marks()
+        == [outline.entry_mark(u8(Int(role)), was[at + 5], @id(at), text)] + branch[1..]
+  }
+
   top = entry(role, @kind(at), @id(at), text)
+  gap = top.children(0)
+  children = @slice(@children(at))
+  proof if @has_entry(at) and was[at + 4] != 0 and @id(at) >= 0 {
+    outline.opens(was, at)
+    outline.unfolds(was, at)
+    outline.surrounds(was, at, @entry_end(at), @branch_end(at))
+    prove children.is_whole()
+    prove top.has_entry(0) and top.bytes.value[4] != 0
+    prove gap.start == gap.end and gap.end == top.size()
+    outline.surrounds(top.bytes.value, 0, gap.start, gap.end)
+    prove gap.before(top.bytes.value) == top.marks()[..1]
+    prove gap.after(top.bytes.value) == [Mark.close]
+  }
+
   var bytes = copy top.bytes.value
-  splice(edit bytes, top.children(0), @slice(@children(at)))
+  splice(edit bytes, gap, children)
   Fragment { bytes: Frozen.of(bytes) }
 }
 

@@ -13,6 +13,7 @@ part proofs/insertions, proofs/items
 part proofs/moves
 part proofs/rejoins
 part proofs/repeals
+part proofs/rewordings
 part proofs/soundness
 part proofs/splits
 part proofs/tables
@@ -125,6 +126,13 @@ pub spec fn Layout.committed(self) -> Layout { Layout { view: View { ..@view, dr
 pub spec fn Layout.has_pages_of(self, other: Layout) -> Bool {
   @view.capacity == other.view.capacity
     and every address: Address { @view.page(address) == other.view.page(address) }
+}
+
+// It has the same pages, apart from those that keep the editions.
+pub spec fn Layout.has_present_of(self, other: Layout) -> Bool {
+  @view.capacity == other.view.capacity and every address: Address {
+    address.area == :editions or @view.page(address) == other.view.page(address)
+  }
 }
 
 // ## The document
@@ -275,6 +283,17 @@ pub spec fn is_splice(was: Layout, now: Layout, page: u32, run: Run, branches: [
   arrivals = marks_of(branches)
   if page != 0 and run.is_in(bytes) and is_whole(branches) and was.uses_all(arrivals) {
     is_rewrite(was, now, page, run.before(bytes) + arrivals + run.after(bytes), arrivals)
+      and every other: u32 { now.is_used(other) == was.is_used(other) }
+  } else {
+    true
+  }
+}
+
+// Like a splice, but no row changes.
+pub spec fn is_swap(was: Layout, now: Layout, page: u32, run: Run, branches: [u8]) -> Bool {
+  bytes = was.bytes(page)
+  if page != 0 and run.is_in(bytes) and is_whole(branches) and was.has_free_list() {
+    is_rewrite(was, now, page, run.before(bytes) + marks_of(branches) + run.after(bytes), [])
       and every other: u32 { now.is_used(other) == was.is_used(other) }
   } else {
     true

@@ -94,6 +94,12 @@ fn Header.bytes(self) -> List<u8> {
 }
 
 fn Pages.load(edit self, address: Address, version: Version) -> Page {
+  claim if fails and version == :present { Pager.read failed _ }
+  claim @is_unchanged_from(old self)
+  claim if succeeds and @is_faithful() and version == :present {
+    result.value == @pager.view().page(address)
+  }
+
   :edition(date) = version else return @pager.read(address)
   source = editions.locate(edit @pager, address, date)
   page = @pager.read_committed(source)
@@ -102,6 +108,7 @@ fn Pages.load(edit self, address: Address, version: Version) -> Page {
 }
 
 pub fn Pages.header(edit self, version: Version = :present) -> Header {
+  claim if fails and version == :present { Pager.read failed _ }
   claim @is_unchanged_from(old self)
   claim if succeeds and @is_faithful() and version == :present {
     result.next_id == @layout().next_id()
@@ -133,10 +140,21 @@ pub fn Pages.edition_dates(edit self) -> List<Int> {
 
 // Has the next commit publish an edition.
 pub fn Pages.publish(edit self, date: Int) {
+  spec was = (old self).layout()
+  claim @follows(old self)
+  claim if succeeds and @is_faithful() and was.is_sound([]) { @layout().keeps_document_of(was, []) }
+
   if not @has_archive() {
-    @pager.change(address_of(0), (edit bytes) => bytes.push(1))
+    @pager.change(address_of(0), (edit bytes) => bytes.insert(header_size, 1))
+    spec marked = @layout()
+    proof if @is_faithful() and was.is_sound([]) {
+      layout.leaves_the_rest(was, marked, 0)
+      layout.goes_by_rows(was, marked)
+    }
+
     @archive_in_header = true
     archive.format(edit @pager)
+    proof if marked.is_sound([]) { layout.goes_by_pages(marked, @layout()) }
   }
 
   @pending.date = date
@@ -160,6 +178,7 @@ pub fn Pages.roll_back(edit self) {
 pub fn Pages.capacity(self) -> Size { @pager.capacity() }
 
 pub fn Pages.read(edit self, page: u32, version: Version = :present) -> Fragment {
+  claim if fails and version == :present { Pager.read failed _ }
   claim @is_unchanged_from(old self)
   claim if succeeds and @is_faithful() and version == :present {
     result.bytes.value == @layout().bytes(page)
@@ -171,7 +190,17 @@ pub fn Pages.read(edit self, page: u32, version: Version = :present) -> Fragment
 // Puts some branches in place of a run that has the same ids and proxies, so no table has to
 // change.
 pub fn Pages.rewrite(edit self, page: u32, run: Run, branches: Fragment) {
+  spec was = (old self).layout()
+  claim @follows(old self)
+  claim if succeeds and @is_faithful() {
+    layout.is_swap(was, @layout(), page, run, branches.bytes.value)
+  }
+
   @pager.change(address_of(page), (edit bytes) => fragment.splice(edit bytes, run, branches))
+  proof if @is_faithful() { layout.leaves_the_rest(was, @layout(), page) }
+  proof if @is_faithful() and page != 0 and was.has_free_list() {
+    layout.keeps_free_list(was, @layout())
+  }
 }
 
 // Puts some branches in place of a run, and records that they're now in this page.
@@ -393,6 +422,7 @@ pub fn Pages.parent(edit self, page: u32, version: Version = :present) -> u32 {
 pub fn Pages.find_proxy(edit self, page: u32, version: Version = :present) -> (u32, Int) {
   require page != root_page
 
+  claim if fails and version == :present { Pager.read failed _ }
   claim @is_unchanged_from(old self)
   claim if succeeds and @is_faithful() and version == :present {
     bytes = @layout().bytes(result.0)
@@ -414,6 +444,7 @@ fn Pages.find_row(self, area: Area, row: Int) -> (Address, Int) {
 }
 
 fn Pages.get(edit self, area: Area, row: Int, version: Version) -> u32 {
+  claim if fails and version == :present { Pager.read failed _ }
   claim @is_unchanged_from(old self)
   claim if succeeds and @is_faithful() and version == :present {
     result == @layout().cell(area, row)

@@ -23,6 +23,7 @@ fn Found.branch(self) -> Run { @content.branch(@at) }
 
 fn find_entry(edit pages: Pages, id: Int, version: Version) -> Found? {
   spec store = (old pages).layout()
+  claim if fails and version == :present { Pager.read failed _ }
   claim pages.is_unchanged_from(old pages)
   claim if succeeds and pages.is_faithful() and version == :present and store.has_sound_tree() {
     if document.has_id(store.document(), id) {
@@ -40,6 +41,8 @@ fn find_entry(edit pages: Pages, id: Int, version: Version) -> Found? {
 }
 
 fn find_known(edit pages: Pages, id: Int, version: Version = :present) -> Found {
+  claim if fails and version == :present { Pager.read failed _ }
+
   find_entry(edit pages, id, version) else panic("this entry is known to be in the tree")
 }
 

@@ -49,6 +49,7 @@ pub fn Tree.commit(edit self) {
 
 pub fn Tree.roll_back(edit self) {
   claim identical(@pages.layout(), (old @pages).layout().committed())
+  claim @pages.pending.date is none
 
   @pages.roll_back()
   @interruption = none
@@ -90,6 +91,7 @@ fn Tree.version_as_at(edit self, as_at: Int?) -> Version {
 
 fn Tree.find(edit self, id: NodeId, version: Version = :present) -> Found {
   spec store = (old @pages).layout()
+  claim if fails StorageError(failure) and version == :present { (old self).has_cause_for(failure) }
   claim @pages.is_unchanged_from(old @pages)
   claim if @pages.is_faithful() and version == :present and store.is_sound([]) {
     fails StorageError
@@ -113,6 +115,7 @@ fn Tree.find(edit self, id: NodeId, version: Version = :present) -> Found {
 // Finds the node that a place is named by.
 fn Tree.find_anchor(edit self, place: Place) -> Found {
   spec store = (old @pages).layout()
+  claim if fails StorageError(failure) { (old self).has_cause_for(failure) }
   claim @pages.is_unchanged_from(old @pages)
   claim if @pages.is_faithful() and store.is_sound([]) {
     fails StorageError
@@ -234,6 +237,33 @@ pub fn Tree.move(edit self, id: NodeId, place: Place) {
 }
 
 pub fn Tree.reword(edit self, id: NodeId, text: Str) {
+  claim is_only_drafting()
+  claim if fails { @is_safe_after_failure(old self) }
+  claim if fails StorageError(failure) { (old self).has_cause_for(failure) }
+  claim if fails StorageError or old @interruption is not none { @interruption is not none }
+
+  // It's refused just as a repeal would be.
+  spec was = (old @pages).layout()
+  claim if @pages.is_faithful() and was.is_sound([]) {
+    fails StorageError
+      or if document.refusal_of_repeal(was.document(), id) is some(refusal) {
+        fails Refusal(given) and given == refusal and @pages.is_unchanged_from(old @pages)
+      } else {
+        succeeds
+      }
+  }
+
+  // The node has this text, with its id, kind, place and children, and all else is as it was.
+  claim if succeeds
+      and @pages.is_faithful()
+      and was.is_sound([])
+      and document.has_text_of(was.document(), Int(id)) {
+    limit = text_limit(old @pages)
+    @pages.layout().is_sound([])
+      and document.reworded(was.document(), Int(id), text.bytes, was.next_id(), limit)
+        == some(@pages.layout().document())
+  }
+
   @change((edit tree) => {
     found = tree.find(id)
     if Int(id) == root_id { fail Refusal.root_is_fixed }
@@ -280,6 +310,24 @@ pub fn Tree.repeal(edit self, id: NodeId) {
 }
 
 pub fn Tree.publish(edit self, date: Int) {
+  claim is_only_drafting()
+  claim if fails { @is_safe_after_failure(old self) }
+  claim if fails StorageError or old @interruption is not none { @interruption is not none }
+
+  // The first request that isn't refused is the one that counts.
+  claim if succeeds {
+    old @pages.pending.date is none and @pages.pending.date == date
+  }
+
+  claim if fails Refusal {
+    @pages.is_unchanged_from(old @pages) and @pages.pending.date == old @pages.pending.date
+  }
+
+  spec was = (old @pages).layout()
+  claim if succeeds and @pages.is_faithful() and was.is_sound([]) {
+    @pages.layout().keeps_document_of(was, [])
+  }
+
   @change((edit tree) => {
     tree.check_is_usable()
     if tree.pages.pending.date is some(first) { fail Refusal.already_publishing(first) }

@@ -20,7 +20,7 @@ pub proof fn starts_sound(layout: Layout) {
 
 // It makes no difference whether a page is in the draft, the log or its own block.
 pub proof fn goes_by_pages(was: Layout, now: Layout) {
-  require was.is_sound([]), now.has_pages_of(was)
+  require was.is_sound([]), now.has_present_of(was)
 
   claim now.keeps_document_of(was, [])
 
@@ -29,4 +29,17 @@ pub proof fn goes_by_pages(was: Layout, now: Layout) {
 
   keeps_free_list(was, now)
   keeps_items(was, now, [Mark.proxy(1)])
+}
+
+// Nor does anything in the header but its three numbers.
+pub proof fn goes_by_rows(was: Layout, now: Layout) {
+  require was.is_sound([]), differs_only_for(was, now, none), now.next_id() == was.next_id()
+
+  claim now.keeps_document_of(was, [])
+
+  prove was.is_sound_as(was.tree(), was.items([])) and was.items([]) == [] and now.items([]) == []
+
+  keeps_free_list(was, now)
+  keeps_items(was, now, [Mark.proxy(1)])
+  prove now.is_sound_as(now.tree(), now.items([]))
 }

@@ -71,6 +71,7 @@ pub proof fn bounds(before: [Mark], mark: Mark, inside: [Mark], after: [Mark], i
   claim branch_of(document, id) == [mark] + inside + [Mark.close]
     and without_branch(document, id) == before + after
   claim mark is :open(entry) and role_of(document, id) == entry[0]
+  claim document[start_of(document, id)] == mark
 
   passes_over(inside, [Mark.close] + after, 1)
 }
@@ -100,4 +101,13 @@ pub proof fn appends(
 
   bounds(before, mark, inside, after, id)
   adds_up(inside, [child, Mark.close])
+}
+
+// An entry that opens with another mark for the same id is still where it was.
+pub proof fn reopens(document: [Mark], id: Int, mark: Mark, added: [Mark]) {
+  require has_id(document, id), mark.row() == :id(id)
+
+  spec now = reopened(document, id, [mark])
+  claim has_id(now, id) and start_of(now, id) == start_of(document, id)
+  claim inserted(now, start_of(now, id) + 1, added) == reopened(document, id, [mark] + added)
 }

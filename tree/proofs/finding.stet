@@ -86,6 +86,7 @@ proof fn locates(
       + (layout.expanded(before) + layout.expanded(after))
       + trail(layout.tree(), page)
   claim mark is :open(entry) and document.role_of(whole, id) == entry[0]
+  claim whole.get(document.start_of(whole, id)) == mark
 
   has_page(layout, page)
   lines_up(layout, before, branch, after)
@@ -133,6 +134,8 @@ pub proof fn knows_entry(layout: Layout, page: u32, at: Int, id: Int) {
 
   claim layout.has(:id(id)) and layout.holder(:id(id)) == page
   claim document.role_of(layout.document(), id) == bytes[at + 4]
+  claim layout.document().get(document.start_of(layout.document(), id))
+    == outline.mark_at(bytes, at)
   claim document.start_of(layout.document(), id) + 1
     == layout.index_after(page, children.before(bytes))
   claim document.end_of(layout.document(), id) - 1
