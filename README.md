@@ -1,5 +1,5 @@
 # statutes
-A Stet package that stores huge nested documents, such as a library of statutes, as page-sized subtrees on a simulated disk. An amendment's insertions, moves and repeals are one commit. Reading a section takes a page or two, and moving a branch doesn't copy it.
+A Stet package that stores huge nested documents, such as a library of statutes, as page-sized subtrees on a simulated disk. An amendment's insertions, moves, rewordings and repeals are one commit, which can publish a dated edition. Reading a section takes a page or two, and neither moving a branch nor publishing copies it.
 
 Add it to a program with `stet add PATH_TO_THIS_FOLDER law/statutes`. A `SimulatedDisk` draws its id at random, so to use one, write `may use Random`, indented, below the package's line in package.stet.
 
@@ -10,7 +10,7 @@ import law/statutes/simulated_disk { SimulatedDisk }
 
 fn main() {
   var disk = SimulatedDisk.new()
-  act = with Device = edit disk {
+  (act, clause) = with Device = edit disk {
     var store = Store.open()
 
     // All of this is committed, or none of it is.
@@ -18,16 +18,21 @@ fn main() {
       title = draft.insert(:last_in(root), :statute, "The Beekeeping Act")
       hives = draft.insert(:last_in(title), :section, "Hives")
       swarms = draft.insert(:after(hives), :section, "Swarms")
-      draft.insert(:last_in(swarms), :clause, "A keeper may follow one over any hedge.")
+      pursuit = draft.insert(:last_in(swarms), :clause, "A keeper may follow one over any hedge.")
       draft.move(swarms, :before(hives))
-      title
+      draft.publish(20200101)
+      (title, pursuit)
     })
   }
 
   disk.cut_power(seed: 1)
   with Device = edit disk {
     var store = Store.open()
+    store.amend((edit draft) => draft.reword(clause, "A keeper may follow one by the road."))
     store.walk(act, node => Console.print("{"  ".repeat(node.depth)}{node.text}"))
+
+    // This prints the wording with the hedge.
+    Console.print(store.node(clause, as_at: 20211231).text)
   }
 }
 ```
@@ -39,17 +44,22 @@ demo/main.stet goes on to a repeal, a refused move and a power cut in the middle
 |-|-|
 | `Store.open(options)` | Recovers the store on the disk, or makes one if the disk is new. The options size its cache and its log. |
 | `store.amend(write)` | Runs `write`, commits its changes, and returns its result. If `write` fails, nothing changes. |
-| `draft.insert(place, kind, text)` | Adds a node and returns its id, which stays the same through moves and restarts. |
+| `draft.insert(place, kind, text)` | Adds a node and returns its id, which stays the same through moves, rewordings and restarts. |
 | `draft.move(id, place)` | Moves a node with all that's under it. |
+| `draft.reword(id, text)` | Gives a node a new text. It keeps its id, kind, place and children. |
 | `draft.repeal(id)` | Removes a node with all that's under it. |
-| `walk(id, visit, max_depth)` | Visits a branch in the order of the document. |
-| `node(id)`, `children(id)`, `parent(id)` | Read one node or its relatives. Like `walk`, they work on a store or a draft. |
-| `store.audit()` | Checks that every node and page has exactly one place, and counts them. |
+| `draft.publish(date)` | Has the amendment publish an edition. |
+| `walk(id, visit, max_depth, as_at)` | Visits a branch in the order of the document. |
+| `node(id, as_at)`, `children(id, as_at)`, `parent(id, as_at)` | Read one node or its relatives. |
+| `editions()` | Lists the editions' dates, oldest first. Like the four above, it works on a store or a draft. |
+| `store.audit()`, `store.audit_as_at(date)` | Check that every node and page of the present law, or of an edition, has exactly one place, and count them. |
 | `store.checkpoint()` | Empties the log now, rather than when it's full. |
 
 A place is `:first_in(id)`, `:last_in(id)`, `:before(id)` or `:after(id)`. A kind is `:collection`, `:statute`, `:part`, `:section` or `:clause`, and any kind may go inside any other. There's no limit on a document's depth, a node's children or a text's size. An amendment is held in memory until it commits, so load a large library a statute at a time.
 
-A repeal leaves no stub such as "5. [Repealed]", so insert one in the same amendment if you want it. There's no call to reword a node. Insert its successor, move its children across and repeal it, in one amendment.
+A repeal leaves no stub such as "5. [Repealed]", so insert one in the same amendment if you want it.
+
+An *edition* is the whole library as its amendment leaves it, including changes that come after the request. Its date is any Int. One that isn't later than the last edition's is refused with `:not_after_last_edition`, and a second request in an amendment with `:already_publishing`. Without `as_at`, a reading is of the present law. With it, it's of the latest edition that's dated then or earlier, and is refused with `:no_edition` if there's none. Ids are the same in every edition. An amendment's own edition doesn't count until it commits.
 
 A request that makes no sense fails with a `Refusal`, such as `:inside_itself`, and trouble with the disk is a `StorageError`. An amendment that fails is absent, unless the failure is `:in_doubt`. Then it's wholly present or wholly absent, and you find out which by opening the store again.
 
@@ -61,19 +71,21 @@ A disk is known by `Device.id`, and not by what it holds:
 - **Blocks that are copied to another disk** make a different disk, which the original's Store refuses.
 - **A copy of a `SimulatedDisk` value** counts as the same disk, if it's made after the disk was first opened. Nothing stops a Store from being used under both, which can lose amendments.
 
-`SimulatedDisk` counts its requests, can fail at any of them, and loses, tears or garbles unsynced writes at a power cut. Any other provider of the port in device.stet can take its place. It has to give each disk an id of its own, and one that wraps another provider forwards `id`.
+`SimulatedDisk` counts its requests, can fail at any of them, and loses, tears or garbles unsynced writes at a power cut. Any other provider of the port in device.stet can take its place. It has to keep six areas, of which `:editions` is new in format 3. It also has to give each disk an id of its own, and one that wraps another provider forwards `id`.
 
 ## How it works
 - **Fragments.** A page holds a run of siblings with their descendants. A 9-byte proxy stands for a run that's in another page. A long text is cut into pieces, which are packed in the same way.
 - **Splitting.** A page that overflows is cut between its top branches if it can be, which parts no child from its parent. Otherwise it's cut below the deepest branch that fills over half of it. A node's children form a B-tree, so a million of them are only two pages below it.
 - **Rejoining.** A page that's under a quarter full joins its neighbor, or its parent if it has none. So a branch that's smaller than that is always in one page.
 - **Moving.** Only the part of a branch that's in its top page is moved. Two tables give each node's page and each page's parent, and the test for a move inside itself climbs the second.
+- **Rewording.** The node's entry is changed in its page. A long text's pieces are freed first, so the new text can have their pages.
 - **Committing.** An amendment's changes to pages are one record in a write-ahead log, with one sync. Pages are written to their own blocks at a checkpoint, which empties the log by starting a new *epoch*. Two *labels* take turns to name the current one. Before it writes any page, a checkpoint or an opening syncs a *watermark* that says how far the log reaches, and recovery refuses a log that ends sooner.
+- **Editions.** The present law stays in its own pages, and an edition shares each one until it's next written. The commit that writes it also copies its earlier bytes to the *archive*, where a B-tree finds them by page and date. A page that's freed is only copied when it's used again, and only if an edition had it.
 
-tree/ has the first four, and storage/ has the last.
+tree/ has the first five, and storage/ has the last two.
 
 ## Speed
-These are from bench/main.stet, with 1,000 statutes: ten million nodes in 1.4 GB of 4 KB pages that are two thirds full, and the default cache of 16 MB. The disk is in memory, so the blocks say more than the times do. They include checkpoints.
+These are from bench/main.stet, with 1,000 statutes: ten million nodes in 1.4 GB of 4 KB pages that are two thirds full, and the default cache of 16 MB. The disk is in memory, so the blocks say more than the times do. They include checkpoints, and there are no editions.
 
 | Each | Time | Blocks read | Blocks written |
 |-|-:|-:|-:|
@@ -89,26 +101,44 @@ A repeal reads the whole branch, to free its ids and pages. A move looks up one 
 
 **A move costs more if its nodes were added far apart.** Each node or proxy that changes page has its table row rewritten, and the rows are in the order that they were made, 1,020 to a 4 KB block. The statutes above were each built in one go, so their rows are together. But if a section gains 150 clauses one at a time, with 1,100 nodes added elsewhere after each, moving those 2 KB writes 153 blocks to the log, and about as many at the next checkpoint. The worst case is one block for each entry of the branch that's in its top page, and a 4 KB page holds at most 291 nodes or 453 proxies. What's below that page costs nothing, so with 600 such clauses the move writes under 10. A split or a rejoin, which any change can cause, pays in the same way for the entries that it moves.
 
+### What editions cost
+Publishing adds a row of 24 bytes to an index. After that, the first write to each page adds another row and a block for its copy, however little of the page has changed. Further writes add nothing until the next edition. So an edition that's followed by one small rewording takes one block, and one that's followed by a small insertion takes three, with the header and a page of a table. Editions can't be removed.
+
+These are from test/editions.stet, with 20 statutes of 10,000 nodes in 4 KB pages. Writes are counted from one checkpoint to the end of the next.
+
+| Each | Blocks with no edition | Just after an edition |
+|-|-:|-:|
+| Amendment that only publishes | 6 written | 4 written |
+| Move of a statute | 8 written | 11 written |
+| Rewording of its title | 4 written | 7 written |
+| Repeal of a statute | 29 written | 57 written |
+| New statute, in the pages of a repealed one | 630 written | 1,236 written |
+
+After 1,000 editions, opening the store and reading a section takes 8 reads for the present law, as it does with none, and 13 to 15 as at a date. Each page of an edition takes a search of the index, which has two levels there. A plain commit still has one sync. A copy goes through the log whole, even where the change itself is logged as a few bytes, so checkpoints come sooner. The archive's pages share the cache with the present law's.
+
 ## What's proved
 ### Changes to a document
 tree/document.stet says what each request should do to a plain outline, and tree/layout.stet says which outline the pages hold. A store is *sound* if each id and each page that's in use has exactly one place under the root, and the tables say where.
 
-- A new store's first pages are sound, and an insertion, a move, a repeal and a commit each leave a sound store sound.
+- A new store's first pages are sound, and an insertion, a move, a rewording, a repeal, a request to publish and a commit each leave a sound store sound.
 - Splits and rejoins leave the document as it was. Each node keeps its text, its parent and its place among its siblings.
 - A move puts its whole branch at the place that was asked for. An insertion adds one node there, with all of its text and an id that no node has. A repeal removes just its branch, and gives up all of its ids and pages. None of them changes anything else in the document.
-- A move inside itself is refused, however many pages lie between. So is a request that names no node, moves or repeals the root, or gives it a sibling. Nothing else is refused, and a refusal changes nothing.
-- Otherwise a change only fails if a page can't be read, no page numbers are left, or the disk has already failed it. The amendment then can't be committed, even if the caller catches the failure.
+- A rewording gives one node all of its new text. The node keeps its id, kind, place and children, and the rest of the document stays as it was.
+- A move inside itself is refused, however many pages lie between. So is a request that names no node, moves, rewords or repeals the root, or gives it a sibling. No other insertion, move, rewording or repeal is refused, and a refusal changes nothing.
+- Otherwise one of those only fails if a page can't be read, no page numbers are left, or the disk has already failed it. The amendment then can't be committed, even if the caller catches the failure.
+- Neither a request to publish nor the copying that a commit does for editions changes the present law. A second request in an amendment never succeeds, and one that's refused changes no page. Which dates are refused is only tested.
 - Recording which page some entries have gone to rewrites at most one table row for each 9 bytes of them.
 - A cut between siblings leaves at least a quarter of a page on each side.
 
 Where these stop:
 - They suppose that the store is sound when the call begins, and that each block that's read holds what was last written to it. That it's sound just after `Store.open` is only tested.
+- They're about the present law. **That an edition has the right contents, and never changes, is only tested.**
 - They're about what the pages hold. Reading that back, by `walk`, `node`, `children` or `parent`, is only tested.
-- For `:first_in` a node with a long text, they suppose that the entry which holds that text is still in the node. That's only tested.
+- For a rewording of a node with a long text, or a place that's `:first_in` one, they suppose that the entry which holds that text is still in the node, and has nothing else in it. That's only tested.
 - They're about calls that return. That a change never panics or runs forever is only tested.
 
 ### Commits and recovery
-- An insertion, a move or a repeal writes nothing to the disk. An amendment that changes any page is committed by appending one log record, and no more. If it's rolled back, every page reads as it was last committed.
+- An insertion, a move, a rewording, a repeal or a request to publish writes nothing to the disk. An amendment that changes any page is committed by appending one log record, and no more. If it's rolled back, every page reads as it was last committed.
 - That record holds every changed page. Replaying the log's records from nothing always gives just the pages that have been committed since the last checkpoint.
 - An append succeeds only once its writes have been synced, and it only writes past the log's end. A commit that fails has appended nothing, unless it's `:in_doubt`.
 - Recovery reads the records that were appended, whole and in order, and replays each one. It may lack some from the end, but none that was synced. This supposes that a power cut leaves synced blocks alone, and that any other either is as written or doesn't pass for a block of the current log.
@@ -124,19 +154,20 @@ Where these stop:
 Each of those is about one call, or one log. That they add up to "wholly present or wholly absent" through any run of power cuts, checkpoints and reopenings, with or without a flipped bit, is only tested. So is that `amend` commits nothing when its closure fails, that a checksum catches a torn block, that the labels shut out every earlier Store, that a Store carries on after `:wrong_disk`, and that opening, reading a page, committing and a checkpoint succeed on a disk that works.
 
 ## What's only tested
-- **Reading, and the store as a whole.** Random amendments are compared with a plain list of lines, and audited after each one. test/large.stet tries 200,000 siblings, 200,000 levels and a text of 9 MB.
+- **Reading, and the store as a whole.** Random amendments are compared with a plain list of lines, and audited after each one. test/large.stet tries 200,000 siblings, 200,000 levels and a text of 9 MB, in the present law and in an edition.
+- **Editions.** Those random amendments also publish, and each edition is compared with a full copy of the lines. So do the ones in the tests of power cuts, several disks and damage. test/editions.stet replaces a whole library after 1,000 editions.
 - **Power cuts and failures.** The power is cut at every request of a run, and again during recovery. Each request is also made to fail alone, with the store carrying on. Each amendment has to be wholly present or wholly absent, and none that was committed may be lost.
 - **Several stores.** They take turns on one disk while it fails and a label rots. Only the latest may commit, and nothing that was committed may be lost without an error.
 - **Several disks.** Random calls are made under random disks. Each has to fail with `:wrong_disk` or be right, and none may write to another store's disk.
 - **Damage.** A bit is flipped in each block in turn, and has to be reported or do no harm.
 - **Power cuts and damage together.** Amendments, checkpoints and openings are cut short at random, and a bit of the log or the watermark flips, before or after. Opening has to fail with `:damaged`, or give every amendment whole, less at most the last.
-- **Costs.** Tests count the pages that a section takes, and the blocks that a move writes, both for a large branch and for one whose nodes were added far apart. The audit checks that no page but the root's is under a quarter full.
-- **The format.** A disk in each format still has to open. Opening one that the first version wrote turns it into format 2, which that version refuses.
+- **Costs.** Tests count the pages that a section takes, and the blocks that a move writes, both for a large branch and for one whose nodes were added far apart. Others count what editions cost, and check that an old text's pages are used again. The audit checks that no page but the root's is under a quarter full.
+- **The format.** A disk in each format still has to open. Opening one in format 1 or 2 turns it into format 3, with no editions, and the earlier versions refuse that.
 
 ## What's checked as it runs
-Each block's checksum and each page's layout are checked as they're read. A commit checks that each page fits its block, a rejoin checks that its two pages are at the same level, and indexes and sums that aren't proved are checked too. Those three panic if they fail.
+Each block's checksum and each page's layout are checked as they're read. A commit checks that each page fits its block, a rejoin checks that its two pages are at the same level, a reading as at a date checks that it hasn't come to a page that was overwritten without a copy, and indexes and sums that aren't proved are checked too. Those four panic if they fail.
 
-No page or record is repaired, so one flipped bit in the log can leave a disk that won't open. Some damage gets past the checks:
+No page or record is repaired, so one flipped bit in the log can leave a disk that won't open. An amendment that has to copy a damaged page for an edition, or use a damaged part of the archive's index, fails with `:damaged`. Some damage gets past the checks:
 - **Rot in the log's very last record** looks like a power cut, so that amendment is dropped whole. Calling `checkpoint` before you stop leaves no such record. Once a checkpoint or an opening has begun to write its pages, the rot is reported as `:damaged`. That takes a watermark, so part of the amendment can still remain if it was the first version of this package that was cut short.
 - **A log that's been cut short** loses the amendments in the missing blocks.
 - **A block with a good checksum but the wrong contents,** such as an older copy of itself or a forgery, can give a wrong answer, or make a call panic or hang.
