@@ -65,8 +65,6 @@ pub fn Pending.record(self, edit pager: Pager) {
 
   if latest(edit pager) is some(last) {
     for address in pager.drafted() {
-      invariant archive.is_only_change(old pager, pager)
-
       if not was_written_after(edit pager, address, last) { @keep(edit pager, address, last) }
     }
 

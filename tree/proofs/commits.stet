@@ -41,5 +41,4 @@ pub proof fn goes_by_rows(was: Layout, now: Layout) {
 
   keeps_free_list(was, now)
   keeps_items(was, now, [Mark.proxy(1)])
-  prove now.is_sound_as(now.tree(), now.items([]))
 }

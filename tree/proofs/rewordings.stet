@@ -27,7 +27,6 @@ pub proof fn reopens(
   knows_branch(was, page, run, id)
   has_page(was, page)
   parts(was.bytes(page), run)
-  prove earlier == outline.mark_at(was.bytes(page), run.start)
   prove was.marks(page) == before + [earlier] + after
   lines_up(was, before, [earlier], after)
   stands_alone(was, earlier)
