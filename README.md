@@ -78,7 +78,7 @@ A disk is known by `Device.id`, and not by what it holds:
 - **Splitting.** A page that overflows is cut between its top branches if it can be, which parts no child from its parent. Otherwise it's cut below the deepest branch that fills over half of it. A node's children form a B-tree, so a million of them are only two pages below it.
 - **Rejoining.** A page that's under a quarter full joins its neighbor, or its parent if it has none. So a branch that's smaller than that is always in one page.
 - **Moving.** Only the part of a branch that's in its top page is moved. Two tables give each node's page and each page's parent, and the test for a move inside itself climbs the second.
-- **Rewording.** The node's entry is changed in its page. A long text's pieces are freed first, so the new text can have their pages.
+- **Rewording.** The node's entry is changed in its page. A long text's pieces are freed first, so the new text can have their pages. They're then found by way of the node's first child, which takes a page for each level of its children.
 - **Committing.** An amendment's changes to pages are one record in a write-ahead log, with one sync. Pages are written to their own blocks at a checkpoint, which empties the log by starting a new *epoch*. Two *labels* take turns to name the current one. Before it writes any page, a checkpoint or an opening syncs a *watermark* that says how far the log reaches, and recovery refuses a log that ends sooner.
 - **Editions.** The present law stays in its own pages, and an edition shares each one until it's next written. The commit that writes it also copies its earlier bytes to the *archive*, where a B-tree finds them by page and date. A page that's freed is only copied when it's used again, and only if an edition had it.
 
@@ -126,7 +126,7 @@ tree/document.stet says what each request should do to a plain outline, and tree
 - A rewording gives one node all of its new text. The node keeps its id, kind, place and children, and the rest of the document stays as it was.
 - A move inside itself is refused, however many pages lie between. So is a request that names no node, moves, rewords or repeals the root, or gives it a sibling. No other insertion, move, rewording or repeal is refused, and a refusal changes nothing.
 - Otherwise one of those only fails if a page can't be read, no page numbers are left, or the disk has already failed it. The amendment then can't be committed, even if the caller catches the failure.
-- Neither a request to publish nor the copying that a commit does for editions changes the present law. A second request in an amendment never succeeds, and one that's refused changes no page. Which dates are refused is only tested.
+- Neither a request to publish nor the copying that a commit does for editions changes the present law. A request that's refused changes no page. Which requests are refused is only tested.
 - Recording which page some entries have gone to rewrites at most one table row for each 9 bytes of them.
 - A cut between siblings leaves at least a quarter of a page on each side.
 

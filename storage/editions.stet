@@ -7,8 +7,8 @@
 //   the number is -1 - date, which puts the latest first. The value is the archive's page with the
 //   copy, or 0 if no edition had those bytes.
 // - A page that's freed while an edition shares it is *held*, and is only copied if it's used
-//   again, so that a large branch can be dropped without copying it. Those rows have the topic -2 -
-//   area and the number index / 32, and a bit for each of their 32 pages.
+//   again, so that a large branch can be dropped without copying it. Those rows have a bit for
+//   each of 32 pages. The topic is -2 - area, and the number is index / 32.
 
 import ../device { Address }
 import ./archive { Key }
