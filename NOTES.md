@@ -12,10 +12,13 @@
 9. A power cut and one flipped bit in the log never leave me with part of an amendment.
 10. A published edition never changes. It reads just as the library did when its amendment committed, through later amendments, checkpoints, reopenings and power cuts.
 11. A rewording changes one node's text, and nothing else.
+12. A revival brings its branch back just as it stood, ids included, or it changes nothing.
+13. A revival changes no edition that's already published.
 
 ## Other rules that a user would notice
 - The root can't be moved, reworded, repealed or given siblings.
 - Moving a node to just before or after itself is allowed, and changes nothing.
+- A revival is refused as `:not_repealed` if any node of the branch, as it stood at that date, is in the present law. That node would otherwise have two places, or be missing from the branch. The root is never repealed, so it's refused in the same way.
 - An amendment with no changes writes nothing, unless it publishes.
 - A second request to publish is refused as `:already_publishing`, whatever its date. A request that was refused doesn't count as the first.
 - An id that was given out by an amendment that didn't commit may be given to another node later.
@@ -25,4 +28,4 @@
 - `audit` doesn't read the editions. Each has its own audit.
 - `children` also reads the parent's own text, which is slow if that takes many pages.
 - A repeal or a rewording frees pages for reuse, but doesn't erase their text, and the disk never shrinks. Each id that was ever committed keeps 4 bytes, and each text of over about a quarter of a page uses up an id of its own.
-- If an insertion, a move, a rewording, a repeal or a request to publish fails with a `StorageError`, the whole amendment fails, even if the caller catches that failure and carries on. A refusal, or a failure in just reading the draft, can be caught.
+- If an insertion, a move, a rewording, a repeal, a revival or a request to publish fails with a `StorageError`, the whole amendment fails, even if the caller catches that failure and carries on. That includes a revival's reading of its edition. A refusal, or a failure in just reading the draft, can be caught.
