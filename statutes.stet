@@ -79,6 +79,13 @@ pub fn Amendment.repeal(edit self, id: NodeId) fails Refusal | StorageError uses
   @tree.repeal(id)
 }
 
+// Brings back a repealed node with its branch, ids included, as it stood in the latest edition
+// that's dated `as_at` or earlier. No node of that branch may be in the present law.
+pub fn Amendment.revive(edit self, id: NodeId, as_at: Int, place: Place)
+    fails Refusal | StorageError uses Device {
+  @tree.revive(id, as_at, place)
+}
+
 // Has the amendment publish an edition, which is the whole library as the amendment leaves it. That
 // includes the changes that come after this call. The date has to be later than the last edition's.
 pub fn Amendment.publish(edit self, date: Int) fails Refusal | StorageError uses Device {

@@ -23,6 +23,7 @@ pub type Refusal =
   | not_after_last_edition(Int)  // This is the last edition's date.
   | already_publishing(Int)      // This is the date that the amendment has asked for already.
   | no_edition(Int)              // None is dated this or earlier.
+  | not_repealed(NodeId)         // This node of a branch to be revived is in the present law.
 
 Refusal is Shown {
   fn text(self) -> Text {
@@ -34,6 +35,7 @@ Refusal is Shown {
       :not_after_last_edition(date) => "an edition has to be dated later than the last, {date}"
       :already_publishing(date) => "this amendment is already publishing an edition, {date}"
       :no_edition(date) => "there's no edition dated {date} or earlier"
+      :not_repealed(id) => "node {Int(id)} is in the present law, so it can't be revived"
     }
   }
 }

@@ -414,6 +414,9 @@ pub fn Pages.home(edit self, id: Int, version: Version = :present) -> u32? {
   if page == no_page { none } else { page }
 }
 
+// Whether an id that has been given out is in the present law. Unlike `home`, it reads one page.
+pub fn Pages.has_home(edit self, id: Int) -> Bool { @get(:homes, id, :present) != no_page }
+
 pub fn Pages.parent(edit self, page: u32, version: Version = :present) -> u32 {
   @get(:parents, page, version)
 }

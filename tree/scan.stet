@@ -1,5 +1,5 @@
 import ../storage/errors { StorageError }
-import ./fragment { Fragment, Run }
+import ./fragment { Fragment, Kind, Role, Run }
 import ./pages { Pages, Version }
 
 // Siblings that are still to be visited.
@@ -41,4 +41,28 @@ pub fn scan<E>(
       at = children.end
     }
   }
+}
+
+// A copy of an entry that isn't a proxy, with its depth in a scan.
+pub data Entry { depth: Int, role: Role, kind: Kind, id: Int, text: List<u8> }
+
+// The entries of a run and all that's below it, in the order of the document.
+pub fn list_entries(edit pages: Pages, version: Version, top: Fragment, run: Run) -> List<Entry> {
+  var entries = List<Entry>()
+  scan(edit pages, version, top, run, (edit _, content, at, depth) => {
+    role = content.role(at)
+    if role != :proxy {
+      entries.push(Entry {
+        depth,
+        role,
+        kind: content.kind(at),
+        id: content.id(at),
+        text: content.text(at),
+      })
+    }
+
+    true
+  })
+
+  entries
 }

@@ -13,9 +13,10 @@ import ./layout { Layout }
 import ./nodes { Node, NodeId, Place, Refusal, Visit }
 import ./outline { Mark, entry_mark }
 import ./pages { Pages, Version, root_id, root_page }
-import ./scan { scan }
+import ./scan { Entry, list_entries, scan }
 
 part editing
+part reviving
 part searching
 
 pub type Tree {
@@ -306,6 +307,24 @@ pub fn Tree.repeal(edit self, id: NodeId) {
     if Int(id) == root_id { fail Refusal.root_is_fixed }
     branch = detach(edit tree.pages, found)
     forget_branch(edit tree.pages, branch)
+  })
+}
+
+pub fn Tree.revive(edit self, id: NodeId, as_at: Int, place: Place) {
+  @change((edit tree) => {
+    version = tree.version_as_at(as_at)
+    top = tree.find(id, version)
+    anchor = tree.find_anchor(place)
+
+    // This comes first to save reading the branch, which may be the whole library.
+    if tree.pages.has_home(Int(id)) { fail Refusal.not_repealed(id) }
+    entries = list_entries(edit tree.pages, version, top.content, top.branch())
+    if first_in_force(edit tree.pages, entries) is some(other) {
+      fail Refusal.not_repealed(NodeId(other))
+    }
+
+    gap = gap_for(edit tree.pages, place, anchor)
+    restore_branch(edit tree.pages, gap, entries)
   })
 }
 
