@@ -86,13 +86,30 @@ fn Model.move(edit self, id: NodeId, place: Place) {
   if branch.any(line => line.id == anchor_of(place)) { fail Refusal.inside_itself(id) }
 
   @repeal(id)
+  @put(branch, place)
+}
+
+fn Model.put(edit self, branch: [Line], place: Place) {
   (to, depth) = @resolve(place)
   moved = branch.map(line => Line { ..line, depth: line.depth - branch[0].depth + depth })
   @lines.replace_range(to, to, moved)
 }
 
+fn Model.has(self, id: NodeId) -> Bool { @lines.any(line => line.id == id) }
+
+fn Model.revive(edit self, id: NodeId, date: Int, place: Place) {
+  edition = @editions.last_where(it => it.date <= date) else fail Refusal.no_edition(date)
+  then = Model { lines: edition.lines }
+  at = then.position(id)
+  _ = @resolve(place)
+  branch = then.lines[at..then.branch_end(at)]
+  if branch.first_where(line => @has(line.id)) is some(line) { fail Refusal.not_repealed(line.id) }
+  @put(branch, place)
+}
+
 // What sort of changes to make, so that different runs grow wide, deep, wordy or sparse documents.
 pub data Habits {
+  revivals: F64,
   repeals: F64,
   moves: F64,
   rewordings: F64,
@@ -103,6 +120,7 @@ pub data Habits {
 
 pub fn random_habits(edit rng: Rng) -> Habits {
   Habits {
+    revivals: [0.0, 0.05, 0.2][rng.below(3)],
     repeals: [0.0, 0.02, 0.1, 0.4][rng.below(4)],
     moves: [0.0, 0.1, 0.6][rng.below(3)],
     rewordings: [0.0, 0.1, 0.5][rng.below(3)],
@@ -147,7 +165,9 @@ fn refusal_of<E>(request: fn() fails E | Refusal) -> Refusal? fails E {
 pub fn Model.change_at_random(edit self, edit draft: Amendment, edit rng: Rng, habits: Habits) {
   id = @random_id(edit rng, Habits { ..habits, locality: 0.0 })
   place = @random_place(edit rng, habits)
-  if rng.chance(habits.repeals) {
+  if not @editions.is_empty() and rng.chance(habits.revivals) {
+    @revive_at_random(edit draft, edit rng, place)
+  } else if rng.chance(habits.repeals) {
     refusal = refusal_of(() => draft.repeal(id))
     expect refusal == refusal_of(() => @repeal(id))
   } else if rng.chance(habits.moves) {
@@ -166,9 +186,24 @@ pub fn Model.change_at_random(edit self, edit draft: Amendment, edit rng: Rng, h
     }
 
     expect @lines.all(line => line.id != new_id)
+    expect @editions.all(edition => edition.lines.all(line => line.id != new_id))
     (at, depth) = @resolve(place)
     @lines.insert(at, Line { id: new_id, depth, kind, text })
   }
+}
+
+// Asks for a node of some edition, and often repeals it first, to put it back as it stood.
+fn Model.revive_at_random(edit self, edit draft: Amendment, edit rng: Rng, place: Place) {
+  edition = @editions[rng.below(@editions.size)]
+  id = edition.lines[rng.below(edition.lines.size)].id
+  date = edition.date + [-1, 0, 0, 1][rng.below(4)]
+  if id != root and @has(id) and rng.chance(0.7) {
+    draft.repeal(id)
+    @repeal(id)
+  }
+
+  refusal = refusal_of(() => draft.revive(id, date, place))
+  expect refusal == refusal_of(() => @revive(id, date, place))
 }
 
 // A date that's near the last edition's, and usually later.
