@@ -99,3 +99,21 @@ test "a disk in format 3 keeps its editions when it's amended" {
     expect outline(edit store, as_at: 5) == "(Act({hives} {bees}))"
   }
 }
+
+test "a branch can be revived from an edition that an earlier version published" {
+  with Device = try disk_from(format_3) {
+    var store = Store.open()
+    before = contents(edit store)
+    edition = before.editions[each(0..5)]
+    act = edition.lines[1].id
+    store.amend((edit draft) => {
+      draft.repeal(act)
+      draft.revive(act, edition.date, :last_in(root))
+    })
+
+    store = Store.open()
+    found = contents(edit store)
+    expect found.lines == edition.lines and found.editions == before.editions
+    expect store.audit().nodes == edition.lines.size
+  }
+}
