@@ -14,7 +14,13 @@ type Library {
   clauses: List<NodeId> = [],
 }
 
-type Change = publish(Int) | enact | move_last(NodeId) | retitle(NodeId) | repeal(NodeId)
+type Change =
+  | publish(Int)
+  | enact
+  | move_last(NodeId)
+  | retitle(NodeId)
+  | repeal(NodeId)
+  | revive(NodeId, Int)
 
 fn check(holds: Bool, what: Str) {
   if not holds { panic("it's not true that {what}") }
@@ -63,6 +69,7 @@ fn Library.amend(edit self, change: Change) -> ignorable Int {
       :move_last(id) => draft.move(id, :last_in(root))
       :retitle(id) => draft.reword(id, "A longer title")
       :repeal(id) => draft.repeal(id)
+      :revive(id, date) => draft.revive(id, date, :last_in(root))
     })
 
     @store.checkpoint()
@@ -102,6 +109,42 @@ fn check_writes() {
   library.amend(:publish(3))
   check_cost("a repeal, which took {repeal}", library.amend(:repeal(statutes[6])), 3 * repeal)
   check_cost("a statute in its pages, which took {enactment}", library.amend(:enact), 3 * enactment)
+}
+
+// Returns the library with the statute, which is in edition 1.
+fn library_less_a_statute() -> (Library, NodeId) {
+  var library = Library.new()
+  statute = library.statutes[5]
+  library.amend(:publish(1))
+  library.amend(:repeal(statute))
+  (library, statute)
+}
+
+fn check_a_revival() {
+  var other = library_less_a_statute().0
+  enactment = other.amend(:enact)
+  var (library, statute) = library_less_a_statute()
+  revival = library.amend(:revive(statute, 1))
+  check_cost("a statute's revival, where a new one took {enactment}", revival, 2 * enactment)
+
+  var sections = List<NodeId>(), most = 0
+  with Device = edit library.disk {
+    check(library.store.audit().nodes == nodes_in_library, "an audit finds every node")
+    library.store.walk(statute, node => if node.kind == :section { sections.push(node.id) })
+  }
+
+  check(sections.size == 1000, "every section is back")
+  for section in sections {
+    library.reopen()
+    before = library.disk.counts.reads
+    with Device = edit library.disk {
+      library.store.walk(section, _ => {})
+    }
+
+    most = max(most, library.disk.counts.reads - before)
+  }
+
+  check_cost("reading any of its sections", most, 6)
 }
 
 fn check_a_thousand_editions() {
@@ -154,5 +197,6 @@ fn Library.reads_for(edit self, section: NodeId, clause: NodeId, as_at: Int?) ->
 
 fn main() {
   check_writes()
+  check_a_revival()
   check_a_thousand_editions()
 }

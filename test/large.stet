@@ -82,6 +82,18 @@ fn run(block_size: BlockSize) {
     check_nodes(edit store, deep, is_chain: true, as_at: 1)
     check(store.node(wordy, as_at: 1).text == essay, "an edition keeps a long text")
     check(store.audit_as_at(1).nodes == 2 * count + 2, "an edition keeps every node")
+
+    store.amend((edit draft) => {
+      for id in [wide[0], deep[0], wordy] { draft.revive(id, 1, :first_in(root)) }
+    })
+
+    for as_at in [none, some(1)] {
+      check_nodes(edit store, wide, is_chain: false, as_at)
+      check_nodes(edit store, deep, is_chain: true, as_at)
+      check(store.node(wordy, as_at).text == essay, "a revived text is as it is in its edition")
+    }
+
+    check(store.audit().nodes == 3 * count + 2, "the audit finds every revived node")
   }
 }
 

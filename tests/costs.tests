@@ -1,7 +1,7 @@
 // How many blocks each kind of request reads and writes.
 
 import random
-import statutes { Amendment, NodeId, Options, Place, Store, root }
+import statutes { Amendment, NodeId, Options, Place, Refusal, Store, root }
 import statutes/device { Address, Device, DeviceFailed }
 import statutes/simulated_disk { SimulatedDisk }
 import ./helpers { publish }
@@ -237,4 +237,68 @@ test "a text that no edition has takes no space in them" with Device = Simulated
   // of each table, and 100 rows of the index.
   store.checkpoint()
   expect archive_size() <= 10 * 6
+}
+
+data Withdrawn {}
+
+fn add_part(edit draft: Amendment) -> NodeId {
+  part = draft.insert(:last_in(root), :part, "Part")
+  for _ in 0..200 { _ = add_section(edit draft, :last_in(part)) }
+  part
+}
+
+test "a revival reads about what a walk and an insertion would, however small the cache is" {
+  with Device = SimulatedDisk.new(1024) {
+    var store = Store.open(forgetful)
+    part = store.amend((edit draft) => add_part(edit draft))
+    publish(edit store, 1)
+    store.amend((edit draft) => draft.repeal(part))
+    store.checkpoint()
+
+    var before = Device.counts.reads, costs = List<Int>()
+    store.walk(part, _ => {}, as_at: 1)
+    walk = Device.counts.reads - before
+    for is_revival in [false, true] {
+      before = Device.counts.reads
+      expect store.amend((edit draft) => {
+        if is_revival { draft.revive(part, 1, :last_in(root)) } else { _ = add_part(edit draft) }
+        costs.push(Device.counts.reads - before)
+        fail Withdrawn {}
+      }) fails Withdrawn {}
+    }
+
+    // Its 1,801 ids are in 8 pages of the table, and it reads each of those twice. It takes no
+    // id, so the header isn't in the draft until the first split, which costs 3 reads more.
+    expect costs[1] <= walk + costs[0] + 2 * 8 + 3
+  }
+}
+
+test "refusing to revive a node that's in force doesn't read its branch" {
+  with Device = SimulatedDisk.new(1024) {
+    var store = Store.open(forgetful), watcher = Watcher {}
+    part = store.amend((edit draft) => add_part(edit draft))
+    publish(edit store, 1)
+    store.checkpoint()
+    with Device = edit watcher {
+      expect store.amend((edit draft) => draft.revive(part, 1, :last_in(root))) fails Refusal(
+        :not_repealed(_)
+      )
+    }
+
+    expect watcher.fragments.size <= 2
+  }
+}
+
+test "a revival writes at most a block for each scattered row" {
+  with Device = SimulatedDisk.new(512) {
+    var store = Store.open()
+    section = store.amend((edit draft) => draft.insert(:last_in(root), :section, "S"))
+    add_scattered_clauses(edit store, section, 25)
+    publish(edit store, 1)
+    store.amend((edit draft) => draft.repeal(section))
+    store.checkpoint()
+    before = Device.counts.writes
+    store.amend((edit draft) => draft.revive(section, 1, :last_in(root)))
+    expect Device.counts.writes - before <= 25 + 8
+  }
 }
