@@ -4,6 +4,7 @@
 import ./fragment { Kind }
 import ./nodes { NodeId, Place, Refusal }
 import ./outline { Mark, entry_mark, marks_of, times_in }
+import ./scan { Entry }
 
 part proofs/document
 
@@ -188,4 +189,31 @@ pub spec fn reworded(document: [Mark], id: Int, text: [u8], text_id: Int, limit:
   if not 0 <= text_id <= Int.max_value() { return none }
   node = entry_mark(2, u8(Int(kind)), id, u64(text_id).le_bytes())
   reopened(rest, id, [node] + long_text(text_id, kind, text, limit))
+}
+
+pub spec fn mark_of(entry: Entry) -> Mark {
+  entry_mark(u8(Int(entry.role)), u8(Int(entry.kind)), entry.id, entry.text)
+}
+
+// The branch that these entries make. Each comes after those before it, and is inside as many of
+// them as its depth says.
+pub spec fn outline_of(entries: [Entry]) -> [Mark] {
+  last = entries.last() else return []
+  before = outline_of(entries[..entries.size - 1])
+  inserted(before, before.size - last.depth, [mark_of(last), Mark.close])
+}
+
+// They begin with a node, and have only ids that have been given out, with none of them twice.
+pub spec fn could_be_branch(entries: [Entry], next_id: Int) -> Bool {
+  entries.size > 0
+    and entries[0].depth == 0
+    and entries[0].role.is_node
+    and every i, entry in entries {
+      0 <= entry.id < next_id
+        and (not entry.role.has_id or every j in 0..i { entries[j].id != entry.id })
+    }
+}
+
+pub spec fn has_any_of(document: [Mark], entries: [Entry]) -> Bool {
+  any entry in entries { entry.role.has_id and has_id(document, entry.id) }
 }

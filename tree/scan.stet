@@ -48,8 +48,12 @@ pub data Entry { depth: Int, role: Role, kind: Kind, id: Int, text: List<u8> }
 
 // The entries of a run and all that's below it, in the order of the document.
 pub fn list_entries(edit pages: Pages, version: Version, top: Fragment, run: Run) -> List<Entry> {
+  claim pages.is_unchanged_from(old pages)
+
   var entries = List<Entry>()
   scan(edit pages, version, top, run, (edit _, content, at, depth) => {
+    invariant pages.is_unchanged_from(old pages)
+
     role = content.role(at)
     if role != :proxy {
       entries.push(Entry {

@@ -311,6 +311,38 @@ pub fn Tree.repeal(edit self, id: NodeId) {
 }
 
 pub fn Tree.revive(edit self, id: NodeId, as_at: Int, place: Place) {
+  claim is_only_drafting()
+  claim if fails { @is_safe_after_failure(old self) }
+  claim if fails StorageError or old @interruption is not none { @interruption is not none }
+  claim if fails Refusal { @pages.is_unchanged_from(old @pages) }
+
+  // Once the branch has been read, it's refused just when one of its ids already has a place.
+  spec was = (old @pages).layout()
+  claim if @pages.is_faithful() and was.is_sound([]) {
+    fails StorageError or every list_entries() returned entries {
+      if document.could_be_branch(entries, was.next_id()) {
+        succeeds == not document.has_any_of(was.document(), entries)
+      }
+    }
+  }
+
+  // What was read from the edition is at that place, with its ids, and all else is as it was.
+  claim if succeeds
+      and @pages.is_faithful()
+      and was.is_sound([])
+      and document.has_text_for(was.document(), place) {
+    document.refusal_of_place(was.document(), place) is none
+      and any list_entries() returned entries {
+        if document.could_be_branch(entries, was.next_id()) {
+          at = document.index_of(was.document(), place)
+          @pages.layout().is_sound([])
+            and @pages.layout().next_id() == was.next_id()
+            and @pages.layout().document()
+              == document.inserted(was.document(), at, document.outline_of(entries))
+        }
+      }
+  }
+
   @change((edit tree) => {
     version = tree.version_as_at(as_at)
     top = tree.find(id, version)

@@ -111,3 +111,76 @@ pub proof fn reopens(document: [Mark], id: Int, mark: Mark, added: [Mark]) {
   claim has_id(now, id) and start_of(now, id) == start_of(document, id)
   claim inserted(now, start_of(now, id) + 1, added) == reopened(document, id, [mark] + added)
 }
+
+proof fn closes_later(before: [Mark], mark: Mark, after: [Mark], open_entries: Int) {
+  require mark is :open(_), to_close(before + after, open_entries) > before.size
+  decreases before.size
+
+  claim to_close(before + [mark, Mark.close] + after, open_entries)
+    == to_close(before + after, open_entries) + 2
+
+  if before.size > 0 {
+    closes_later(before[1..], mark, after, open_entries + step(before[0]))
+  }
+}
+
+// An entry that's added inside another makes that one longer.
+proof fn stretches(document: [Mark], at: Int, mark: Mark, id: Int) {
+  require mark is :open(_), start_of(document, id) < at < end_of(document, id)
+
+  spec now = inserted(document, at, [mark, Mark.close])
+  claim start_of(now, id) == start_of(document, id) and end_of(now, id) == end_of(document, id) + 2
+
+  start = start_of(document, id)
+  closes_later(document[start + 1..at], mark, document[at..], 1)
+  prove document[start + 1..] == document[start + 1..at] + document[at..]
+  prove now[start + 1..] == document[start + 1..at] + [mark, Mark.close] + document[at..]
+}
+
+// The marks just before `end` close the entries with these ids, the last of them first.
+pub spec fn ends_with_path(document: [Mark], end: Int, path: [Int]) -> Bool {
+  every depth, id in path {
+    has_id(document, id)
+      and start_of(document, id) < end - path.size
+      and end_of(document, id) == end - depth
+  }
+}
+
+// An entry that's added last in one of a path's takes the place of those below that one.
+pub proof fn extends_path(document: [Mark], end: Int, path: [Int], entry: Entry) {
+  require ends_with_path(document, end, path), 0 <= entry.depth <= path.size
+  require entry.depth <= end <= document.size, 0 <= entry.id <= Int.max_value()
+  require not (entry.role.has_id and has_id(document, entry.id))
+
+  spec at = end - entry.depth
+  spec now = inserted(document, at, [mark_of(entry), Mark.close])
+  claim ends_with_path(
+    now,
+    end + 2,
+    if entry.role.has_id { path[..entry.depth] + [entry.id] } else { path[..entry.depth] },
+  )
+
+  claim every id: Int {
+    has_id(now, id) == (has_id(document, id) or (entry.role.has_id and id == entry.id))
+  }
+
+  prove document == document[..at] + document[at..]
+  if entry.role.has_id {
+    bounds(document[..at], mark_of(entry), [], document[at..], entry.id)
+  }
+
+  prove every depth in 0..entry.depth {
+    start_of(now, path[depth]) == start_of(document, path[depth])
+      and end_of(now, path[depth]) == end_of(document, path[depth]) + 2
+  } by {
+    stretches(document, at, mark_of(entry), path[depth])
+  }
+}
+
+// Adding to a branch that's been inserted is the same as inserting the larger branch.
+pub proof fn inserts_within(document: [Mark], at: Int, branch: [Mark], inner: Int, added: [Mark]) {
+  require 0 <= at <= document.size, 0 <= inner <= branch.size
+
+  claim inserted(inserted(document, at, branch), at + inner, added)
+    == inserted(document, at, inserted(branch, inner, added))
+}

@@ -41,6 +41,26 @@ pub proof fn makes_entry(was: Layout, now: Layout, mark: Mark) {
   prove now.is_sound_as(now.tree(), now.items(entry))
 }
 
+// An entry can also have an id that was given out earlier, if that has no place now.
+pub proof fn remakes_entry(layout: Layout, mark: Mark) {
+  require layout.is_sound([]), mark is :open(_)
+  require if mark.row() is some(row) {
+    row is :id(id) and 0 <= id < layout.next_id() and not layout.has(row)
+  }
+
+  spec entry = [mark, Mark.close]
+  claim layout.is_sound(entry) and layout.expanded(entry) == entry and fits_a_gap(entry)
+
+  prove layout.is_sound_as(layout.tree(), layout.items([])) and layout.items([]) == []
+  stands_alone(layout, mark)
+  stands_alone(layout, Mark.close)
+  peels(layout.items([mark]))
+  peels(layout.items([Mark.close]))
+  lines_up(layout, [mark], [Mark.close], [])
+  appends(layout, layout.items([mark]), layout.items([Mark.close]))
+  prove layout.is_sound_as(layout.tree(), layout.items(entry))
+}
+
 pub proof fn keeps_gap(was: Layout, now: Layout, page: u32, gap: Run, index: Int) {
   require was.has_sound_tree(),
     differs_only_for(was, now, none),
