@@ -14,7 +14,6 @@ fn first_in_force(edit pages: Pages, entries: [Entry]) -> Int? {
   }
 
   for i, entry in entries {
-    invariant pages.is_unchanged_from(old pages)
     invariant if pages.is_faithful() and is_sound {
       every j in 0..i {
         not (entries[j].role.has_id and document.has_id(store.document(), entries[j].id))

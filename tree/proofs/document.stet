@@ -133,8 +133,6 @@ proof fn stretches(document: [Mark], at: Int, mark: Mark, id: Int) {
 
   start = start_of(document, id)
   closes_later(document[start + 1..at], mark, document[at..], 1)
-  prove document[start + 1..] == document[start + 1..at] + document[at..]
-  prove now[start + 1..] == document[start + 1..at] + [mark, Mark.close] + document[at..]
 }
 
 // The marks just before `end` close the entries with these ids, the last of them first.
@@ -164,7 +162,6 @@ pub proof fn extends_path(document: [Mark], end: Int, path: [Int], entry: Entry)
     has_id(now, id) == (has_id(document, id) or (entry.role.has_id and id == entry.id))
   }
 
-  prove document == document[..at] + document[at..]
   if entry.role.has_id {
     bounds(document[..at], mark_of(entry), [], document[at..], entry.id)
   }
