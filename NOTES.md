@@ -1,5 +1,8 @@
 # Notes
 
+## Open question
+- Is it acceptable that a revival costs more than an insertion when the branch's nodes were added far apart? Their ids' rows are then in different blocks of the table of homes, and each of those has to be rewritten. Avoiding that would take a new format, so for now it's accepted, as it is for a move. README.md gives the worst case.
+
 ## Rules that must always hold
 1. An amendment is wholly present or wholly absent, whether it's refused, the disk fails or the power is cut.
 2. An amendment that I was told is committed is never lost.

@@ -1,5 +1,5 @@
 # statutes
-A Stet package that stores huge nested documents, such as a library of statutes, as page-sized subtrees on a simulated disk. An amendment's insertions, moves, rewordings and repeals are one commit, which can publish a dated edition. Reading a section takes a page or two, and neither moving a branch nor publishing copies it.
+A Stet package that stores huge nested documents, such as a library of statutes, as page-sized subtrees on a simulated disk. An amendment's insertions, moves, rewordings, repeals and revivals are one commit, which can publish a dated edition. Reading a section takes a page or two, and neither moving a branch nor publishing copies it.
 
 Add it to a program with `stet add PATH_TO_THIS_FOLDER law/statutes`. A `SimulatedDisk` draws its id at random, so to use one, write `may use Random`, indented, below the package's line in package.stet.
 
@@ -48,6 +48,7 @@ demo/main.stet goes on to a repeal, a refused move and a power cut in the middle
 | `draft.move(id, place)` | Moves a node with all that's under it. |
 | `draft.reword(id, text)` | Gives a node a new text. It keeps its id, kind, place and children. |
 | `draft.repeal(id)` | Removes a node with all that's under it. |
+| `draft.revive(id, as_at, place)` | Brings back a repealed node with its branch, as it stood at that date. |
 | `draft.publish(date)` | Has the amendment publish an edition. |
 | `walk(id, visit, max_depth, as_at)` | Visits a branch in the order of the document. |
 | `node(id, as_at)`, `children(id, as_at)`, `parent(id, as_at)` | Read one node or its relatives. |
@@ -60,6 +61,12 @@ A place is `:first_in(id)`, `:last_in(id)`, `:before(id)` or `:after(id)`. A kin
 A repeal leaves no stub such as "5. [Repealed]", so insert one in the same amendment if you want it.
 
 An *edition* is the whole library as its amendment leaves it, including changes that come after the request. Its date is any Int. One that isn't later than the last edition's is refused with `:not_after_last_edition`, and a second request in an amendment with `:already_publishing`. Without `as_at`, a reading is of the present law. With it, it's of the latest edition that's dated then or earlier, and is refused with `:no_edition` if there's none. Ids are the same in every edition. An amendment's own edition doesn't count until it commits.
+
+A *revival* takes a branch from the edition that a reading as at that date would use, and puts it at the place with the same ids, kinds, texts and order. Its nodes are ordinary ones from then on, and the old parent needn't exist any more. The repeal may be earlier in the same amendment, so `draft.repeal(hives)` and then `draft.revive(hives, 20200101, :first_in(act))` put a section back as it once stood. It's refused, and changes nothing, for the first of these that applies:
+1. `:no_edition`, if there's none by that date.
+2. `:no_such_node`, if the node wasn't in that edition.
+3. `:no_such_node` or `:beside_root`, if an insertion at that place would be.
+4. `:not_repealed(id)`, if the node is in the present law, or any node that was then in its branch is. One may have been moved out before the repeal, or revived alone. The id is the first such node's in the order of the branch, so you can repeal that and ask again.
 
 A request that makes no sense fails with a `Refusal`, such as `:inside_itself`, and trouble with the disk is a `StorageError`. An amendment that fails is absent, unless the failure is `:in_doubt`. Then it's wholly present or wholly absent, and you find out which by opening the store again.
 
@@ -79,10 +86,11 @@ A disk is known by `Device.id`, and not by what it holds:
 - **Rejoining.** A page that's under a quarter full joins its neighbor, or its parent if it has none. So a branch that's smaller than that is always in one page.
 - **Moving.** Only the part of a branch that's in its top page is moved. Two tables give each node's page and each page's parent, and the test for a move inside itself climbs the second.
 - **Rewording.** The node's entry is changed in its page. A long text's pieces are freed first, so the new text can have their pages. They're then found by way of the node's first child, which takes a page for each level of its children.
+- **Reviving.** The branch is read from its edition into memory, and its ids are looked up in the present law. If none is there, its entries are added one at a time, as an insertion's are, but with their old ids.
 - **Committing.** An amendment's changes to pages are one record in a write-ahead log, with one sync. Pages are written to their own blocks at a checkpoint, which empties the log by starting a new *epoch*. Two *labels* take turns to name the current one. Before it writes any page, a checkpoint or an opening syncs a *watermark* that says how far the log reaches, and recovery refuses a log that ends sooner.
 - **Editions.** The present law stays in its own pages, and an edition shares each one until it's next written. The commit that writes it also copies its earlier bytes to the *archive*, where a B-tree finds them by page and date. A page that's freed is only copied when it's used again, and only if an edition had it.
 
-tree/ has the first five, and storage/ has the last two.
+tree/ has the first six, and storage/ has the last two.
 
 ## Speed
 These are from bench/main.stet, with 1,000 statutes: ten million nodes in 1.4 GB of 4 KB pages that are two thirds full, and the default cache of 16 MB. The disk is in memory, so the blocks say more than the times do. They include checkpoints, and there are no editions.
@@ -116,6 +124,11 @@ These are from test/editions.stet, with 20 statutes of 10,000 nodes in 4 KB page
 
 After 1,000 editions, opening the store and reading a section takes 8 reads for the present law, as it does with none, and 13 to 15 as at a date. Each page of an edition takes a search of the index, which has two levels there. A plain commit still has one sync. A copy goes through the log whole, even where the change itself is logged as a few bytes, so checkpoints come sooner. The archive's pages share the cache with the present law's.
 
+### What a revival costs
+It costs about what walking the branch as at that date and inserting it would, and holds a copy of the branch in memory during the call. In the library above, reviving a statute of 10,000 nodes just after its repeal writes 1,237 blocks, where inserting it anew writes 1,239. In a store that's just been opened, any of its sections then takes at most 3 reads. Refusing a node that's itself in the present law doesn't read its branch.
+
+**A revival costs more if its nodes were added far apart,** as a move does. Each id keeps its table row, so every block that has one of those rows is read and rewritten, and copied if an edition shares it. The worst case is a block for each node of the whole branch, where new ids would have had 1,020 to a block.
+
 ## What's proved
 ### Changes to a document
 tree/document.stet says what each request should do to a plain outline, and tree/layout.stet says which outline the pages hold. A store is *sound* if each id and each page that's in use has exactly one place under the root, and the tables say where.
@@ -124,8 +137,9 @@ tree/document.stet says what each request should do to a plain outline, and tree
 - Splits and rejoins leave the document as it was. Each node keeps its text, its parent and its place among its siblings.
 - A move puts its whole branch at the place that was asked for. An insertion adds one node there, with all of its text and an id that no node has. A repeal removes just its branch, and gives up all of its ids and pages. None of them changes anything else in the document.
 - A rewording gives one node all of its new text. The node keeps its id, kind, place and children, and the rest of the document stays as it was.
+- A revival puts the entries that it read from the edition at the place that was asked for, with their ids, kinds, texts, order and depths. It changes nothing else in the document, uses up no id, and leaves a sound store sound. Once it has read them, it's refused just when one of their ids is in the present law. It never succeeds at a place where an insertion is refused. A refusal changes nothing, and after a `StorageError` the amendment can't be committed.
 - A move inside itself is refused, however many pages lie between. So is a request that names no node, moves, rewords or repeals the root, or gives it a sibling. No other insertion, move, rewording or repeal is refused, and a refusal changes nothing.
-- Otherwise one of those only fails if a page can't be read, no page numbers are left, or the disk has already failed it. The amendment then can't be committed, even if the caller catches the failure.
+- Otherwise one of those four only fails if a page can't be read, no page numbers are left, or the disk has already failed it. The amendment then can't be committed, even if the caller catches the failure.
 - Neither a request to publish nor the copying that a commit does for editions changes the present law. A request that's refused changes no page. Which requests are refused is only tested.
 - Recording which page some entries have gone to rewrites at most one table row for each 9 bytes of them.
 - A cut between siblings leaves at least a quarter of a page on each side.
@@ -133,12 +147,13 @@ tree/document.stet says what each request should do to a plain outline, and tree
 Where these stop:
 - They suppose that the store is sound when the call begins, and that each block that's read holds what was last written to it. That it's sound just after `Store.open` is only tested.
 - They're about the present law. **That an edition has the right contents, and never changes, is only tested.**
+- For a revival, they suppose that what it read begins with a node, and has only ids that have been given out, with none twice. **That it reads the right branch from the right edition is only tested,** and so are the refusals that come before that, and the reason that each refusal gives.
 - They're about what the pages hold. Reading that back, by `walk`, `node`, `children` or `parent`, is only tested.
 - For a rewording of a node with a long text, or a place that's `:first_in` one, they suppose that the entry which holds that text is still in the node, and has nothing else in it. That's only tested.
 - They're about calls that return. That a change never panics or runs forever is only tested.
 
 ### Commits and recovery
-- An insertion, a move, a rewording, a repeal or a request to publish writes nothing to the disk. An amendment that changes any page is committed by appending one log record, and no more. If it's rolled back, every page reads as it was last committed.
+- An insertion, a move, a rewording, a repeal, a revival or a request to publish writes nothing to the disk. An amendment that changes any page is committed by appending one log record, and no more. If it's rolled back, every page reads as it was last committed.
 - That record holds every changed page. Replaying the log's records from nothing always gives just the pages that have been committed since the last checkpoint.
 - An append succeeds only once its writes have been synced, and it only writes past the log's end. A commit that fails has appended nothing, unless it's `:in_doubt`.
 - Recovery reads the records that were appended, whole and in order, and replays each one. It may lack some from the end, but none that was synced. This supposes that a power cut leaves synced blocks alone, and that any other either is as written or doesn't pass for a block of the current log.
@@ -156,12 +171,13 @@ Each of those is about one call, or one log. That they add up to "wholly present
 ## What's only tested
 - **Reading, and the store as a whole.** Random amendments are compared with a plain list of lines, and audited after each one. test/large.stet tries 200,000 siblings, 200,000 levels and a text of 9 MB, in the present law and in an edition.
 - **Editions.** Those random amendments also publish, and each edition is compared with a full copy of the lines. So do the ones in the tests of power cuts, several disks and damage. test/editions.stet replaces a whole library after 1,000 editions.
+- **Revivals.** The random amendments in all of those tests also revive, and have to agree with the plain list on each refusal and on every edition. Other tests cut the power at each request of a revival, fail each of its reads and flip a bit in each page. test/large.stet revives its three shapes.
 - **Power cuts and failures.** The power is cut at every request of a run, and again during recovery. Each request is also made to fail alone, with the store carrying on. Each amendment has to be wholly present or wholly absent, and none that was committed may be lost.
 - **Several stores.** They take turns on one disk while it fails and a label rots. Only the latest may commit, and nothing that was committed may be lost without an error.
 - **Several disks.** Random calls are made under random disks. Each has to fail with `:wrong_disk` or be right, and none may write to another store's disk.
 - **Damage.** A bit is flipped in each block in turn, and has to be reported or do no harm.
 - **Power cuts and damage together.** Amendments, checkpoints and openings are cut short at random, and a bit of the log or the watermark flips, before or after. Opening has to fail with `:damaged`, or give every amendment whole, less at most the last.
-- **Costs.** Tests count the pages that a section takes, and the blocks that a move writes, both for a large branch and for one whose nodes were added far apart. Others count what editions cost, and check that an old text's pages are used again. The audit checks that no page but the root's is under a quarter full.
+- **Costs.** Tests count the pages that a section takes, and the blocks that a move writes, both for a large branch and for one whose nodes were added far apart. Others count what editions and revivals cost, and check that an old text's pages are used again. The audit checks that no page but the root's is under a quarter full.
 - **The format.** A disk in each format still has to open. Opening one in format 1 or 2 turns it into format 3, with no editions, and the earlier versions refuse that.
 
 ## What's checked as it runs
