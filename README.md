@@ -131,42 +131,59 @@ It costs about what walking the branch as at that date and inserting it would, a
 
 ## What's proved
 ### Changes to a document
-tree/document.stet says what each request should do to a plain outline, and tree/layout.stet says which outline the pages hold. A store is *sound* if each id and each page that's in use has exactly one place under the root, and the tables say where.
+A *change* is an insertion, a move, a rewording, a repeal or a revival. A store is *sound* if each id and each page that's in use has exactly one place under the root, and the tables say where. tree/document.stet says what each change should do to a plain outline, and tree/layout.stet says which outline the pages hold.
 
-- A new store's first pages are sound, and an insertion, a move, a rewording, a repeal, a request to publish and a commit each leave a sound store sound.
-- Splits and rejoins leave the document as it was. Each node keeps its text, its parent and its place among its siblings.
-- A move puts its whole branch at the place that was asked for. An insertion adds one node there, with all of its text and an id that no node has. A repeal removes just its branch, and gives up all of its ids and pages. None of them changes anything else in the document.
-- A rewording gives one node all of its new text. The node keeps its id, kind, place and children, and the rest of the document stays as it was.
-- A revival puts the entries that it read from the edition at the place that was asked for, with their ids, kinds, texts, order and depths. It changes nothing else in the document, uses up no id, and leaves a sound store sound. Once it has read them, it's refused just when one of their ids is in the present law. It never succeeds at a place where an insertion is refused. A refusal changes nothing, and after a `StorageError` the amendment can't be committed.
-- A move inside itself is refused, however many pages lie between. So is a request that names no node, moves, rewords or repeals the root, or gives it a sibling. No other insertion, move, rewording or repeal is refused, and a refusal changes nothing.
-- Otherwise one of those four only fails if a page can't be read, no page numbers are left, or the disk has already failed it. The amendment then can't be committed, even if the caller catches the failure.
-- Neither a request to publish nor the copying that a commit does for editions changes the present law. A request that's refused changes no page. Which requests are refused is only tested.
-- Recording which page some entries have gone to rewrites at most one table row for each 9 bytes of them.
-- A cut between siblings leaves at least a quarter of a page on each side.
+- **Every node has one place.** A new store is sound, and each change, request to publish and commit keeps it so.
+- **Splits and rejoins leave the document as it was.** Each node keeps its text, its parent and its place among its siblings.
+- **Each change does what was asked, and nothing else to the document.**
+  - An insertion adds one node at the place, with all of its text and an id that isn't in the present law. That no repealed node had that id is only tested.
+  - A move puts its whole branch at the place.
+  - A rewording gives one node all of its new text. The node keeps its id, kind, place and children.
+  - A repeal removes its branch, and frees all of that branch's pages.
+  - A revival puts the branch that it read at the place, with the same ids, kinds, texts, order and nesting. **That it reads the right branch from the right edition is only tested.**
+- **A refusal changes nothing.**
+- **An insertion, a move, a rewording or a repeal is refused just when it should be.** That's when it moves a branch inside itself, names no node, gives the root a sibling, or moves, rewords or repeals the root. Apart from that, it only fails if a page can't be read, after an earlier `StorageError`, or with `:full`. That `:full` waits until the page numbers have run out isn't proved.
+- **A revival never gives a node two places.** Once it has read the branch, it's refused just when one of those ids is in the present law. Nor does it succeed at a place where an insertion is refused. It's only tested that it gives the right reasons, that it has no other refusals than the listed ones, and that it doesn't fail on a disk that works.
+- **After a `StorageError` in a change or a request to publish, the amendment can't be committed,** even if the caller catches the failure.
+- **Publishing doesn't change the present law,** and nor does the copying that a commit does for editions. **All else about editions is only tested:** which dates are refused, that the edition is made, that it has the right contents, and that it never changes.
+- **Two limits on cost.** Entries that go to another page rewrite at most one table row for each 9 bytes of them, and a cut between siblings leaves at least a quarter of a page on each side. That a move doesn't copy its branch, and that a section takes few pages, are only tested.
 
-Where these stop:
-- They suppose that the store is sound when the call begins, and that each block that's read holds what was last written to it. That it's sound just after `Store.open` is only tested.
-- They're about the present law. **That an edition has the right contents, and never changes, is only tested.**
-- For a revival, they suppose that what it read begins with a node, and has only ids that have been given out, with none twice. **That it reads the right branch from the right edition is only tested,** and so are the refusals that come before that, and the reason that each refusal gives.
-- They're about what the pages hold. Reading that back, by `walk`, `node`, `children` or `parent`, is only tested.
-- For a rewording of a node with a long text, or a place that's `:first_in` one, they suppose that the entry which holds that text is still in the node, and has nothing else in it. That's only tested.
-- They're about calls that return. That a change never panics or runs forever is only tested.
+These proofs take some things for granted, each of which is only tested:
+- The store is sound just after `Store.open` has recovered it.
+- `walk`, `node`, `children` and `parent` give what the pages hold, and change nothing. The proofs are about the pages.
+- A long text's pieces are still in their node, with nothing else among them. A rewording of that node relies on this, and so does the place `:first_in` it.
+- The branch that a revival reads begins with a node, and has only ids that have been given out, with none twice.
+- A change doesn't panic or run forever.
+
+They also suppose that each block that's read holds what was last written to it.
 
 ### Commits and recovery
-- An insertion, a move, a rewording, a repeal, a revival or a request to publish writes nothing to the disk. An amendment that changes any page is committed by appending one log record, and no more. If it's rolled back, every page reads as it was last committed.
-- That record holds every changed page. Replaying the log's records from nothing always gives just the pages that have been committed since the last checkpoint.
-- An append succeeds only once its writes have been synced, and it only writes past the log's end. A commit that fails has appended nothing, unless it's `:in_doubt`.
-- Recovery reads the records that were appended, whole and in order, and replays each one. It may lack some from the end, but none that was synced. This supposes that a power cut leaves synced blocks alone, and that any other either is as written or doesn't pass for a block of the current log.
-- A checkpoint writes every logged page to its own block before it empties the log, and so does opening a store. A checkpoint writes no other page. The log is only emptied after a sync, and the label that records this never overwrites the current one.
-- Neither a checkpoint nor an opening writes a page until a watermark that covers the whole log has been found or written, and then synced. One that covers it already isn't written again.
-- Recovery only succeeds if it has every record that the watermark covers, however many of the records' blocks have rotted. This supposes that the watermark and the log's label can be read, and that a rotten block doesn't pass for a block of the current log.
-- Reading or changing a page, a commit and a checkpoint only make requests of a disk that gives the id of the one that was opened. They only fail with `:wrong_disk` under one that doesn't, and then leave the pages and the log as they were. It's only tested that a Store reaches the disk in no other way, and that simulated disks have different ids.
-- A page reads as it was last changed, whether it's in the draft, the log or the cache. From its own block it does so if the disk returns what was written.
-- A commit or a checkpoint only writes if the disk still has a readable label that's older than its own. Opening a store starts two epochs, which replaces both labels.
-- If a write or a sync fails in a commit or a checkpoint, the store is marked as needing to be reopened, and then its commits and checkpoints fail without writing.
-- A block reads back as it was sealed. No bytes can make the check of a block's frame, or of a fragment's layout, panic, and a fragment that passes is whole branches.
+**That an amendment is wholly present or wholly absent after a power cut is only tested.** What's proved is each of these steps toward it, for one call or one log.
 
-Each of those is about one call, or one log. That they add up to "wholly present or wholly absent" through any run of power cuts, checkpoints and reopenings, with or without a flipped bit, is only tested. So is that `amend` commits nothing when its closure fails, that a checksum catches a torn block, that the labels shut out every earlier Store, that a Store carries on after `:wrong_disk`, and that opening, reading a page, committing and a checkpoint succeed on a disk that works.
+Committing:
+- A change or a request to publish writes nothing to the disk. If its amendment is rolled back, every page reads as it was last committed.
+- A commit appends just one log record, which has every changed page. Replaying the log gives just the pages that have been committed since the last checkpoint.
+- A commit only succeeds once its record has been synced, and that record overwrites no earlier one of the current log. A commit that fails has appended nothing, unless it's `:in_doubt`.
+- If a write or a sync fails in a commit or a checkpoint, the store is marked as needing to be reopened. While it's marked, its commits and checkpoints fail without writing. That the mark stays until then is only tested.
+
+Checkpoints and openings:
+- Both write every logged page to its own block, and sync, before they empty the log. A checkpoint writes no other page. The new label never overwrites the current one.
+- Neither writes a page until a watermark that covers the whole log has been synced. One that covers it already isn't written again.
+
+Recovery, if it succeeds and has found the current label:
+- It replays the records that were appended, whole and in order. After a power cut it may lack some from the end, but none that was synced. This supposes that synced blocks are unharmed.
+- It has every record that the watermark covers, however many of their blocks have rotted. This supposes that the watermark can be read.
+- Both of those suppose that a torn or rotten block never passes for a good one. That the checksum catches such a block is only tested.
+
+Other stores and disks:
+- Reading or changing a page, a commit and a checkpoint only use a disk that has the id of the one that was opened. They only fail with `:wrong_disk` under another, and that harms no page and leaves the log as it was. It's only tested that a Store reaches the disk in no other way, that it carries on afterward, and that simulated disks have different ids.
+- A commit or a checkpoint only writes if the disk still has a readable label that's older than its own, and opening a store replaces both labels. That this shuts out every earlier Store is only tested.
+
+Pages and blocks:
+- A page reads as it was last changed, whether it comes from memory or from a disk that returns what was written.
+- A block's contents read back as they were written. No bytes can make the check of a block, or of a fragment's layout, panic, and a fragment that passes is made of whole branches.
+
+It's also only tested that `amend` commits nothing when its closure fails, and that opening, reading a page, committing and a checkpoint succeed on a disk that works.
 
 ## What's only tested
 - **Reading, and the store as a whole.** Random amendments are compared with a plain list of lines, and audited after each one. test/large.stet tries 200,000 siblings, 200,000 levels and a text of 9 MB, in the present law and in an edition.
