@@ -21,3 +21,23 @@ These were accepted earlier, and still behave as README.md says. None gives an e
 - One Store committed A under a `SimulatedDisk`, B under a copy of that value, and C under the first again. After reopening, the first had only A.
 
 Two threads or processes on one disk weren't tried.
+
+## 2027-01-07, at 72b9a5c
+**No bug was found.** This second review looked where the first didn't, through callers that aren't committed. Some used a provider that keeps each area in a file, with no lock.
+- **Upgrades and killed processes,** against a model in Python. In 338 runs, one set of files went from format 1's version through each later one to today's, and then back to the one before revivals and forward again. Each met the log that the last had left. They committed 140,000 amendments, and 1,145 processes were killed partway. Every id, walk, edition and audit was right, as was which requests were refused. The versions of formats 1 and 2 refused the upgraded disks.
+- **Splits and rejoins,** with 29 million changes in lopsided mixes of places, text sizes and requests, and an audit after each amendment. None panicked, hung or left a flaw.
+- **Age.** A library of 200,000 nodes had 400,000 amendments and 400 editions. Amending got about 5% slower. In a store that had just been opened, a section still took 3 reads on average, and at most 7 in the samples, or 25 as at a date.
+- **Files cut short.** Each area of a checkpointed store was cut at every half block, and the store was then read and amended. It was right, or failed with `:damaged`.
+- **A text of 500 MB** was inserted, reworded and revived in 6 s. A program that added the package copied an edition's sections to a store with another block size.
+
+### For the owner to decide
+None of these breaks a promise in README.md, but they could hurt a user. Blocks have 4,096 bytes, and the options are the defaults.
+
+1. **Opening a disk with the wrong block size destroys amendments.** On the files, commit three statutes, the first with an edition. Open them with a provider that says 8,192. The opening succeeds, and then reading fails with `:damaged`. Back at 4,096 there's no error, but the library is empty, it has no edition, and the audit passes. A checkpoint beforehand saved them. But a checkpointed store of 512-byte blocks that was opened at 4,096 read as empty, and then wouldn't open at 512. Such a provider breaks device.stet's rule for `read`, and a `SimulatedDisk` can't do this. Still, it takes only one wrong setting, and README.md doesn't warn of it. Should the opening be refused?
+2. **A second process that only reads loses the first one's amendments.** One process committed insertions in a loop, while another opened the store and walked it. In all of 100 runs, from 1 to 514 amendments that had been reported as committed were gone. The writer ended with `:superseded`, which doesn't say that anything was lost, and the audit passed. README.md forbids this, but there's no way to open a store just for reading. Is one wanted?
+3. **One flipped bit in the log locks away the whole library.** Commit a statute with an edition, take a checkpoint, and commit two more. Flip bit 200 of log block 1, which is the current label, or of block 2. Every opening then fails with `:damaged`, so even the checkpointed statute and its edition can't be read. Should there be a way to salvage them?
+4. **One flipped bit in the archive's index stops all amendments.** Commit a statute with an edition, take a checkpoint, and flip bit 200 of block 0 or 1 of `:editions`. The present law reads, and `audit` passes. But inserting, rewording and repealing all fail with `:damaged`, even after reopening. This goes further than the first review's first point, where some changes still worked.
+5. **Following README.md's advice on `:not_repealed` is slow for a large statute.** Publish a statute of 10,000 sections of 9 clauses, move every other section elsewhere, and repeal it. Repealing the node that each refusal names and asking again took 5,001 tries and 45 s. With 1,000 sections, all moved, it took 0.6 s. Should a refusal name all such nodes?
+6. **Long clauses that were added far apart cost a read each.** A section gained 9 clauses of 1,100 bytes, with 1,100 nodes added elsewhere after each. In a store that had just been opened, reading it took 14 reads, against 6 if it was built in one go. With 100 clauses it took 136 against 37. Clauses of 1,000 bytes cost the same either way. README.md gives this kind of cost for moves and revivals, but not for reading. Is it within NOTES.md's rule 6?
+
+Power cuts on real files, and builds for JavaScript or other machines, weren't tried.
