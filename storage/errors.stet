@@ -7,6 +7,7 @@ pub type StorageError =
   | needs_reopening   // An earlier write failed.
   | superseded        // The disk has been opened again, by another Store.
   | wrong_disk        // This isn't the disk that the Store opened.
+  | wrong_block_size  // The disk was written with blocks of another size. It hasn't been changed.
   | damaged(Address)  // This block doesn't hold what was written to it.
   | full              // All 2^32 pages are in use.
 
@@ -18,6 +19,7 @@ StorageError is Shown {
       :needs_reopening => "the store has to be reopened, since a write failed"
       :superseded => "the disk has been opened by another store"
       :wrong_disk => "the store is being used with a disk that isn't its own"
+      :wrong_block_size => "the disk was written with blocks of another size"
       :damaged(address) => "block {address.index} of the {address.area.name} area is damaged"
       :full => "the store has no page numbers left"
     }

@@ -3,7 +3,7 @@
 
 import codec
 import statutes { NodeId, Store, root }
-import statutes/device { Address, Area, Device }
+import statutes/device { Address, Area, BlockSize, Device }
 import statutes/simulated_disk { SimulatedDisk }
 import ./helpers { outline, publish }
 import ./model { contents }
@@ -19,14 +19,17 @@ const format_2: [u8] = embed "format_2.txt"
 // Its log has another rewording.
 const format_3: [u8] = embed "format_3.txt"
 
-fn disk_from(listing: [u8]) -> SimulatedDisk? {
-  var disk = SimulatedDisk.new(256)
+// This one has blocks of 4,096 bytes. Its log has the statutes A, B and C, and edition 1 has A.
+pub const format_3_large_blocks: [u8] = embed "format_3_large_blocks.txt"
+
+pub fn disk_from(listing: [u8], block_size: BlockSize = 256) -> SimulatedDisk? {
+  var disk = SimulatedDisk.new(block_size)
   for line in (try listing.utf8()).lines() {
     words = line.words().list()
     address = Address { area: try Area.from_name(words[0]), index: try words[1].to_int() }
     var block = try codec.from_base64(words[2])
-    if block.size > 256 { return none }
-    block.grow_to(256, 0)
+    if block.size > block_size { return none }
+    block.grow_to(block_size, 0)
     with Device = edit disk { Device.write(address, block) }
   }
 

@@ -1,0 +1,92 @@
+// A disk is opened with a block size that isn't its own.
+
+import statutes { Store, root }
+import statutes/device { Address, Area, BlockSize, Device, DiskId }
+import statutes/simulated_disk { SimulatedDisk }
+import ./format { disk_from, format_3_large_blocks }
+import ./helpers { outline }
+
+// Keeps each area as one run of bytes, as a file would, and gives what it has of a short block.
+type Files { block_size: BlockSize, areas: Map<Area, List<u8>> = Map(), writes: Int = 0 }
+
+Files is Device {
+  fn id(self) -> DiskId { DiskId(1) }
+
+  fn block_size(self) -> BlockSize { @block_size }
+
+  fn read(self, address: Address) -> List<u8>? {
+    file = try @areas.get(address.area)
+    start = address.index * @block_size
+    if start < file.size { copy file[start..].first_items(@block_size) } else { none }
+  }
+
+  fn write(edit self, address: Address, take block: List<u8>) {
+    edit file = @areas.get_or_insert(address.area, [])
+    start = address.index * @block_size
+    if file.size < start + block.size { file.grow_to(start + block.size, 0) }
+    file[start..start + block.size].copy_from(block)
+    @writes += 1
+  }
+
+  fn sync(self) {}
+}
+
+// Copies the first 100 blocks of each area.
+fn Files.of(take disk: SimulatedDisk) -> Files {
+  var files = Files { block_size: with Device = edit disk { Device.block_size() } }
+  for area in Area.all {
+    for index in 0..100 {
+      address = Address { area, index }
+      found = with Device = edit disk { Device.read(address) }
+      if found is some(block) {
+        with Device = edit files { Device.write(address, block) }
+      }
+    }
+  }
+
+  files
+}
+
+fn Files.expect_refusal_at(self, block_size: BlockSize) {
+  var mistaken = Files { block_size, areas: @areas }
+  with Device = edit mistaken { expect Store.open() fails :wrong_block_size }
+  expect mistaken.writes == 0 and mistaken.areas == @areas
+}
+
+fn Files.expect_three_statutes(edit self) {
+  with Device = edit self {
+    var store = Store.open()
+    expect outline(edit store) == "(A B C)" and store.audit().nodes == 4
+    expect store.editions() == [1] and outline(edit store, as_at: 1) == "(A)"
+    expect store.audit_as_at(1).nodes == 2
+  }
+}
+
+const other_sizes: List<BlockSize> = [512, 2048, 4000, 8192, 16_384]
+
+test "an opening with the wrong block size is refused, and writes nothing" {
+  (own_size, wrong_sizes) = each<(BlockSize, List<BlockSize>)>((4096, other_sizes), (512, [4096]))
+  var files = Files { block_size: own_size }
+  with Device = edit files {
+    var store = Store.open()
+    for title in ["A", "B", "C"] {
+      store.amend((edit draft) => {
+        draft.insert(:last_in(root), :statute, title)
+        if title == "A" { draft.publish(1) }
+      })
+    }
+
+    if each(false, true) { store.checkpoint() }
+  }
+
+  for size in wrong_sizes { files.expect_refusal_at(size) }
+  files.expect_three_statutes()
+}
+
+test "so is one of a disk that an earlier version wrote, before and after it's opened rightly" {
+  var files = Files.of(try disk_from(format_3_large_blocks, 4096))
+  for _ in 0..2 {
+    for size in other_sizes { files.expect_refusal_at(size) }
+    files.expect_three_statutes()
+  }
+}
