@@ -1,10 +1,12 @@
 // A disk is opened with a block size that isn't its own.
 
-import statutes { Store, root }
+import random { Rng }
+import statutes { Options, StorageError, Store, root }
 import statutes/device { Address, Area, BlockSize, Device, DiskId }
-import statutes/simulated_disk { SimulatedDisk }
-import ./format { disk_from, format_3_large_blocks }
+import statutes/simulated_disk { Fate, SimulatedDisk }
+import ./format { disk_from, earlier_disks, format_3_large_blocks }
 import ./helpers { outline }
+import ./model { contents, random_habits }
 
 // Keeps each area as one run of bytes, as a file would, and gives what it has of a short block.
 type Files { block_size: BlockSize, areas: Map<Area, List<u8>> = Map(), writes: Int = 0 }
@@ -88,5 +90,79 @@ test "so is one of a disk that an earlier version wrote, before and after it's o
   for _ in 0..2 {
     for size in other_sizes { files.expect_refusal_at(size) }
     files.expect_three_statutes()
+  }
+}
+
+// Gives the wrong size for a disk whose blocks keep their addresses.
+type Misstated { block_size: BlockSize }
+
+Misstated is Device {
+  forward id, read, write, sync
+
+  fn block_size(self) -> BlockSize { @block_size }
+}
+
+// Opens the store and amends it, until the disk fails.
+fn work_at_random(edit rng: Rng) {
+  var store = Store.open(Options { log_blocks: 1 + rng.below(8) }), model = contents(edit store)
+  for _ in 0..rng.below(6) {
+    habits = random_habits(edit rng)
+    store.amend((edit draft) => model.amend_at_random(edit draft, edit rng, habits, changes: 5))
+  }
+}
+
+// Returns a disk of any version that a power cut has left, and whether that garbled any block.
+fn disk_at_random(edit rng: Rng) -> (SimulatedDisk, Bool) {
+  var disk = SimulatedDisk.new([256, 257, 512, 4096, 16_384][rng.below(5)])
+  with Device = edit disk { _ = Store.open() }
+  if rng.chance(0.5) and rng.choice(earlier_disks()) is some(earlier) { disk = earlier }
+  with Device = edit disk { Device.sync() }
+
+  disk.fail_after(rng.below([30, 100][rng.below(2)]))
+  with Device = edit disk {
+    work_at_random(edit rng) catch StorageError(:disk_failed | :in_doubt) {}
+  }
+
+  fate = Fate.all[rng.below(Fate.all.size)]
+  disk.cut_power_with(_ => fate)
+  (disk, fate == :garbled)
+}
+
+fn expect_refusal(is_harmed: Bool) {
+  expect Store.open() fails StorageError(failure)
+    and (failure == :wrong_block_size or (is_harmed and failure is :damaged(_)))
+}
+
+test "whatever a disk has been through, only its own block size opens it or writes to it" (
+  seed: Int,
+) {
+  set_time_limit(120s)
+  var rng = random.new(seed)
+  var (disk, is_harmed) = disk_at_random(edit rng)
+  var worn = copy disk
+  if rng.chance(0.3) {
+    flipped = Address { area: [Area.log, :fragments][rng.below(2)], index: rng.below(3) }
+    if worn.flip_bit(flipped, 130) { is_harmed = true }
+  }
+
+  files = Files.of(worn)
+  own = files.block_size
+  for number in [own - 1, own + 1, own / 2, own / 3, own * 2, 256, 256 + rng.below(16_129)] {
+    block_size = BlockSize.of(number) else continue
+    if block_size == own { continue }
+    var mistaken = Files { block_size, areas: files.areas }
+    with Device = edit mistaken { expect_refusal(is_harmed) }
+    expect mistaken.writes == 0
+
+    with Device = edit worn {
+      with Device = Misstated { block_size } { expect_refusal(is_harmed) }
+    }
+
+    expect worn.counts.writes == disk.counts.writes
+  }
+
+  with Device = edit disk { _ = Store.open() }
+  with Device = edit worn {
+    _ = Store.open() catch StorageError(:damaged(_)) { expect is_harmed }
   }
 }

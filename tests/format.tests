@@ -38,6 +38,12 @@ pub fn disk_from(listing: [u8], block_size: BlockSize = 256) -> SimulatedDisk? {
 
 pub fn format_1_disk() -> SimulatedDisk { disk_from(format_1) else panic("the listing is valid") }
 
+pub fn earlier_disks() -> List<SimulatedDisk> {
+  [(format_1, 256), (format_2, 256), (format_3, 256), (format_3_large_blocks, 4096)].map(
+    ((listing, block_size)) => disk_from(listing, block_size) else panic("the listing is valid")
+  )
+}
+
 test "a disk in format 1 can be read and amended" with Device = format_1_disk() {
   var store = Store.open()
   sections = List.filled_by(20, n => "{n}").join(" ")
