@@ -17,6 +17,7 @@
 11. A rewording changes one node's text, and nothing else.
 12. A revival brings its branch back just as it stood, ids included, or it changes nothing.
 13. A revival changes no edition that's already published.
+14. An opening with the wrong block size never changes my library.
 
 ## Other rules that a user would notice
 - The root can't be moved, reworded, repealed or given siblings.

@@ -78,6 +78,8 @@ A disk is known by `Device.id`, and not by what it holds:
 - **Blocks that are copied to another disk** make a different disk, which the original's Store refuses.
 - **A copy of a `SimulatedDisk` value** counts as the same disk, if it's made after the disk was first opened. Nothing stops a Store from being used under both, which can lose amendments.
 
+A disk keeps the block size that it was first opened with. Opening it with another fails with `:wrong_block_size`, or perhaps `:damaged` if the disk is also harmed, and writes nothing. That goes for a disk that an earlier version wrote, too. **The mistake can't be detected if the provider returns nothing for the start of the log,** as one may for a file that's shorter than one block. A small library then looks like a new disk, and is overwritten, while a larger one is refused as `:damaged`. So have a provider return what it has of a block that's cut short.
+
 `SimulatedDisk` counts its requests, can fail at any of them, and loses, tears or garbles unsynced writes at a power cut. Any other provider of the port in device.stet can take its place. It has to keep six areas, of which `:editions` is new in format 3. It also has to give each disk an id of its own, and one that wraps another provider forwards `id`.
 
 ## How it works
@@ -195,7 +197,8 @@ It's also only tested that `amend` commits nothing when its closure fails, and t
 - **Damage.** A bit is flipped in each block in turn, and has to be reported or do no harm.
 - **Power cuts and damage together.** Amendments, checkpoints and openings are cut short at random, and a bit of the log or the watermark flips, before or after. Opening has to fail with `:damaged`, or give every amendment whole, less at most the last.
 - **Costs.** Tests count the pages that a section takes, and the blocks that a move writes, both for a large branch and for one whose nodes were added far apart. Others count what editions and revivals cost, and check that an old text's pages are used again. The audit checks that no page but the root's is under a quarter full.
-- **The format.** A disk in each format still has to open. Opening one in format 1 or 2 turns it into format 3, with no editions, and the earlier versions refuse that.
+- **The format.** A disk in each format still has to open. Opening one in format 1, 2 or 3 turns it into format 4, which the earlier versions refuse.
+- **Block sizes.** Disks in each format are amended at random, lose power and have a bit flipped. Opening one with another size has to fail without a write, and its own size mustn't be taken for a wrong one.
 
 ## What's checked as it runs
 Each block's checksum and each page's layout are checked as they're read. A commit checks that each page fits its block, a rejoin checks that its two pages are at the same level, a reading as at a date checks that it hasn't come to a page that was overwritten without a copy, and indexes and sums that aren't proved are checked too. Those four panic if they fail.

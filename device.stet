@@ -28,6 +28,7 @@ pub port Device {
   // has to give the same answer for as long as a Store is open on it, even after a power cut.
   id() -> DiskId
 
+  // This has to be the size that the disk was written with.
   block_size() -> BlockSize
 
   // Returns what was last written to a block, or none if nothing ever was.

@@ -32,7 +32,8 @@ pub unique type Store { amendment: Amendment }
 pub unique type Amendment { tree: Tree }
 
 // Opens the store that's on the disk, or makes one if the disk is new. Do this again after a power
-// cut. A Store that was opened earlier can't commit anything more.
+// cut. A Store that was opened earlier can't commit anything more. If the disk was written with
+// another block size, this fails and writes nothing.
 pub fn Store.open(options: Options = Options {}) -> Store fails StorageError uses Device {
   Store { amendment: Amendment { tree: Tree.open(options) } }
 }

@@ -48,6 +48,12 @@ pub fn load(address: Address) -> Found {
   unseal(address, take bytes else return :blank)
 }
 
+pub fn is_intact_with_size(address: Address, block_size: BlockSize) -> Bool {
+  found = Device.read(address) catch _ { fail StorageError.disk_failed }
+  bytes = take found else return false
+  bytes.size == block_size and unseal(address, bytes) is :intact(_)
+}
+
 pub fn store(address: Address, epoch: u64, payload: [u8], block_size: BlockSize) {
   require header_size + payload.size <= block_size
 

@@ -4,6 +4,10 @@
 // names the current epoch, so a torn label leaves the previous one. Records follow, each in blocks
 // of its own. No block is written twice in an epoch, so a torn write can't harm an earlier record.
 //
+// A label's payload is a text that names the format, and then the disk's block size (2 bytes).
+// Block 0 is in the same place whatever size it's read with, so a wrong one is noticed there.
+// Formats 1 to 3 had only the text.
+//
 // A record block's payload has the index of its record's first block (8 bytes), whether it's the
 // record's last block (1 byte), and then its share of the record.
 //
@@ -19,8 +23,12 @@ import ./errors { StorageError }
 
 part proofs/log
 
-const label_text = "statutes, format 3"
-const earlier_label_texts: List<Text> = ["statutes, format 1", "statutes, format 2"]
+const label_text = "statutes, format 4"
+
+const earlier_label_texts: List<Text> = [
+  "statutes, format 1", "statutes, format 2", "statutes, format 3",
+]
+
 const watermark_address = Address { area: :watermark, index: 0 }
 const first_record_index = 2
 const record_header_size = 9
@@ -111,7 +119,8 @@ pub fn Log.open() -> Log fails StorageError {
   // If only the program stopped, some of what's about to be read could still be lost.
   Device.sync() catch _ { fail StorageError.disk_failed }
 
-  epoch = max(labeled_epoch(address_of(0)), labeled_epoch(address_of(1)))
+  block_size = Device.block_size()
+  epoch = max(labeled_epoch(address_of(0), block_size), labeled_epoch(address_of(1), block_size))
 
   // A new disk can have a torn first label, but nothing else.
   if epoch == 0
@@ -119,18 +128,33 @@ pub fn Log.open() -> Log fails StorageError {
     fail StorageError.damaged(label_address(1))
   }
 
-  Log { block_size: Device.block_size(), epoch, next_index: first_record_index }
+  Log { block_size, epoch, next_index: first_record_index }
 }
 
 // Returns 0 if there's no label at this address.
-fn labeled_epoch(address: Address) -> u64 {
+fn labeled_epoch(address: Address, block_size: BlockSize) -> u64 {
   :intact(label) = block.load(address) else return 0
-  if label.payload != label_text.bytes
-      and earlier_label_texts.all(text => label.payload != text.bytes) {
-    fail StorageError.damaged(address)
+  is_own_size = if earlier_label_texts.any(text => label.payload == text.bytes) {
+    has_blocks_of(block_size)
+  } else {
+    stated = label.payload.strip_prefix(label_text)?.le16(0) else fail StorageError.damaged(address)
+    stated == block_size
   }
 
+  if not is_own_size { fail StorageError.wrong_block_size }
   label.epoch
+}
+
+// Tests a disk whose label doesn't give its block size. With a wrong size, only the first block of
+// an area can be found. With the right one, power cuts leave at least one of the last two of these,
+// since the root's page is only written while the log has a record.
+fn has_blocks_of(block_size: BlockSize) -> Bool {
+  witnesses = [
+    address_of(1),
+    address_of(first_record_index),
+    Address { area: :fragments, index: 1 },
+  ]
+  witnesses.any(address => block.is_intact_with_size(address, block_size))
 }
 
 // Returns none at the end of the log.
@@ -326,9 +350,10 @@ pub fn Log.start_epoch(edit self) fails StorageError {
 
   claim if succeeds { @size() == 0 and @records == [] }
 
+  label = concat([label_text, u16(@block_size).le_bytes()])
   {
     Device.sync()
-    block.store(label_address(@epoch + 1), @epoch + 1, label_text, @block_size)
+    block.store(label_address(@epoch + 1), @epoch + 1, label, @block_size)
     Device.sync()
   } catch _ {
     fail StorageError.disk_failed
@@ -358,13 +383,13 @@ pub fn Log.check_is_current(self) fails StorageError {
   }
 
   other_address = label_address(@epoch + 1)
-  other = labeled_epoch(other_address)
+  other = labeled_epoch(other_address, @block_size)
   if other == 0 { fail StorageError.damaged(other_address) }
   if other >= @epoch { fail StorageError.superseded }
 
   // Once there's a record, carrying on is safer, since the next checkpoint writes a good label.
   own_address = label_address(@epoch)
-  if @size() == 0 and labeled_epoch(own_address) != @epoch {
+  if @size() == 0 and labeled_epoch(own_address, @block_size) != @epoch {
     fail StorageError.damaged(own_address)
   }
 }

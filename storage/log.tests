@@ -113,6 +113,6 @@ test "a log notices that another has taken over" {
 
 test "a label in another format is refused" {
   var (disk, _) = disk_with([])
-  with Device = edit disk { block.store(address_of(0), 2, "statutes, format 4", 256) }
+  with Device = edit disk { block.store(address_of(0), 2, "statutes, format 5", 256) }
   expect recovered(edit disk) fails :damaged(Address { area: :log, index: 0 })
 }
