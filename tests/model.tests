@@ -20,7 +20,7 @@ pub fn contents(edit store: Store) -> Model {
   Model { lines: lines_as_at(edit store, none), editions }
 }
 
-fn lines_as_at(edit store: Store, as_at: Int?) -> List<Line> {
+pub fn lines_as_at(edit store: Store, as_at: Int?) -> List<Line> {
   var lines = List<Line>()
   store.walk(root, node => {
     lines.push(Line { id: node.id, depth: node.depth, kind: node.kind, text: node.text })
@@ -97,7 +97,7 @@ fn Model.put(edit self, branch: [Line], place: Place) {
 
 fn Model.has(self, id: NodeId) -> Bool { @lines.any(line => line.id == id) }
 
-fn Model.revive(edit self, id: NodeId, date: Int, place: Place) {
+pub fn Model.revive(edit self, id: NodeId, date: Int, place: Place) {
   edition = @editions.last_where(it => it.date <= date) else fail Refusal.no_edition(date)
   then = Model { lines: edition.lines }
   at = then.position(id)

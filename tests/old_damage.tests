@@ -1,9 +1,11 @@
 // Damage to what only editions need, and what it means for amendments and the audit.
 
-import statutes { NodeId, StorageError, Store, root }
-import statutes/device { Address, Device }
+import random { Rng }
+import statutes { Options, Refusal, NodeId, StorageError, Store, root }
+import statutes/device { Address, Area, Device }
 import statutes/simulated_disk { SimulatedDisk }
 import ./helpers { outline, publish }
+import ./model { Edition, Habits, Line, Model, lines_as_at, random_habits }
 
 with Device = SimulatedDisk.new()
 
@@ -41,4 +43,112 @@ test "damage to a repealed statute doesn't stop another from growing, and is sti
   expect outline(edit store, new, as_at: 1) == "New"
   expect store.children(new, as_at: 2).map(node => node.text) == List.filled(3000, text)
   expect store.audit_as_at(2).nodes == 3002
+}
+
+const cramped = Options { cache_pages: 4, log_blocks: 30 }
+
+// Makes an amendment that reads no edition, and may publish one.
+fn amend_the_present(edit store: Store, edit model: Model, edit rng: Rng) {
+  habits = Habits { ..random_habits(edit rng), revivals: 0.0 }
+  store.amend((edit draft) => {
+    for _ in 0..rng.below(15) { model.change_at_random(edit draft, edit rng, habits) }
+    if rng.chance(0.6) {
+      draft.publish(model.editions.size)
+      model.editions.push(Edition { date: model.editions.size, lines: model.lines })
+    }
+  })
+}
+
+// A revival may only fail if a walk of its branch would.
+fn try_a_revival(edit store: Store, edit model: Model, edit rng: Rng) {
+  edition = rng.choice(model.editions) else return
+  id = edition.lines[rng.below(edition.lines.size)].id
+  store.amend((edit draft) => draft.revive(id, edition.date, :last_in(root))) catch e {
+    if e is not Refusal(_) {
+      expect outline(edit store, id, as_at: edition.date) fails :damaged(_)
+    }
+
+    return
+  }
+
+  model.revive(id, edition.date, :last_in(root))
+}
+
+fn is_stopped_by<E>(flipped: Address, call: fn() fails E | StorageError) -> Bool fails E {
+  call() catch StorageError(failure) {
+    expect failure == :damaged(flipped)
+    return true
+  }
+
+  false
+}
+
+// Whether the damage stops each edition's walk, and its audit. One that isn't stopped is right.
+fn harm_to(edit store: Store, editions: [Edition], flipped: Address) -> List<(Bool, Bool)> {
+  editions.map(edition => {
+    stops_walk = is_stopped_by(flipped, () => {
+      lines = lines_as_at(edit store, edition.date)
+      expect lines == edition.lines
+    })
+
+    (stops_walk, is_stopped_by(flipped, () => { _ = store.audit_as_at(edition.date) }))
+  })
+}
+
+fn expect_amendable(edit store: Store, take model: Model, edit rng: Rng, flipped: Address) {
+  published = model.editions.size
+  harm = harm_to(edit store, model.editions, flipped)
+  for _ in 0..4 {
+    amend_the_present(edit store, edit model, edit rng)
+    try_a_revival(edit store, edit model, edit rng)
+  }
+
+  // This takes every free page, and some new ones.
+  text = "x".repeat(256 * (store.audit().free_pages + 2))
+  id = store.amend((edit draft) => draft.insert(:last_in(root), :statute, text))
+  model.lines.push(Line { id, depth: 1, kind: :statute, text })
+
+  store = Store.open(cramped)
+  expect lines_as_at(edit store, none) == model.lines and store.audit().nodes == model.lines.size
+  expect harm_to(edit store, model.editions[..published], flipped) == harm
+}
+
+// How many blocks of an area have been written, up to its last.
+fn size_of(area: Area) -> Size {
+  var size = 0
+  for index in 0..1000 {
+    if Device.read(Address { area, index }) is not none { size = index + 1 }
+  }
+
+  size
+}
+
+test "damage that the audit passes stops no amendment, and harms the editions no more or less" (
+  seed: Int,
+) {
+  set_time_limit(120s)
+  var disk = SimulatedDisk.new(256), rng = random.new(seed), model = Model {}
+  with Device = edit disk {
+    var store = Store.open(cramped)
+    for _ in 0..rng.below(10) { amend_the_present(edit store, edit model, edit rng) }
+    if model.lines.size > 1 and rng.chance(0.7) {
+      store.amend((edit draft) => draft.repeal(model.lines[1].id))
+      model.lines.remove_range(1, model.branch_end(1))
+    }
+
+    store.checkpoint()
+  }
+
+  for area in [Area.fragments, :fragments] {
+    size = with Device = edit disk { size_of(area) }
+    flipped = Address { area, index: rng.below(max(size, 1)) }
+    var worn = copy disk
+    if not worn.flip_bit(flipped, 3) { continue }
+    with Device = edit worn {
+      var store = Store.open(cramped)
+      if not is_stopped_by(flipped, () => { _ = store.audit() }) {
+        expect_amendable(edit store, model, edit rng, flipped)
+      }
+    }
+  }
 }
