@@ -30,6 +30,7 @@
 - An open store stops writing if the older of the log's two labels becomes unreadable, or if the newer one does while the log is empty. Its commits and checkpoints then fail with `:damaged`, and opening the store again mends the label.
 - `audit` takes a page from memory if it's there. To check the disk itself, audit a store that's just been opened.
 - `audit` doesn't read the editions. Each has its own audit.
+- Once a damaged page of old law has been overwritten, the editions that need it go on naming its block as `:damaged`, though the block is now sound. Restoring that block from a backup would harm the present law.
 - `children` also reads the parent's own text, which is slow if that takes many pages.
 - A repeal or a rewording frees pages for reuse, but doesn't erase their text, and the disk never shrinks. Each id that was ever committed keeps 4 bytes, and each text of over about a quarter of a page uses up an id of its own.
 - If an insertion, a move, a rewording, a repeal, a revival or a request to publish fails with a `StorageError`, the whole amendment fails, even if the caller catches that failure and carries on. That includes a revival's reading of its edition. A refusal, or a failure in just reading the draft, can be caught.

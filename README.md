@@ -90,7 +90,7 @@ A disk keeps the block size that it was first opened with. Opening it with anoth
 - **Rewording.** The node's entry is changed in its page. A long text's pieces are freed first, so the new text can have their pages. They're then found by way of the node's first child, which takes a page for each level of its children.
 - **Reviving.** The branch is read from its edition into memory, and its ids are looked up in the present law. If none is there, its entries are added one at a time, as an insertion's are, but with their old ids.
 - **Committing.** An amendment's changes to pages are one record in a write-ahead log, with one sync. Pages are written to their own blocks at a checkpoint, which empties the log by starting a new *epoch*. Two *labels* take turns to name the current one. Before it writes any page, a checkpoint or an opening syncs a *watermark* that says how far the log reaches, and recovery refuses a log that ends sooner.
-- **Editions.** The present law stays in its own pages, and an edition shares each one until it's next written. The commit that writes it also copies its earlier bytes to the *archive*, where a B-tree finds them by page and date. A page that's freed is only copied when it's used again, and only if an edition had it.
+- **Editions.** The present law stays in its own pages, and an edition shares each one until it's next written. The commit that writes it also copies its earlier bytes to the *archive*, where a B-tree finds them by page and date. A page that's freed is only copied when it's used again, and only if an edition had it. If it's damaged by then, the index records that it's lost, and the commit goes ahead.
 
 tree/ has the first six, and storage/ has the last two.
 
@@ -203,7 +203,9 @@ It's also only tested that `amend` commits nothing when its closure fails, and t
 ## What's checked as it runs
 Each block's checksum and each page's layout are checked as they're read. A commit checks that each page fits its block, a rejoin checks that its two pages are at the same level, a reading as at a date checks that it hasn't come to a page that was overwritten without a copy, and indexes and sums that aren't proved are checked too. Those four panic if they fail.
 
-No page or record is repaired, so one flipped bit in the log can leave a disk that won't open. An amendment that has to copy a damaged page for an edition, or use a damaged part of the archive's index, fails with `:damaged`. Some damage gets past the checks:
+No page or record is repaired, so one flipped bit in the log can leave a disk that won't open. Damage to a page of old law that only editions need stops no amendment, except a revival that has to read it. Each reading, audit or revival of an edition that needs the page fails with `:damaged`, even after its block has been used again. An amendment that has to use a damaged part of the archive's index fails with `:damaged`.
+
+Some damage gets past the checks:
 - **Rot in the log's very last record** looks like a power cut, so that amendment is dropped whole. Calling `checkpoint` before you stop leaves no such record. Once a checkpoint or an opening has begun to write its pages, the rot is reported as `:damaged`. That takes a watermark, so part of the amendment can still remain if it was the first version of this package that was cut short.
 - **A log that's been cut short** loses the amendments in the missing blocks.
 - **A block with a good checksum but the wrong contents,** such as an older copy of itself or a forgery, can give a wrong answer, or make a call panic or hang.

@@ -5,17 +5,20 @@
 // - An edition's has the topic -1, and its date as the number.
 // - A page has one for each edition after which it was written. The topic is 8 * index + area, and
 //   the number is -1 - date, which puts the latest first. The value is the archive's page with the
-//   copy, or 0 if no edition had those bytes.
+//   copy, or 0 if no edition had those bytes, or -1 if they were damaged and so couldn't be copied.
+//   Format 3 didn't have the last of those.
 // - A page that's freed while an edition shares it is *held*, and is only copied if it's used
 //   again, so that a large branch can be dropped without copying it. Those rows have a bit for
 //   each of 32 pages. The topic is -2 - area, and the number is index / 32.
 
 import ../device { Address }
 import ./archive { Key }
+import ./errors { StorageError }
 import ./pager { Pager }
 
 const dates_topic = -1
 const no_copy = 0
+const lost_copy = -1
 
 // What an amendment means for the editions. None of it is in the archive until it's committed.
 pub type Pending {
@@ -56,6 +59,7 @@ pub fn locate(edit pager: Pager, address: Address, date: Int) -> Address {
 
   first_write = archive.last_up_to(edit pager, write_key(address, date)) else return address
   if first_write.value == no_copy { panic("an edition only leads to pages that it had") }
+  if first_write.value == lost_copy { fail StorageError.damaged(address) }
   archive.address_of(first_write.value)
 }
 
@@ -93,13 +97,15 @@ fn Pending.keep(self, edit pager: Pager, address: Address, last: Int) {
     return archive.set(edit pager, write_key(address, last), no_copy)
   }
 
-  earlier = pager.read_committed(address)
-  if is_added {
-    set_held(edit pager, address, false)
-  } else if earlier == pager.read(address) {
-    return
+  if is_added { set_held(edit pager, address, false) }
+
+  // Only the editions need these bytes now, so only they should fail. If the disk merely failed,
+  // the bytes may still be there, so that stops the commit.
+  earlier = pager.read_committed(address) catch StorageError(:damaged(_)) {
+    return archive.set(edit pager, write_key(address, last), lost_copy)
   }
 
+  if not is_added and earlier == pager.read(address) { return }
   page = archive.add_page(edit pager, earlier)
   archive.set(edit pager, write_key(address, last), page)
 }

@@ -1,7 +1,7 @@
 // Power cuts, damage and a failing disk, as they bear on editions.
 
 import statutes { StorageError, Store, root }
-import statutes/device { Address, Area, Device }
+import statutes/device { Address, Area, Device, DeviceFailed }
 import statutes/simulated_disk { Fate, SimulatedDisk }
 import ./editions { as_enacted, as_revised, enact_bees, revise_bees }
 import ./helpers { outline, publish }
@@ -79,7 +79,18 @@ test "a flipped bit in any page that an edition is read from is reported" {
   expect reported.has(:editions)
 }
 
-test "an amendment doesn't overwrite a damaged page that an edition needs" {
+type FailingBlock { address: Address }
+
+FailingBlock is Device {
+  forward id, block_size, write, sync
+
+  fn read(self, address: Address) -> List<u8>? {
+    if address == @address { fail DeviceFailed {} }
+    Device.read(address)
+  }
+}
+
+test "a page that an edition needs is given up if it's damaged, but not if the disk merely fails" {
   with Device = SimulatedDisk.new(256) {
     var store = Store.open()
     text = "x".repeat(1000)
@@ -89,13 +100,20 @@ test "an amendment doesn't overwrite a damaged page that an edition needs" {
     for _ in 0..2 { store = Store.open() }
 
     freed = Address { area: :fragments, index: 2 }
-    expect Device.flip_bit(freed, 130)
-    expect store.amend(
-      (edit draft) => draft.insert(:last_in(root), :section, "y".repeat(1000))
-    ) fails StorageError(:damaged(address)) and address == freed
+    new = "y".repeat(1000)
+    with Device = FailingBlock { address: freed } {
+      expect store.amend(
+        (edit draft) => draft.insert(:last_in(root), :section, new)
+      ) fails StorageError.disk_failed
+    }
 
-    expect Device.flip_bit(freed, 130)
     expect outline(edit store) == "" and outline(edit store, as_at: 1) == "({text})"
+
+    store = Store.open()
+    expect Device.flip_bit(freed, 130)
+    store.amend((edit draft) => draft.insert(:last_in(root), :section, new))
+    expect outline(edit store) == "({new})"
+    expect outline(edit store, as_at: 1) fails :damaged(address) and address == freed
   }
 }
 
