@@ -22,6 +22,9 @@ const format_3: [u8] = embed "format_3.txt"
 // This one has blocks of 4,096 bytes. Its log has the statutes A, B and C, and edition 1 has A.
 pub const format_3_large_blocks: [u8] = embed "format_3_large_blocks.txt"
 
+// This one has two editions. The first has lost a page, whose block has been used again.
+const format_4: [u8] = embed "format_4.txt"
+
 pub fn disk_from(listing: [u8], block_size: BlockSize = 256) -> SimulatedDisk? {
   var disk = SimulatedDisk.new(block_size)
   for line in (try listing.utf8()).lines() {
@@ -124,5 +127,16 @@ test "a branch can be revived from an edition that an earlier version published"
     found = contents(edit store)
     expect found.lines == edition.lines and found.editions == before.editions
     expect store.audit().nodes == edition.lines.size
+  }
+}
+
+test "a disk in format 4 still knows which page an edition has lost" {
+  with Device = try disk_from(format_4) {
+    var store = Store.open()
+    hives = "hive ".repeat(80)
+    expect outline(edit store) == "(Act {hives} Law)" and store.audit().nodes == 4
+    expect outline(edit store, as_at: 2) == "(Act {hives})"
+    expect store.node(NodeId(2), as_at: 1).text == "Act"
+    expect outline(edit store, as_at: 1) fails :damaged(Address { area: :fragments, index: 2 })
   }
 }
