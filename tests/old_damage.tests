@@ -152,3 +152,37 @@ test "damage that the audit passes stops no amendment, and harms the editions no
     }
   }
 }
+
+fn enact_and_publish(edit store: Store) {
+  store.amend((edit draft) => {
+    draft.insert(:last_in(draft.insert(:last_in(root), :statute, "Act")), :clause, "Clause")
+    draft.publish(1)
+  })
+}
+
+test "the audit names damage that would stop amendments, though the present law reads" {
+  var store = Store.open()
+  enact_and_publish(edit store)
+  store.checkpoint()
+
+  // No reading needs the table of parents while there's one page, but the first split does.
+  (area, index) = each((Area.editions, 0), (Area.editions, 1), (Area.parents, 0))
+  expect Device.flip_bit(Address { area, index }, if area == :parents { 130 } else { 200 })
+  store = Store.open()
+  expect outline(edit store) == "(Act(Clause))"
+  expect store.audit() fails StorageError(:damaged(address)) and address == Address { area, index }
+}
+
+test "the audit names a label that has rotted since the opening" {
+  var store = Store.open()
+  enact_and_publish(edit store)
+  label = Address { area: :log, index: each(0, 1) }
+  expect Device.flip_bit(label, 200)
+  expect store.audit() fails StorageError(:damaged(address)) and address == label
+
+  // The older label stops a commit at once, and the newer one does after a checkpoint.
+  expect is_stopped_by(label, () => {
+    store.checkpoint()
+    publish(edit store, 2)
+  })
+}
