@@ -139,7 +139,7 @@ test "damage that the audit passes stops no amendment, and harms the editions no
     store.checkpoint()
   }
 
-  for area in [Area.fragments, :fragments] {
+  for area in [Area.fragments, :fragments, :homes, :parents, :editions, :editions, :watermark] {
     size = with Device = edit disk { size_of(area) }
     flipped = Address { area, index: rng.below(max(size, 1)) }
     var worn = copy disk
@@ -185,4 +185,52 @@ test "the audit names a label that has rotted since the opening" {
     store.checkpoint()
     publish(edit store, 2)
   })
+}
+
+// Writes every page, and some new ones, both before and after a new edition.
+fn amend_everything(edit store: Store, date: Int) {
+  for round in 0..2 {
+    store.amend((edit draft) => {
+      for node in draft.children(root) { draft.repeal(node.id) }
+      draft.insert(:last_in(root), :statute, "{round}".repeat(3000))
+      draft.publish(date + round)
+    })
+  }
+}
+
+test "the audit fails for just those blocks of the editions whose damage can stop an amendment" {
+  set_time_limit(120s)
+
+  // The index has one level after the fewest of these editions, and three after the most.
+  editions = each(1, 12, 25, 60)
+  var disk = SimulatedDisk.new(256)
+  size = with Device = edit disk {
+    var store = Store.open()
+    act = store.amend((edit draft) => draft.insert(:last_in(root), :statute, "Act"))
+    for date in 0..editions {
+      store.amend((edit draft) => {
+        draft.reword(act, "{date}")
+        draft.insert(:last_in(act), :clause, "")
+        draft.publish(date)
+      })
+    }
+
+    if each(false, true) {
+      store.amend((edit draft) => draft.insert(:last_in(act), :clause, "Since then"))
+    }
+
+    store.checkpoint()
+    size_of(:editions)
+  }
+
+  for index in 0..size {
+    var worn = copy disk
+    flipped = Address { area: :editions, index }
+    expect worn.flip_bit(flipped, 3)
+    with Device = edit worn {
+      var store = Store.open()
+      stops_audit = is_stopped_by(flipped, () => { _ = store.audit() })
+      expect stops_audit == is_stopped_by(flipped, () => amend_everything(edit store, editions))
+    }
+  }
 }
