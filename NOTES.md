@@ -18,6 +18,7 @@
 12. A revival brings its branch back just as it stood, ids included, or it changes nothing.
 13. A revival changes no edition that's already published.
 14. An opening with the wrong block size never changes my library.
+15. If a store that I've just opened passes its audit, no damage that's already on the disk stops an amendment, except a revival that needs the damaged part.
 
 ## Other rules that a user would notice
 - The root can't be moved, reworded, repealed or given siblings.
@@ -29,7 +30,7 @@
 - Opening a store always writes to the disk, since it empties the log.
 - An open store stops writing if the older of the log's two labels becomes unreadable, or if the newer one does while the log is empty. Its commits and checkpoints then fail with `:damaged`, and opening the store again mends the label.
 - `audit` takes a page from memory if it's there. To check the disk itself, audit a store that's just been opened.
-- `audit` doesn't read the editions. Each has its own audit.
+- `audit` always reads the log's two labels, so it needs its own disk, and fails if either is unreadable.
 - Once a damaged page of old law has been overwritten, the editions that need it go on naming its block as `:damaged`, though the block is now sound. Restoring that block from a backup would harm the present law.
 - `children` also reads the parent's own text, which is slow if that takes many pages.
 - A repeal or a rewording frees pages for reuse, but doesn't erase their text, and the disk never shrinks. Each id that was ever committed keeps 4 bytes, and each text of over about a quarter of a page uses up an id of its own.

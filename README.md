@@ -194,7 +194,7 @@ It's also only tested that `amend` commits nothing when its closure fails, and t
 - **Power cuts and failures.** The power is cut at every request of a run, and again during recovery. Each request is also made to fail alone, with the store carrying on. Each amendment has to be wholly present or wholly absent, and none that was committed may be lost.
 - **Several stores.** They take turns on one disk while it fails and a label rots. Only the latest may commit, and nothing that was committed may be lost without an error.
 - **Several disks.** Random calls are made under random disks. Each has to fail with `:wrong_disk` or be right, and none may write to another store's disk.
-- **Damage.** A bit is flipped in each block in turn, and has to be reported or do no harm.
+- **Damage.** A bit is flipped in each block in turn, and has to be reported or do no harm. Random libraries that pass their audit with a flipped bit have to go on taking amendments, with just the same editions unreadable. In an index of up to three levels, the audit has to fail for just the blocks that stop an amendment.
 - **Power cuts and damage together.** Amendments, checkpoints and openings are cut short at random, and a bit of the log or the watermark flips, before or after. Opening has to fail with `:damaged`, or give every amendment whole, less at most the last.
 - **Costs.** Tests count the pages that a section takes, and the blocks that a move writes, both for a large branch and for one whose nodes were added far apart. Others count what editions and revivals cost, and check that an old text's pages are used again. The audit checks that no page but the root's is under a quarter full.
 - **The format.** A disk in each format still has to open. Opening one in format 1, 2 or 3 turns it into format 4, which the earlier versions refuse.
@@ -203,7 +203,9 @@ It's also only tested that `amend` commits nothing when its closure fails, and t
 ## What's checked as it runs
 Each block's checksum and each page's layout are checked as they're read. A commit checks that each page fits its block, a rejoin checks that its two pages are at the same level, a reading as at a date checks that it hasn't come to a page that was overwritten without a copy, and indexes and sums that aren't proved are checked too. Those four panic if they fail.
 
-No page or record is repaired, so one flipped bit in the log can leave a disk that won't open. Damage to a page of old law that only editions need stops no amendment, except a revival that has to read it. Each reading, audit or revival of an edition that needs the page fails with `:damaged`, even after its block has been used again. An amendment that has to use a damaged part of the archive's index fails with `:damaged`.
+No page or record is repaired, so one flipped bit in the log can leave a disk that won't open. Damage to a page of old law that only editions need stops no amendment, except a revival that has to read it. Each reading, audit or revival of an edition that needs the page fails with `:damaged`, even after its block has been used again.
+
+Damage to the present law, to a label or to part of the archive's index can stop amendments. `audit` reads every such block, and fails with `:damaged`, naming it. **So if a store that's just been opened passes its audit, no damage that's already on the disk stops an amendment,** except a revival that needs the damaged part. Damage that only harms an edition's reading is left to `audit_as_at`.
 
 Some damage gets past the checks:
 - **Rot in the log's very last record** looks like a power cut, so that amendment is dropped whole. Calling `checkpoint` before you stop leaves no such record. Once a checkpoint or an opening has begun to write its pages, the rot is reported as `:damaged`. That takes a watermark, so part of the amendment can still remain if it was the first version of this package that was cut short.

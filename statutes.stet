@@ -160,7 +160,8 @@ pub fn Amendment.parent(edit self, id: NodeId, as_at: Int? = none) -> NodeId?
   @tree.parent(id, as_at)
 }
 
-// Checks the present law against the store's rules, and counts it. This reads all of its pages.
+// Checks the present law against the store's rules, and counts it. This reads all of its pages, and
+// each other block whose damage could stop an amendment that isn't a revival.
 pub fn Store.audit(edit self) -> Census fails Flaw | StorageError uses Device {
   @amendment.tree.audit()
 }

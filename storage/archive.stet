@@ -112,6 +112,24 @@ fn split_if_too_large(edit pager: Pager, page: Int) -> Row? {
   Row { key: row_at(second_half, 0).key, value: add_page(edit pager, Frozen.of(second_half)) }
 }
 
+// Reads each page of the index that a search for a wanted key could come to. `wants_any` is given
+// the first key of a lower page and that of the next, and says if a key in that range is wanted.
+pub fn check_index(edit pager: Pager, wants_any: fn(Key, Key) -> Bool) {
+  header = read_header(edit pager)
+  highest = Key { topic: Int.max_value(), number: Int.max_value() }
+  var waiting: List<(Int, Int, Key)> = [(header.top, header.levels_below, highest)]
+  while waiting.pop() is some((page, levels_below, page_end)) {
+    rows = read_rows(edit pager, page)
+    if levels_below <= 0 { continue }
+    var end = page_end
+    for at in reverse 0..rows.value.size / row_size {
+      row = row_at(rows.value, at)
+      if wants_any(row.key, end) { waiting.push((row.value, levels_below - 1, end)) }
+      end = row.key
+    }
+  }
+}
+
 // Returns the last row of a page whose key is no greater than this one, with its position.
 fn search(edit pager: Pager, page: Int, key: Key) -> (Int, Row) {
   claim pager.is_unchanged_from(old pager)

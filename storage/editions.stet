@@ -110,6 +110,18 @@ fn Pending.keep(self, edit pager: Pager, address: Address, last: Int) {
   archive.set(edit pager, write_key(address, last), page)
 }
 
+// Reads each page of the index that `record` could need, now or after later editions. That's all
+// of them but those in the middle of the earlier dates, or of one page's earlier writes.
+pub fn check_index(edit pager: Pager) {
+  last = latest(edit pager) else return
+  archive.check_index(edit pager, (first, end) => {
+    is_past = first.topic == dates_topic or (first.topic >= 0 and first.number != ~last)
+
+    // A page's next row goes before its others, and so after the last row of another topic.
+    not is_past or first.topic != end.topic
+  })
+}
+
 fn write_key(address: Address, date: Int) -> Key {
   Key { topic: 8 * address.index + Int(address.area), number: ~date }
 }

@@ -394,6 +394,13 @@ pub fn Log.check_is_current(self) fails StorageError {
   }
 }
 
+// Fails if either label can't be read. Even this log's own would stop commits after a checkpoint.
+pub fn Log.check_labels(self) fails StorageError {
+  for address in [address_of(0), address_of(1)] {
+    if labeled_epoch(address, @block_size) == 0 { fail StorageError.damaged(address) }
+  }
+}
+
 // Recovery reads back the records that were appended, whole and in order. It may lack some from the
 // end, but none of the first `synced`. `written` is the disk as it would be if every append had
 // finished, and `found` is what a power cut has left.

@@ -290,6 +290,12 @@ pub fn Pager.read_committed(edit self, address: Address) -> Page {
   page
 }
 
+// Reads the log's labels, which every commit relies on.
+pub fn Pager.check_labels(self) {
+  @check_is_own_disk()
+  @log.check_labels()
+}
+
 // The pages that a commit would write.
 pub fn Pager.drafted(self) -> List<Address> { @draft.keys() }
 

@@ -53,6 +53,7 @@ pub fn audit(edit pages: Pages, version: Version = :present) -> Census {
     }
   }
 
+  if version == :present { pages.check_is_amendable() }
   seen.census
 }
 

@@ -175,6 +175,14 @@ pub fn Pages.roll_back(edit self) {
   @archive_in_header = none
 }
 
+// Reads all that an amendment could need beside the document's own pages and rows, unless it's a
+// revival.
+pub fn Pages.check_is_amendable(edit self) {
+  @pager.check_labels()
+  _ = @parent(root_page)  // Until the first split, no other row is in this page.
+  if @has_archive() { editions.check_index(edit @pager) }
+}
+
 pub fn Pages.capacity(self) -> Size { @pager.capacity() }
 
 pub fn Pages.read(edit self, page: u32, version: Version = :present) -> Fragment {
