@@ -1,0 +1,65 @@
+// How many blocks it takes to read a section whose clauses have long texts.
+
+import statutes { NodeId, Store, root }
+import statutes/device { BlockSize, Device }
+import statutes/simulated_disk { SimulatedDisk }
+import ./helpers { publish }
+
+data Clause { text_size: Size, subclauses: Size = 0 }
+
+// Gives a section each clause in an amendment of its own, which then adds `between` empty clauses
+// to another statute. Returns the reads for a walk and for a list of its children, and then for
+// both as at a date. Each is in a store that's just been opened.
+fn reads_for(block_size: BlockSize, clauses: [Clause], between: Size) -> List<Int> {
+  with Device = SimulatedDisk.new(block_size) {
+    var store = Store.open()
+    (section, other) = store.amend((edit draft) => {
+      statute = draft.insert(:last_in(root), :statute, "Act")
+      (
+        draft.insert(:last_in(statute), :section, "S"),
+        draft.insert(:last_in(root), :statute, "Other"),
+      )
+    })
+
+    texts = List.filled_by(clauses.size, n => "{n}".pad_end(clauses[n].text_size, '.'))
+    for n, clause in clauses {
+      store.amend((edit draft) => {
+        id = draft.insert(:last_in(section), :clause, texts[n])
+        for _ in 0..clause.subclauses { draft.insert(:last_in(id), :clause, "s".repeat(40)) }
+        for _ in 0..between { draft.insert(:last_in(other), :clause, "") }
+      })
+    }
+
+    var reads = List<Int>()
+    for as_at in [none, some(1)] {
+      if as_at is some(date) { publish(edit store, date) }
+      store.checkpoint()
+      for is_walk in [true, false] {
+        store = Store.open()
+        before = Device.counts.reads
+        expect texts_in(edit store, section, is_walk, as_at) == texts
+        reads.push(Device.counts.reads - before)
+      }
+    }
+
+    reads
+  }
+}
+
+fn texts_in(edit store: Store, section: NodeId, is_walk: Bool, as_at: Int?) -> List<Text> {
+  if not is_walk { return store.children(section, as_at).map(node => node.text) }
+  var texts = List<Text>()
+  store.walk(section, node => if node.depth == 1 { texts.push(node.text) }, as_at: as_at)
+  texts
+}
+
+fn expect_at_most(reads: [Int], limits: [Int]) {
+  for i, count in reads { expect count <= limits[i] }
+}
+
+test "long clauses that were added far apart don't take a block each" {
+  set_time_limit(120s)
+  (count, limit) = each((9, 9), (100, 39))
+  reads = reads_for(4096, List.filled(count, Clause { text_size: 1100 }), between: 1100)
+  expect_at_most(reads, [limit, limit, limit + 2, limit + 2])
+}
