@@ -1,5 +1,6 @@
 // How many blocks it takes to read a section whose clauses have long texts.
 
+import random { Rng }
 import statutes { NodeId, Store, root }
 import statutes/device { BlockSize, Device }
 import statutes/simulated_disk { SimulatedDisk }
@@ -62,4 +63,33 @@ test "long clauses that were added far apart don't take a block each" {
   (count, limit) = each((9, 9), (100, 39))
   reads = reads_for(4096, List.filled(count, Clause { text_size: 1100 }), between: 1100)
   expect_at_most(reads, [limit, limit, limit + 2, limit + 2])
+}
+
+fn clause_at_random(edit rng: Rng) -> Clause {
+  Clause {
+    text_size: [10, 47, 100, 600][rng.below(4)],
+    subclauses: [0, 0, 2, 8, 30, 120][rng.below(6)],
+  }
+}
+
+test "what's added between a section's clauses costs its reading at most two blocks" (seed: Int) {
+  set_time_limit(120s)
+  var rng = random.new(seed)
+  usual = clause_at_random(edit rng)
+  variety = [0.0, 0.3, 1.0][rng.below(3)]
+  clauses = List.filled_by(1 + rng.below(12), _ => {
+    if rng.chance(variety) { clause_at_random(edit rng) } else { usual }
+  })
+
+  block_size: BlockSize = [256, 512][rng.below(2)]
+  together = reads_for(block_size, clauses, between: 0)
+  apart = reads_for(block_size, clauses, between: 1 + rng.below(150))
+  expect_at_most(apart, together.map(reads => reads + 2))
+}
+
+test "a section that was built in one go takes no more than when every text was looked up" {
+  // These put a clause's first child in its own page, and one, two and three pages below it.
+  (subclauses, walk, list) = each((0, 6, 6), (10, 15, 8), (200, 222, 12), (3000, 3168, 11))
+  reads = reads_for(256, List.filled(3, Clause { text_size: 100, subclauses }), between: 0)
+  expect_at_most(reads, [walk, list, walk + 2, list + 2])
 }
