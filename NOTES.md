@@ -1,7 +1,7 @@
 # Notes
 
 ## Open question
-- Is it acceptable that a revival costs more than an insertion when the branch's nodes were added far apart? Their ids' rows are then in different blocks of the table of homes, and each of those has to be rewritten. Avoiding that would take a new format, so for now it's accepted, as it is for a move. README.md gives the worst case.
+- Is it acceptable that a section whose clauses were added far apart can still take over two blocks more to read, in the two cases that README.md gives under Speed? On a disk that's already written, those blocks are the only record of what the reading needs, so avoiding them would take a new format and a rewrite of the disk. For the same reason, listing a section that was built in one go can take a block or so more than it used to for a long clause whose subclauses are two or more pages down, if other long clauses before it have fewer. For now both are accepted.
 
 ## Rules that must always hold
 1. An amendment is wholly present or wholly absent, whether it's refused, the disk fails or the power is cut.

@@ -111,6 +111,10 @@ A repeal reads the whole branch, to free its ids and pages. A move looks up one 
 
 **A move costs more if its nodes were added far apart.** Each node or proxy that changes page has its table row rewritten, and the rows are in the order that they were made, 1,020 to a 4 KB block. The statutes above were each built in one go, so their rows are together. But if a section gains 150 clauses one at a time, with 1,100 nodes added elsewhere after each, moving those 2 KB writes 153 blocks to the log, and about as many at the next checkpoint. The worst case is one block for each entry of the branch that's in its top page, and a 4 KB page holds at most 291 nodes or 453 proxies. What's below that page costs nothing, so with 600 such clauses the move writes under 10. A split or a rejoin, which any change can cause, pays in the same way for the entries that it moves.
 
+**Reading a section costs about the same however far apart its clauses were added.** A walk finds a long text as its node's first child, and not by its table row. With 100 clauses of 1,100 bytes, a walk or a list of the children takes 37 blocks either way, or 39 as at a date. The difference can be over two blocks in these cases:
+- **As at a date, if editions were published while the section grew.** Each of its pages takes a search of the index, and pages that were added far apart have their rows in different blocks of that. With an edition for each of those 100 clauses, it's 51 blocks against 43.
+- **A list of children, if long clauses have about a page of subclauses or more.** Other law in the section's pages can have it cut in other places, which parts more clauses from their texts. And where a clause's subclauses are two or more pages down, which takes about a megabyte of them, its text is found by the table after all, at up to a block for each such clause.
+
 ### What editions cost
 Publishing adds a row of 24 bytes to an index. After that, the first write to each page adds another row and a block for its copy, however little of the page has changed. Further writes add nothing until the next edition. So an edition that's followed by one small rewording takes one block, and one that's followed by a small insertion takes three, with the header and a page of a table. Editions can't be removed.
 
@@ -196,7 +200,7 @@ It's also only tested that `amend` commits nothing when its closure fails, and t
 - **Several disks.** Random calls are made under random disks. Each has to fail with `:wrong_disk` or be right, and none may write to another store's disk.
 - **Damage.** A bit is flipped in each block in turn, and has to be reported or do no harm. Random libraries that pass their audit with a flipped bit have to go on taking amendments, with just the same editions unreadable. In an index of up to three levels, the audit has to fail for just the blocks that stop an amendment.
 - **Power cuts and damage together.** Amendments, checkpoints and openings are cut short at random, and a bit of the log or the watermark flips, before or after. Opening has to fail with `:damaged`, or give every amendment whole, less at most the last.
-- **Costs.** Tests count the pages that a section takes, and the blocks that a move writes, both for a large branch and for one whose nodes were added far apart. Others count what editions and revivals cost, and check that an old text's pages are used again. The audit checks that no page but the root's is under a quarter full.
+- **Costs.** Tests count the pages that a section takes, and the blocks that a move writes, both for a large branch and for one whose nodes were added far apart. Random sections are read with and without other law added between their clauses. Others count what editions and revivals cost, and check that an old text's pages are used again. The audit checks that no page but the root's is under a quarter full.
 - **The format.** A disk in each format still has to open. Opening one in format 1, 2 or 3 turns it into format 4, which the earlier versions refuse.
 - **Block sizes.** Disks in each format are amended at random, lose power and have a bit flipped. Opening one with another size has to fail without a write, and its own size mustn't be taken for a wrong one.
 

@@ -181,9 +181,8 @@ pub fn Tree.insert(edit self, place: Place, kind: Kind, text: Str) -> NodeId {
   }))
 }
 
-fn long_text(edit pages: Pages, version: Version, node_content: Fragment, node_at: Int) -> Text {
+fn long_text(edit pages: Pages, version: Version, holder: Fragment, start: Int) -> Text {
   var text = List<u8>()
-  (holder, start) = find_text(edit pages, version, node_content, node_at)
   scan(edit pages, version, holder, holder.branch(start), (edit _, content, at, _) => {
     if content.role(at) == :piece { text.extend(content.text(at)) }
     true
@@ -399,21 +398,24 @@ pub fn Tree.walk<E>(edit self, id: NodeId, max_depth: Int, as_at: Int?, visit: f
     fails E | Refusal | StorageError {
   version = @version_as_at(as_at)
   found = @find(id, version)
+  var texts = TextFinder { last_lookup: Int(id) }
   scan(edit @pages, version, found.content, found.branch(), (edit pages, content, at, depth) => {
     role = content.role(at)
     if not role.is_node { return role == :proxy }
 
     number = content.id(at)
     kind = content.kind(at)
+    is_going_down = depth < max_depth
     if role == :long_node {
-      text = long_text(edit pages, version, content, at)
+      (holder, start) = texts.find(edit pages, version, content, at, is_going_down)
+      text = long_text(edit pages, version, holder, start)
       visit(Visit { id: NodeId(number), kind, text, depth })
     } else {
       text = content.text(at).utf8() else panic("text is stored as it was given")
       visit(Visit { id: NodeId(number), kind, text, depth })
     }
 
-    depth < max_depth
+    is_going_down
   })
 }
 
