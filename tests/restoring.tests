@@ -1,9 +1,11 @@
 // README.md's way to revive a branch when some of its nodes are in the present law.
 
+import random
 import statutes { Amendment, NodeId, Options, Place, Refusal, Store, root }
 import statutes/device { Device }
 import statutes/simulated_disk { SimulatedDisk }
 import ./helpers { outline, publish }
+import ./model { Habits, Model, contents, random_habits }
 
 // This follows README.md.
 fn restore(edit draft: Amendment, top: NodeId, date: Int, place: Place) {
@@ -49,4 +51,45 @@ fn reads_to_restore(count: Size) -> Int {
 
 test "a statute that's four times as large takes about four times the work to restore" {
   expect reads_to_restore(200) <= 6 * reads_to_restore(50)
+}
+
+test "however a library has changed, a branch is restored with a few reads for each node" (
+  seed: Int,
+) {
+  set_time_limit(120s)
+  with Device = SimulatedDisk.new(256) {
+    var store = Store.open(forgetful), rng = random.new(seed), model = Model {}
+    habits = Habits { ..random_habits(edit rng), longest_text: 46 }
+    growth = Habits { ..habits, repeals: 0.0 }
+    top = store.amend((edit draft) => {
+      for _ in 0..rng.below(200) { model.change_at_random(edit draft, edit rng, growth) }
+      act = draft.insert(:last_in(root), :statute, "Act")
+      for node in draft.children(root) {
+        if node.id != act { draft.move(node.id, :last_in(act)) }
+      }
+
+      draft.publish(1)
+      act
+    })
+
+    model = contents(edit store)
+    branch = copy model.lines[1..model.branch_end(1)]
+    store.amend((edit draft) => {
+      for _ in 0..rng.below(10) { model.change_at_random(edit draft, edit rng, habits) }
+      share = rng.float()
+      for line in branch {
+        if rng.chance(share) {
+          draft.move(line.id, :last_in(root)) catch Refusal(_) {}
+        }
+      }
+    })
+
+    store.checkpoint()
+    before = Device.counts.reads
+    store.amend((edit draft) => restore(edit draft, top, 1, :first_in(root)))
+    expect Device.counts.reads - before <= 25 * (branch.size + 1)
+    found = contents(edit store)
+    expect found.lines[1..found.branch_end(1)] == branch and found.editions == model.editions
+    expect store.audit().nodes == found.lines.size
+  }
 }
