@@ -66,7 +66,21 @@ A *revival* takes a branch from the edition that a reading as at that date would
 1. `:no_edition`, if there's none by that date.
 2. `:no_such_node`, if the node wasn't in that edition.
 3. `:no_such_node` or `:beside_root`, if an insertion at that place would be.
-4. `:not_repealed(id)`, if the node is in the present law, or any node that was then in its branch is. One may have been moved out before the repeal, or revived alone. The id is the first such node's in the order of the branch, so you can repeal that and ask again.
+4. `:not_repealed(id)`, if the node is in the present law, or any node that was then in its branch is. One may have been moved out before the repeal, or revived alone. The id is the first such node's in the order of the branch.
+
+To revive a branch whichever of its nodes are in the present law, repeal them all first, in the same amendment. This takes time in step with the branch's size, whereas asking again after each refusal reads the whole branch each time. **It also repeals whatever has been put under those nodes since,** so first move out anything that you want to keep. The place has to be outside all that it repeals.
+
+```stet
+fn restore(edit draft: Amendment, top: NodeId, date: Int, place: Place) {
+  var ids = List<NodeId>()
+  draft.walk(top, node => ids.push(node.id), as_at: date)
+  for id in ids {
+    draft.repeal(id) catch Refusal(:no_such_node(_)) {}
+  }
+
+  draft.revive(top, date, place)
+}
+```
 
 A request that makes no sense fails with a `Refusal`, such as `:inside_itself`, and trouble with the disk is a `StorageError`. An amendment that fails is absent, unless the failure is `:in_doubt`. Then it's wholly present or wholly absent, and you find out which by opening the store again.
 
@@ -194,7 +208,7 @@ It's also only tested that `amend` commits nothing when its closure fails, and t
 ## What's only tested
 - **Reading, and the store as a whole.** Random amendments are compared with a plain list of lines, and audited after each one. test/large.stet tries 200,000 siblings, 200,000 levels and a text of 9 MB, in the present law and in an edition.
 - **Editions.** Those random amendments also publish, and each edition is compared with a full copy of the lines. So do the ones in the tests of power cuts, several disks and damage. test/editions.stet replaces a whole library after 1,000 editions.
-- **Revivals.** The random amendments in all of those tests also revive, and have to agree with the plain list on each refusal and on every edition. Other tests cut the power at each request of a revival, fail each of its reads and flip a bit in each page. test/large.stet revives its three shapes.
+- **Revivals.** The random amendments in all of those tests also revive, and have to agree with the plain list on each refusal and on every edition. Other tests cut the power at each request of a revival, fail each of its reads and flip a bit in each page. test/large.stet revives its three shapes. `restore`, above, is tried on random branches, and test/restoring.stet times it on 100,000 nodes.
 - **Power cuts and failures.** The power is cut at every request of a run, and again during recovery. Each request is also made to fail alone, with the store carrying on. Each amendment has to be wholly present or wholly absent, and none that was committed may be lost.
 - **Several stores.** They take turns on one disk while it fails and a label rots. Only the latest may commit, and nothing that was committed may be lost without an error.
 - **Several disks.** Random calls are made under random disks. Each has to fail with `:wrong_disk` or be right, and none may write to another store's disk.

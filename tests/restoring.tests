@@ -7,16 +7,15 @@ import statutes/simulated_disk { SimulatedDisk }
 import ./helpers { outline, publish }
 import ./model { Habits, Model, contents, random_habits }
 
-// This follows README.md.
+// This is copied from README.md.
 fn restore(edit draft: Amendment, top: NodeId, date: Int, place: Place) {
-  loop {
-    draft.revive(top, date, place) catch Refusal(:not_repealed(id)) {
-      draft.repeal(id)
-      continue
-    }
-
-    return
+  var ids = List<NodeId>()
+  draft.walk(top, node => ids.push(node.id), as_at: date)
+  for id in ids {
+    draft.repeal(id) catch Refusal(:no_such_node(_)) {}
   }
+
+  draft.revive(top, date, place)
 }
 
 // With a cache of one page, the blocks that are read are a measure of the work.
