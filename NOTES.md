@@ -27,7 +27,7 @@
 - An amendment with no changes writes nothing, unless it publishes.
 - A second request to publish is refused as `:already_publishing`, whatever its date. A request that was refused doesn't count as the first.
 - An id that was given out by an amendment that didn't commit may be given to another node later.
-- Opening a store always writes to the disk, since it empties the log.
+- An opening that succeeds always writes to the disk, since it empties the log.
 - An open store stops writing if the older of the log's two labels becomes unreadable, or if the newer one does while the log is empty. Its commits and checkpoints then fail with `:damaged`, and opening the store again mends the label.
 - `audit` takes a page from memory if it's there. To check the disk itself, audit a store that's just been opened.
 - `audit` always reads the log's two labels, so it needs its own disk, and fails if either is unreadable.

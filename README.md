@@ -53,14 +53,14 @@ demo/main.stet goes on to a repeal, a refused move and a power cut in the middle
 | `walk(id, visit, max_depth, as_at)` | Visits a branch in the order of the document. |
 | `node(id, as_at)`, `children(id, as_at)`, `parent(id, as_at)` | Read one node or its relatives. |
 | `editions()` | Lists the editions' dates, oldest first. Like the four above, it works on a store or a draft. |
-| `store.audit()`, `store.audit_as_at(date)` | Check that every node and page of the present law, or of an edition, has exactly one place, and count them. |
+| `store.audit()`, `store.audit_as_at(date)` | Check that every node and page of the present law, or of an edition, has exactly one place, and count them. The first also reports any damage that could stop an amendment. |
 | `store.checkpoint()` | Empties the log now, rather than when it's full. |
 
 A place is `:first_in(id)`, `:last_in(id)`, `:before(id)` or `:after(id)`. A kind is `:collection`, `:statute`, `:part`, `:section` or `:clause`, and any kind may go inside any other. There's no limit on a document's depth, a node's children or a text's size. An amendment is held in memory until it commits, so load a large library a statute at a time.
 
 A repeal leaves no stub such as "5. [Repealed]", so insert one in the same amendment if you want it.
 
-An *edition* is the whole library as its amendment leaves it, including changes that come after the request. Its date is any Int. One that isn't later than the last edition's is refused with `:not_after_last_edition`, and a second request in an amendment with `:already_publishing`. Without `as_at`, a reading is of the present law. With it, it's of the latest edition that's dated then or earlier, and is refused with `:no_edition` if there's none. Ids are the same in every edition. An amendment's own edition doesn't count until it commits.
+An *edition* is the whole library as its amendment leaves it, including changes that come after the request. Its date is any Int. One that isn't later than the last edition's is refused with `:not_after_last_edition`, and a second request in an amendment with `:already_publishing`. **A mistyped date can't be taken back,** and one that's too late rules out every date before it. Without `as_at`, a reading is of the present law. With it, it's of the latest edition that's dated then or earlier, and is refused with `:no_edition` if there's none. Ids are the same in every edition. An amendment's own edition doesn't count until it commits.
 
 A *revival* takes a branch from the edition that a reading as at that date would use, and puts it at the place with the same ids, kinds, texts and order. Its nodes are ordinary ones from then on, and the old parent needn't exist any more. The repeal may be earlier in the same amendment, so `draft.repeal(hives)` and then `draft.revive(hives, 20200101, :first_in(act))` put a section back as it once stood. It's refused, and changes nothing, for the first of these that applies:
 1. `:no_edition`, if there's none by that date.
@@ -84,7 +84,7 @@ fn restore(edit draft: Amendment, top: NodeId, date: Int, place: Place) {
 
 A request that makes no sense fails with a `Refusal`, such as `:inside_itself`, and trouble with the disk is a `StorageError`. An amendment that fails is absent, unless the failure is `:in_doubt`. Then it's wholly present or wholly absent, and you find out which by opening the store again.
 
-Only the latest Store to open a disk can commit to it. An earlier one may still answer reads, from the document as it last knew it. Threads and processes mustn't use one disk at the same time. There's no lock, so opening a disk during a commit or a checkpoint can lose committed amendments.
+Only the latest Store to open a disk can commit to it. An earlier one may still answer reads, from the document as it last knew it. Threads and processes mustn't use one disk at the same time. There's no lock, and no way to open a store just to read it, so opening a disk that another process is using can lose committed amendments.
 
 Each call goes to the `Device` that surrounds it, so to copy between two stores, put each one's calls inside its own `with`. A call that would read or write any disk but the one that its Store opened fails with `:wrong_disk`, and the Store carries on once it's back under its own. A call that needs nothing from the disk answers as usual.
 
@@ -221,12 +221,12 @@ It's also only tested that `amend` commits nothing when its closure fails, and t
 ## What's checked as it runs
 Each block's checksum and each page's layout are checked as they're read. A commit checks that each page fits its block, a rejoin checks that its two pages are at the same level, a reading as at a date checks that it hasn't come to a page that was overwritten without a copy, and indexes and sums that aren't proved are checked too. Those four panic if they fail.
 
-No page or record is repaired, so one flipped bit in the log can leave a disk that won't open. Damage to a page of old law that only editions need stops no amendment, except a revival that has to read it. Each reading, audit or revival of an edition that needs the page fails with `:damaged`, even after its block has been used again.
+No page or record is repaired, and there's no salvage, so one flipped bit in the log can leave a disk that won't open. Damage to a page of old law that only editions need stops no amendment, except a revival that has to read it. Each reading, audit or revival of an edition that needs the page fails with `:damaged`, even after its block has been used again.
 
 Damage to the present law, to a label or to part of the archive's index can stop amendments. `audit` reads every such block, and fails with `:damaged`, naming it. **So if a store that's just been opened passes its audit, no damage that's already on the disk stops an amendment,** except a revival that needs the damaged part. Damage that only harms an edition's reading is left to `audit_as_at`.
 
 Some damage gets past the checks:
-- **Rot in the log's very last record** looks like a power cut, so that amendment is dropped whole. Calling `checkpoint` before you stop leaves no such record. Once a checkpoint or an opening has begun to write its pages, the rot is reported as `:damaged`. That takes a watermark, so part of the amendment can still remain if it was the first version of this package that was cut short.
+- **Rot in the log's very last record** looks like a power cut, so that amendment is dropped whole. Any edition that it published goes too, and its ids may be given to other nodes. Calling `checkpoint` before you stop leaves no such record. Once a checkpoint or an opening has begun to write its pages, the rot is reported as `:damaged`. That takes a watermark, so part of the amendment can still remain if it was the first version of this package that was cut short.
 - **A log that's been cut short** loses the amendments in the missing blocks.
 - **A block with a good checksum but the wrong contents,** such as an older copy of itself or a forgery, can give a wrong answer, or make a call panic or hang.
 
