@@ -189,6 +189,7 @@ Committing:
 Checkpoints and openings:
 - Both write every logged page to its own block, and sync, before they empty the log. A checkpoint writes no other page. The new label never overwrites the current one.
 - Neither writes a page until a watermark that covers the whole log has been synced. One that covers it already isn't written again.
+- An opening neither writes nor succeeds if a label that it reads gives another block size. It's only tested that labels are written with the right size, and that the mistake is noticed on a disk in an earlier format or with an unreadable label.
 
 Recovery, if it succeeds and has found the current label:
 - It replays the records that were appended, whole and in order. After a power cut it may lack some from the end, but none that was synced. This supposes that synced blocks are unharmed.

@@ -52,6 +52,12 @@ spec fn label_on(disk: Disk, index: Size) -> u64 {
   if found_on(disk, address_of(index)) is :intact(label) { label.epoch } else { 0 }
 }
 
+// The block size that the label in this block gives, if it's in today's format.
+spec fn block_size_on(disk: Disk, index: Size) -> u16? {
+  :intact(label) = found_on(disk, address_of(index)) else return none
+  if label.payload.starts_with(label_text) { label.payload.le16(label_text.size) } else { none }
+}
+
 // The index that this disk's watermark says an epoch's records reach.
 spec fn watermark_on(disk: Disk, epoch: u64) -> Int {
   if found_on(disk, watermark_address) is :intact(found)
@@ -113,6 +119,16 @@ pub fn Log.open() -> Log fails StorageError {
   claim every disk: Disk {
     if succeeds and was_read_from(disk) {
       result.epoch == max(label_on(disk, 0), label_on(disk, 1))
+    }
+  }
+
+  // It writes nothing, and only succeeds if neither label gives another block size.
+  claim Device.write never called
+  claim every disk: Disk {
+    if succeeds and was_read_from(disk) {
+      every index in 0..2 {
+        if block_size_on(disk, index) is some(size) { Device.block_size returned size }
+      }
     }
   }
 

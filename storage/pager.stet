@@ -136,6 +136,9 @@ pub fn Pager.open(
   take is_sound: fn(Address, [u8]) -> Bool,
   format: fn(edit Pager) fails StorageError,
 ) -> Pager {
+  // Nothing is written until the labels have passed, which they don't with the wrong block size.
+  claim before Device.write(_, _) { Log.open returned _ }
+
   // What was recovered is in its own blocks before the log is emptied.
   claim before Log.start_epoch(_) {
     any recover() returned found {
