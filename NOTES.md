@@ -1,10 +1,7 @@
 # Notes
 
-## Open question
-- Is it acceptable that a section whose clauses were added far apart can still take over two blocks more to read, in the two cases that README.md gives under Speed? On a disk that's already written, those blocks are the only record of what the reading needs, so avoiding them would take a new format and a rewrite of the disk. For the same reason, listing a section that was built in one go can take a block or so more than it used to for a long clause whose subclauses are two or more pages down, if other long clauses before it have fewer. For now both are accepted.
-
 ## Rules that must always hold
-1. An amendment is wholly present or wholly absent, whether it's refused, the disk fails or the power is cut.
+1. An amendment is wholly present or wholly absent, whether it's refused, the disk fails or the power is cut. That holds even if a bit of the log flips as well as the power being cut.
 2. An amendment that I was told is committed is never lost.
 3. Every node has exactly one place. None is lost, doubled or cut off from the root.
 4. Siblings stay in the order that I gave them, and text reads back as I wrote it, however pages are split and rejoined.
@@ -12,18 +9,14 @@
 6. Reading a section touches few pages, however large the store is and however it has been amended.
 7. Moving a large branch doesn't copy it.
 8. A Store never changes another store's disk, or takes that disk's contents for its own.
-9. A power cut and one flipped bit in the log never leave me with part of an amendment.
-10. A published edition never changes. It reads just as the library did when its amendment committed, through later amendments, checkpoints, reopenings and power cuts.
-11. A rewording changes one node's text, and nothing else.
-12. A revival brings its branch back just as it stood, ids included, or it changes nothing.
-13. A revival changes no edition that's already published.
-14. An opening with the wrong block size never changes my library.
-15. If a store that I've just opened passes its audit, no damage that's already on the disk stops an amendment, except a revival that needs the damaged part.
+9. A published edition never changes. It reads just as the library did when its amendment committed, through later amendments, revivals, checkpoints, reopenings and power cuts.
+10. A rewording changes one node's text, and nothing else.
+11. A revival brings its branch back just as it stood, ids included, or it changes nothing.
+12. An opening with the wrong block size never changes my library.
+13. If a store that I've just opened passes its audit, no damage that's already on the disk stops an amendment, except a revival that needs the damaged part.
 
 ## Other rules that a user would notice
-- The root can't be moved, reworded, repealed or given siblings.
 - Moving a node to just before or after itself is allowed, and changes nothing.
-- A revival is refused as `:not_repealed` if any node of the branch, as it stood at that date, is in the present law. That node would otherwise have two places, or be missing from the branch. The root is never repealed, so it's refused in the same way.
 - An amendment with no changes writes nothing, unless it publishes.
 - A second request to publish is refused as `:already_publishing`, whatever its date. A request that was refused doesn't count as the first.
 - An id that was given out by an amendment that didn't commit may be given to another node later.

@@ -56,7 +56,7 @@ demo/main.stet goes on to a repeal, a refused move and a power cut in the middle
 | `store.audit()`, `store.audit_as_at(date)` | Check that every node and page of the present law, or of an edition, has exactly one place, and count them. The first also reports any damage that could stop an amendment. |
 | `store.checkpoint()` | Empties the log now, rather than when it's full. |
 
-A place is `:first_in(id)`, `:last_in(id)`, `:before(id)` or `:after(id)`. A kind is `:collection`, `:statute`, `:part`, `:section` or `:clause`, and any kind may go inside any other. There's no limit on a document's depth, a node's children or a text's size. An amendment is held in memory until it commits, so load a large library a statute at a time.
+A place is `:first_in(id)`, `:last_in(id)`, `:before(id)` or `:after(id)`. A kind is `:collection`, `:statute`, `:part`, `:section` or `:clause`, and any kind may go inside any other. The root can't be moved, reworded, repealed or given siblings. There's no limit on a document's depth, a node's children or a text's size. An amendment is held in memory until it commits, so load a large library a statute at a time.
 
 A repeal leaves no stub such as "5. [Repealed]", so insert one in the same amendment if you want it.
 
@@ -222,7 +222,7 @@ It's also only tested that `amend` commits nothing when its closure fails, and t
 ## What's checked as it runs
 Each block's checksum and each page's layout are checked as they're read. A commit checks that each page fits its block, a rejoin checks that its two pages are at the same level, a reading as at a date checks that it hasn't come to a page that was overwritten without a copy, and indexes and sums that aren't proved are checked too. Those four panic if they fail.
 
-No page or record is repaired, and there's no salvage, so one flipped bit in the log can leave a disk that won't open. Damage to a page of old law that only editions need stops no amendment, except a revival that has to read it. Each reading, audit or revival of an edition that needs the page fails with `:damaged`, even after its block has been used again.
+No page or record is repaired, and there's no salvage, so one flipped bit in the log can leave a disk that won't open. A new disk whose first label is garbled may also be refused as `:damaged`, if its provider gives zeros for unwritten blocks. Damage to a page of old law that only editions need stops no amendment, except a revival that has to read it. Each reading, audit or revival of an edition that needs the page fails with `:damaged`, even after its block has been used again.
 
 Damage to the present law, to a label or to part of the archive's index can stop amendments. `audit` reads every such block, and fails with `:damaged`, naming it. **So if a store that's just been opened passes its audit, no damage that's already on the disk stops an amendment,** except a revival that needs the damaged part. Damage that only harms an edition's reading is left to `audit_as_at`.
 

@@ -97,7 +97,7 @@ test "what's added between a section's clauses costs its reading at most two blo
     expect apart[0] <= limits[0] and apart[2] <= limits[2]
 
     // Law that shares a page with the section can have it cut in other places, which may part more
-    // clauses from their texts. NOTES.md has a question about that.
+    // clauses from their texts.
     if nesting > 0 { expect_at_most(apart, limits) }
   }
 }
