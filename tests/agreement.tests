@@ -2,9 +2,8 @@ import random
 import statutes { NodeId, Options, Store }
 import statutes/device { Device }
 import statutes/simulated_disk { SimulatedDisk }
+import ./helpers { Withdrawn }
 import ./model { Model, contents, random_habits }
-
-data Withdrawn {}
 
 fn expect_same_relatives(edit store: Store, model: Model, as_at: Int? = none) {
   var path = List<NodeId>()

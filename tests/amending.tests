@@ -1,11 +1,9 @@
 import statutes { NodeId, Store, root }
 import statutes/device { Device }
 import statutes/simulated_disk { SimulatedDisk }
-import ./helpers { outline }
+import ./helpers { Withdrawn, outline }
 
 with Device = SimulatedDisk.new(256)
-
-data ChangedMyMind {}
 
 test "a node goes first, last, before or after" {
   var store = Store.open()
@@ -38,8 +36,8 @@ test "an amendment that fails leaves nothing behind, even if it split pages" {
   var store = Store.open()
   expect store.amend((edit draft) => {
     for n in 0..100 { draft.insert(:last_in(root), :section, "{n}") }
-    fail ChangedMyMind {}
-  }) fails ChangedMyMind {}
+    fail Withdrawn {}
+  }) fails Withdrawn {}
 
   store.amend((edit draft) => { draft.insert(:last_in(root), :statute, "Act") })
   expect outline(edit store) == "(Act)"

@@ -1,10 +1,10 @@
 // How many blocks each kind of request reads and writes.
 
 import random
-import statutes { Amendment, NodeId, Options, Place, Refusal, Store, root }
+import statutes { Amendment, NodeId, Place, Refusal, Store, root }
 import statutes/device { Address, Device, DeviceFailed }
 import statutes/simulated_disk { SimulatedDisk }
-import ./helpers { publish }
+import ./helpers { Withdrawn, forgetful, publish, size_of }
 import ./model { Model, random_habits }
 
 // Notes the fragments that are read. With a cache of one page, that's all that a request needs.
@@ -18,8 +18,6 @@ Watcher is Device {
     Device.read(address)
   }
 }
-
-const forgetful = Options { cache_pages: 1 }
 
 // The store has to be forgetful, and its log has to be empty.
 fn fragments_in(edit store: Store, id: NodeId) -> Int {
@@ -215,13 +213,6 @@ test "before the first edition, a commit reads only the labels" with Device = Si
   expect Device.counts.reads == reads + 2
 }
 
-// How many blocks of the disk's editions area have been written.
-fn archive_size() -> Int {
-  var size = 0
-  while Device.read(Address { area: :editions, index: size }) is not none { size += 1 }
-  size
-}
-
 test "a text that no edition has takes no space in them" with Device = SimulatedDisk.new() {
   var store = Store.open()
   section = store.amend((edit draft) => draft.insert(:last_in(root), :section, "S"))
@@ -236,10 +227,8 @@ test "a text that no edition has takes no space in them" with Device = Simulated
   // The long text takes 100 pages. An edition has a copy of the header, the root's page and a page
   // of each table, and 100 rows of the index.
   store.checkpoint()
-  expect archive_size() <= 10 * 6
+  expect size_of(:editions) <= 10 * 6
 }
-
-data Withdrawn {}
 
 fn add_part(edit draft: Amendment) -> NodeId {
   part = draft.insert(:last_in(root), :part, "Part")

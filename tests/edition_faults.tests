@@ -4,22 +4,18 @@ import statutes { StorageError, Store, root }
 import statutes/device { Address, Area, Device, DeviceFailed }
 import statutes/simulated_disk { Fate, SimulatedDisk }
 import ./editions { as_enacted, as_revised, enact_bees, revise_bees }
-import ./helpers { outline, publish }
+import ./helpers { Source, empty_memory, outline, publish, read_next_from }
 import ./power_cuts { FailingReads }
 
 test "wherever the power is cut, an edition is there just when its amendment is" {
   fate = each(Fate.all)
-  is_log_empty = each(false, true)
+  source = each(Source.log, :disk)
   var requests = 0, is_finished = false
   while not is_finished {
     var disk = SimulatedDisk.new(256), is_committed = false
     var store = with Device = edit disk { Store.open() }
     act = with Device = edit disk { enact_bees(edit store) }
-    if is_log_empty {
-      for _ in 0..2 {
-        store = with Device = edit disk { Store.open() }
-      }
-    }
+    with Device = edit disk { read_next_from(edit store, source) }
 
     disk.fail_after(requests)
     with Device = edit disk {
@@ -97,7 +93,7 @@ test "a page that an edition needs is given up if it's damaged, but not if the d
     section = store.amend((edit draft) => draft.insert(:last_in(root), :section, text))
     publish(edit store, 1)
     store.amend((edit draft) => draft.repeal(section))
-    for _ in 0..2 { store = Store.open() }
+    empty_memory(edit store)
 
     freed = Address { area: :fragments, index: 2 }
     new = "y".repeat(1000)
@@ -122,7 +118,7 @@ test "an amendment can catch a failure in reading an edition, and carry on in th
     var store = Store.open()
     act = enact_bees(edit store)
     revise_bees(edit store, act)
-    for _ in 0..2 { store = Store.open() }
+    empty_memory(edit store)
     reads = each(0..5)
     store.amend((edit draft) => {
       with Device = FailingReads { left: reads } {

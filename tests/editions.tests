@@ -3,10 +3,8 @@
 import statutes { NodeId, Store, root }
 import statutes/device { Device }
 import statutes/simulated_disk { SimulatedDisk }
-import ./helpers { outline, publish }
+import ./helpers { Source, Withdrawn, outline, publish, read_next_from }
 import ./rewording { add_sections, five_wordings }
-
-data Withdrawn {}
 
 pub data Act { bees: NodeId, hives: NodeId, paces: NodeId, swarms: NodeId, follow: NodeId }
 
@@ -48,7 +46,7 @@ test "each date has the latest edition by then, with the same ids"
     with Device = SimulatedDisk.new() {
   var store = Store.open()
   (act, honey) = enact_revise_and_rename(edit store)
-  for _ in 0..each(0, 1, 2) { store = Store.open() }
+  read_next_from(edit store, each(Source.all))
 
   expect store.editions() == [20200101, 20220601]
   expect outline(edit store, as_at: 20191231) fails :no_edition(20191231)

@@ -5,10 +5,8 @@ import random { Rng }
 import statutes { Options, StorageError, Store, root }
 import statutes/device { Address, Area, Device, DeviceFailed }
 import statutes/simulated_disk { SimulatedDisk }
-import ./helpers { outline }
+import ./helpers { cramped, outline }
 import ./model { Model, contents, random_habits }
-
-const cramped = Options { cache_pages: 4, log_blocks: 12 }
 
 // Fails just one request. A write or a sync that fails may have been carried out anyway.
 type Hiccup { requests_left: Int, is_carried_out: Bool }

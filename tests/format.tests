@@ -5,7 +5,7 @@ import codec
 import statutes { NodeId, Store, root }
 import statutes/device { Address, Area, BlockSize, Device }
 import statutes/simulated_disk { SimulatedDisk }
-import ./helpers { outline, publish }
+import ./helpers { empty_memory, outline, publish }
 import ./model { contents }
 
 // Each line has a block's area, its index and its bytes, without the zeros at the end. The disk has
@@ -90,9 +90,7 @@ test "a disk in an earlier format has no editions, and can be given one" {
     expect store.node(before[1].id).text == text
     expect contents(edit store).editions.map(edition => edition.lines) == [before]
     expect store.audit_as_at(1).nodes == before.size
-
-    // This leaves nothing in memory.
-    store = Store.open()
+    empty_memory(edit store)
   }
 
   with Device = edit other { expect outline(edit store, as_at: 1) fails :wrong_disk }

@@ -1,4 +1,16 @@
-import statutes { NodeId, Store, root }
+// Small things that many of the tests use.
+
+import statutes { NodeId, Options, Store, root }
+import statutes/device { Address, Area, Device }
+
+// A caller's own reason for giving up an amendment.
+pub data Withdrawn {}
+
+// With these, most requests go to the disk, and checkpoints are frequent.
+pub const cramped = Options { cache_pages: 4, log_blocks: 12 }
+
+// With a cache of one page, the blocks that are read are a measure of the work.
+pub const forgetful = Options { cache_pages: 1 }
 
 // A branch on one line, as in "Act(s1(a b) s2)".
 pub fn outline(edit store: Store, id: NodeId = root, as_at: Int? = none) -> Text {
@@ -18,3 +30,30 @@ pub fn outline(edit store: Store, id: NodeId = root, as_at: Int? = none) -> Text
 }
 
 pub fn publish(edit store: Store, date: Int) { store.amend((edit draft) => draft.publish(date)) }
+
+// How many blocks of an area have been written, up to its last.
+pub fn size_of(area: Area) -> Size {
+  var size = 0
+  for index in 0..1000 {
+    if Device.read(Address { area, index }) is not none { size = index + 1 }
+  }
+
+  size
+}
+
+// Leaves the store with no page in memory, so that it has to read the disk. That takes two
+// openings, since the first keeps the pages that it recovers from the log in its cache.
+pub fn empty_memory(edit store: Store, options: Options = Options {}) {
+  for _ in 0..2 { store = Store.open(options) }
+}
+
+// Where a store finds the pages that it has just committed.
+pub type Source = log | cache | disk
+
+pub fn read_next_from(edit store: Store, source: Source) {
+  match source {
+    :log => {}
+    :cache => store = Store.open()
+    :disk => empty_memory(edit store)
+  }
+}

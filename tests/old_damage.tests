@@ -1,10 +1,10 @@
 // Damage to what only editions need, and what it means for amendments and the audit.
 
 import random { Rng }
-import statutes { Options, Refusal, NodeId, StorageError, Store, root }
+import statutes { Options, Refusal, StorageError, Store, root }
 import statutes/device { Address, Area, Device }
 import statutes/simulated_disk { SimulatedDisk }
-import ./helpers { outline, publish }
+import ./helpers { cramped, outline, publish, size_of }
 import ./model { Edition, Habits, Line, Model, lines_as_at, random_habits }
 
 with Device = SimulatedDisk.new()
@@ -45,7 +45,7 @@ test "damage to a repealed statute doesn't stop another from growing, and is sti
   expect store.audit_as_at(2).nodes == 3002
 }
 
-const cramped = Options { cache_pages: 4, log_blocks: 30 }
+const cramped_with_longer_log = Options { ..cramped, log_blocks: 30 }
 
 // Makes an amendment that reads no edition, and may publish one.
 fn amend_the_present(edit store: Store, edit model: Model, edit rng: Rng) {
@@ -108,19 +108,9 @@ fn expect_amendable(edit store: Store, take model: Model, edit rng: Rng, flipped
   id = store.amend((edit draft) => draft.insert(:last_in(root), :statute, text))
   model.lines.push(Line { id, depth: 1, kind: :statute, text })
 
-  store = Store.open(cramped)
+  store = Store.open(cramped_with_longer_log)
   expect lines_as_at(edit store, none) == model.lines and store.audit().nodes == model.lines.size
   expect harm_to(edit store, model.editions[..published], flipped) == harm
-}
-
-// How many blocks of an area have been written, up to its last.
-fn size_of(area: Area) -> Size {
-  var size = 0
-  for index in 0..1000 {
-    if Device.read(Address { area, index }) is not none { size = index + 1 }
-  }
-
-  size
 }
 
 test "damage that the audit passes stops no amendment, and harms the editions no more or less" (
@@ -129,7 +119,7 @@ test "damage that the audit passes stops no amendment, and harms the editions no
   set_time_limit(120s)
   var disk = SimulatedDisk.new(256), rng = random.new(seed), model = Model {}
   with Device = edit disk {
-    var store = Store.open(cramped)
+    var store = Store.open(cramped_with_longer_log)
     for _ in 0..rng.below(10) { amend_the_present(edit store, edit model, edit rng) }
     if model.lines.size > 1 and rng.chance(0.7) {
       store.amend((edit draft) => draft.repeal(model.lines[1].id))
@@ -145,7 +135,7 @@ test "damage that the audit passes stops no amendment, and harms the editions no
     var worn = copy disk
     if not worn.flip_bit(flipped, 3) { continue }
     with Device = edit worn {
-      var store = Store.open(cramped)
+      var store = Store.open(cramped_with_longer_log)
       if not is_stopped_by(flipped, () => { _ = store.audit() }) {
         expect_amendable(edit store, model, edit rng, flipped)
       }

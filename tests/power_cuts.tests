@@ -1,12 +1,9 @@
 import random { Rng }
-import statutes { Options, StorageError, Store, root }
+import statutes { StorageError, Store, root }
 import statutes/device { Address, Device, DeviceFailed }
 import statutes/simulated_disk { SimulatedDisk }
-import ./helpers { outline }
+import ./helpers { cramped, empty_memory, outline }
 import ./model { Model, contents, random_habits }
-
-// With these, most requests go to the disk, and checkpoints are frequent.
-const cramped = Options { cache_pages: 4, log_blocks: 12 }
 
 // What the publisher has been told.
 data Promised { committed: Model = Model {}, in_doubt: Model? = none }
@@ -116,10 +113,7 @@ test "an amendment isn't committed without a change whose very first read failed
   with Device = SimulatedDisk.new(256) {
     var store = Store.open(cramped)
     old_act = store.amend((edit draft) => draft.insert(:last_in(root), :statute, "Old"))
-
-    // After the first opening its pages are in their own blocks, and after the second in no cache.
-    store = Store.open(cramped)
-    store = Store.open(cramped)
+    empty_memory(edit store, cramped)
     expect store.amend((edit draft) => {
       with Device = FailingReads { left: 0 } {
         draft.repeal(old_act) catch StorageError(:disk_failed) {}

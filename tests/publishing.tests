@@ -1,12 +1,10 @@
 import statutes { Store, root }
 import statutes/device { Device }
 import statutes/simulated_disk { SimulatedDisk }
-import ./helpers { outline, publish }
+import ./helpers { Withdrawn, empty_memory, outline, publish }
 import ./power_cuts { FailingReads }
 
 with Device = SimulatedDisk.new(256)
-
-data Withdrawn {}
 
 test "any whole numbers are dates, and are listed oldest first" {
   var store = Store.open()
@@ -61,7 +59,7 @@ test "an amendment that fails publishes nothing, even if its edition would have 
 test "an amendment isn't committed without an edition that the disk interrupted" {
   var store = Store.open()
   publish(edit store, 1)
-  for _ in 0..2 { store = Store.open() }
+  empty_memory(edit store)
   expect store.amend((edit draft) => {
     draft.insert(:last_in(root), :statute, "Act")
     with Device = FailingReads { left: 0 } { expect draft.publish(2) fails :disk_failed }

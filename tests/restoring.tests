@@ -1,10 +1,10 @@
 // README.md's way to revive a branch when some of its nodes are in the present law.
 
 import random
-import statutes { Amendment, NodeId, Options, Place, Refusal, Store, root }
+import statutes { Amendment, NodeId, Place, Refusal, Store, root }
 import statutes/device { Device }
 import statutes/simulated_disk { SimulatedDisk }
-import ./helpers { outline, publish }
+import ./helpers { forgetful, outline, publish }
 import ./model { Habits, Model, contents, random_habits }
 
 // This is copied from README.md.
@@ -17,9 +17,6 @@ fn restore(edit draft: Amendment, top: NodeId, date: Int, place: Place) {
 
   draft.revive(top, date, place)
 }
-
-// With a cache of one page, the blocks that are read are a measure of the work.
-const forgetful = Options { cache_pages: 1 }
 
 // Returns the reads that it takes to restore a statute that had lost every other section.
 fn reads_to_restore(count: Size) -> Int {

@@ -3,7 +3,7 @@
 import statutes { NodeId, Options, StorageError, Store, root }
 import statutes/device { Address, Area, Device }
 import statutes/simulated_disk { Fate, SimulatedDisk }
-import ./helpers { outline, publish }
+import ./helpers { Source, empty_memory, outline, publish, read_next_from }
 import ./model { contents }
 import ./power_cuts { FailingReads }
 import ./reviving { enact_reword_and_repeal, expect_swarms_revived, revive_swarms }
@@ -11,16 +11,14 @@ import ./rewording { add_sections }
 
 test "wherever the power is cut, a revival is wholly present or wholly absent" {
   fate = each(Fate.all)
-  openings = each(0, 2)  // After two, the log and the cache are empty.
+  source = each(Source.log, :disk)
   var requests = 0, is_finished = false
   while not is_finished {
     var disk = SimulatedDisk.new(256), is_committed = false
     var store = with Device = edit disk { Store.open() }
     act = with Device = edit disk { enact_reword_and_repeal(edit store) }
     before = with Device = edit disk { contents(edit store) }
-    for _ in 0..openings {
-      store = with Device = edit disk { Store.open() }
-    }
+    with Device = edit disk { read_next_from(edit store, source) }
 
     disk.fail_after(requests)
     with Device = edit disk {
@@ -53,7 +51,7 @@ fn repeal_a_section(edit store: Store) -> NodeId {
   section = add_sections(edit store, 60)
   publish(edit store, 1)
   store.amend((edit draft) => draft.repeal(section))
-  for _ in 0..2 { store = Store.open(Options { cache_pages: 4 }) }
+  empty_memory(edit store, Options { cache_pages: 4 })
   section
 }
 

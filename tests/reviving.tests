@@ -3,12 +3,10 @@
 import statutes { Amendment, NodeId, Place, Store, root }
 import statutes/device { Device }
 import statutes/simulated_disk { SimulatedDisk }
-import ./helpers { outline, publish }
+import ./helpers { Source, Withdrawn, outline, publish, read_next_from }
 import ./model { contents }
 
 with Device = SimulatedDisk.new()
-
-data Withdrawn {}
 
 pub data Act {
   bees: NodeId,
@@ -78,7 +76,7 @@ test "a branch comes back as it stood at that date, and the editions stay as the
   var store = Store.open()
   act = enact_reword_and_repeal(edit store)
   revive_swarms(edit store, act)
-  for _ in 0..each(0, 1, 2) { store = Store.open() }
+  read_next_from(edit store, each(Source.all))
   expect_swarms_revived(edit store, act)
 }
 

@@ -5,7 +5,7 @@ import statutes { Options, StorageError, Store, root }
 import statutes/device { BlockSize, Device }
 import statutes/simulated_disk { SimulatedDisk }
 import ./format { format_1_disk }
-import ./helpers { outline }
+import ./helpers { empty_memory, outline }
 import ./model { Model, contents, random_habits }
 
 type Library { disk: SimulatedDisk, store: Store }
@@ -52,10 +52,8 @@ test "a store can't amend or checkpoint another's disk, and carries on under its
 
 test "a store with nothing in memory doesn't read another's disk" {
   var a = Library.of(["Apples"]), b = Library.of(["Bees", "Boats"])
-  for _ in 0..2 {
-    a.store = with Device = edit a.disk { Store.open() }
-    b.store = with Device = edit b.disk { Store.open() }
-  }
+  with Device = edit a.disk { empty_memory(edit a.store) }
+  with Device = edit b.disk { empty_memory(edit b.store) }
 
   var visited = List<Text>()
   with Device = edit b.disk {
