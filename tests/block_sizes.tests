@@ -4,9 +4,9 @@ import random { Rng }
 import statutes { Options, StorageError, Store, root }
 import statutes/device { Address, Area, BlockSize, Device, DiskId }
 import statutes/simulated_disk { Fate, SimulatedDisk }
-import ./format { disk_from, earlier_disks, format_3_large_blocks }
 import ./helpers { outline }
 import ./model { contents, random_habits }
+import ./old_disks { disk_from, earlier_disks, format_3_large_blocks }
 
 // Keeps each area as one run of bytes, as a file would, and gives what it has of a short block.
 type Files { block_size: BlockSize, areas: Map<Area, List<u8>> = Map(), writes: Int = 0 }

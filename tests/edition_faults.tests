@@ -1,11 +1,11 @@
 // Power cuts, damage and a failing disk, as they bear on editions.
 
 import statutes { StorageError, Store, root }
-import statutes/device { Address, Area, Device, DeviceFailed }
+import statutes/device { Address, Area, Device }
 import statutes/simulated_disk { Fate, SimulatedDisk }
-import ./editions { as_enacted, as_revised, enact_bees, revise_bees }
 import ./helpers { Source, empty_memory, outline, publish, read_next_from }
-import ./power_cuts { FailingReads }
+import ./providers { FailingBlock, FailingReads }
+import ./samples { as_enacted, as_revised, enact_bees, revise_bees }
 
 test "wherever the power is cut, an edition is there just when its amendment is" {
   fate = each(Fate.all)
@@ -73,17 +73,6 @@ test "a flipped bit in any page that an edition is read from is reported" {
   }
 
   expect reported.has(:editions)
-}
-
-type FailingBlock { address: Address }
-
-FailingBlock is Device {
-  forward id, block_size, write, sync
-
-  fn read(self, address: Address) -> List<u8>? {
-    if address == @address { fail DeviceFailed {} }
-    Device.read(address)
-  }
 }
 
 test "a page that an edition needs is given up if it's damaged, but not if the disk merely fails" {

@@ -4,35 +4,8 @@ import statutes { NodeId, Store, root }
 import statutes/device { Device }
 import statutes/simulated_disk { SimulatedDisk }
 import ./helpers { Source, Withdrawn, outline, publish, read_next_from }
-import ./rewording { add_sections, five_wordings }
-
-pub data Act { bees: NodeId, hives: NodeId, paces: NodeId, swarms: NodeId, follow: NodeId }
-
-pub const as_enacted = "(Bees(Hives(Ten paces) Swarms(Follow it)))"
-pub const as_revised = "(Bees(Hives(Follow it Twenty paces) Honey))"
-
-pub fn enact_bees(edit store: Store) -> Act {
-  store.amend((edit draft) => {
-    bees = draft.insert(:last_in(root), :statute, "Bees")
-    hives = draft.insert(:last_in(bees), :section, "Hives")
-    paces = draft.insert(:last_in(hives), :clause, "Ten paces")
-    swarms = draft.insert(:last_in(bees), :section, "Swarms")
-    follow = draft.insert(:last_in(swarms), :clause, "Follow it")
-    draft.publish(20200101)
-    Act { bees, hives, paces, swarms, follow }
-  })
-}
-
-// Returns the id of Honey.
-pub fn revise_bees(edit store: Store, act: Act) -> ignorable NodeId {
-  store.amend((edit draft) => {
-    draft.reword(act.paces, "Twenty paces")
-    draft.move(act.follow, :first_in(act.hives))
-    draft.repeal(act.swarms)
-    honey = draft.insert(:last_in(act.bees), :section, "Honey")
-    draft.publish(20220601)
-    honey
-  })
+import ./samples {
+  Act, add_sections, as_enacted, as_revised, enact_bees, five_wordings, revise_bees,
 }
 
 fn enact_revise_and_rename(edit store: Store) -> (Act, NodeId) {

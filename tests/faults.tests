@@ -3,35 +3,11 @@
 
 import random { Rng }
 import statutes { Options, StorageError, Store, root }
-import statutes/device { Address, Area, Device, DeviceFailed }
+import statutes/device { Address, Area, Device }
 import statutes/simulated_disk { SimulatedDisk }
 import ./helpers { cramped, outline }
 import ./model { Model, contents, random_habits }
-
-// Fails just one request. A write or a sync that fails may have been carried out anyway.
-type Hiccup { requests_left: Int, is_carried_out: Bool }
-
-fn Hiccup.request(edit self, carry_out: fn() fails DeviceFailed) {
-  @requests_left -= 1
-  is_failing = @requests_left == -1
-  if not is_failing or @is_carried_out { carry_out() }
-  if is_failing { fail DeviceFailed {} }
-}
-
-Hiccup is Device {
-  forward id, block_size
-
-  fn read(edit self, address: Address) -> List<u8>? {
-    @request(() => {})
-    Device.read(address)
-  }
-
-  fn write(edit self, address: Address, take block: List<u8>) {
-    @request(() => Device.write(address, block))
-  }
-
-  fn sync(edit self) { @request(() => Device.sync()) }
-}
+import ./providers { Hiccup }
 
 // Makes `amended` what the document would be if the amendment were committed.
 fn amend_at_random(edit store: Store, edit amended: Model, edit rng: Rng) {

@@ -1,9 +1,10 @@
 import random { Rng }
 import statutes { StorageError, Store, root }
-import statutes/device { Address, Device, DeviceFailed }
+import statutes/device { Device }
 import statutes/simulated_disk { SimulatedDisk }
 import ./helpers { cramped, empty_memory, outline }
 import ./model { Model, contents, random_habits }
+import ./providers { FailingReads }
 
 // What the publisher has been told.
 data Promised { committed: Model = Model {}, in_doubt: Model? = none }
@@ -65,18 +66,6 @@ test "so does one failure after another, even during recovery" (seed: Int) {
   }
 
   with Device = edit disk { expect work(edit promised, edit rng, 0) }
-}
-
-pub data FailingReads { left: Int }
-
-pub FailingReads is Device {
-  forward id, block_size, write, sync
-
-  fn read(edit self, address: Address) -> List<u8>? {
-    if @left == 0 { fail DeviceFailed {} }
-    @left -= 1
-    Device.read(address)
-  }
 }
 
 test "a change that the disk interrupted isn't committed, even if its failure is ignored" {

@@ -2,7 +2,7 @@ import statutes { Store, root }
 import statutes/device { Device }
 import statutes/simulated_disk { SimulatedDisk }
 import ./helpers { Withdrawn, empty_memory, outline, publish }
-import ./power_cuts { FailingReads }
+import ./providers { FailingReads }
 
 with Device = SimulatedDisk.new(256)
 

@@ -5,9 +5,8 @@ import statutes/device { Address, Area, Device }
 import statutes/simulated_disk { Fate, SimulatedDisk }
 import ./helpers { Source, empty_memory, outline, publish, read_next_from }
 import ./model { contents }
-import ./power_cuts { FailingReads }
-import ./reviving { enact_reword_and_repeal, expect_swarms_revived, revive_swarms }
-import ./rewording { add_sections }
+import ./providers { FailingReads }
+import ./samples { add_sections, enact_reword_and_repeal, expect_swarms_revived, revive_swarms }
 
 test "wherever the power is cut, a revival is wholly present or wholly absent" {
   fate = each(Fate.all)
@@ -16,7 +15,7 @@ test "wherever the power is cut, a revival is wholly present or wholly absent" {
   while not is_finished {
     var disk = SimulatedDisk.new(256), is_committed = false
     var store = with Device = edit disk { Store.open() }
-    act = with Device = edit disk { enact_reword_and_repeal(edit store) }
+    (act, mend) = with Device = edit disk { enact_reword_and_repeal(edit store) }
     before = with Device = edit disk { contents(edit store) }
     with Device = edit disk { read_next_from(edit store, source) }
 
@@ -34,7 +33,7 @@ test "wherever the power is cut, a revival is wholly present or wholly absent" {
     with Device = edit disk {
       store = Store.open()
       if is_committed or store.editions().size != 3 {
-        expect_swarms_revived(edit store, act)
+        expect_swarms_revived(edit store, act, mend)
       } else {
         expect contents(edit store) == before and store.audit().nodes == 4
       }

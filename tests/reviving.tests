@@ -5,84 +5,23 @@ import statutes/device { Device }
 import statutes/simulated_disk { SimulatedDisk }
 import ./helpers { Source, Withdrawn, outline, publish, read_next_from }
 import ./model { contents }
+import ./samples {
+  as_repealed, as_revived, enact_reword_and_repeal, expect_swarms_revived, revive_swarms,
+}
 
 with Device = SimulatedDisk.new()
 
-pub data Act {
-  bees: NodeId,
-  hives: NodeId,
-  paces: NodeId,
-  swarms: NodeId,
-  follow: NodeId,
-  mend: NodeId,
-}
-
-pub const as_repealed = "(Bees(Hives(Ten paces)))"
-pub const as_revived = "(Bees(Swarms(Follow it Mend the hedge) Hives(Ten paces)))"
-
-pub fn enact_reword_and_repeal(edit store: Store) -> Act {
-  act = store.amend((edit draft) => {
-    bees = draft.insert(:last_in(root), :statute, "Bees")
-    hives = draft.insert(:last_in(bees), :section, "Hives")
-    paces = draft.insert(:last_in(hives), :clause, "Ten paces")
-    swarms = draft.insert(:last_in(bees), :section, "Swarms")
-    follow = draft.insert(:last_in(swarms), :clause, "Follow it")
-    mend = draft.insert(:last_in(swarms), :clause, "Mend the hedge")
-    draft.publish(20200101)
-    Act { bees, hives, paces, swarms, follow, mend }
-  })
-
-  store.amend((edit draft) => {
-    draft.reword(act.follow, "Follow it by road")
-    draft.publish(20210101)
-  })
-
-  store.amend((edit draft) => {
-    draft.repeal(act.swarms)
-    draft.publish(20220101)
-  })
-
-  act
-}
-
-pub fn revive_swarms(edit store: Store, act: Act) {
-  store.amend((edit draft) => {
-    draft.revive(act.swarms, 20201231, :before(act.hives))
-    draft.publish(20230101)
-  })
-}
-
-pub fn expect_swarms_revived(edit store: Store, act: Act) {
-  expect store.editions() == [20200101, 20210101, 20220101, 20230101]
-  expect outline(edit store) == as_revived and outline(edit store, as_at: 20230101) == as_revived
-  found = contents(edit store)
-  expect found.lines == found.editions[3].lines
-  expect found.lines[1..].map(line => (line.id, line.kind)) == [
-    (act.bees, :statute),
-    (act.swarms, :section),
-    (act.follow, :clause),
-    (act.mend, :clause),
-    (act.hives, :section),
-    (act.paces, :clause),
-  ]
-
-  expect store.audit().nodes == 7 and store.audit_as_at(20230101).nodes == 7
-  expect outline(edit store, as_at: 20210101)
-    == "(Bees(Hives(Ten paces) Swarms(Follow it by road Mend the hedge)))"
-  expect store.node(act.swarms, as_at: 20220101) fails :no_such_node(id) and id == act.swarms
-}
-
 test "a branch comes back as it stood at that date, and the editions stay as they were" {
   var store = Store.open()
-  act = enact_reword_and_repeal(edit store)
+  (act, mend) = enact_reword_and_repeal(edit store)
   revive_swarms(edit store, act)
   read_next_from(edit store, each(Source.all))
-  expect_swarms_revived(edit store, act)
+  expect_swarms_revived(edit store, act, mend)
 }
 
 test "an amendment can carry on after a revival is refused, and revive a node without its parent" {
   var store = Store.open()
-  act = enact_reword_and_repeal(edit store)
+  (act, mend) = enact_reword_and_repeal(edit store)
   nowhere = NodeId(999)
   store.amend((edit draft) => {
     // The date is checked first, then the node, and then the place.
@@ -92,7 +31,7 @@ test "an amendment can carry on after a revival is refused, and revive a node wi
     expect draft.revive(act.swarms, 20210101, :after(root)) fails :beside_root
     expect draft.revive(act.swarms, 20210101, :last_in(nowhere)) fails :no_such_node(id)
       and id == nowhere
-    draft.revive(act.mend, 20210101, :first_in(act.hives))
+    draft.revive(mend, 20210101, :first_in(act.hives))
   })
 
   expect outline(edit store) == "(Bees(Hives(Mend the hedge Ten paces)))"
@@ -101,7 +40,7 @@ test "an amendment can carry on after a revival is refused, and revive a node wi
 
 test "a provision can be repealed and put back as it once stood, in one amendment" {
   var store = Store.open()
-  act = enact_reword_and_repeal(edit store)
+  (act, _) = enact_reword_and_repeal(edit store)
   revive_swarms(edit store, act)
   water = store.amend((edit draft) => {
     draft.reword(act.paces, "Twenty paces")
@@ -122,7 +61,7 @@ test "a provision can be repealed and put back as it once stood, in one amendmen
 
 test "a node that's in the present law can't be revived, even if it's the root" {
   var store = Store.open()
-  act = enact_reword_and_repeal(edit store)
+  (act, _) = enact_reword_and_repeal(edit store)
   node = each(root, act.bees, act.paces)
   writes = Device.counts.writes
   store.amend((edit draft) => {
@@ -135,28 +74,28 @@ test "a node that's in the present law can't be revived, even if it's the root" 
 
 test "a branch is refused whole while any of its nodes is in the present law" {
   var store = Store.open()
-  act = enact_reword_and_repeal(edit store)
+  (act, mend) = enact_reword_and_repeal(edit store)
   store.amend((edit draft) => {
     if each("revived alone", "moved out") == "revived alone" {
-      draft.revive(act.mend, 20200101, :last_in(act.bees))
+      draft.revive(mend, 20200101, :last_in(act.bees))
     } else {
       draft.revive(act.swarms, 20200101, :last_in(act.bees))
-      draft.move(act.mend, :last_in(act.bees))
+      draft.move(mend, :last_in(act.bees))
       draft.repeal(act.swarms)
     }
   })
 
-  place = each(Place.last_in(root), :last_in(act.mend))
+  place = each(Place.last_in(root), :last_in(mend))
   writes = Device.counts.writes
   store.amend((edit draft) => {
-    expect draft.revive(act.swarms, 20200101, place) fails :not_repealed(id) and id == act.mend
+    expect draft.revive(act.swarms, 20200101, place) fails :not_repealed(id) and id == mend
   })
 
   expect Device.counts.writes == writes
   expect outline(edit store) == "(Bees(Hives(Ten paces) Mend the hedge))"
 
   store.amend((edit draft) => {
-    draft.repeal(act.mend)
+    draft.repeal(mend)
     draft.revive(act.swarms, 20200101, :before(act.hives))
   })
 
@@ -176,16 +115,16 @@ test "an amendment can't revive from its own edition" {
 test "an amendment that revives and then fails leaves the branch repealed" {
   with Device = SimulatedDisk.new(256) {
     var store = Store.open()
-    act = enact_reword_and_repeal(edit store)
+    (act, mend) = enact_reword_and_repeal(edit store)
     expect store.amend((edit draft) => {
       draft.revive(act.swarms, 20201231, :before(act.hives))
-      expect draft.parent(act.mend) == act.swarms
+      expect draft.parent(mend) == act.swarms
       fail Withdrawn {}
     }) fails Withdrawn {}
 
     expect outline(edit store) == as_repealed and store.audit().nodes == 4
     revive_swarms(edit store, act)
-    expect_swarms_revived(edit store, act)
+    expect_swarms_revived(edit store, act, mend)
   }
 }
 

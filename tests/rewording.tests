@@ -2,21 +2,9 @@ import statutes { Node, NodeId, Store, root }
 import statutes/device { Device }
 import statutes/simulated_disk { SimulatedDisk }
 import ./helpers { outline }
+import ./samples { add_sections, five_wordings }
 
 with Device = SimulatedDisk.new(256)
-
-// Adds a section "S" with some clauses, between two others.
-pub fn add_sections(edit store: Store, clauses: Size = 3) -> NodeId {
-  store.amend((edit draft) => {
-    sections = ["R", "S", "T"].map(text => draft.insert(:last_in(root), :section, text))
-    for n in 0..clauses { draft.insert(:last_in(sections[1]), :clause, "{n}") }
-    sections[1]
-  })
-}
-
-pub fn five_wordings() -> List<Text> {
-  ["x".repeat(100_000), "", "§".repeat(50_000), "y".repeat(300), "S"]
-}
 
 test "a node can go from any size of text to any other, and keeps all else" {
   // An entry in a block of 256 bytes holds 46.

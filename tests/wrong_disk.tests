@@ -4,9 +4,9 @@ import random { Rng }
 import statutes { Options, StorageError, Store, root }
 import statutes/device { BlockSize, Device }
 import statutes/simulated_disk { SimulatedDisk }
-import ./format { format_1_disk }
 import ./helpers { empty_memory, outline }
 import ./model { Model, contents, random_habits }
+import ./old_disks { format_1_disk }
 
 type Library { disk: SimulatedDisk, store: Store }
 
