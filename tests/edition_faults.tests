@@ -3,16 +3,15 @@
 import statutes { StorageError, Store, root }
 import statutes/device { Address, Area, Device }
 import statutes/simulated_disk { Fate, SimulatedDisk }
-import ./helpers { Source, empty_memory, outline, publish, read_next_from }
+import ./helpers { Source, empty_memory, fail_each_request, outline, publish, read_next_from }
 import ./providers { FailingBlock, FailingReads }
 import ./samples { as_enacted, as_revised, enact_bees, revise_bees }
 
 test "wherever the power is cut, an edition is there just when its amendment is" {
   fate = each(Fate.all)
   source = each(Source.log, :disk)
-  var requests = 0, is_finished = false
-  while not is_finished {
-    var disk = SimulatedDisk.new(256), is_committed = false
+  attempts = fail_each_request(requests => {
+    var disk = SimulatedDisk.new(256), is_committed = false, is_finished = false
     var store = with Device = edit disk { Store.open() }
     act = with Device = edit disk { enact_bees(edit store) }
     with Device = edit disk { read_next_from(edit store, source) }
@@ -40,10 +39,10 @@ test "wherever the power is cut, an edition is there just when its amendment is"
       expect outline(edit store, as_at: 20200101) == as_enacted
     }
 
-    requests += 1
-  }
+    is_finished
+  })
 
-  expect requests > 15
+  expect attempts > 15
 }
 
 test "a flipped bit in any page that an edition is read from is reported" {

@@ -6,49 +6,32 @@ import statutes { Options, StorageError, Store, root }
 import statutes/device { Address, Area, Device }
 import statutes/simulated_disk { SimulatedDisk }
 import ./helpers { cramped, outline }
-import ./model { Model, contents, random_habits }
+import ./model { Model, contents }
+import ./promises { Promised }
 import ./providers { Hiccup }
 
-// Makes `amended` what the document would be if the amendment were committed.
-fn amend_at_random(edit store: Store, edit amended: Model, edit rng: Rng) {
-  habits = random_habits(edit rng)
-  store.amend((edit draft) => {
-    amended.amend_at_random(edit draft, edit rng, habits, changes: 1 + rng.below(12))
-  })
-}
-
-// Carries on with the same store until it asks to be reopened. Returns what the disk may now hold.
-fn amend_despite_failure(edit rng: Rng) -> List<Model> {
-  var store = Store.open(cramped) catch StorageError(:disk_failed) { return [Model {}] }
-  var committed = Model {}
+// Carries on with the same store until it asks to be reopened.
+fn amend_despite_failure(edit promised: Promised, edit rng: Rng) {
+  var store = Store.open(cramped) catch StorageError(:disk_failed) { return }
   for _ in 0..6 {
-    var amended = copy committed
-    amend_at_random(edit store, edit amended, edit rng) catch StorageError(failure) {
-      if failure == :in_doubt { return [committed, amended] }
-      if failure == :needs_reopening { break }
+    promised.amend(edit store, edit rng) catch StorageError(failure) {
+      if failure is :in_doubt | :needs_reopening { return }
       expect failure == :disk_failed
-      continue
     }
-
-    committed = amended
   }
-
-  [committed]
 }
 
 test "whichever one request fails, each amendment is wholly present or wholly absent" (seed: Int) {
   set_time_limit(120s)
   for requests in 0..1000 {
     with Device = SimulatedDisk.new(256) {
-      var rng = random.new(seed)
+      var rng = random.new(seed), promised = Promised {}
       var hiccup = Hiccup { requests_left: requests, is_carried_out: rng.chance(0.5) }
-      possible = with Device = edit hiccup { amend_despite_failure(edit rng) }
+      with Device = edit hiccup { amend_despite_failure(edit promised, edit rng) }
 
       Device.cut_power(seed ^ requests)
       var store = Store.open(cramped)
-      found = contents(edit store)
-      expect possible.has(found)
-      expect store.audit().nodes == found.lines.size
+      promised.expect_kept(edit store)
       if hiccup.requests_left >= 0 { return }
     }
   }
@@ -61,7 +44,7 @@ test "a flipped bit in any block is reported, or does no harm" (seed: Int) {
   var disk = SimulatedDisk.new(256), rng = random.new(seed), model = Model {}
   with Device = edit disk {
     var store = Store.open(cramped)
-    for _ in 0..8 { amend_at_random(edit store, edit model, edit rng) }
+    for _ in 0..8 { model.commit_at_random(edit store, edit rng) }
 
     // Rot in the log's very last record looks like a power cut, so that one changes no node.
     store.amend((edit draft) => draft.repeal(draft.insert(:last_in(root), :clause, "")))

@@ -57,3 +57,11 @@ pub fn read_next_from(edit store: Store, source: Source) {
     :disk => empty_memory(edit store)
   }
 }
+
+// Calls `attempt` with 0, 1, 2 and so on, until it says that its work finished. It's to make the
+// disk fail after that many requests. Returns how many attempts there were.
+pub fn fail_each_request<E>(attempt: fn(Size) -> Bool fails E) -> ignorable Int fails E {
+  var requests = 0
+  while not attempt(requests) { requests += 1 }
+  requests + 1
+}

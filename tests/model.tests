@@ -241,6 +241,15 @@ pub fn Model.amend_at_random(
   if request is some(date) { @editions.push(Edition { date, lines: @lines }) }
 }
 
+// Gives both an amendment of up to 12 changes. If the store fails, the model is left as it would be
+// had those that were made been committed.
+pub fn Model.commit_at_random(edit self, edit store: Store, edit rng: Rng) {
+  habits = random_habits(edit rng)
+  store.amend((edit draft) => {
+    @amend_at_random(edit draft, edit rng, habits, changes: 1 + rng.below(12))
+  })
+}
+
 // Reads a node of the present law, as it was at a date.
 fn Model.expect_same_node_as_at(self, edit draft: Amendment, date: Int, edit rng: Rng) {
   id = @lines[rng.below(@lines.size)].id

@@ -2,35 +2,18 @@ import random { Rng }
 import statutes { StorageError, Store, root }
 import statutes/device { Device }
 import statutes/simulated_disk { SimulatedDisk }
-import ./helpers { cramped, empty_memory, outline }
-import ./model { Model, contents, random_habits }
+import ./helpers { cramped, empty_memory, fail_each_request, outline }
+import ./promises { Promised }
 import ./providers { FailingReads }
-
-// What the publisher has been told.
-data Promised { committed: Model = Model {}, in_doubt: Model? = none }
 
 // Opens the store, checks that it's as promised, and amends it. Returns false if the disk fails.
 fn work(edit promised: Promised, edit rng: Rng, amendments: Int) -> Bool {
   {
     var store = Store.open(cramped)
-    found = contents(edit store)
-    expect found == promised.committed or found == promised.in_doubt
-    promised = Promised { committed: found }
-    census = store.audit()
-    expect census.nodes == found.lines.size
-    found.expect_audits_of_editions(edit store)
-
+    promised.settle(edit store)
+    promised.committed.expect_audits_of_editions(edit store)
     for _ in 0..amendments {
-      habits = random_habits(edit rng)
-      var amended = copy promised.committed
-      store.amend((edit draft) => {
-        amended.amend_at_random(edit draft, edit rng, habits, changes: 1 + rng.below(12))
-      }) catch StorageError(:in_doubt) {
-        promised.in_doubt = amended
-        return false
-      }
-
-      promised.committed = amended
+      promised.amend(edit store, edit rng) catch StorageError(:in_doubt) { return false }
     }
   } catch StorageError(:disk_failed) {
     return false
@@ -43,15 +26,14 @@ test "a power cut at any request leaves each amendment wholly present or wholly 
   seed: Int,
 ) {
   set_time_limit(120s)
-  var requests = 0, is_finished = false
-  while not is_finished {
+  fail_each_request(requests => {
     var disk = SimulatedDisk.new(256), rng = random.new(seed), promised = Promised {}
     disk.fail_after(requests)
     is_finished = with Device = edit disk { work(edit promised, edit rng, 5) }
     disk.cut_power(seed ^ requests)
     with Device = edit disk { expect work(edit promised, edit rng, 1) }
-    requests += 1
-  }
+    is_finished
+  })
 }
 
 test "so does one failure after another, even during recovery" (seed: Int) {
@@ -69,8 +51,8 @@ test "so does one failure after another, even during recovery" (seed: Int) {
 }
 
 test "a change that the disk interrupted isn't committed, even if its failure is ignored" {
-  var requests = 0, is_finished = false
-  while not is_finished {
+  attempts = fail_each_request(requests => {
+    var is_finished = false
     with Device = SimulatedDisk.new(256) {
       var store = Store.open(cramped)
       part = store.amend((edit draft) => {
@@ -92,10 +74,10 @@ test "a change that the disk interrupted isn't committed, even if its failure is
       expect store.audit().nodes == if is_finished { 1 } else { 202 }
     }
 
-    requests += 1
-  }
+    is_finished
+  })
 
-  expect requests > 10
+  expect attempts > 10
 }
 
 test "an amendment isn't committed without a change whose very first read failed" {

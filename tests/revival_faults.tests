@@ -3,7 +3,7 @@
 import statutes { NodeId, Options, StorageError, Store, root }
 import statutes/device { Address, Area, Device }
 import statutes/simulated_disk { Fate, SimulatedDisk }
-import ./helpers { Source, empty_memory, outline, publish, read_next_from }
+import ./helpers { Source, empty_memory, fail_each_request, outline, publish, read_next_from }
 import ./model { contents }
 import ./providers { FailingReads }
 import ./samples { add_sections, enact_reword_and_repeal, expect_swarms_revived, revive_swarms }
@@ -11,9 +11,8 @@ import ./samples { add_sections, enact_reword_and_repeal, expect_swarms_revived,
 test "wherever the power is cut, a revival is wholly present or wholly absent" {
   fate = each(Fate.all)
   source = each(Source.log, :disk)
-  var requests = 0, is_finished = false
-  while not is_finished {
-    var disk = SimulatedDisk.new(256), is_committed = false
+  attempts = fail_each_request(requests => {
+    var disk = SimulatedDisk.new(256), is_committed = false, is_finished = false
     var store = with Device = edit disk { Store.open() }
     (act, mend) = with Device = edit disk { enact_reword_and_repeal(edit store) }
     before = with Device = edit disk { contents(edit store) }
@@ -39,10 +38,10 @@ test "wherever the power is cut, a revival is wholly present or wholly absent" {
       }
     }
 
-    requests += 1
-  }
+    is_finished
+  })
 
-  expect requests > 15
+  expect attempts > 15
 }
 
 // Returns a section of several pages, which is in edition 1, and leaves nothing in memory.
@@ -55,8 +54,8 @@ fn repeal_a_section(edit store: Store) -> NodeId {
 }
 
 test "a revival that the disk interrupted isn't committed, even if its failure is ignored" {
-  var requests = 0, is_finished = false
-  while not is_finished {
+  attempts = fail_each_request(requests => {
+    var is_finished = false
     with Device = SimulatedDisk.new(256) {
       var store = Store.open()
       section = repeal_a_section(edit store)
@@ -76,10 +75,10 @@ test "a revival that the disk interrupted isn't committed, even if its failure i
       expect store.audit().nodes == if is_finished { 65 } else { 3 }
     }
 
-    requests += 1
-  }
+    is_finished
+  })
 
-  expect requests > 10
+  expect attempts > 10
 }
 
 test "a flipped bit in any page fails a revival whole, or does it no harm" {

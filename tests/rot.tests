@@ -5,7 +5,7 @@ import statutes { Options, StorageError, Store, root }
 import statutes/device { Address, Area, Device }
 import statutes/simulated_disk { Fate, SimulatedDisk }
 import ./helpers { outline }
-import ./model { Model, contents, random_habits }
+import ./promises { Promised }
 
 const before_move = "(A(A1 A2 A3 A4) B(B1 B2 B3 B4))"
 const after_move = "(A(A1 A2 A3) B(B1 B2 B3 B4 A4))"
@@ -139,50 +139,21 @@ test "a rotten label doesn't bring back part of an old log, once a commit has ga
   expect_whole_or_damaged(disk)
 }
 
-// What the publisher has been told.
-data Promised {
-  committed: Model = Model {},
-  in_doubt: Model? = none,
-
-  // Rot may drop the last amendment, until a checkpoint or an opening has finished.
-  without_last: Model? = none,
-  has_rot: Bool = false,
-}
-
-fn Promised.expect_kept(self, edit store: Store, has_rot: Bool) -> ignorable Model {
-  found = contents(edit store)
-  expect found == @committed or found == @in_doubt or (has_rot and found == @without_last)
-  census = store.audit()
-  expect census.nodes == found.lines.size
-  found
-}
-
 const brief_log = Options { log_blocks: 8 }
 
 fn Promised.reopen(edit self, edit disk: SimulatedDisk, edit store: Store) {
   store = with Device = edit disk { Store.open(brief_log) }
   disk.resume()
-  found = with Device = edit disk { @expect_kept(edit store, @has_rot) }
-  self = Promised { committed: found, has_rot: @has_rot }
+  with Device = edit disk { @settle(edit store) }
 }
 
 fn Promised.amend_or_checkpoint(edit self, edit store: Store, edit rng: Rng) {
   if rng.chance(0.25) {
     store.checkpoint()
     @without_last = none
-    return
+  } else {
+    @amend(edit store, edit rng) catch StorageError(:in_doubt) {}
   }
-
-  habits = random_habits(edit rng)
-  var amended = copy @committed
-  store.amend((edit draft) => {
-    amended.amend_at_random(edit draft, edit rng, habits, changes: 1 + rng.below(12))
-  }) catch StorageError(:in_doubt) {
-    @in_doubt = amended
-    return
-  }
-
-  if amended != @committed { @without_last = replace(edit @committed, amended) }
 }
 
 fn Promised.take_turn(edit self, edit disk: SimulatedDisk, edit store: Store, edit rng: Rng) {
@@ -220,7 +191,7 @@ fn Promised.expect_to_survive(self, take disk: SimulatedDisk, edit rng: Rng) {
 
   with Device = edit disk {
     var store = Store.open()
-    @expect_kept(edit store, has_rot: false)
+    @expect_kept(edit store)
   }
 }
 

@@ -5,7 +5,7 @@ import statutes { Options, StorageError, Store, root }
 import statutes/device { BlockSize, Device }
 import statutes/simulated_disk { SimulatedDisk }
 import ./helpers { empty_memory, outline }
-import ./model { Model, contents, random_habits }
+import ./model { Model, contents }
 import ./old_disks { format_1_disk }
 
 type Library { disk: SimulatedDisk, store: Store }
@@ -130,12 +130,8 @@ fn call_at_random(edit store: Store, edit model: Model, edit rng: Rng) {
       expect census.nodes == model.lines.size
     }
     else => {
-      habits = random_habits(edit rng)
       var amended = copy model
-      store.amend((edit draft) => {
-        amended.amend_at_random(edit draft, edit rng, habits, changes: 1 + rng.below(12))
-      })
-
+      amended.commit_at_random(edit store, edit rng)
       model = amended
     }
   }
