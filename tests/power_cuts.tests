@@ -110,14 +110,3 @@ test "a store whose commit is in doubt has to be reopened" with Device = Simulat
   store = Store.open()
   expect outline(edit store) == "(Act)"
 }
-
-test "of two stores on one disk, only the later can commit" with Device = SimulatedDisk.new(256) {
-  var first = Store.open(), second = Store.open()
-  expect first.amend((edit draft) => {
-    draft.insert(:last_in(root), :statute, "First")
-    second.amend((edit other) => other.insert(:last_in(root), :statute, "Second"))
-  }) fails StorageError.superseded
-
-  var third = Store.open()
-  expect outline(edit third) == "(Second)"
-}

@@ -1,10 +1,80 @@
-// Several stores are open on one disk, and take turns while it fails and its labels rot.
+// Several stores are open on one disk, and all but the latest are superseded.
 
 import random { Rng }
 import statutes { Options, StorageError, Store, root }
 import statutes/device { Address, Device }
 import statutes/simulated_disk { SimulatedDisk }
+import ./helpers { outline }
 
+test "of two stores on one disk, only the later can commit" with Device = SimulatedDisk.new(256) {
+  var first = Store.open(), second = Store.open()
+  expect first.amend((edit draft) => {
+    draft.insert(:last_in(root), :statute, "First")
+    second.amend((edit other) => other.insert(:last_in(root), :statute, "Second"))
+  }) fails StorageError.superseded
+
+  var third = Store.open()
+  expect outline(edit third) == "(Second)"
+}
+
+test "a store that's been superseded can't undo an amendment by a checkpoint" {
+  with Device = SimulatedDisk.new(256) {
+    var first = Store.open(Options { log_blocks: each(1, 100) })
+    first.amend((edit draft) => draft.insert(:last_in(root), :statute, "First"))
+    var second = Store.open()
+    second.amend((edit draft) => draft.insert(:last_in(root), :statute, "Second"))
+    for _ in 0..each(0, 1, 2) { second.checkpoint() }
+
+    writes = Device.counts.writes
+    expect first.checkpoint() fails :superseded
+    expect first.amend(
+      (edit draft) => draft.insert(:last_in(root), :statute, "Late")
+    ) fails StorageError.superseded
+    expect Device.counts.writes == writes
+
+    var third = Store.open()
+    expect outline(edit third) == "(First Second)"
+  }
+}
+
+test "a store that's been superseded can't commit after a power cut has garbled a label" {
+  with Device = SimulatedDisk.new(256) {
+    var first = Store.open(), second = Store.open()
+    for _ in 0..each(0, 1) { second.checkpoint() }
+    second.amend((edit draft) => draft.insert(:last_in(root), :statute, "Second"))
+    Device.fail_after(each(0..13))
+    second.checkpoint() catch StorageError(:disk_failed) {}
+    Device.cut_power_with(_ => :garbled)
+
+    expect first.amend(
+      (edit draft) => draft.insert(:last_in(root), :statute, "Late")
+    ) fails StorageError(:superseded | :damaged(_))
+
+    var third = Store.open()
+    expect outline(edit third) == "(Second)"
+  }
+}
+
+test "a store is superseded even if a label rots, before or after the next one opens" {
+  with Device = SimulatedDisk.new(256) {
+    label = Address { area: :log, index: each(0, 1) }
+    is_before = each(true, false)
+    var first = Store.open()
+    first.checkpoint()
+    if is_before { expect Device.flip_bit(label, 3) }
+    var second = Store.open()
+    second.amend((edit draft) => draft.insert(:last_in(root), :statute, "Second"))
+    if not is_before { expect Device.flip_bit(label, 3) }
+
+    writes = Device.counts.writes
+    expect first.amend(
+      (edit draft) => draft.insert(:last_in(root), :statute, "Late")
+    ) fails StorageError(:superseded | :damaged(_))
+    expect Device.counts.writes == writes
+  }
+}
+
+// The stores take turns at random, while the disk fails and its labels rot.
 type Rivals {
   stores: List<Store> = [],  // The latest is last.
   committed: List<Text> = [],
