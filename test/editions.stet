@@ -4,6 +4,7 @@ import random
 import statutes { Amendment, NodeId, Store, root }
 import statutes/device { Device }
 import statutes/simulated_disk { SimulatedDisk }
+import ./checking { check }
 
 const nodes_in_library = 1 + 20 * (1 + 10 * (1 + 100 * 10))
 
@@ -21,10 +22,6 @@ type Change =
   | retitle(NodeId)
   | repeal(NodeId)
   | revive(NodeId, Int)
-
-fn check(holds: Bool, what: Str) {
-  if not holds { panic("it's not true that {what}") }
-}
 
 fn check_cost(what: Str, blocks: Int, limit: Int) {
   Console.print("{what}: {blocks}")

@@ -2,12 +2,9 @@
 import statutes { NodeId, Refusal, Store, root }
 import statutes/device { BlockSize, Device }
 import statutes/simulated_disk { SimulatedDisk }
+import ./checking { check }
 
 const count = 200_000
-
-fn check(holds: Bool, what: Str) {
-  if not holds { panic("it's not true that {what}") }
-}
 
 fn add_nodes(edit store: Store, is_chain: Bool) -> List<NodeId> {
   store.amend((edit draft) => {

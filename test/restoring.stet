@@ -1,22 +1,9 @@
 // Times README.md's way to revive a statute that had lost half of its 10,000 sections.
-import statutes { Amendment, NodeId, Place, Refusal, Store, root }
+import statutes { NodeId, Store, root }
 import statutes/device { Device }
 import statutes/simulated_disk { SimulatedDisk }
-
-fn check(holds: Bool, what: Str) {
-  if not holds { panic("it's not true that {what}") }
-}
-
-// This is copied from README.md.
-fn restore(edit draft: Amendment, top: NodeId, date: Int, place: Place) {
-  var ids = List<NodeId>()
-  draft.walk(top, node => ids.push(node.id), as_at: date)
-  for id in ids {
-    draft.repeal(id) catch Refusal(:no_such_node(_)) {}
-  }
-
-  draft.revive(top, date, place)
-}
+import ../demo/restore { restore }
+import ./checking { check }
 
 fn lines_of(edit store: Store, id: NodeId, as_at: Int?) -> List<Text> {
   var lines = List<Text>()

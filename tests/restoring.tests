@@ -1,22 +1,12 @@
 // README.md's way to revive a branch when some of its nodes are in the present law.
 
 import random
-import statutes { Amendment, NodeId, Place, Refusal, Store, root }
+import statutes { Refusal, Store, root }
 import statutes/device { Device }
 import statutes/simulated_disk { SimulatedDisk }
+import ../demo/restore { restore }
 import ./helpers { forgetful, outline, publish }
 import ./model { Habits, Model, contents, random_habits }
-
-// This is copied from README.md.
-fn restore(edit draft: Amendment, top: NodeId, date: Int, place: Place) {
-  var ids = List<NodeId>()
-  draft.walk(top, node => ids.push(node.id), as_at: date)
-  for id in ids {
-    draft.repeal(id) catch Refusal(:no_such_node(_)) {}
-  }
-
-  draft.revive(top, date, place)
-}
 
 // Returns the reads that it takes to restore a statute that had lost every other section.
 fn reads_to_restore(count: Size) -> Int {
