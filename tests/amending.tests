@@ -1,7 +1,7 @@
 import statutes { NodeId, Store, root }
 import statutes/device { Device }
 import statutes/simulated_disk { SimulatedDisk }
-import ./helpers { Withdrawn, outline }
+import ./helpers { Withdrawn, enact, outline }
 
 with Device = SimulatedDisk.new(256)
 
@@ -126,4 +126,26 @@ test "the entry that holds a long text can't be reached by guessing its id" {
     expect draft.move(hidden, :last_in(root)) fails :no_such_node(_)
     expect draft.insert(:before(hidden), :clause, "") fails :no_such_node(_)
   })
+}
+
+test "a long text takes an id of its own, and an amendment that fails takes none" {
+  with Device = SimulatedDisk.new() {
+    var store = Store.open()
+    expect enact(edit store, "a".repeat(1006)) == NodeId(2)
+    expect enact(edit store, "b".repeat(1007)) == NodeId(3)
+    expect store.amend((edit draft) => {
+      expect draft.insert(:last_in(root), :statute, "Withdrawn") == NodeId(5)
+      fail Withdrawn {}
+    }) fails Withdrawn {}
+
+    expect enact(edit store, "C") == NodeId(5)
+    store.amend((edit draft) => draft.reword(NodeId(5), "c".repeat(1007)))
+    expect enact(edit store, "D") == NodeId(7)
+    for hidden in [NodeId(4), NodeId(6)] {
+      expect store.node(hidden) fails :no_such_node(id) and id == hidden
+    }
+
+    census = store.audit()
+    expect census.nodes == 5 and census.pages == 1 and census.bytes == 3183
+  }
 }

@@ -126,3 +126,37 @@ test "a page that was freed before it was ever written can be used after an edit
     expect outline(edit store) == "({text})" and outline(edit store, as_at: 1) == ""
   }
 }
+
+fn texts_down_to(edit store: Store, id: NodeId, max_depth: Size, as_at: Int) -> List<Text> {
+  var texts = List<Text>()
+  store.walk(id, node => texts.push(node.text), max_depth, as_at)
+  texts
+}
+
+test "a walk that stops at a long text gives all of that date's wording" {
+  with Device = SimulatedDisk.new() {
+    var store = Store.open()
+    (first, second) = ("a".repeat(5000), "b".repeat(9000))
+    (act, section) = store.amend((edit draft) => {
+      statute = draft.insert(:last_in(root), :statute, "Act")
+      long = draft.insert(:last_in(statute), :section, first)
+      draft.insert(:last_in(long), :clause, "Old")
+      draft.publish(1)
+      (statute, long)
+    })
+
+    store.amend((edit draft) => {
+      draft.reword(section, second)
+      draft.insert(:first_in(section), :clause, "New")
+      draft.publish(2)
+    })
+
+    store.amend((edit draft) => draft.repeal(act))
+    store = Store.open()
+    for as_at in [1, 2] { expect texts_down_to(edit store, act, 0, as_at) == ["Act"] }
+    expect texts_down_to(edit store, act, 1, as_at: 1) == ["Act", first]
+    expect texts_down_to(edit store, act, 1, as_at: 2) == ["Act", second]
+    expect texts_down_to(edit store, act, 2, as_at: 1) == ["Act", first, "Old"]
+    expect texts_down_to(edit store, act, 2, as_at: 2) == ["Act", second, "New", "Old"]
+  }
+}

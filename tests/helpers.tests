@@ -29,6 +29,11 @@ pub fn outline(edit store: Store, id: NodeId = root, as_at: Int? = none) -> Text
   line + ")".repeat(last_depth)
 }
 
+// Adds a statute last in the root, in an amendment of its own.
+pub fn enact(edit store: Store, title: Str) -> ignorable NodeId {
+  store.amend((edit draft) => draft.insert(:last_in(root), :statute, title))
+}
+
 pub fn publish(edit store: Store, date: Int) { store.amend((edit draft) => draft.publish(date)) }
 
 // How many blocks of an area have been written, up to its last.

@@ -1,16 +1,18 @@
 // How many blocks it takes to read a section whose clauses have long texts.
 
 import random { Rng }
-import statutes { NodeId, Store, root }
+import statutes { Amendment, NodeId, Store, root }
 import statutes/device { BlockSize, Device }
 import statutes/simulated_disk { SimulatedDisk }
 import ./helpers { publish }
+
+with Device = SimulatedDisk.new()
 
 data Clause { text_size: Size, subclauses: Size = 0 }
 
 // Gives a section each clause in an amendment of its own, which then adds `between` empty clauses
 // to another statute, `nesting` levels down. Returns the reads for a walk and for a list of its
-// children, and then for both as at a date. Each is in a store that's just been opened.
+// children, and then for both as at a date.
 fn reads_for(
   block_size: BlockSize,
   clauses: [Clause],
@@ -42,17 +44,27 @@ fn reads_for(
     var reads = List<Int>()
     for as_at in [none, some(1)] {
       if as_at is some(date) { publish(edit store, date) }
-      store.checkpoint()
-      for is_walk in [true, false] {
-        store = Store.open()
-        before = Device.counts.reads
-        expect texts_in(edit store, section, is_walk, as_at) == texts
-        reads.push(Device.counts.reads - before)
-      }
+      reads.append(reads_to_walk_and_list(edit store, section, texts, as_at))
     }
 
     reads
   }
+}
+
+// Each reading follows a checkpoint and an opening, and has to give these texts for the clauses.
+fn reads_to_walk_and_list(
+  edit store: Store,
+  section: NodeId,
+  texts: [Text],
+  as_at: Int?,
+) -> List<Int> {
+  store.checkpoint()
+  [true, false].map(is_walk => {
+    store = Store.open()
+    before = Device.counts.reads
+    expect texts_in(edit store, section, is_walk, as_at) == texts
+    Device.counts.reads - before
+  })
 }
 
 fn texts_in(edit store: Store, section: NodeId, is_walk: Bool, as_at: Int?) -> List<Text> {
@@ -107,4 +119,49 @@ test "a section that was built in one go takes no more than when every text was 
   (subclauses, walk, list) = each((0, 6, 6), (10, 15, 8), (200, 222, 12), (3000, 3168, 11))
   reads = reads_for(256, List.filled(3, Clause { text_size: 100, subclauses }), between: 0)
   expect_at_most(reads, [walk, list, walk + 2, list + 2])
+}
+
+fn add_section(edit draft: Amendment) -> NodeId {
+  draft.insert(:last_in(draft.insert(:last_in(root), :statute, "A")), :section, "S")
+}
+
+test "editions that were published while a section grew only cost its reading as at a date" {
+  set_time_limit(120s)
+  (between, limit_as_at) = each((1100, 51), (0, 43))
+  var store = Store.open()
+  (section, other) = store.amend((edit draft) => {
+    (add_section(edit draft), draft.insert(:last_in(root), :statute, "B"))
+  })
+
+  texts = List.filled_by(100, n => "{n}".pad_end(1100, '.'))
+  for n, text in texts {
+    store.amend((edit draft) => {
+      draft.insert(:last_in(section), :clause, text)
+      for _ in 0..between { draft.insert(:last_in(other), :clause, "") }
+      draft.publish(n + 1)
+    })
+  }
+
+  for (as_at, limit) in [(none, 37), (some(100), limit_as_at)] {
+    expect_at_most(reads_to_walk_and_list(edit store, section, texts, as_at), [limit, limit])
+  }
+}
+
+test "listing clauses takes few blocks when only some of their texts are deep" {
+  (subclauses, limit) = each(([0, 3000, 3000], 9), ([10, 3000, 3000], 11), ([3000, 10, 3000], 10))
+  with Device = SimulatedDisk.new(256) {
+    var store = Store.open()
+    texts = List.filled_by(3, n => "{n}".pad_end(100, '.'))
+    section = store.amend((edit draft) => {
+      added = add_section(edit draft)
+      for n, text in texts {
+        clause = draft.insert(:last_in(added), :clause, text)
+        for _ in 0..subclauses[n] { draft.insert(:last_in(clause), :clause, "s".repeat(40)) }
+      }
+
+      added
+    })
+
+    expect reads_to_walk_and_list(edit store, section, texts, none)[1] <= limit
+  }
 }

@@ -79,3 +79,31 @@ test "however a library has changed, a branch is restored with a few reads for e
     expect store.audit().nodes == found.lines.size
   }
 }
+
+test "restoring repeals what has been put under the branch's nodes, so it can't go there" {
+  with Device = SimulatedDisk.new() {
+    var store = Store.open()
+    (a, section, b) = store.amend((edit draft) => {
+      first = draft.insert(:last_in(root), :statute, "A")
+      inner = draft.insert(:last_in(first), :section, "S")
+      draft.publish(1)
+      (first, inner, draft.insert(:last_in(root), :statute, "B"))
+    })
+
+    clause = store.amend((edit draft) => {
+      draft.move(section, :last_in(b))
+      added = draft.insert(:last_in(section), :clause, "N")
+      draft.repeal(a)
+      added
+    })
+
+    expect store.amend((edit draft) => restore(edit draft, a, 1, :last_in(clause))) fails Refusal(
+      :no_such_node(id)
+    ) and id == clause
+    expect outline(edit store) == "(B(S(N)))"
+
+    store.amend((edit draft) => restore(edit draft, a, 1, :last_in(root)))
+    expect outline(edit store) == "(B A(S))" and store.audit().nodes == 4
+    expect store.node(clause) fails :no_such_node(id) and id == clause
+  }
+}

@@ -4,7 +4,7 @@ import random { Rng }
 import statutes { Options, StorageError, Store, root }
 import statutes/device { Address, Device }
 import statutes/simulated_disk { SimulatedDisk }
-import ./helpers { outline }
+import ./helpers { enact, outline, publish }
 
 test "of two stores on one disk, only the later can commit" with Device = SimulatedDisk.new(256) {
   var first = Store.open(), second = Store.open()
@@ -71,6 +71,31 @@ test "a store is superseded even if a label rots, before or after the next one o
       (edit draft) => draft.insert(:last_in(root), :statute, "Late")
     ) fails StorageError(:superseded | :damaged(_))
     expect Device.counts.writes == writes
+  }
+}
+
+test "a store answers from memory under another disk, and after it's been superseded" {
+  with Device = SimulatedDisk.new() {
+    var first = Store.open()
+    first.amend((edit draft) => {
+      draft.insert(:last_in(root), :statute, "A")
+      draft.publish(1)
+    })
+
+    expect first.audit().nodes == 2 and first.audit_as_at(1).nodes == 2
+    with Device = SimulatedDisk.new() {
+      expect outline(edit first) == "(A)" and first.editions() == [1]
+      expect first.audit_as_at(1).nodes == 2
+      expect first.audit() fails StorageError.wrong_disk
+    }
+
+    var second = Store.open()
+    enact(edit second, "B")
+    expect outline(edit first) == "(A)" and first.audit().nodes == 2
+    expect publish(edit first, 2) fails StorageError.superseded
+
+    var third = Store.open()
+    expect outline(edit third) == "(A B)" and third.editions() == [1]
   }
 }
 

@@ -1,10 +1,10 @@
 // A power cut stops some work, and a bit of the log flips as well.
 
 import random { Rng }
-import statutes { Options, StorageError, Store, root }
+import statutes { NodeId, Options, StorageError, Store, root }
 import statutes/device { Address, Area, Device }
 import statutes/simulated_disk { Fate, SimulatedDisk }
-import ./helpers { outline }
+import ./helpers { enact, outline }
 import ./promises { Promised }
 
 const before_move = "(A(A1 A2 A3 A4) B(B1 B2 B3 B4))"
@@ -137,6 +137,28 @@ test "a rotten label doesn't bring back part of an old log, once a commit has ga
   spared = each(2..6)
   disk.cut_power_with(address => if address.index <= spared { :lost } else { :garbled })
   expect_whole_or_damaged(disk)
+}
+
+test "rot in the log's last record drops its amendment and edition, unless there was a checkpoint" {
+  with Device = SimulatedDisk.new() {
+    var store = Store.open()
+    store.amend((edit draft) => {
+      expect draft.insert(:last_in(root), :statute, "Bees") == NodeId(2)
+      draft.publish(1)
+    })
+
+    is_checkpointed = each(false, true)
+    if is_checkpointed { store.checkpoint() }
+    expect Device.flip_bit(Address { area: :log, index: 2 }, 200)
+    store = Store.open()
+    if is_checkpointed {
+      expect outline(edit store) == "(Bees)" and store.editions() == [1]
+      expect store.audit().nodes == 2 and enact(edit store, "Next") == NodeId(3)
+    } else {
+      expect outline(edit store) == "" and store.editions() == []
+      expect store.audit().nodes == 1 and enact(edit store, "Next") == NodeId(2)
+    }
+  }
 }
 
 const brief_log = Options { log_blocks: 8 }

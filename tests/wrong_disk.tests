@@ -4,15 +4,11 @@ import random { Rng }
 import statutes { Options, StorageError, Store, root }
 import statutes/device { BlockSize, Device }
 import statutes/simulated_disk { SimulatedDisk }
-import ./helpers { empty_memory, outline }
+import ./helpers { empty_memory, enact, outline }
 import ./model { Model, contents }
 import ./old_disks { format_1_disk }
 
 type Library { disk: SimulatedDisk, store: Store }
-
-fn enact(edit store: Store, title: Str) {
-  store.amend((edit draft) => draft.insert(:last_in(root), :statute, title))
-}
 
 fn Library.on(take disk: SimulatedDisk) -> Library {
   store = with Device = edit disk { Store.open() }
