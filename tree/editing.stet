@@ -80,9 +80,6 @@ fn relocate(edit pages: Pages, found: Found, anchor_id: Int, place: Place) {
   attach(edit pages, gap_for(edit pages, place, settled), branch)
 }
 
-// The most text that one entry can hold.
-fn text_limit(pages: Pages) -> Int { cut.minimum_size(pages.capacity()) - fragment.header_size }
-
 // Returns the entry's id, or 0 if its role has none.
 fn add_entry(edit pages: Pages, gap: Gap, role: Role, kind: Kind, text: [u8]) -> Int {
   spec was = (old pages).layout()
@@ -105,132 +102,6 @@ fn add_entry(edit pages: Pages, gap: Gap, role: Role, kind: Kind, text: [u8]) ->
 
   attach(edit pages, gap, entry)
   id
-}
-
-fn append_child(edit pages: Pages, parent: Int, role: Role, kind: Kind, text: [u8]) {
-  spec was = (old pages).layout()
-  claim if fails StorageError(failure) { Pager.read failed _ or failure == :full }
-  claim pages.follows(old pages)
-  claim if succeeds
-      and pages.is_faithful()
-      and was.is_sound([])
-      and document.has_id(was.document(), parent) {
-    entry = [
-      entry_mark(u8(Int(role)), u8(Int(kind)), if role.has_id { was.next_id() } else { 0 }, text),
-      Mark.close,
-    ]
-    pages.layout().is_sound([])
-      and pages.layout().next_id() >= was.next_id()
-      and pages.layout().document()
-        == document.inserted(was.document(), document.end_of(was.document(), parent) - 1, entry)
-  }
-
-  gap = gap_inside(edit pages, find_known(edit pages, parent), is_last: true)
-  _ = add_entry(edit pages, gap, role, kind, text)
-}
-
-fn add_long_node(edit pages: Pages, gap: Gap, kind: Kind, text: [u8]) -> Int {
-  require text.size > text_limit(pages)
-
-  spec was = (old pages).layout()
-  spec is_sound =
-    was.is_sound([]) and gap.is_in(was) and 0 <= gap.index_in(was) <= was.document().size
-  claim if fails StorageError(failure) { Pager.read failed _ or failure == :full }
-  claim pages.follows(old pages)
-  claim if succeeds and pages.is_faithful() and is_sound {
-    node = document.new_node(result, kind, text, text_limit(old pages))
-    pages.layout().is_sound([])
-      and result == was.next_id() < pages.layout().next_id()
-      and pages.layout().document() == document.inserted(was.document(), gap.index_in(was), node)
-  }
-
-  id = add_entry(edit pages, gap, :long_node, kind, [])
-  spec at = gap.index_in(was).clamp(0, was.document().size)
-  proof if pages.is_faithful() and is_sound {
-    layout.knows_id(was, id)
-    before = was.document()[..at]
-    prove was.document() == before + was.document()[at..] and not document.has_id(before, id)
-    document.bounds(before, entry_mark(2, u8(Int(kind)), id, []), [], was.document()[at..], id)
-  }
-
-  add_long_text(edit pages, id, kind, text)
-  id
-}
-
-// Puts a text first in a long node, as an entry with the next id that holds its pieces.
-fn add_long_text(edit pages: Pages, id: Int, kind: Kind, text: [u8]) {
-  spec was = (old pages).layout()
-  spec is_sound = was.is_sound([]) and document.has_id(was.document(), id)
-  spec at = min(document.start_of(was.document(), id) + 1, was.document().size)
-  claim if fails StorageError(failure) { Pager.read failed _ or failure == :full }
-  claim pages.follows(old pages)
-  claim if succeeds and pages.is_faithful() and is_sound {
-    added = document.long_text(was.next_id(), kind, text, text_limit(old pages))
-    pages.layout().is_sound([])
-      and pages.layout().next_id() > was.next_id()
-      and pages.layout().document()
-        == document.inserted(was.document(), document.start_of(was.document(), id) + 1, added)
-  }
-
-  limit = text_limit(pages)
-  gap = gap_inside(edit pages, find_known(edit pages, id), is_last: false)
-  holder_id = add_entry(edit pages, gap, :text, kind, [])
-  spec before = was.document()[..at]
-  spec after = was.document()[at..]
-  spec holder = entry_mark(3, u8(Int(kind)), holder_id, [])
-  proof if pages.is_faithful() and is_sound {
-    layout.knows_id(was, holder_id)
-    prove was.document() == before + after
-    prove not document.has_id(before, holder_id)
-  }
-
-  spec var done: [Mark] = []
-  var start = 0
-  while start < text.size {
-    invariant pages.follows(old pages) and 0 <= start <= text.size
-    invariant done + document.pieces(kind, text[start..], limit)
-      == document.pieces(kind, text, limit)
-    invariant if pages.is_faithful() and is_sound {
-      pages.layout().is_sound([])
-        and holder_id < pages.layout().next_id()
-        and holder.row() == :id(holder_id)
-        and document.is_balanced(done)
-        and not document.has_id(before, holder_id)
-        and pages.layout().document() == before + [holder] + done + [Mark.close] + after
-    }
-
-    piece = text[start..].first_items(limit)
-    spec mark = entry_mark(4, u8(Int(kind)), 0, piece)
-    proof if pages.is_faithful() and is_sound {
-      document.appends(before, holder, done, after, holder_id, mark)
-    }
-
-    append_child(edit pages, holder_id, :piece, kind, piece)
-    spec done = done + [mark, Mark.close]
-    start += piece.size
-  }
-}
-
-// Gives up the pieces of a node's text, if it's in pieces. Returns where the node then is.
-fn drop_long_text(edit pages: Pages, node: Found) -> Found {
-  spec was = (old pages).layout()
-  spec id = node.stated_id()
-  spec is_sound =
-    was.is_sound([]) and node.is_entry(id, was) and document.has_text_of(was.document(), id)
-  claim if fails StorageError(failure) { Pager.read failed _ or failure == :full }
-  claim pages.follows(old pages) and pages.capacity() == (old pages).capacity()
-  claim if succeeds and pages.is_faithful() and is_sound {
-    pages.layout().is_sound([])
-      and pages.layout().next_id() == was.next_id()
-      and pages.layout().document() == document.without_long_text(was.document(), id)
-      and result.is_entry(id, pages.layout())
-  }
-
-  proof if is_sound { layout.knows_entry(was, node.page, node.at, id) }
-  if node.role() != :long_node { return node }
-  text = detach(edit pages, find_known(edit pages, node.text_id()))
-  forget_branch(edit pages, text)
-  find_known(edit pages, node.id())
 }
 
 // Gives an entry another role and text, and leaves its children where they are.
@@ -263,42 +134,6 @@ fn rewrite_entry(edit pages: Pages, found: Found, role: Role, text: [u8]) {
   }
 
   balance.settle(edit pages, found.page, proof_only([]))
-}
-
-// Makes a long node of one that has no pieces.
-fn give_long_text(edit pages: Pages, node: Found, text: [u8]) {
-  spec was = (old pages).layout()
-  spec id = node.stated_id()
-  spec is_sound = was.is_sound([]) and node.is_entry(id, was)
-  claim if fails StorageError(failure) { Pager.read failed _ or failure == :full }
-  claim pages.follows(old pages)
-  claim if succeeds and pages.is_faithful() and is_sound {
-    document.kind_of(was.document(), id) is some(kind)
-      and 0 <= was.next_id() <= Int.max_value()
-      and pages.layout().is_sound([])
-      and pages.layout().document() == document.reopened(
-        was.document(),
-        id,
-        [entry_mark(2, u8(Int(kind)), id, u64(was.next_id()).le_bytes())]
-          + document.long_text(was.next_id(), kind, text, text_limit(old pages)),
-      )
-  }
-
-  kind = node.content.kind(node.at)
-  text_id = pages.header().next_id
-  proof if pages.is_faithful() and is_sound {
-    layout.knows_entry(was, node.page, node.at, id)
-    layout.knows_id(was, id)
-    document.reopens(
-      was.document(),
-      id,
-      entry_mark(2, u8(Int(kind)), id, u64(text_id).le_bytes()),
-      document.long_text(text_id, kind, text, text_limit(old pages)),
-    )
-  }
-
-  rewrite_entry(edit pages, node, :long_node, u64(text_id).le_bytes())
-  add_long_text(edit pages, node.id(), kind, text)
 }
 
 // Gives up the ids in a branch that has been detached, and the pages below it.

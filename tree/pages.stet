@@ -425,10 +425,8 @@ pub fn Pages.home(edit self, id: Int, version: Version = :present) -> u32? {
 // Whether an id that has been given out is in the present law. Unlike `home`, it reads one page.
 pub fn Pages.has_home(edit self, id: Int) -> Bool { @get(:homes, id, :present) != no_page }
 
-// Whether one page of the table has the rows of both ids.
-pub fn Pages.have_homes_together(self, id: Int, other: Int) -> Bool {
-  @find_row(:homes, id).0 == @find_row(:homes, other).0
-}
+// Which page of the table has this id's row.
+pub fn Pages.homes_page_of(self, id: Int) -> Int { @find_row(:homes, id).0.index }
 
 pub fn Pages.parent(edit self, page: u32, version: Version = :present) -> u32 {
   @get(:parents, page, version)

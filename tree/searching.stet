@@ -46,48 +46,6 @@ fn find_known(edit pages: Pages, id: Int, version: Version = :present) -> Found 
   find_entry(edit pages, id, version) else panic("this entry is known to be in the tree")
 }
 
-// Finds long texts for one walk. The entry that has a text's pieces is its node's first child, so
-// going down to it costs nothing if it's in the node's page, or if the walk goes there anyway.
-// Otherwise it takes a page for each level of the children, and no proxy says how many there are.
-//
-// The table of homes skips those levels, but clauses that were added far apart each have their row
-// in another page of it. So a walk only turns to a new page of the table if each text that it has
-// had to go down for was *deep*, which is more than one page down.
-type TextFinder { last_lookup: Int, are_all_deep: Bool? = none }
-
-// Returns the fragment and the offset of the entry that a long node's pieces are in.
-fn TextFinder.find(
-  edit self,
-  edit pages: Pages,
-  version: Version,
-  content: Fragment,
-  at: Int,
-  is_going_down: Bool,
-) -> (Fragment, Int) {
-  first = content.entry_end(at)
-  if content.role(first) != :proxy { return (content, first) }
-
-  // A rewording gives the text a later id, whose row is seldom near its node's.
-  id = content.text_id(at)
-  if not is_going_down
-      and id == content.id(at) + 1
-      and (@are_all_deep == true or pages.have_homes_together(id, @last_lookup)) {
-    found = find_known(edit pages, id, version)
-    @last_lookup = id
-    @note(is_deep: found.page != content.target(first))
-    return (found.content, found.at)
-  }
-
-  var lower = pages.read(content.target(first), version)
-  @note(is_deep: lower.role(0) == :proxy)
-  while lower.role(0) == :proxy { lower = pages.read(lower.target(0), version) }
-  (lower, 0)
-}
-
-fn TextFinder.note(edit self, is_deep: Bool) {
-  @are_all_deep = is_deep and (@are_all_deep else true)
-}
-
 // Whether `inner` is `outer` or one of its descendants. It climbs by the table of parents, so it
 // reads none of the fragments in between.
 fn is_within(edit pages: Pages, inner: Found, outer: Found) -> Bool {
@@ -170,10 +128,8 @@ fn gap_for(edit pages: Pages, place: Place, anchor: Found) -> Gap {
   match place {
     :before(_) => gap_beside(anchor, is_after: false)
     :after(_) => gap_beside(anchor, is_after: true)
-    :first_in(_) if anchor.role() == :long_node => {
-      text = find_known(edit pages, anchor.text_id())
-      gap_beside(text, is_after: true)
-    }
+    :first_in(_) if anchor.role() == :long_node =>
+      gap_beside(find_holder(edit pages, anchor), is_after: true)
     :first_in(_) => gap_inside(edit pages, anchor, is_last: false)
     :last_in(_) => gap_inside(edit pages, anchor, is_last: true)
   }

@@ -16,6 +16,7 @@ import ./pages { Pages, Version, root_id, root_page }
 import ./scan { Entry, list_entries, scan }
 
 part editing
+part long_texts
 part reviving
 part searching
 
@@ -179,16 +180,6 @@ pub fn Tree.insert(edit self, place: Place, kind: Kind, text: Str) -> NodeId {
       add_long_node(edit tree.pages, gap, kind, text)
     }
   }))
-}
-
-fn long_text(edit pages: Pages, version: Version, holder: Fragment, start: Int) -> Text {
-  var text = List<u8>()
-  scan(edit pages, version, holder, holder.branch(start), (edit _, content, at, _) => {
-    if content.role(at) == :piece { text.extend(content.text(at)) }
-    true
-  })
-
-  text.into_text() else panic("text is stored as it was given")
 }
 
 // Only the part of the branch that's in its top node's page is moved. The rest follows its proxies.
@@ -398,7 +389,7 @@ pub fn Tree.walk<E>(edit self, id: NodeId, max_depth: Int, as_at: Int?, visit: f
     fails E | Refusal | StorageError {
   version = @version_as_at(as_at)
   found = @find(id, version)
-  var texts = TextFinder { last_lookup: Int(id) }
+  var texts = TextReader.new(@pages, version, id)
   scan(edit @pages, version, found.content, found.branch(), (edit pages, content, at, depth) => {
     role = content.role(at)
     if not role.is_node { return role == :proxy }
@@ -407,8 +398,7 @@ pub fn Tree.walk<E>(edit self, id: NodeId, max_depth: Int, as_at: Int?, visit: f
     kind = content.kind(at)
     is_going_down = depth < max_depth
     if role == :long_node {
-      (holder, start) = texts.find(edit pages, version, content, at, is_going_down)
-      text = long_text(edit pages, version, holder, start)
+      text = texts.read(edit pages, content, at, is_going_down)
       visit(Visit { id: NodeId(number), kind, text, depth })
     } else {
       text = content.text(at).utf8() else panic("text is stored as it was given")
