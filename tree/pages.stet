@@ -23,8 +23,8 @@ pub type Pages {
   pub pager: Pager,
   pub readonly pending: Pending = Pending.new(),
 
-  // What the header said when it was last read, so that a commit needn't read it again.
-  archive_in_header: Bool? = none,
+  // Whether there's an archive. It's none until a header has said, and again after a rollback.
+  known_has_archive: Bool? = none,
 }
 
 spec fn layout_of(pager: Pager) -> Layout { Layout { view: pager.view() } }
@@ -51,7 +51,13 @@ fn format(edit pager: Pager) {
   claim layout_of(pager).is_sound([])
   claim layout_of(pager).document() == [outline.entry_mark(1, 0, root_id, []), Mark.close]
 
-  header = Header { next_id: root_id + 1, next_page: root_page + 1, first_free: no_page }
+  header = Header {
+    next_id: root_id + 1,
+    next_page: root_page + 1,
+    first_free: no_page,
+    has_archive: false,
+  }
+
   pager.put(address_of(0), Frozen.of(header.bytes()))
   pager.put(address_of(root_page), fragment.entry(:node, :collection, root_id, []).bytes)
   pager.put(Address { area: :homes, index: 0 }, table_page([no_page, root_page]))
@@ -83,7 +89,7 @@ pub fn Pages.commit(edit self) {
 pub fn Pages.roll_back(edit self) {
   @pager.roll_back()
   @pending = Pending.new()
-  @archive_in_header = none
+  @known_has_archive = none
 }
 
 // Reads all that an amendment could need beside the document's own pages and rows, unless it's a

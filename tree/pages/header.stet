@@ -7,11 +7,23 @@ part of pages
 const next_page_offset = 8
 const first_free_offset = 12
 const header_size = 16
+const archive_mark: u8 = 1
 
-pub data Header { next_id: Int, next_page: u32, first_free: u32 }
+pub data Header { next_id: Int, next_page: u32, first_free: u32, has_archive: Bool }
 
 fn Header.bytes(self) -> List<u8> {
-  concat([u64(@next_id).le_bytes(), @next_page.le_bytes(), @first_free.le_bytes()])
+  var bytes = concat([u64(@next_id).le_bytes(), @next_page.le_bytes(), @first_free.le_bytes()])
+  if @has_archive { bytes.push(archive_mark) }
+  bytes
+}
+
+fn Header.from_bytes(bytes: [u8]) -> Header {
+  Header {
+    next_id: Int(bytes.load_le64(0)),
+    next_page: bytes.load_le32(next_page_offset),
+    first_free: bytes.load_le32(first_free_offset),
+    has_archive: bytes.size > header_size,
+  }
 }
 
 pub fn Pages.header(edit self, version: Version = :present) -> Header {
@@ -23,13 +35,7 @@ pub fn Pages.header(edit self, version: Version = :present) -> Header {
       and result.first_free == @layout().first_free()
   }
 
-  page = @load(address_of(0), version)
-  @archive_in_header = page.value.size > header_size
-  Header {
-    next_id: Int(page.value.load_le64(0)),
-    next_page: page.value.load_le32(next_page_offset),
-    first_free: page.value.load_le32(first_free_offset),
-  }
+  Header.from_bytes(@load(address_of(0), version).value)
 }
 
 fn Pages.set_in_header(edit self, offset: Int, page: u32) {

@@ -36,7 +36,10 @@ pub fn Pages.forget_id(edit self, id: Int) {
 
 // Returns none for an id that has been repealed, or was never given out.
 pub fn Pages.home(edit self, id: Int, version: Version = :present) -> u32? {
-  if not 0 <= id < @header(version).next_id { return none }
+  if id < 0 { return none }
+  header = @header(version)
+  @remember_archive(header)  // Every request that names a node comes here.
+  if id >= header.next_id { return none }
   page = @get(:homes, id, version)
   if page == no_page { none } else { page }
 }

@@ -20,9 +20,11 @@ fn Pages.load(edit self, address: Address, version: Version) -> Page {
   page
 }
 
-fn Pages.has_archive(edit self) -> Bool {
-  @archive_in_header else (@pager.read(address_of(0)).value.size > header_size)
-}
+fn Pages.has_archive(edit self) -> Bool { @known_has_archive else @header().has_archive }
+
+// Saves a commit, or the next reading as at a date, from reading the header again. Any version's
+// header will do, since there's only an edition once there's an archive, which is never given up.
+fn Pages.remember_archive(edit self, header: Header) { @known_has_archive = header.has_archive }
 
 // The date of the last edition that's dated then or earlier.
 pub fn Pages.latest_edition(edit self, up_to: Int = Int.max_value()) -> Int? {
@@ -40,14 +42,14 @@ pub fn Pages.publish(edit self, date: Int) {
   claim if succeeds and @is_faithful() and was.is_sound([]) { @layout().keeps_document_of(was, []) }
 
   if not @has_archive() {
-    @pager.change(address_of(0), (edit bytes) => bytes.insert(header_size, 1))
+    @pager.change(address_of(0), (edit bytes) => bytes.insert(header_size, archive_mark))
     spec marked = @layout()
     proof if @is_faithful() and was.is_sound([]) {
       layout.leaves_the_rest(was, marked, 0)
       layout.goes_by_rows(was, marked)
     }
 
-    @archive_in_header = true
+    @known_has_archive = true
     archive.format(edit @pager)
     proof if marked.is_sound([]) { layout.goes_by_pages(marked, @layout()) }
   }
