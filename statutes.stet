@@ -174,6 +174,4 @@ pub fn Store.audit_as_at(edit self, date: Int) -> Census fails Flaw | Refusal | 
 
 // Empties the log, and frees the memory that its pages take. A commit does this when it needs to,
 // so it's only worth calling after a very large amendment, or to make the next opening quick.
-pub fn Store.checkpoint(edit self) fails StorageError uses Device {
-  @amendment.tree.pages.pager.checkpoint()
-}
+pub fn Store.checkpoint(edit self) fails StorageError uses Device { @amendment.tree.checkpoint() }

@@ -5,9 +5,11 @@ import ./pager { Options }
 
 with Device = SimulatedDisk.new(256)
 
-fn is_sound(_address: Address, _bytes: [u8]) -> Bool { true }
+fn is_well_formed(_address: Address, _bytes: [u8]) -> Bool { true }
 
-fn open() -> Pager { Pager.open(Options { cache_pages: 1 }, is_sound, format) }
+fn open() -> Pager {
+  Pager.open(Options { cache_pages: 1 }, is_well_formed, format)
+}
 
 fn random_key(edit rng: random.Rng, spread: Int) -> Key {
   extreme = [Int.min_value(), Int.max_value()][rng.below(2)]

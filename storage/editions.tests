@@ -10,10 +10,12 @@ type Contents = Map<Size, u8>
 
 type Draft { pager: Pager, pending: Pending = Pending {}, contents: Contents = Map() }
 
-fn is_sound(_address: Address, _bytes: [u8]) -> Bool { true }
+fn is_well_formed(_address: Address, _bytes: [u8]) -> Bool { true }
 
 fn Draft.new() -> Draft {
-  Draft { pager: Pager.open(Options { cache_pages: 2, log_blocks: 20 }, is_sound, archive.format) }
+  Draft {
+    pager: Pager.open(Options { cache_pages: 2, log_blocks: 20 }, is_well_formed, archive.format),
+  }
 }
 
 fn page_at(index: Size) -> Address { Address { area: :fragments, index } }

@@ -29,7 +29,7 @@ pub type Pager {
   disk_id: DiskId,
   block_size: BlockSize,
   log_limit: Int,
-  is_sound: fn(Address, [u8]) -> Bool,
+  is_well_formed: fn(Address, [u8]) -> Bool,
   log: Log,
   draft: Map<Address, Page> = Map(),
   logged: Map<Address, Page>,
@@ -130,10 +130,10 @@ pub spec fn View.committed(self, address: Address) -> [u8] {
 
 // Recovers what was committed. On a new disk, `format` has to put the first pages, and one of those
 // has to be the fragment area's page 0. A page from the disk counts as damaged unless it
-// `is_sound`.
+// `is_well_formed`.
 pub fn Pager.open(
   options: Options,
-  take is_sound: fn(Address, [u8]) -> Bool,
+  take is_well_formed: fn(Address, [u8]) -> Bool,
   format: fn(edit Pager) fails StorageError,
 ) -> Pager {
   // Nothing is written until the labels have passed, which they don't with the wrong block size.
@@ -159,14 +159,14 @@ pub fn Pager.open(
 
   (log, logged) = recover()
   for address, page in logged {
-    if not is_sound(address, page.value) { fail StorageError.damaged(address) }
+    if not is_well_formed(address, page.value) { fail StorageError.damaged(address) }
   }
 
   var pager = Pager {
     disk_id: Device.id(),
     block_size: Device.block_size(),
     log_limit: options.log_blocks,
-    is_sound,
+    is_well_formed,
     log,
     logged,
     cache: Lru.new(max_entries: options.cache_pages, max_weight: 0),
@@ -286,7 +286,7 @@ pub fn Pager.read_committed(edit self, address: Address) -> Page {
   @check_is_own_disk()
   :intact(found) = take block.load(address) else fail StorageError.damaged(address)
   if found.epoch > @log.epoch { fail StorageError.superseded }
-  if not @is_sound(address, found.payload) { fail StorageError.damaged(address) }
+  if not @is_well_formed(address, found.payload) { fail StorageError.damaged(address) }
   page = Frozen.of(take found.payload)
   @is_disk_faithful = proof_only(@is_disk_faithful and @stored.get(address) == page)
   _ = @cache.put(address, page, weight: 0)

@@ -4,11 +4,11 @@ const small = Options { cache_pages: 1, log_blocks: 4 }
 
 fn page_at(index: Size) -> Address { Address { area: :fragments, index } }
 
-fn is_sound(_address: Address, bytes: [u8]) -> Bool { not bytes.has(0xff) }
+fn is_well_formed(_address: Address, bytes: [u8]) -> Bool { not bytes.has(0xff) }
 
 // Opens a pager that has three pages, which start empty.
 fn open_three() -> Pager {
-  Pager.open(small, is_sound, (edit pager) => {
+  Pager.open(small, is_well_formed, (edit pager) => {
     for index in 0..3 { pager.put(page_at(index), Frozen.of([])) }
   })
 }
@@ -95,7 +95,7 @@ test "a damaged page is reported" with Device = SimulatedDisk.new(256) {
   expect pager.read(page_at(0)) fails :damaged(address) and address == page_at(0)
 }
 
-test "an unsound page is reported, whether it's in the log or its own block" {
+test "a malformed page is reported, whether it's in the log or its own block" {
   with Device = SimulatedDisk.new(256) {
     var pager = open_three()
     pager.put(page_at(0), Frozen.of([0xff]))

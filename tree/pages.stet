@@ -20,7 +20,7 @@ pub const root_page: u32 = 1
 pub const no_page: u32 = 0
 
 pub type Pages {
-  pub pager: Pager,
+  pager: Pager,
   pub readonly pending: Pending = Pending.new(),
 
   // Whether there's an archive. It's none until a header has said, and again after a rollback.
@@ -43,7 +43,7 @@ pub spec fn Pages.is_unchanged_from(self, was: Pages) -> Bool {
 }
 
 pub fn Pages.open(options: Options) -> Pages {
-  Pages { pager: Pager.open(options, is_sound, format) }
+  Pages { pager: Pager.open(options, is_well_formed, format) }
 }
 
 fn format(edit pager: Pager) {
@@ -65,7 +65,8 @@ fn format(edit pager: Pager) {
   proof layout.starts_sound(layout_of(pager))
 }
 
-fn is_sound(address: Address, bytes: [u8]) -> Bool {
+// Whether one page's bytes are laid out as its area's should be.
+fn is_well_formed(address: Address, bytes: [u8]) -> Bool {
   if address.area == :editions { return true }  // Their layout is checked as they're used.
   if address.area != :fragments { return bytes.size % 4 == 0 }
   if address.index == 0 {
@@ -91,6 +92,11 @@ pub fn Pages.roll_back(edit self) {
   @pending = Pending.new()
   @known_has_archive = none
 }
+
+pub fn Pages.checkpoint(edit self) { @pager.checkpoint() }
+
+// Whether a write has failed, so that the store has to be reopened.
+pub fn Pages.is_broken(self) -> Bool { @pager.is_broken }
 
 // Reads all that an amendment could need beside the document's own pages and rows, unless it's a
 // revival.

@@ -21,7 +21,7 @@ fn first_in_force(edit pages: Pages, entries: [Entry]) -> Int? {
     }
 
     proof if is_sound { layout.knows_id(store, entry.id) }
-    if entry.role.has_id and pages.has_home(entry.id) { return entry.id }
+    if entry.role.has_id and pages.home_of_issued_id(entry.id) is not none { return entry.id }
   }
 
   none

@@ -21,7 +21,7 @@ part reviving
 part searching
 
 pub type Tree {
-  pub pages: Pages,
+  pages: Pages,
 
   // The storage failure that stopped a change. The draft is then of no use until it's rolled back.
   interruption: StorageError? = none,
@@ -57,6 +57,8 @@ pub fn Tree.roll_back(edit self) {
   @interruption = none
 }
 
+pub fn Tree.checkpoint(edit self) { @pages.checkpoint() }
+
 // Nothing has been committed, or written to the disk.
 spec fn is_only_drafting() -> Bool { Pager.commit never called and Device.write never called }
 
@@ -67,7 +69,7 @@ spec fn Tree.is_safe_after_failure(self, was: Tree) -> Bool {
 
 // A page couldn't be read, or there are none left, or something had already gone wrong.
 spec fn Tree.has_cause_for(self, failure: StorageError) -> Bool {
-  Pager.read failed _ or failure == :full or @pages.pager.is_broken or @interruption is not none
+  Pager.read failed _ or failure == :full or @pages.is_broken() or @interruption is not none
 }
 
 // Runs the whole of a change, and remembers a storage failure, in case the caller catches it and
@@ -80,7 +82,7 @@ fn Tree.change<T>(edit self, work: fn(edit Tree) -> T fails Refusal | StorageErr
 }
 
 fn Tree.check_is_usable(self) {
-  if @pages.pager.is_broken { fail StorageError.needs_reopening }
+  if @pages.is_broken() { fail StorageError.needs_reopening }
   if @interruption is some(failure) { fail failure }
 }
 
@@ -339,7 +341,7 @@ pub fn Tree.revive(edit self, id: NodeId, as_at: Int, place: Place) {
     anchor = tree.find_anchor(place)
 
     // This comes first to save reading the branch, which may be the whole library.
-    if tree.pages.has_home(Int(id)) { fail Refusal.not_repealed(id) }
+    if tree.pages.home_of_issued_id(Int(id)) is not none { fail Refusal.not_repealed(id) }
     entries = list_entries(edit tree.pages, version, top.content, top.branch())
     if first_in_force(edit tree.pages, entries) is some(other) {
       fail Refusal.not_repealed(NodeId(other))

@@ -39,13 +39,15 @@ pub fn Pages.home(edit self, id: Int, version: Version = :present) -> u32? {
   if id < 0 { return none }
   header = @header(version)
   @remember_archive(header)  // Every request that names a node comes here.
-  if id >= header.next_id { return none }
+  if id < header.next_id { @home_of_issued_id(id, version) } else { none }
+}
+
+// Saves reading the header, but the id has to be one that has been given out. Any other has no row,
+// so this could panic, or report a block that was never written as damaged.
+pub fn Pages.home_of_issued_id(edit self, id: Int, version: Version = :present) -> u32? {
   page = @get(:homes, id, version)
   if page == no_page { none } else { page }
 }
-
-// Whether an id that has been given out is in the present law. Unlike `home`, it reads one page.
-pub fn Pages.has_home(edit self, id: Int) -> Bool { @get(:homes, id, :present) != no_page }
 
 // Which page of the table has this id's row.
 pub fn Pages.homes_page_of(self, id: Int) -> Int { @find_row(:homes, id).0.index }

@@ -16,7 +16,10 @@ fn Pages.load(edit self, address: Address, version: Version) -> Page {
   :edition(date) = version else return @pager.read(address)
   source = editions.locate(edit @pager, address, date)
   page = @pager.read_committed(source)
-  if source != address and not is_sound(address, page.value) { fail StorageError.damaged(source) }
+  if source != address and not is_well_formed(address, page.value) {
+    fail StorageError.damaged(source)
+  }
+
   page
 }
 
