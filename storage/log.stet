@@ -1,35 +1,21 @@
 // A write-ahead log, whose records are each wholly present or wholly absent after a power cut.
 //
-// The log is emptied by starting a new epoch. Blocks 0 and 1 take turns to hold the label that
-// names the current epoch, so a torn label leaves the previous one. Records follow, each in blocks
-// of its own. No block is written twice in an epoch, so a torn write can't harm an earlier record.
-//
-// A label's payload is a text that names the format, and then the disk's block size (2 bytes).
-// Block 0 is in the same place whatever size it's read with, so a wrong one is noticed there.
-// Formats 1 to 3 had only the text.
+// The log is emptied by starting a new epoch. Blocks 0 and 1 have the labels that name it, which
+// are in log/labels.stet. Records follow, each in blocks of its own. No block is written twice in
+// an epoch, so a torn write can't harm an earlier record. log/watermark.stet tells a torn last
+// record from a rotten one, where that matters.
 //
 // A record block's payload has the index of its record's first block (8 bytes), whether it's the
 // record's last block (1 byte), and then its share of the record.
-//
-// A last record that has rotted looks like one that a power cut tore, and is dropped. That's only
-// safe while none of its pages is in its own block. So before any is, the watermark records how far
-// the log reaches, and recovery refuses a log that ends sooner. It's a block with the log's epoch,
-// whose payload is the index that follows the last record (8 bytes). Format 1 had no watermark, and
-// was otherwise the same.
 
 import ../device { Address, BlockSize, Device }
 import ./block { Disk, found_on, was_read_from, was_written_to }
 import ./errors { StorageError }
 
+part log/labels
+part log/watermark
 part proofs/log
 
-const label_text = "statutes, format 4"
-
-const earlier_label_texts: List<Text> = [
-  "statutes, format 1", "statutes, format 2", "statutes, format 3",
-]
-
-const watermark_address = Address { area: :watermark, index: 0 }
 const first_record_index = 2
 const record_header_size = 9
 
@@ -44,30 +30,6 @@ pub type Log {
 }
 
 fn address_of(index: Size) -> Address { Address { area: :log, index } }
-
-fn label_address(epoch: u64) -> Address { address_of(Int(epoch % 2)) }
-
-// The epoch that the label in this block names, or 0 if it has none.
-spec fn label_on(disk: Disk, index: Size) -> u64 {
-  if found_on(disk, address_of(index)) is :intact(label) { label.epoch } else { 0 }
-}
-
-// The block size that the label in this block gives, if it's in today's format.
-spec fn block_size_on(disk: Disk, index: Size) -> u16? {
-  :intact(label) = found_on(disk, address_of(index)) else return none
-  if label.payload.starts_with(label_text) { label.payload.le16(label_text.size) } else { none }
-}
-
-// The index that this disk's watermark says an epoch's records reach.
-spec fn watermark_on(disk: Disk, epoch: u64) -> Int {
-  if found_on(disk, watermark_address) is :intact(found)
-      and found.epoch == epoch
-      and found.payload.le_i64(0) is some(end) {
-    end
-  } else {
-    first_record_index
-  }
-}
 
 // A record, and the index that follows its last block.
 pub spec data Record { bytes: List<u8>, end: Int }
@@ -106,11 +68,6 @@ pub spec fn Log.is_on(self, disk: Disk) -> Bool {
   }
 }
 
-// Whether the log has every record that this disk's watermark covers.
-pub spec fn Log.reaches_watermark_on(self, disk: Disk) -> Bool {
-  @next_index >= watermark_on(disk, @epoch)
-}
-
 // Finds the start of the log. There may be part of a record after the ones that `read_record`
 // returns, so the caller has to start a new epoch before it appends anything.
 pub fn Log.open() -> Log fails StorageError {
@@ -136,41 +93,15 @@ pub fn Log.open() -> Log fails StorageError {
   Device.sync() catch _ { fail StorageError.disk_failed }
 
   block_size = Device.block_size()
-  epoch = max(labeled_epoch(address_of(0), block_size), labeled_epoch(address_of(1), block_size))
+  epoch = max(checked_epoch(address_of(0), block_size), checked_epoch(address_of(1), block_size))
 
   // A new disk can have a torn first label, but nothing else.
-  if epoch == 0
+  if epoch == no_epoch
       and [0, first_record_index].any(index => block.load(address_of(index)) is not :blank) {
     fail StorageError.damaged(label_address(1))
   }
 
   Log { block_size, epoch, next_index: first_record_index }
-}
-
-// Returns 0 if there's no label at this address.
-fn labeled_epoch(address: Address, block_size: BlockSize) -> u64 {
-  :intact(label) = block.load(address) else return 0
-  is_own_size = if earlier_label_texts.any(text => label.payload == text.bytes) {
-    has_blocks_of(block_size)
-  } else {
-    stated = label.payload.strip_prefix(label_text)?.le16(0) else fail StorageError.damaged(address)
-    stated == block_size
-  }
-
-  if not is_own_size { fail StorageError.wrong_block_size }
-  label.epoch
-}
-
-// Tests a disk whose label doesn't give its block size. With a wrong size, only the first block of
-// an area can be found. With the right one, power cuts leave at least one of the last two of these,
-// since the root's page is only written while the log has a record.
-fn has_blocks_of(block_size: BlockSize) -> Bool {
-  witnesses = [
-    address_of(1),
-    address_of(first_record_index),
-    Address { area: :fragments, index: 1 },
-  ]
-  witnesses.any(address => block.is_intact_with_size(address, block_size))
 }
 
 // Returns none at the end of the log.
@@ -244,35 +175,6 @@ pub fn Log.read_record(edit self) -> List<u8>? {
   none
 }
 
-// The index that this epoch's records are known to reach.
-fn Log.watermark(self) -> Int {
-  :intact(found) = block.load(watermark_address) else return first_record_index
-  if found.epoch < @epoch { return first_record_index }
-  if found.epoch > @epoch { fail StorageError.damaged(label_address(found.epoch)) }
-  found.payload.le_i64(0) else fail StorageError.damaged(watermark_address)
-}
-
-// Whether the watermark covers every record, as it always does if there are none.
-pub fn Log.is_watermarked(self) -> Bool {
-  claim every disk: Disk {
-    if succeeds and was_read_from(disk) { result == (watermark_on(disk, @epoch) >= @next_index) }
-  }
-
-  @watermark() >= @next_index
-}
-
-// Makes the watermark cover every record. The caller has to sync it.
-pub fn Log.write_watermark(self) {
-  claim if succeeds { Device.write returned _ }
-  claim every disk: Disk {
-    if succeeds and was_written_to(disk) { watermark_on(disk, @epoch) == @next_index }
-  }
-
-  var payload = List<u8>()
-  payload.put_le_i64(@next_index)
-  block.store(watermark_address, @epoch, payload, @block_size)
-}
-
 // The number of blocks that this epoch's records take.
 pub fn Log.size(self) -> Int { @next_index - first_record_index }
 
@@ -343,78 +245,6 @@ pub fn Log.append(edit self, record: [u8]) fails StorageError {
 
   Device.sync() catch _ { fail StorageError.in_doubt }
   @records = proof_only(@records + [Record { bytes: record, end: @next_index }])
-}
-
-// Forgets every record. If it fails, the log mustn't be used again.
-pub fn Log.start_epoch(edit self) fails StorageError {
-  // What the caller has written in place of the records has to be safe before they're gone.
-  claim before Device.write(_, _) { Device.sync returned _ }
-
-  // The current label is left alone, in case the new one is torn.
-  claim before Device.write(address, _) {
-    address.area == :log and address.index < 2 and address.index != Int(old @epoch % 2)
-  }
-
-  claim if succeeds { @epoch == old @epoch + 1 and Device.write returned _ }
-  claim if succeeds {
-    after Device.write(_, _) returned _ { Device.sync returned _ }
-  }
-
-  claim every disk: Disk {
-    if succeeds and was_written_to(disk) { label_on(disk, Int(@epoch % 2)) == @epoch }
-  }
-
-  claim if succeeds { @size() == 0 and @records == [] }
-
-  label = concat([label_text, u16(@block_size).le_bytes()])
-  {
-    Device.sync()
-    block.store(label_address(@epoch + 1), @epoch + 1, label, @block_size)
-    Device.sync()
-  } catch _ {
-    fail StorageError.disk_failed
-  }
-
-  @epoch += 1
-  @next_index = first_record_index
-  @records = proof_only([])
-}
-
-// Fails if someone else has started an epoch, since recovery would ignore this log's records. It
-// also fails if the other label can't be read, since that may be where they started it.
-pub fn Log.check_is_current(self) fails StorageError {
-  // It only succeeds if the disk still has a label from before this log's time.
-  claim every disk: Disk {
-    if succeeds and was_read_from(disk) {
-      any index in 0..2 { 0 < label_on(disk, index) < @epoch }
-    }
-  }
-
-  // An empty log has no record to show its epoch, so that has to be the one that recovery would
-  // find.
-  claim every disk: Disk {
-    if succeeds and was_read_from(disk) and @size() == 0 {
-      max(label_on(disk, 0), label_on(disk, 1)) == @epoch
-    }
-  }
-
-  other_address = label_address(@epoch + 1)
-  other = labeled_epoch(other_address, @block_size)
-  if other == 0 { fail StorageError.damaged(other_address) }
-  if other >= @epoch { fail StorageError.superseded }
-
-  // Once there's a record, carrying on is safer, since the next checkpoint writes a good label.
-  own_address = label_address(@epoch)
-  if @size() == 0 and labeled_epoch(own_address, @block_size) != @epoch {
-    fail StorageError.damaged(own_address)
-  }
-}
-
-// Fails if either label can't be read. Even this log's own would stop commits after a checkpoint.
-pub fn Log.check_labels(self) fails StorageError {
-  for address in [address_of(0), address_of(1)] {
-    if labeled_epoch(address, @block_size) == 0 { fail StorageError.damaged(address) }
-  }
 }
 
 // Recovery reads back the records that were appended, whole and in order. It may lack some from the
