@@ -7,6 +7,10 @@ pub module
 pub type BlockSize = Int where 256 <= it <= 16_384
 
 // A disk has six areas, each of which grows as a file would. The watermark has only one block.
+//
+// Their order is part of the format on disk, so a new one has to go last. An area's position is in
+// each block's checksum (storage/block.stet), in the log's records (storage/patch.stet) and in the
+// keys of the editions' index (storage/editions.stet), which have room for eight areas.
 pub type Area = log | fragments | homes | parents | watermark | editions
 
 // Tells a disk apart from every other that the program uses. It isn't stored on the disk.

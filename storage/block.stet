@@ -44,14 +44,17 @@ pub fn load(address: Address) -> Found {
 
   claim if fails { fails StorageError.disk_failed and Device.read failed _ }
 
-  bytes = Device.read(address) catch _ { fail StorageError.disk_failed }
-  unseal(address, take bytes else return :blank)
+  unseal(address, read_sealed(address) else return :blank)
 }
 
+// A frame can be intact in a block that has been read with the wrong size, so this tests both.
 pub fn is_intact_with_size(address: Address, block_size: BlockSize) -> Bool {
-  found = Device.read(address) catch _ { fail StorageError.disk_failed }
-  bytes = take found else return false
+  bytes = read_sealed(address) else return false
   bytes.size == block_size and unseal(address, bytes) is :intact(_)
+}
+
+fn read_sealed(address: Address) -> List<u8>? {
+  Device.read(address) catch _ { fail StorageError.disk_failed }
 }
 
 pub fn store(address: Address, epoch: u64, payload: [u8], block_size: BlockSize) {

@@ -20,6 +20,27 @@ const dates_topic = -1
 const no_copy = 0
 const lost_copy = -1
 
+// What a row of the index is about.
+type Subject = edition | write_after(Int) | held_pages
+
+fn edition_key(date: Int) -> Key { Key { topic: dates_topic, number: date } }
+
+// The row for a page's first write after the edition with this date.
+fn write_key(address: Address, date: Int) -> Key {
+  Key { topic: 8 * address.index + Int(address.area), number: ~date }
+}
+
+// The row that says whether a page is held, and the page's bit in it.
+fn held_bit(address: Address) -> (Key, Int) {
+  (Key { topic: -2 - Int(address.area), number: address.index / 32 }, 1 << (address.index % 32))
+}
+
+// Undoes the three functions above, as far as `check_index` needs.
+fn subject_of(key: Key) -> Subject {
+  if key.topic == dates_topic { return :edition }
+  if key.topic >= 0 { :write_after(~key.number) } else { :held_pages }
+}
+
 // What an amendment means for the editions. None of it is in the archive until it's committed.
 pub type Pending {
   pub date: Int? = none,
@@ -39,7 +60,7 @@ pub fn Pending.note_freed(edit self, address: Address) {
 
 // The date of the last edition that's dated then or earlier.
 pub fn latest(edit pager: Pager, up_to: Int = Int.max_value()) -> Int? {
-  archive.last_up_to(edit pager, Key { topic: dates_topic, number: up_to })?.key.number
+  archive.last_up_to(edit pager, edition_key(up_to))?.key.number
 }
 
 // Oldest first.
@@ -81,9 +102,7 @@ pub fn Pending.record(self, edit pager: Pager) {
     }
   }
 
-  if @date is some(date) {
-    archive.set(edit pager, Key { topic: dates_topic, number: date }, 0)
-  }
+  if @date is some(date) { archive.set(edit pager, edition_key(date), 0) }
 }
 
 // Records a page's first write since the last edition, with a copy if any edition needs one.
@@ -115,26 +134,21 @@ fn Pending.keep(self, edit pager: Pager, address: Address, last: Int) {
 pub fn check_index(edit pager: Pager) {
   last = latest(edit pager) else return
   archive.check_index(edit pager, (first, end) => {
-    is_past = first.topic == dates_topic or (first.topic >= 0 and first.number != ~last)
+    is_past = match subject_of(first) {
+      :edition => true
+      :write_after(date) => date != last
+      :held_pages => false
+    }
 
     // A page's next row goes before its others, and so after the last row of another topic.
     not is_past or first.topic != end.topic
   })
 }
 
-fn write_key(address: Address, date: Int) -> Key {
-  Key { topic: 8 * address.index + Int(address.area), number: ~date }
-}
-
 fn was_written_after(edit pager: Pager, address: Address, date: Int) -> Bool {
   claim pager.is_unchanged_from(old pager)
 
   archive.get(edit pager, write_key(address, date)) is not none
-}
-
-// The row that says whether a page is held, and the page's bit in it.
-fn held_bit(address: Address) -> (Key, Int) {
-  (Key { topic: -2 - Int(address.area), number: address.index / 32 }, 1 << (address.index % 32))
 }
 
 fn is_held(edit pager: Pager, address: Address) -> Bool {
