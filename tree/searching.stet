@@ -46,6 +46,53 @@ fn find_known(edit pages: Pages, id: Int, version: Version = :present) -> Found 
   find_entry(edit pages, id, version) else panic("this entry is known to be in the tree")
 }
 
+fn Tree.find(edit self, id: NodeId, version: Version = :present) -> Found {
+  spec store = (old @pages).layout()
+  claim if fails StorageError(failure) and version == :present { (old self).has_cause_for(failure) }
+  claim @pages.is_unchanged_from(old @pages)
+  claim if @pages.is_faithful() and version == :present and store.is_sound([]) {
+    fails StorageError
+      or if document.has_node(store.document(), id) {
+        succeeds and result.is_entry(Int(id), store)
+      } else {
+        fails Refusal.no_such_node(id)
+      }
+  }
+
+  @check_is_usable()
+  found = find_entry(edit @pages, Int(id), version) else fail Refusal.no_such_node(id)
+  proof if @pages.is_faithful() and version == :present and store.is_sound([]) {
+    layout.knows_entry(store, found.page, found.at, Int(id))
+  }
+
+  if not found.role().is_node { fail Refusal.no_such_node(id) }
+  found
+}
+
+// Finds the node that a place is named by.
+fn Tree.find_anchor(edit self, place: Place) -> Found {
+  spec store = (old @pages).layout()
+  claim if fails StorageError(failure) { (old self).has_cause_for(failure) }
+  claim @pages.is_unchanged_from(old @pages)
+  claim if @pages.is_faithful() and store.is_sound([]) {
+    fails StorageError
+      or if document.refusal_of_place(store.document(), place) is some(refusal) {
+        fails Refusal(given) and given == refusal
+      } else {
+        succeeds and result.is_entry(Int(document.anchor_of(place)), store)
+      }
+  }
+
+  match place {
+    :first_in(id) | :last_in(id) => @find(id)
+    :before(id) | :after(id) => {
+      found = @find(id)
+      if Int(id) == root_id { fail Refusal.beside_root }
+      found
+    }
+  }
+}
+
 // Whether `inner` is `outer` or one of its descendants. It climbs by the table of parents, so it
 // reads none of the fragments in between.
 fn is_within(edit pages: Pages, inner: Found, outer: Found) -> Bool {

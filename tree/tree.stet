@@ -1,4 +1,7 @@
 // A document, as fragments in pages. Each change leaves every page within its limits.
+//
+// This file says what each change does. The steps that they're made of are in the module's parts,
+// and so is all of the reading.
 
 import ../device { Device }
 import ../storage/errors { StorageError }
@@ -17,6 +20,7 @@ import ./scan { Entry, list_entries, scan }
 
 part editing
 part long_texts
+part reading
 part reviving
 part searching
 
@@ -84,60 +88,6 @@ fn Tree.change<T>(edit self, work: fn(edit Tree) -> T fails Refusal | StorageErr
 fn Tree.check_is_usable(self) {
   if @pages.is_broken() { fail StorageError.needs_reopening }
   if @interruption is some(failure) { fail failure }
-}
-
-// The latest edition that's dated then or earlier, or the present law if there's no date.
-fn Tree.version_as_at(edit self, as_at: Int?) -> Version {
-  date = as_at else return :present
-  @check_is_usable()
-  :edition(@pages.latest_edition(date) else fail Refusal.no_edition(date))
-}
-
-fn Tree.find(edit self, id: NodeId, version: Version = :present) -> Found {
-  spec store = (old @pages).layout()
-  claim if fails StorageError(failure) and version == :present { (old self).has_cause_for(failure) }
-  claim @pages.is_unchanged_from(old @pages)
-  claim if @pages.is_faithful() and version == :present and store.is_sound([]) {
-    fails StorageError
-      or if document.has_node(store.document(), id) {
-        succeeds and result.is_entry(Int(id), store)
-      } else {
-        fails Refusal.no_such_node(id)
-      }
-  }
-
-  @check_is_usable()
-  found = find_entry(edit @pages, Int(id), version) else fail Refusal.no_such_node(id)
-  proof if @pages.is_faithful() and version == :present and store.is_sound([]) {
-    layout.knows_entry(store, found.page, found.at, Int(id))
-  }
-
-  if not found.role().is_node { fail Refusal.no_such_node(id) }
-  found
-}
-
-// Finds the node that a place is named by.
-fn Tree.find_anchor(edit self, place: Place) -> Found {
-  spec store = (old @pages).layout()
-  claim if fails StorageError(failure) { (old self).has_cause_for(failure) }
-  claim @pages.is_unchanged_from(old @pages)
-  claim if @pages.is_faithful() and store.is_sound([]) {
-    fails StorageError
-      or if document.refusal_of_place(store.document(), place) is some(refusal) {
-        fails Refusal(given) and given == refusal
-      } else {
-        succeeds and result.is_entry(Int(document.anchor_of(place)), store)
-      }
-  }
-
-  match place {
-    :first_in(id) | :last_in(id) => @find(id)
-    :before(id) | :after(id) => {
-      found = @find(id)
-      if Int(id) == root_id { fail Refusal.beside_root }
-      found
-    }
-  }
 }
 
 pub fn Tree.insert(edit self, place: Place, kind: Kind, text: Str) -> NodeId {
@@ -380,72 +330,4 @@ pub fn Tree.publish(edit self, date: Int) {
 
     tree.pages.publish(date)
   })
-}
-
-pub fn Tree.editions(edit self) -> List<Int> {
-  @check_is_usable()
-  @pages.edition_dates()
-}
-
-pub fn Tree.walk<E>(edit self, id: NodeId, max_depth: Int, as_at: Int?, visit: fn(Visit) fails E)
-    fails E | Refusal | StorageError {
-  version = @version_as_at(as_at)
-  found = @find(id, version)
-  var texts = TextReader.new(@pages, version, id)
-  scan(edit @pages, version, found.content, found.branch(), (edit pages, content, at, depth) => {
-    role = content.role(at)
-    if not role.is_node { return role == :proxy }
-
-    number = content.id(at)
-    kind = content.kind(at)
-    is_going_down = depth < max_depth
-    if role == :long_node {
-      text = texts.read(edit pages, content, at, is_going_down)
-      visit(Visit { id: NodeId(number), kind, text, depth })
-    } else {
-      text = content.text(at).utf8() else panic("text is stored as it was given")
-      visit(Visit { id: NodeId(number), kind, text, depth })
-    }
-
-    is_going_down
-  })
-}
-
-pub fn Tree.node(edit self, id: NodeId, as_at: Int?) -> Node { @nodes_at_depth(id, 0, as_at)[0] }
-
-pub fn Tree.children(edit self, id: NodeId, as_at: Int?) -> List<Node> {
-  @nodes_at_depth(id, 1, as_at)
-}
-
-fn Tree.nodes_at_depth(edit self, id: NodeId, depth: Int, as_at: Int?) -> List<Node> {
-  var nodes = List<Node>()
-  @walk(id, depth, as_at, node => {
-    if node.depth == depth {
-      nodes.push(Node { id: node.id, kind: node.kind, text: node.text })
-    }
-  })
-
-  nodes
-}
-
-pub fn Tree.parent(edit self, id: NodeId, as_at: Int?) -> NodeId? {
-  version = @version_as_at(as_at)
-  var found = @find(id, version)
-  loop {
-    if found.branch().owner is some(owner) { return NodeId(found.content.id(owner)) }
-
-    if found.page == root_page { return none }
-    (page, at) = @pages.find_proxy(found.page, version)
-    found = Found { page, content: @pages.read(page, version), at }
-  }
-}
-
-pub fn Tree.audit(edit self) -> audit.Census {
-  @check_is_usable()
-  audit.audit(edit @pages)
-}
-
-pub fn Tree.audit_as_at(edit self, date: Int) -> audit.Census {
-  version = @version_as_at(date)
-  audit.audit(edit @pages, version)
 }
