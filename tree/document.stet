@@ -83,13 +83,14 @@ pub spec fn refusal_of_place(document: [Mark], place: Place) -> Refusal? {
   if Int(anchor) == 1 and place is :before(_) | :after(_) { :beside_root } else { none }
 }
 
-pub spec fn refusal_of_repeal(document: [Mark], id: NodeId) -> Refusal? {
+// Why a node can't be moved, reworded or repealed.
+pub spec fn refusal_of_target(document: [Mark], id: NodeId) -> Refusal? {
   if not has_node(document, id) { return :no_such_node(id) }
   if Int(id) == 1 { :root_is_fixed } else { none }
 }
 
 pub spec fn refusal_of_move(document: [Mark], id: NodeId, place: Place) -> Refusal? {
-  if refusal_of_repeal(document, id) is some(refusal) { return refusal }
+  if refusal_of_target(document, id) is some(refusal) { return refusal }
   if refusal_of_place(document, place) is some(refusal) { return refusal }
   if place == :before(id) or place == :after(id) { return none }
   if has_id(branch_of(document, Int(id)), Int(anchor_of(place))) {

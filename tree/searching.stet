@@ -69,6 +69,13 @@ fn Tree.find(edit self, id: NodeId, version: Version = :present) -> Found {
   found
 }
 
+// Finds the node that's to be moved, reworded or repealed.
+fn Tree.find_target(edit self, id: NodeId) -> Found {
+  found = @find(id)
+  if Int(id) == root_id { fail Refusal.root_is_fixed }
+  found
+}
+
 // Finds the node that a place is named by.
 fn Tree.find_anchor(edit self, place: Place) -> Found {
   spec store = (old @pages).layout()

@@ -30,6 +30,25 @@ pub type Tree {
   // The storage failure that stopped a change. The draft is then of no use until it's rolled back.
   interruption: StorageError? = none,
 }
+  // Only a commit or a checkpoint writes to the disk, unless a walk's visitor does.
+  claim every pub method except [commit, checkpoint, walk] { is_only_drafting() }
+  // If a change or a request to publish fails, either it has changed nothing or the amendment can't
+  // be committed. After a storage failure it's always the second, whatever is asked next.
+  claim every pub method except [
+    commit,
+    roll_back,
+    checkpoint,
+    editions,
+    walk,
+    node,
+    children,
+    parent,
+    audit,
+    audit_as_at,
+  ] {
+    (if fails { @is_safe_after_failure(old self) })
+      and (if fails StorageError or old @interruption is not none { @interruption is not none })
+  }
 
 pub fn Tree.open(options: Options) -> Tree { Tree { pages: Pages.open(options) } }
 
@@ -71,7 +90,8 @@ spec fn Tree.is_safe_after_failure(self, was: Tree) -> Bool {
   @pages.is_unchanged_from(was.pages) or @interruption is not none
 }
 
-// A page couldn't be read, or there are none left, or something had already gone wrong.
+// A page couldn't be read, or there are none left, or something had already gone wrong. A change
+// claims this to rule out any other `StorageError`.
 spec fn Tree.has_cause_for(self, failure: StorageError) -> Bool {
   Pager.read failed _ or failure == :full or @pages.is_broken() or @interruption is not none
 }
@@ -91,10 +111,7 @@ fn Tree.check_is_usable(self) {
 }
 
 pub fn Tree.insert(edit self, place: Place, kind: Kind, text: Str) -> NodeId {
-  claim is_only_drafting()
-  claim if fails { @is_safe_after_failure(old self) }
   claim if fails StorageError(failure) { (old self).has_cause_for(failure) }
-  claim if fails StorageError or old @interruption is not none { @interruption is not none }
 
   spec was = (old @pages).layout()
   claim if @pages.is_faithful() and was.is_sound([]) {
@@ -136,10 +153,7 @@ pub fn Tree.insert(edit self, place: Place, kind: Kind, text: Str) -> NodeId {
 
 // Only the part of the branch that's in its top node's page is moved. The rest follows its proxies.
 pub fn Tree.move(edit self, id: NodeId, place: Place) {
-  claim is_only_drafting()
-  claim if fails { @is_safe_after_failure(old self) }
   claim if fails StorageError(failure) { (old self).has_cause_for(failure) }
-  claim if fails StorageError or old @interruption is not none { @interruption is not none }
 
   // A move that's refused has changed no page.
   claim if fails Refusal {
@@ -167,8 +181,7 @@ pub fn Tree.move(edit self, id: NodeId, place: Place) {
   }
 
   @change((edit tree) => {
-    found = tree.find(id)
-    if Int(id) == root_id { fail Refusal.root_is_fixed }
+    found = tree.find_target(id)
     anchor = tree.find_anchor(place)
     if place == :before(id) or place == :after(id) { return }
     if is_within(edit tree.pages, anchor, found) { fail Refusal.inside_itself(id) }
@@ -180,16 +193,12 @@ pub fn Tree.move(edit self, id: NodeId, place: Place) {
 }
 
 pub fn Tree.reword(edit self, id: NodeId, text: Str) {
-  claim is_only_drafting()
-  claim if fails { @is_safe_after_failure(old self) }
   claim if fails StorageError(failure) { (old self).has_cause_for(failure) }
-  claim if fails StorageError or old @interruption is not none { @interruption is not none }
 
-  // It's refused just as a repeal would be.
   spec was = (old @pages).layout()
   claim if @pages.is_faithful() and was.is_sound([]) {
     fails StorageError
-      or if document.refusal_of_repeal(was.document(), id) is some(refusal) {
+      or if document.refusal_of_target(was.document(), id) is some(refusal) {
         fails Refusal(given) and given == refusal and @pages.is_unchanged_from(old @pages)
       } else {
         succeeds
@@ -208,8 +217,7 @@ pub fn Tree.reword(edit self, id: NodeId, text: Str) {
   }
 
   @change((edit tree) => {
-    found = tree.find(id)
-    if Int(id) == root_id { fail Refusal.root_is_fixed }
+    found = tree.find_target(id)
 
     // The old text goes first, so that the new one can have its pages.
     node = drop_long_text(edit tree.pages, found)
@@ -222,15 +230,12 @@ pub fn Tree.reword(edit self, id: NodeId, text: Str) {
 }
 
 pub fn Tree.repeal(edit self, id: NodeId) {
-  claim is_only_drafting()
-  claim if fails { @is_safe_after_failure(old self) }
   claim if fails StorageError(failure) { (old self).has_cause_for(failure) }
-  claim if fails StorageError or old @interruption is not none { @interruption is not none }
 
   spec was = (old @pages).layout()
   claim if @pages.is_faithful() and was.is_sound([]) {
     fails StorageError
-      or if document.refusal_of_repeal(was.document(), id) is some(refusal) {
+      or if document.refusal_of_target(was.document(), id) is some(refusal) {
         fails Refusal(given) and given == refusal and @pages.is_unchanged_from(old @pages)
       } else {
         succeeds
@@ -245,17 +250,15 @@ pub fn Tree.repeal(edit self, id: NodeId) {
   }
 
   @change((edit tree) => {
-    found = tree.find(id)
-    if Int(id) == root_id { fail Refusal.root_is_fixed }
+    found = tree.find_target(id)
     branch = detach(edit tree.pages, found)
     forget_branch(edit tree.pages, branch)
   })
 }
 
+// Unlike the four changes above, this doesn't claim `has_cause_for`. It reads the archive, which
+// can be found to be damaged though no `Pager.read` has failed.
 pub fn Tree.revive(edit self, id: NodeId, as_at: Int, place: Place) {
-  claim is_only_drafting()
-  claim if fails { @is_safe_after_failure(old self) }
-  claim if fails StorageError or old @interruption is not none { @interruption is not none }
   claim if fails Refusal { @pages.is_unchanged_from(old @pages) }
 
   // Once the branch has been read, it's refused just when one of its ids already has a place.
@@ -302,11 +305,8 @@ pub fn Tree.revive(edit self, id: NodeId, as_at: Int, place: Place) {
   })
 }
 
+// This reads the archive too, so it doesn't claim `has_cause_for` either.
 pub fn Tree.publish(edit self, date: Int) {
-  claim is_only_drafting()
-  claim if fails { @is_safe_after_failure(old self) }
-  claim if fails StorageError or old @interruption is not none { @interruption is not none }
-
   // The first request that isn't refused is the one that counts.
   claim if succeeds {
     old @pages.pending.date is none and @pages.pending.date == date
