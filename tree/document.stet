@@ -3,10 +3,21 @@
 
 import ./fragment { Kind }
 import ./nodes { NodeId, Place, Refusal }
-import ./outline { Mark, entry_mark, marks_of, times_in }
+import ./outline {
+  Mark, entry_mark, long_node_role, marks_of, node_role, piece_role, text_in_mark, text_role,
+  times_in,
+}
 import ./scan { Entry }
 
 part proofs/document
+
+pub const root_id = 1
+const collection_kind: u8 = 0
+
+// It has only its root, which has no text.
+pub spec fn new_library() -> [Mark] {
+  [entry_mark(node_role, collection_kind, root_id, []), Mark.close]
+}
 
 pub spec fn has_id(document: [Mark], id: Int) -> Bool { times_in(document, :id(id)) > 0 }
 
@@ -49,7 +60,6 @@ pub spec fn without_branch(document: [Mark], id: Int) -> [Mark] {
   document[..start_of(document, id)] + document[end_of(document, id)..]
 }
 
-// It's 1 for a node, 2 for one with a long text and 3 for the entry that holds that text.
 pub spec fn role_of(document: [Mark], id: Int) -> u8? {
   :open(entry) = try document.get(start_of(document, id)) else return none
   entry.first()
@@ -63,12 +73,13 @@ pub spec fn kind_of(document: [Mark], id: Int) -> Kind? {
 // The id of the entry that holds a long node's text. It's the next one, unless the node names it.
 pub spec fn text_id_of(document: [Mark], id: Int) -> Int? {
   :open(entry) = try document.get(start_of(document, id)) else return none
-  if entry.size >= 18 { return Int.wrap(entry.load_le64(10)) }
+  if entry.size >= text_in_mark + 8 { return Int.wrap(entry.load_le64(text_in_mark)) }
   if id < Int.max_value() { id + 1 } else { none }
 }
 
 pub spec fn has_node(document: [Mark], id: NodeId) -> Bool {
-  role_of(document, Int(id)) is some(1 | 2)
+  role = role_of(document, Int(id))
+  role == node_role or role == long_node_role
 }
 
 pub spec fn anchor_of(place: Place) -> NodeId {
@@ -80,13 +91,13 @@ pub spec fn anchor_of(place: Place) -> NodeId {
 pub spec fn refusal_of_place(document: [Mark], place: Place) -> Refusal? {
   anchor = anchor_of(place)
   if not has_node(document, anchor) { return :no_such_node(anchor) }
-  if Int(anchor) == 1 and place is :before(_) | :after(_) { :beside_root } else { none }
+  if Int(anchor) == root_id and place is :before(_) | :after(_) { :beside_root } else { none }
 }
 
 // Why a node can't be moved, reworded or repealed.
 pub spec fn refusal_of_target(document: [Mark], id: NodeId) -> Refusal? {
   if not has_node(document, id) { return :no_such_node(id) }
-  if Int(id) == 1 { :root_is_fixed } else { none }
+  if Int(id) == root_id { :root_is_fixed } else { none }
 }
 
 pub spec fn refusal_of_move(document: [Mark], id: NodeId, place: Place) -> Refusal? {
@@ -110,8 +121,8 @@ pub spec fn index_of(document: [Mark], place: Place) -> Int {
     :before(_) => start_of(document, anchor)
     :after(_) => end_of(document, anchor)
     :first_in(_)
-      if role_of(document, anchor) == 2 and text_id_of(document, anchor) is some(text_id) =>
-        end_of(document, text_id)
+      if role_of(document, anchor) == long_node_role
+        and text_id_of(document, anchor) is some(text_id) => end_of(document, text_id)
     :first_in(_) => start_of(document, anchor) + 1
     :last_in(_) => end_of(document, anchor) - 1
   }
@@ -121,7 +132,7 @@ pub spec fn index_of(document: [Mark], place: Place) -> Int {
 pub spec fn has_text_for(document: [Mark], place: Place) -> Bool {
   anchor = Int(anchor_of(place))
   place is not :first_in(_)
-    or role_of(document, anchor) != 2
+    or role_of(document, anchor) != long_node_role
     or (text_id_of(document, anchor) is some(text_id) and has_id(document, text_id))
 }
 
@@ -140,13 +151,18 @@ pub spec fn moved(document: [Mark], id: NodeId, place: Place) -> [Mark] {
 
 // A node with no children. If its text is over the limit for one entry, it's kept in pieces.
 pub spec fn new_node(id: Int, kind: Kind, text: [u8], limit: Int) -> [Mark] {
-  if text.size <= limit { return [entry_mark(1, u8(Int(kind)), id, text), Mark.close] }
-  [entry_mark(2, u8(Int(kind)), id, [])] + long_text(id + 1, kind, text, limit) + [Mark.close]
+  if text.size <= limit {
+    return [entry_mark(node_role, u8(Int(kind)), id, text), Mark.close]
+  }
+
+  [entry_mark(long_node_role, u8(Int(kind)), id, [])]
+    + long_text(id + 1, kind, text, limit)
+    + [Mark.close]
 }
 
 // An entry with this id that holds a text's pieces.
 pub spec fn long_text(id: Int, kind: Kind, text: [u8], limit: Int) -> [Mark] {
-  [entry_mark(3, u8(Int(kind)), id, [])] + pieces(kind, text, limit) + [Mark.close]
+  [entry_mark(text_role, u8(Int(kind)), id, [])] + pieces(kind, text, limit) + [Mark.close]
 }
 
 pub spec fn pieces(kind: Kind, text: [u8], limit: Int) -> [Mark] {
@@ -154,19 +170,20 @@ pub spec fn pieces(kind: Kind, text: [u8], limit: Int) -> [Mark] {
 
   size = min(limit, text.size)
   if size <= 0 { return [] }
-  [entry_mark(4, u8(Int(kind)), 0, text[..size]), Mark.close] + pieces(kind, text[size..], limit)
+  [entry_mark(piece_role, u8(Int(kind)), 0, text[..size]), Mark.close]
+    + pieces(kind, text[size..], limit)
 }
 
 // If the node is a long one, its text hasn't gone missing, and the node isn't inside that text.
 pub spec fn has_text_of(document: [Mark], id: Int) -> Bool {
-  role_of(document, id) != 2
+  role_of(document, id) != long_node_role
     or (text_id_of(document, id) is some(text_id)
       and has_id(document, text_id)
       and has_id(without_branch(document, text_id), id))
 }
 
 pub spec fn without_long_text(document: [Mark], id: Int) -> [Mark] {
-  if role_of(document, id) == 2 and text_id_of(document, id) is some(text_id) {
+  if role_of(document, id) == long_node_role and text_id_of(document, id) is some(text_id) {
     without_branch(document, text_id)
   } else {
     document
@@ -184,11 +201,11 @@ pub spec fn reworded(document: [Mark], id: Int, text: [u8], text_id: Int, limit:
   rest = without_long_text(document, id)
   kind = try kind_of(rest, id)
   if text.size <= limit {
-    return reopened(rest, id, [entry_mark(1, u8(Int(kind)), id, text)])
+    return reopened(rest, id, [entry_mark(node_role, u8(Int(kind)), id, text)])
   }
 
   if not 0 <= text_id <= Int.max_value() { return none }
-  node = entry_mark(2, u8(Int(kind)), id, u64(text_id).le_bytes())
+  node = entry_mark(long_node_role, u8(Int(kind)), id, u64(text_id).le_bytes())
   reopened(rest, id, [node] + long_text(text_id, kind, text, limit))
 }
 

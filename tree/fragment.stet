@@ -78,6 +78,11 @@ pub spec fn Fragment.has_entry(self, at: Int) -> Bool {
   @is_whole() and has_entry(@bytes.value, at)
 }
 
+// An entry that can have children begins at this offset.
+pub spec fn Fragment.has_non_proxy(self, at: Int) -> Bool {
+  @has_entry(at) and @bytes.value[at + outline.role_offset] != outline.proxy_role
+}
+
 // The page has to be one that has passed `is_well_formed`, or that only `splice` has changed since.
 pub fn in_page(take page: Page) -> Fragment { Fragment { bytes: page } }
 
@@ -189,24 +194,25 @@ pub fn Fragment.text_id(self, at: Int) -> Int { @text(at).le_i64(0) else (@id(at
 // A copy of the branch at `at`, with another role and text for its top entry.
 pub fn Fragment.reworded(self, at: Int, role: Role, text: [u8]) -> Fragment {
   spec was = @bytes.value
-  claim if @has_entry(at) and was[at + 4] != 0 and @id(at) >= 0 {
+  claim if @has_non_proxy(at) and @id(at) >= 0 {
     branch = marks_of(was[at..at + outline.first_span(was[at..])])
     result.is_whole()
-      and was[at + 5] < Kind.all.size
+      and was[at + outline.kind_offset] < Kind.all.size
       and branch.size > 0
       and result.marks()
-        == [outline.entry_mark(u8(Int(role)), was[at + 5], @id(at), text)] + branch[1..]
+        == [outline.entry_mark(u8(Int(role)), was[at + outline.kind_offset], @id(at), text)]
+          + branch[1..]
   }
 
   top = entry(role, @kind(at), @id(at), text)
   gap = top.children(0)
   children = @slice(@children(at))
-  proof if @has_entry(at) and was[at + 4] != 0 and @id(at) >= 0 {
+  proof if @has_non_proxy(at) and @id(at) >= 0 {
     outline.opens(was, at)
     outline.unfolds(was, at)
     outline.surrounds(was, at, @entry_end(at), @branch_end(at))
     prove children.is_whole()
-    prove top.has_entry(0) and top.bytes.value[4] != 0
+    prove top.has_non_proxy(0)
     prove gap.start == gap.end and gap.end == top.size()
     outline.surrounds(top.bytes.value, 0, gap.start, gap.end)
     prove gap.before(top.bytes.value) == top.marks()[..1]
@@ -252,12 +258,12 @@ pub fn Fragment.top(self) -> Run {
 }
 
 pub fn Fragment.children(self, at: Int) -> Run {
-  claim if @has_entry(at) and @bytes.value[at + 4] != 0 {
+  claim if @has_non_proxy(at) {
     result.is_family_in(@bytes.value)
       and result.before(@bytes.value).last() == mark_at(@bytes.value, at)
   }
 
-  proof if @has_entry(at) and @bytes.value[at + 4] != 0 {
+  proof if @has_non_proxy(at) {
     outline.steps(@bytes.value, at)
     outline.opens(@bytes.value, at)
   }

@@ -20,6 +20,8 @@ part proofs/tables
 
 // ## Pages and tables
 
+const root_page: u32 = 1
+
 pub spec data Layout { view: View }
 
 pub spec fn Layout.bytes(self, page: u32) -> [u8] {
@@ -170,7 +172,7 @@ spec fn flattened(items: [Item]) -> [Mark] {
 // An outline in which each proxy has been replaced by what it stands for.
 pub spec fn Layout.expanded(self, marks: [Mark]) -> [Mark] { flattened(@items(marks)) }
 
-pub spec fn Layout.tree(self) -> [Item] { @items([Mark.proxy(1)]) }
+pub spec fn Layout.tree(self) -> [Item] { @items([Mark.proxy(root_page)]) }
 
 // The outline of the whole document, with no sign of where it's cut into pages.
 pub spec fn Layout.document(self) -> [Mark] { flattened(@tree()) }
@@ -218,7 +220,7 @@ spec fn Layout.allows(self, row: Row, count: Int) -> Bool {
 
 spec fn Layout.is_sound_as(self, tree: [Item], loose: [Item]) -> Bool {
   @has_free_list()
-    and surface(tree) == [Mark.proxy(1)]
+    and surface(tree) == [Mark.proxy(root_page)]
     and @stores(tree)
     and @stores(loose)
     and every row: Row { @allows(row, places(tree, row) + places(loose, row)) }
@@ -238,7 +240,7 @@ pub spec fn Layout.is_sound(self, loose: [Mark]) -> Bool {
 // The part of that which is about what's under the root. It's all that a search relies on.
 pub spec fn Layout.has_sound_tree(self) -> Bool {
   opaque
-  surface(@tree()) == [Mark.proxy(1)] and @stores(@tree()) and every row: Row {
+  surface(@tree()) == [Mark.proxy(root_page)] and @stores(@tree()) and every row: Row {
     places(@tree(), row) == 0 or @allows(row, places(@tree(), row))
   }
 }

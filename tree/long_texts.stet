@@ -34,7 +34,13 @@ fn add_long_node(edit pages: Pages, gap: Gap, kind: Kind, text: [u8]) -> Int {
     layout.knows_id(was, id)
     before = was.document()[..at]
     prove was.document() == before + was.document()[at..] and not document.has_id(before, id)
-    document.bounds(before, entry_mark(2, u8(Int(kind)), id, []), [], was.document()[at..], id)
+    document.bounds(
+      before,
+      entry_mark(outline.long_node_role, u8(Int(kind)), id, []),
+      [],
+      was.document()[at..],
+      id,
+    )
   }
 
   add_long_text(edit pages, id, kind, text)
@@ -55,7 +61,7 @@ fn give_long_text(edit pages: Pages, node: Found, text: [u8]) {
       and pages.layout().document() == document.reopened(
         was.document(),
         id,
-        [entry_mark(2, u8(Int(kind)), id, u64(was.next_id()).le_bytes())]
+        [entry_mark(outline.long_node_role, u8(Int(kind)), id, u64(was.next_id()).le_bytes())]
           + document.long_text(was.next_id(), kind, text, text_limit(old pages)),
       )
   }
@@ -68,7 +74,7 @@ fn give_long_text(edit pages: Pages, node: Found, text: [u8]) {
     document.reopens(
       was.document(),
       id,
-      entry_mark(2, u8(Int(kind)), id, u64(text_id).le_bytes()),
+      entry_mark(outline.long_node_role, u8(Int(kind)), id, u64(text_id).le_bytes()),
       document.long_text(text_id, kind, text, text_limit(old pages)),
     )
   }
@@ -97,7 +103,7 @@ fn add_long_text(edit pages: Pages, id: Int, kind: Kind, text: [u8]) {
   holder_id = add_entry(edit pages, gap, :text, kind, [])
   spec before = was.document()[..at]
   spec after = was.document()[at..]
-  spec holder = entry_mark(3, u8(Int(kind)), holder_id, [])
+  spec holder = entry_mark(outline.text_role, u8(Int(kind)), holder_id, [])
   proof if pages.is_faithful() and is_sound {
     layout.knows_id(was, holder_id)
     prove was.document() == before + after
@@ -120,7 +126,7 @@ fn add_long_text(edit pages: Pages, id: Int, kind: Kind, text: [u8]) {
     }
 
     piece = text[start..].first_items(limit)
-    spec mark = entry_mark(4, u8(Int(kind)), 0, piece)
+    spec mark = entry_mark(outline.piece_role, u8(Int(kind)), 0, piece)
     proof if pages.is_faithful() and is_sound {
       document.appends(before, holder, done, after, holder_id, mark)
     }

@@ -3,6 +3,25 @@
 
 part proofs/outline
 
+// The format's numbers are given again here, rather than taken from fragment.stet, so that a slip
+// in either is caught by the proofs.
+pub const proxy_role: u8 = 0
+pub const node_role: u8 = 1
+pub const long_node_role: u8 = 2
+pub const text_role: u8 = 3
+pub const piece_role: u8 = 4
+
+// Offsets in an entry, and the size of each sort without any text.
+pub const role_offset = 4
+pub const kind_offset = 5
+const target_offset = 5
+pub const proxy_size = 9
+const header_size = 14
+
+// Offsets in an entry's mark, which begins with its role and its kind.
+const id_in_mark = 2
+pub const text_in_mark = 10
+
 // An outline is like XML: each entry opens, its children follow, and it closes. So two equal
 // outlines have the same entries, in the same order and with the same parents. An entry is all of
 // its bytes from the role on, which leaves out only its two sizes.
@@ -17,8 +36,12 @@ pub spec fn first_size(bytes: [u8]) -> Int {
 }
 
 pub spec fn starts_with_branch(bytes: [u8]) -> Bool {
-  9 <= first_size(bytes) <= first_span(bytes) <= bytes.size
-    and if bytes[4] == 0 { first_span(bytes) == 9 } else { first_size(bytes) >= 14 }
+  proxy_size <= first_size(bytes) <= first_span(bytes) <= bytes.size
+    and if bytes[role_offset] == proxy_role {
+      first_span(bytes) == proxy_size
+    } else {
+      first_size(bytes) >= header_size
+    }
 }
 
 // Whether the bytes are some whole branches, one after another.
@@ -35,11 +58,14 @@ pub spec fn marks_of(bytes: [u8]) -> [Mark] {
   if not starts_with_branch(bytes) { return [] }
   size = first_size(bytes)
   span = first_span(bytes)
-  if bytes[4] == 0 {
-    return [Mark.proxy(bytes.load_le32(5))] + marks_of(bytes[span..])
+  if bytes[role_offset] == proxy_role {
+    return [Mark.proxy(bytes.load_le32(target_offset))] + marks_of(bytes[span..])
   }
 
-  [Mark.open(bytes[4..size])] + marks_of(bytes[size..span]) + [Mark.close] + marks_of(bytes[span..])
+  [Mark.open(bytes[role_offset..size])]
+    + marks_of(bytes[size..span])
+    + [Mark.close]
+    + marks_of(bytes[span..])
 }
 
 // No proxy is the sibling of an entry that isn't one.
@@ -53,16 +79,21 @@ pub spec fn is_unmixed(marks: [Mark]) -> Bool {
 // The first mark of the entry at this offset.
 pub spec fn mark_at(bytes: [u8], at: Int) -> Mark {
   if not (0 <= at <= bytes.size and starts_with_branch(bytes[at..])) { return :close }
-  if bytes[at + 4] == 0 { return :proxy(bytes.load_le32(at + 5)) }
-  :open(bytes[at + 4..at + first_size(bytes[at..])])
+  if bytes[at + role_offset] == proxy_role { return :proxy(bytes.load_le32(at + target_offset)) }
+  :open(bytes[at + role_offset..at + first_size(bytes[at..])])
 }
 
 // Something that has to have exactly one place. Each has a row in a table, which names its page.
 pub type Row = id(Int) | page(u32)
 
+spec fn role_has_id(role: u8) -> Bool {
+  role == node_role or role == long_node_role or role == text_role
+}
+
 pub spec fn Mark.row(self) -> Row? {
   match self {
-    :open(entry) if entry.size >= 10 and 1 <= entry[0] <= 3 => Row.id(Int.wrap(entry.load_le64(2)))
+    :open(entry) if entry.size >= text_in_mark and role_has_id(entry[0]) =>
+      Row.id(Int.wrap(entry.load_le64(id_in_mark)))
     :proxy(page) => Row.page(page)
     else => none
   }
@@ -71,7 +102,7 @@ pub spec fn Mark.row(self) -> Row? {
 pub spec fn entry_mark(role: u8, kind: u8, id: Int, text: [u8]) -> Mark {
   claim result is :open(_)
   claim if 0 <= id <= Int.max_value() {
-    result.row() == if 1 <= role <= 3 { some(Row.id(id)) } else { none }
+    result.row() == if role_has_id(role) { some(Row.id(id)) } else { none }
   }
 
   :open([role, kind] + (if 0 <= id <= Int.max_value() { u64(id) } else { 0 }).le_bytes() + text)
@@ -83,7 +114,7 @@ pub spec fn times_in(marks: [Mark], row: Row) -> Int { marks.count(mark => mark.
 pub spec fn has_entry(bytes: [u8], at: Int) -> Bool {
   decreases bytes.size
 
-  claim if result { 0 <= at <= bytes.size - 9 }
+  claim if result { 0 <= at <= bytes.size - proxy_size }
 
   if not starts_with_branch(bytes) { return false }
   size = first_size(bytes)
@@ -113,7 +144,7 @@ pub spec fn has_run(bytes: [u8], owner: Int, start: Int, end: Int) -> Bool {
   if owner >= span {
     is_whole(bytes[size..span]) and has_run(bytes[span..], owner - span, start - span, end - span)
   } else {
-    bytes[4] != 0
+    bytes[role_offset] != proxy_role
       and (owner == 0 or owner >= size)
       and has_run(bytes[size..span], owner - size, start - size, end - size)
       and is_whole(bytes[span..])
@@ -134,7 +165,7 @@ pub spec fn marks_before(bytes: [u8], owner: Int, at: Int) -> [Mark] {
   if owner >= span {
     marks_of(bytes[..span]) + marks_before(bytes[span..], owner - span, at - span)
   } else {
-    [Mark.open(bytes[4..size])] + marks_before(bytes[size..span], owner - size, at - size)
+    [Mark.open(bytes[role_offset..size])] + marks_before(bytes[size..span], owner - size, at - size)
   }
 }
 

@@ -6,6 +6,7 @@ import ../storage/archive
 import ../storage/editions { Pending }
 import ../storage/errors { StorageError }
 import ../storage/pager { Options, Page, Pager }
+import ./document
 import ./fragment { Fragment, Run }
 import ./layout { Layout }
 import ./outline { Mark, Row, entries_from, times_in }
@@ -49,7 +50,7 @@ pub fn Pages.open(options: Options) -> Pages {
 fn format(edit pager: Pager) {
   // A new store is sound, and has only its root. Each change then keeps it sound.
   claim layout_of(pager).is_sound([])
-  claim layout_of(pager).document() == [outline.entry_mark(1, 0, root_id, []), Mark.close]
+  claim layout_of(pager).document() == document.new_library()
 
   header = Header {
     next_id: root_id + 1,

@@ -97,7 +97,8 @@ fn Pages.record_arrivals(edit self, page: u32, branches: Fragment) {
   while at < branches.size() {
     invariant @follows(old self)
     invariant if branches.is_whole() {
-      (at == bytes.size or branches.has_entry(at)) and Pages.set.calls.size * 9 <= at
+      (at == bytes.size or branches.has_entry(at))
+        and Pages.set.calls.size * fragment.proxy_size <= at
     }
 
     invariant if @is_faithful() and branches.is_whole() {

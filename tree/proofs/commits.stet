@@ -3,17 +3,19 @@
 part of layout
 
 pub proof fn starts_sound(layout: Layout) {
-  spec root = [outline.entry_mark(1, 0, 1, []), Mark.close]
+  spec root = document.new_library()
 
-  require layout.next_id() == 2, layout.next_page() == 2, layout.first_free() == 0
-  require is_whole(layout.bytes(1)), layout.marks(1) == root
-  require layout.holder(:id(0)) == 0, layout.holder(:id(1)) == 1
+  require layout.next_id() == document.root_id + 1,
+    layout.next_page() == root_page + 1,
+    layout.first_free() == 0
+  require is_whole(layout.bytes(root_page)), layout.marks(root_page) == root
+  require layout.holder(:id(0)) == 0, layout.holder(:id(document.root_id)) == root_page
 
   claim layout.is_sound([]) and layout.document() == root
 
   items = [Item { mark: root[0], below: [] }, Item { mark: root[1], below: [] }]
-  tree = proxy_for(1, items)
-  prove surface(items) == root and layout.holds(1, root)
+  tree = proxy_for(root_page, items)
+  prove surface(items) == root and layout.holds(root_page, root)
   prove layout.is_sound_as(tree, [])
   is_followed(layout, tree, all_pages())
 }
@@ -28,7 +30,7 @@ pub proof fn goes_by_pages(was: Layout, now: Layout) {
   prove every row: Row { now.holder(row) == was.holder(row) }
 
   keeps_free_list(was, now)
-  keeps_items(was, now, [Mark.proxy(1)])
+  keeps_items(was, now, [Mark.proxy(root_page)])
 }
 
 // Nor does anything in the header but its three numbers.
@@ -40,5 +42,5 @@ pub proof fn goes_by_rows(was: Layout, now: Layout) {
   prove was.is_sound_as(was.tree(), was.items([])) and was.items([]) == [] and now.items([]) == []
 
   keeps_free_list(was, now)
-  keeps_items(was, now, [Mark.proxy(1)])
+  keeps_items(was, now, [Mark.proxy(root_page)])
 }

@@ -40,10 +40,10 @@ pub proof fn balances(bytes: [u8]) {
     span = outline.first_span(bytes)
     balances(bytes[size..span])
     balances(bytes[span..])
-    if bytes[4] == 0 {} else {
-      encloses(Mark.open(bytes[4..size]), marks_of(bytes[size..span]))
+    if bytes[outline.role_offset] == outline.proxy_role {} else {
+      encloses(Mark.open(bytes[outline.role_offset..size]), marks_of(bytes[size..span]))
       adds_up(
-        [Mark.open(bytes[4..size])] + marks_of(bytes[size..span]) + [Mark.close],
+        [Mark.open(bytes[outline.role_offset..size])] + marks_of(bytes[size..span]) + [Mark.close],
         marks_of(bytes[span..]),
       )
     }

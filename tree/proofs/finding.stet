@@ -133,7 +133,7 @@ pub proof fn knows_entry(layout: Layout, page: u32, at: Int, id: Int) {
   require bytes.size <= 1 << 48
 
   claim layout.has(:id(id)) and layout.holder(:id(id)) == page
-  claim document.role_of(layout.document(), id) == bytes[at + 4]
+  claim document.role_of(layout.document(), id) == bytes[at + outline.role_offset]
   claim layout.document().get(document.start_of(layout.document(), id))
     == outline.mark_at(bytes, at)
   claim document.start_of(layout.document(), id) + 1
@@ -183,7 +183,7 @@ pub proof fn is_in_branch(layout: Layout, page: u32, run: Run, id: Int, inner: I
 
   claim layout.is_under(:id(inner), page, run)
     == document.has_id(document.branch_of(layout.document(), id), inner)
-  claim not layout.is_under(:page(1), page, run)
+  claim not layout.is_under(:page(root_page), page, run)
 
   bytes = layout.bytes(page)
   knows_branch(layout, page, run, id)
@@ -196,7 +196,7 @@ pub proof fn is_in_branch(layout: Layout, page: u32, run: Run, id: Int, inner: I
 // What's in another page is under a run just when that page is.
 pub proof fn climbs(layout: Layout, row: Row, page: u32, run: Run) {
   require layout.is_sound([]), layout.has(:page(page)), run.is_in(layout.bytes(page))
-  require layout.has(row), row != :page(1)
+  require layout.has(row), row != :page(root_page)
 
   spec holder = layout.holder(row)
   claim layout.has(:page(holder)) and is_whole(layout.bytes(holder))

@@ -30,7 +30,7 @@ pub proof fn makes_entry(was: Layout, now: Layout, mark: Mark) {
 
   prove was.is_sound_as(was.tree(), was.items([])) and was.items([]) == []
   keeps_free_list(was, now)
-  keeps_items(was, now, [Mark.proxy(1)])
+  keeps_items(was, now, [Mark.proxy(root_page)])
   stands_alone(now, mark)
   stands_alone(now, Mark.close)
   peels(now.items([mark]))

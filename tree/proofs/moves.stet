@@ -48,7 +48,8 @@ pub spec fn Layout.has_family(self, page: u32, run: Run, is_last: Bool, index: I
 pub proof fn has_gap_at_end(layout: Layout, page: u32, run: Run, is_last: Bool, index: Int) {
   require layout.has_sound_tree(), layout.has_family(page, run, is_last, index)
   require run.start == run.end
-    or (run.start + 4 < layout.bytes(page).size and layout.bytes(page)[run.start + 4] != 0)
+    or (run.start + outline.role_offset < layout.bytes(page).size
+      and layout.bytes(page)[run.start + outline.role_offset] != outline.proxy_role)
 
   claim layout.has_gap(
     page,
@@ -118,7 +119,9 @@ pub proof fn goes_down(layout: Layout, page: u32, run: Run, is_last: Bool, index
   spec at = if is_last { run.end - 9 } else { run.start }
 
   require layout.has_sound_tree(), layout.has_family(page, run, is_last, index)
-  require run.start < run.end, 0 <= run.start + 4 < bytes.size, bytes[run.start + 4] == 0
+  require run.start < run.end,
+    0 <= run.start + outline.role_offset < bytes.size,
+    bytes[run.start + outline.role_offset] == outline.proxy_role
   require 0 <= at + 5 <= bytes.size - 4,
     lower == bytes.load_le32(at + 5),
     layout.bytes(lower).size <= 1 << 48

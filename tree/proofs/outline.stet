@@ -100,7 +100,9 @@ pub proof fn splices(bytes: [u8], owner: Int, start: Int, end: Int, branches: [u
     } else {
       splices(bytes[size..span], owner - size, start - size, end - size, branches)
       grown = span + branches.size - (end - start)
-      prove first_size(spliced) == size and first_span(spliced) == grown and spliced[4] == bytes[4]
+      prove first_size(spliced) == size
+        and first_span(spliced) == grown
+        and spliced[role_offset] == bytes[role_offset]
       prove starts_with_branch(spliced)
     }
   }
@@ -168,13 +170,13 @@ pub proof fn skips(bytes: [u8], owner: Int, start: Int, end: Int) {
 
 // An entry's children are a run, which lies between the entry's two marks.
 pub proof fn opens(bytes: [u8], at: Int) {
-  require is_whole(bytes), has_entry(bytes, at), bytes[at + 4] != 0
+  require is_whole(bytes), has_entry(bytes, at), bytes[at + role_offset] != proxy_role
   decreases bytes.size
 
   spec start = at + first_size(bytes[at..])
   spec end = at + first_span(bytes[at..])
   claim has_run(bytes, at, start, end)
-  claim marks_before(bytes, at, start).last() == Mark.open(bytes[at + 4..start])
+  claim marks_before(bytes, at, start).last() == Mark.open(bytes[at + role_offset..start])
   claim marks_after(bytes, at, end).first() == Mark.close
 
   size = first_size(bytes)
@@ -212,7 +214,7 @@ pub proof fn unfolds(bytes: [u8], at: Int) {
   spec end = at + first_span(bytes[at..])
   claim starts_with_branch(bytes[at..])
   claim marks_of(bytes[at..end])
-    == if bytes[at + 4] == 0 {
+    == if bytes[at + role_offset] == proxy_role {
       [mark_at(bytes, at)]
     } else {
       [mark_at(bytes, at)] + marks_of(bytes[start..end]) + [Mark.close]
@@ -271,12 +273,19 @@ pub proof fn ends(bytes: [u8]) {
   decreases bytes.size
 
   spec marks = marks_of(bytes)
-  claim bytes.size >= 9 and marks.size > 0
-  claim if bytes[4] == 0 { marks[0] == :proxy(bytes.load_le32(5)) } else { marks[0] is :open(_) }
+  claim bytes.size >= proxy_size and marks.size > 0
+  claim if bytes[role_offset] == proxy_role {
+    marks[0] == :proxy(bytes.load_le32(target_offset))
+  } else {
+    marks[0] is :open(_)
+  }
+
   claim marks[marks.size - 1] == :close
     or (marks[marks.size - 1] == :proxy(bytes.load_le32(bytes.size - 4))
       and bytes[bytes.size - 5] == 0)
-  claim if is_unmixed(marks) { (marks[marks.size - 1] is :proxy(_)) == (bytes[4] == 0) }
+  claim if is_unmixed(marks) {
+    (marks[marks.size - 1] is :proxy(_)) == (bytes[role_offset] == proxy_role)
+  }
 
   rest = bytes[first_span(bytes)..]
   if rest.size > 0 { ends(rest) }

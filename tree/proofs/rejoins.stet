@@ -43,7 +43,7 @@ pub proof fn rejoins_parent(
 ) {
   spec parent = was.holder(:page(page))
 
-  require was.is_sound(loose), was.has(:page(page)), page != 1
+  require was.is_sound(loose), was.has(:page(page)), page != root_page
   require proxy.is_family_in(was.bytes(parent)),
     proxy.marks(was.bytes(parent)) == [Mark.proxy(page)]
   require is_freeing(was, freed, page), is_splice(freed, now, parent, proxy, was.bytes(page))
@@ -104,11 +104,14 @@ pub proof fn rejoins_neighbor(
   spec (bytes, other_bytes) = (was.bytes(page), was.bytes(neighbor))
   spec at = if is_first { 0 } else { other_bytes.size }
 
-  require was.is_sound(loose), was.has(:page(page)), page != 1, other_bytes.size <= 1 << 48
+  require was.is_sound(loose), was.has(:page(page)), page != root_page, other_bytes.size <= 1 << 48
   require proxy.is_in(above), proxy.marks(above) == [Mark.proxy(page)]
   require (if is_first { proxy.after(above).first() } else { proxy.before(above).last() })
     == Mark.proxy(neighbor)
-  require bytes.size < 9 or other_bytes.size < 9 or (bytes[4] == 0) == (other_bytes[4] == 0)
+  require bytes.size < outline.proxy_size
+    or other_bytes.size < outline.proxy_size
+    or (bytes[outline.role_offset] == outline.proxy_role)
+      == (other_bytes[outline.role_offset] == outline.proxy_role)
   require is_freeing(was, freed, page)
   require is_splice(freed, joined, neighbor, Run { owner: none, start: at, end: at }, bytes)
   require is_splice(joined, now, parent, proxy, [])
@@ -175,7 +178,10 @@ pub proof fn rejoins_neighbor(
 
 proof fn are_alike(left: [u8], right: [u8]) {
   require is_whole(left), is_whole(right), is_unmixed(marks_of(left)), is_unmixed(marks_of(right))
-  require left.size < 9 or right.size < 9 or (left[4] == 0) == (right[4] == 0)
+  require left.size < outline.proxy_size
+    or right.size < outline.proxy_size
+    or (left[outline.role_offset] == outline.proxy_role)
+      == (right[outline.role_offset] == outline.proxy_role)
 
   claim is_unmixed(marks_of(left) + marks_of(right))
 }

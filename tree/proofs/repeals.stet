@@ -22,7 +22,7 @@ pub proof fn forgets(was: Layout, now: Layout, before: [Mark], mark: Mark, after
   peels(was.items([mark]))
   appends(was, was.items(before), was.items(after))
   keeps_free_list(was, now)
-  keeps_items(was, now, [Mark.proxy(1)])
+  keeps_items(was, now, [Mark.proxy(root_page)])
   keeps_items(was, now, before + after)
   prove now.is_sound_as(now.tree(), now.items(before + after))
 }
@@ -67,7 +67,7 @@ pub proof fn frees_loose_page(was: Layout, now: Layout, before: [Mark], page: u3
   prove was.is_used(page)
   lines_up(was, before, was.marks(page), [])
   appends(was, was.items(before), inside)
-  keeps_items(was, now, [Mark.proxy(1)])
+  keeps_items(was, now, [Mark.proxy(root_page)])
   keeps_items(was, now, before + was.marks(page))
   prove now.is_sound_as(now.tree(), now.items(before + was.marks(page)))
 }

@@ -82,7 +82,7 @@ proof fn has_page(layout: Layout, page: u32) {
     times_in(layout.marks(page), row) <= places(items, row) <= places(layout.tree(), row)
   }
 
-  claim places(items, :page(page)) == 0 and places(items, :page(1)) == 0
+  claim places(items, :page(page)) == 0 and places(items, :page(root_page)) == 0
   claim layout.items([Mark.proxy(page)]) == proxy_for(page, items)
   claim layout.document()
     == lead(layout.tree(), page) + flattened(items) + trail(layout.tree(), page)
@@ -111,7 +111,7 @@ pub proof fn has_whole_page(layout: Layout, page: u32) {
 
 // Whatever is under the root is in the page that the tables give for it.
 pub proof fn has_holder(layout: Layout, row: Row) {
-  require layout.has_sound_tree(), layout.has(row), row != :page(1)
+  require layout.has_sound_tree(), layout.has(row), row != :page(root_page)
 
   spec holder = layout.holder(row)
   claim layout.has(:page(holder)) and holder != 0 and row != :page(holder)

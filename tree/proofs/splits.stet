@@ -62,7 +62,7 @@ pub proof fn splits_below(
 
 // A page other than the root's has a proxy in its parent, between these marks.
 proof fn hangs_from(was: Layout, page: u32, before: [Mark], after: [Mark]) {
-  require was.has_sound_tree(), was.has(:page(page)), page != 1
+  require was.has_sound_tree(), was.has(:page(page)), page != root_page
   require was.marks(was.holder(:page(page))) == before + [Mark.proxy(page)] + after
 
   spec parent = was.holder(:page(page))
@@ -101,7 +101,7 @@ pub proof fn splits_beside(
 ) {
   spec parent = was.holder(:page(page))
 
-  require was.is_sound(loose), was.has(:page(page)), page != 1
+  require was.is_sound(loose), was.has(:page(page)), page != root_page
   require run.is_in(was.bytes(page)), run.owner is none, run.end == was.bytes(page).size
   require old_proxy.is_in(was.bytes(parent)),
     old_proxy.marks(was.bytes(parent)) == [Mark.proxy(page)]
