@@ -18,13 +18,12 @@
 ## Other rules that a user would notice
 - Moving a node to just before or after itself is allowed, and changes nothing.
 - An amendment with no changes writes nothing, unless it publishes.
-- A second request to publish is refused as `:already_publishing`, whatever its date. A request that was refused doesn't count as the first.
+- A request to publish that was refused doesn't count as the amendment's first. After one that wasn't, `:already_publishing` comes before any refusal of the date.
 - An id that was given out by an amendment that didn't commit may be given to another node later.
 - An opening that succeeds always writes to the disk, since it empties the log.
 - An open store stops writing if the older of the log's two labels becomes unreadable, or if the newer one does while the log is empty. Its commits and checkpoints then fail with `:damaged`, and opening the store again mends the label.
 - `audit` takes a page from memory if it's there. To check the disk itself, audit a store that's just been opened.
 - `audit` always reads the log's two labels, so it needs its own disk, and fails if either is unreadable.
-- Once a damaged page of old law has been overwritten, the editions that need it go on naming its block as `:damaged`, though the block is now sound. Restoring that block from a backup would harm the present law.
 - `children` also reads the parent's own text, which is slow if that takes many pages.
 - A repeal or a rewording frees pages for reuse, but doesn't erase their text, and the disk never shrinks. Each id that was ever committed keeps 4 bytes, and each text of over about a quarter of a page uses up an id of its own.
-- If an insertion, a move, a rewording, a repeal, a revival or a request to publish fails with a `StorageError`, the whole amendment fails, even if the caller catches that failure and carries on. That includes a revival's reading of its edition. A refusal, or a failure in just reading the draft, can be caught.
+- A `StorageError` in a request to publish, or in a revival's reading of its edition, fails the whole amendment even if it's caught, as one in a change does. A refusal, or a failure in just reading the draft, can be caught.
